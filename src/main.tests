@@ -1,0 +1,23 @@
+// These tests run the real main on a simulated machine.
+import server/scenarios { CommandResult, run_command }
+
+const example: [u8] = embed "../examples/station.json"
+
+fn with_tool(scene: fn()) {
+  scenarios.run(main, autostart: false, files: [("station.json", example)], scene)
+}
+
+test "the example's runs are listed" with scenarios {
+  with_tool(() => {
+    expect run_command("station.json").stdout.starts_with("melter line\n")
+  })
+}
+
+test "a station that can't be read ends with 2, and no plan" with scenarios {
+  with_tool(() => {
+    expect run_command("x")
+      == CommandResult { exit_code: 2, stderr: "pipefreeze: \"x\": no such file or folder\n" }
+    expect run_command("-", input: `{"weather": [], "points": [], "runs": []}`)
+      == CommandResult { exit_code: 2, stderr: "pipefreeze: the weather must begin at hour 0\n" }
+  })
+}

@@ -1,0 +1,120 @@
+// The station file: its records, and the checks that it has to pass.
+//
+// The ranges are far wider than any real station needs. They catch a slip of units, and keep the
+// physics finite.
+import json { Json }
+
+pub type Name = Text where is_one_line(it), "must be one line of printable text, and not blank"
+
+// Exact, so that "level" and "overlaps" never depend on rounding.
+pub type Metres = Decimal(3)
+pub type Height = Metres where -10_000 <= it <= 10_000
+pub type Length = Metres where 0.01 <= it <= 100_000
+
+type Bore = F64 where 2.0 <= it <= 2000.0
+type Thickness = F64 where 0.0 <= it <= 2000.0
+type Conductivity = F64 where 0.001 <= it <= 10.0
+type WaterTemperature = F64 where 0.0 <= it <= 100.0
+type AirTemperature = F64 where -100.0 <= it <= 60.0
+type WindSpeed = F64 where 0.0 <= it <= 150.0
+type Hour = F64 where it >= 0.0
+type Percent = Int where 1 <= it <= 100
+
+// Conductivity is in W/(m K), and heat capacity in J/(m³ K).
+pub table Material | conductivity: F64 | heat_capacity: F64 {
+  copper           | 390.0             | 3.4e6
+  steel            | 50.0              | 3.6e6
+  stainless        | 15.0              | 3.7e6
+  polyethylene     | 0.45              | 1.7e6
+}
+
+// A place where runs end or meet.
+pub data Point { name: Name, height_m: Height }
+
+// A pipe of one size, with one steady slope between two points.
+pub data Run {
+  name: Name,
+  from: Name,
+  to: Name,
+  length_m: Length,
+  bore_mm: Bore,
+  wall_mm: Thickness,
+  material: Material,
+  insulation_mm: Thickness,
+  insulation_w_per_m_k: Conductivity = 0.035,
+  water_c: WaterTemperature,
+}
+
+// Holds from its hour until the next entry's, and the last entry holds for good.
+pub data Weather { from_hour: Hour, air_c: AirTemperature, wind_m_per_s: WindSpeed }
+
+pub data Station {
+  ice_limit_percent: Percent = 25,
+  weather: List<Weather>,
+  points: List<Point>,
+  runs: List<Run>,
+}
+
+pub Station is Json
+
+pub data Invalid { message: Text }
+
+pub fn parse(source: [u8]) -> Station {
+  station = json.decode_strict<Station>(source, accepts_non_finite: false) catch e {
+    fail Invalid { message: "{e}" }
+  }
+
+  check_weather(station.weather)
+  check_unique("points", station.points.map(point => point.name))
+  check_unique("runs", station.runs.map(run => run.name))
+  if station.runs.is_empty() { fail Invalid { message: "there are no runs" } }
+  for run in station.runs { station.check_run(run) }
+  station
+}
+
+// The position of a point that the station names. `parse` has checked that there is one.
+pub fn Station.point_index(self, name: Str) -> Size {
+  @points.find_where(point => point.name == name) else panic("a station names only its own points")
+}
+
+pub fn Station.height(self, point: Str) -> Height { @points[@point_index(point)].height_m }
+
+fn is_one_line(text: Str) -> Bool {
+  not text.is_blank() and text.chars.all(c => c >= ' ' and not c.is_unsafe_to_print())
+}
+
+fn check_unique(kind: Str, names: [Text]) {
+  var seen = Set<Text>()
+  for name in names {
+    if seen.has(name) { fail Invalid { message: "two {kind} are named \"{name}\"" } }
+    seen.add(name)
+  }
+}
+
+fn check_weather(weather: [Weather]) {
+  if weather.is_empty() or weather[0].from_hour != 0.0 {
+    fail Invalid { message: "the weather must begin at hour 0" }
+  }
+
+  for at in 1..weather.size {
+    if weather[at].from_hour <= weather[at - 1].from_hour {
+      fail Invalid { message: "the weather's hours must rise from each entry to the next" }
+    }
+  }
+}
+
+fn Station.check_point(self, owner: Str, name: Str) {
+  if not @points.any(point => point.name == name) {
+    fail Invalid { message: "{owner}: there's no point named \"{name}\"" }
+  }
+}
+
+fn Station.check_run(self, run: Run) {
+  owner = "run \"{run.name}\""
+  @check_point(owner, run.from)
+  @check_point(owner, run.to)
+  if run.from == run.to { fail Invalid { message: "{owner}: it ends where it starts" } }
+  if (@height(run.to) - @height(run.from)).abs() > run.length_m {
+    fail Invalid { message: "{owner}: it's shorter than the height between its ends" }
+  }
+}

@@ -1,0 +1,44 @@
+const sample = """
+  \{
+    "weather": [
+      \{"from_hour": 0, "air_c": -30, "wind_m_per_s": 5},
+      \{"from_hour": 2.5, "air_c": -40, "wind_m_per_s": 15}
+    ],
+    "points": [\{"name": "tank", "height_m": 2.5}, \{"name": "galley", "height_m": 0}],
+    "runs": [\{
+      "name": "main", "from": "tank", "to": "galley", "length_m": 40, "bore_mm": 25,
+      "wall_mm": 3, "material": "steel", "insulation_mm": 30, "water_c": 5
+    }]
+  }
+  """
+
+// What `parse` says of the sample after one change to it.
+fn complaint(before: Str, after: Str) -> Text {
+  _ = parse(sample.replace(before, after)) catch e { return e.message }
+  "accepted"
+}
+
+test "a station is read, with its defaults" {
+  station = parse(sample)
+  expect station.ice_limit_percent == 25
+  expect station.runs[0].insulation_w_per_m_k == 0.035
+  expect station.height("tank") == 2.5
+}
+
+test "a value that's misspelled or out of range is refused, with its place" {
+  expect complaint("water_c", "water_f").contains("water_f")
+  expect complaint(`"water_c": 5`, `"water_c": -1`).contains("runs[0].water_c")
+  expect complaint(`"bore_mm": 25`, `"bore_mm": 0.025`).contains("runs[0].bore_mm")
+  expect complaint(`"main"`, `"ma\nin"`).contains("one line")
+  expect complaint(`"main"`, `" "`).contains("one line")
+}
+
+test complaint {
+  `"from_hour": 0`, `"from_hour": 1`   => "the weather must begin at hour 0"
+  `"from_hour": 2.5`, `"from_hour": 0` => "the weather's hours must rise from each entry to the next"
+  `"name": "galley"`, `"name": "tank"` => `two points are named "tank"`
+  `"to": "galley"`, `"to": "lab"`      => `run "main": there's no point named "lab"`
+  `"to": "galley"`, `"to": "tank"`     => `run "main": it ends where it starts`
+  `"length_m": 40`, `"length_m": 2`    => `run "main": it's shorter than the height between its ends`
+  `"length_m": 40`, `"length_m": 2.5`  => "accepted"
+}

@@ -1,0 +1,19 @@
+#!/bin/sh
+# Tries the built program, $PROGRAM, on the example and on bad input.
+set -eu
+examples=$(dirname "$0")/../examples
+
+# Runs a command, saves what it prints in the files out and err, and checks its exit code.
+expect_exit() {
+  expected=$1
+  shift
+  code=0
+  "$@" > out 2> err || code=$?
+  [ "$code" = "$expected" ] || { echo "$*: exit code $code, not $expected: $(cat err)"; exit 1; }
+}
+
+expect_exit 0 "$PROGRAM" - < "$examples/station.json"
+grep -q 'melter line' out
+
+expect_exit 2 "$PROGRAM" missing
+grep -q 'no such file or folder' err
