@@ -1,0 +1,94 @@
+// The heat balance of one metre of pipe. Everything here is in SI units, with temperatures in °C.
+//
+// Heat passes from the water, through the film at the wall, any ring of ice, the wall and the
+// insulation, to the air. The ice's inner face is at 0 °C, and the ring grows by whatever heat the
+// air takes that the water doesn't supply.
+import math { pi }
+import ./station { Run, Weather }
+
+const water_heat_capacity = 4.2e6        // J/(m³ K)
+const water_conductivity = 0.56          // W/(m K)
+const ice_conductivity = 2.2             // W/(m K)
+const freezing_heat = 917.0 * 334_000.0  // J for each m³ of ice
+const still_nusselt = 3.66
+
+// Air at about -25 °C.
+const air_conductivity = 0.0223  // W/(m K)
+const air_viscosity = 11.4e-6    // m²/s
+const radiation = 3.6            // W/(m² K), from a dull surface
+
+// A cross-section of pipe. Its heats and resistances are for one metre.
+pub type Section {
+  outer_diameter: F64,
+  heat_capacity: F64,     // of the water and the wall
+  heat_to_freeze: F64,    // the whole bore
+  cover_resistance: F64,  // of the wall and the insulation
+}
+
+pub fn Section.of_run(run: Run) -> Section {
+  bore = run.bore_mm / 1000.0
+  pipe = bore + 2.0 * run.wall_mm / 1000.0
+  outer_diameter = pipe + 2.0 * run.insulation_mm / 1000.0
+  Section {
+    outer_diameter,
+    heat_capacity: disc_area(bore) * water_heat_capacity
+      + (disc_area(pipe) - disc_area(bore)) * run.material.heat_capacity,
+    heat_to_freeze: disc_area(bore) * freezing_heat,
+    cover_resistance: ring_resistance(pipe / bore, run.material.conductivity)
+      + ring_resistance(outer_diameter / pipe, run.insulation_w_per_m_k),
+  }
+}
+
+fn disc_area(diameter: F64) -> F64 { pi * diameter * diameter / 4.0 }
+
+fn ring_resistance(diameter_ratio: F64, conductivity: F64) -> F64 {
+  diameter_ratio.ln() / (2.0 * pi * conductivity)
+}
+
+// In W/(m² K). The wind is taken to blow straight across the pipe, which is the worst case.
+fn surface_coefficient(diameter: F64, weather: Weather) -> F64 {
+  // Churchill and Bernstein's correlation, with air's Prandtl number worked in.
+  reynolds = weather.wind_m_per_s * diameter / air_viscosity
+  nusselt = 0.3 + 0.488 * reynolds.sqrt() * (1.0 + (reynolds / 282_000.0).pow(0.625)).pow(0.8)
+  in_wind = nusselt * air_conductivity / diameter
+
+  // Free convection from a surface at 0 °C, which overstates the loss from an insulated one.
+  in_calm = 1.32 * (weather.air_c.abs() / diameter).pow(0.25)
+  max(in_wind, in_calm) + radiation
+}
+
+// What a section's bore sees of the weather.
+pub data Exposure { air_c: F64, resistance: F64 }
+
+pub fn Section.exposure(self, weather: Weather) -> Exposure {
+  surface = 1.0 / (pi * @outer_diameter * surface_coefficient(@outer_diameter, weather))
+  Exposure { air_c: weather.air_c, resistance: @cover_resistance + surface }
+}
+
+// `ice` is the share of the bore's cross-section that has frozen.
+pub data Water { celsius: F64, ice: F64 = 0.0 }
+
+// The water some seconds later. The step is implicit, so it's stable however thin the pipe is.
+pub fn Section.step(self, water: Water, exposure: Exposure, seconds: F64) -> Water {
+  require water.ice < 1.0
+
+  // These are all in W/K.
+  inertia = @heat_capacity / seconds
+  film = pi * water_conductivity * still_nusselt
+  outward = 1.0 / (exposure.resistance + ice_resistance(water.ice))
+
+  // First suppose that the step ends with ice on the wall.
+  iced_celsius = inertia * water.celsius / (inertia + film)
+  freezing_watts = -outward * exposure.air_c - film * iced_celsius
+  ice = water.ice + freezing_watts * seconds / @heat_to_freeze
+  if ice > 0.0 { return Water { celsius: iced_celsius, ice } }
+
+  // It doesn't. Melting any ice that there was draws heat from the wall, as colder air would.
+  air_c = exposure.air_c - water.ice * @heat_to_freeze / (seconds * outward)
+  to_air = film * outward / (film + outward)
+  Water { celsius: (inertia * water.celsius + to_air * air_c) / (inertia + to_air) }
+}
+
+fn ice_resistance(ice: F64) -> F64 {
+  if ice == 0.0 { 0.0 } else { ring_resistance(1.0 / (1.0 - ice).sqrt(), ice_conductivity) }
+}

@@ -1,0 +1,74 @@
+import ./samples { gale, plain_run }
+
+fn sample_section() -> Section { Section.of_run(plain_run("a", "p", "q")) }
+
+test "a section's figures match a calculation by hand" {
+  section = sample_section()
+  expect section.heat_capacity.is_near(2061.7 + 777.5, 1.0)
+  expect section.heat_to_freeze.is_near(150_344.0, 10.0)
+  expect section.cover_resistance.is_near(4.996, 0.001)
+}
+
+test "the wind's effect is close to Hilpert's measurements" {
+  // For a Reynolds number from 4,000 to 40,000, he found Nu = 0.193 Re^0.618 Pr^(1/3).
+  for wind in [2.0, 5.0, 9.0] {
+    hilpert = 0.193 * (wind * 0.05 / 11.4e-6).pow(0.618) * 0.896 * 0.0223 / 0.05
+    found = surface_coefficient(0.05, Weather { ..gale, wind_m_per_s: wind }) - radiation
+    expect found.is_near(hilpert, 0.1 * hilpert)
+  }
+}
+
+test "calm air still takes heat" {
+  expect 10.0 < surface_coefficient(0.03, Weather { ..gale, wind_m_per_s: 0.0 }) < 13.0
+}
+
+test "water cools along the exponential curve" {
+  section = sample_section()
+  exposure = Exposure { air_c: -40.0, resistance: 5.0 }
+  var water = Water { celsius: 30.0 }
+  for _ in 0..360 { water = section.step(water, exposure, 10.0) }
+
+  time_constant = 2839.2 * (5.0 + 0.1553)
+  expect water.celsius.is_near(-40.0 + 70.0 * (-3600.0 / time_constant).exp(), 0.01)
+  expect water.ice == 0.0
+}
+
+test "freezing holds the water at 0 °C, and a thaw melts the ice again" {
+  section = sample_section()
+  var water = Water { celsius: 0.0 }
+  for _ in 0..360 {
+    water = section.step(water, Exposure { air_c: -40.0, resistance: 5.0 }, 10.0)
+  }
+
+  expect water.celsius == 0.0
+  expect water.ice.is_near(8.0 * 3600.0 / 150_344.0, 0.001)
+
+  for _ in 0..400 {
+    water = section.step(water, Exposure { air_c: 40.0, resistance: 5.0 }, 10.0)
+  }
+
+  expect water.ice == 0.0 and water.celsius > 0.0
+}
+
+type Degrees = Int where 0 <= it <= 100
+type Thousandths = Int where 0 <= it <= 999
+
+test "the heat that a step removes is the heat that the air takes" (
+  celsius: Degrees,
+  ice: Thousandths,
+  air: Degrees,
+  resistance: Thousandths,
+) {
+  section = sample_section()
+  exposure = Exposure { air_c: F64(air) - 80.0, resistance: 0.01 + F64(resistance) / 100.0 }
+  before = Water { celsius: F64(celsius), ice: F64(ice) / 1000.0 }
+  after = section.step(before, exposure, 10.0)
+  expect after.celsius >= 0.0 and after.ice >= 0.0
+
+  melting = (before.ice - after.ice) * section.heat_to_freeze
+  cooling = (before.celsius - after.celsius) * section.heat_capacity
+  wall_c = if after.ice > 0.0 { 0.0 } else { after.celsius - cooling / 10.0 / (pi * 0.56 * 3.66) }
+  ring = -(1.0 - before.ice).ln() / (4.0 * pi * 2.2)
+  to_air = 10.0 * (wall_c - exposure.air_c) / (exposure.resistance + ring)
+  expect (cooling - melting).is_near(to_air, 0.001)
+}
