@@ -2,14 +2,16 @@
 import server/scenarios { CommandResult, run_command }
 
 const example: [u8] = embed "../examples/station.json"
+const example_report: [u8] = embed "../examples/station.txt"
 
 fn with_tool(scene: fn()) {
   scenarios.run(main, autostart: false, files: [("station.json", example)], scene)
 }
 
-test "the example's runs are listed" with scenarios {
+test "the example's report" with scenarios {
   with_tool(() => {
-    expect run_command("station.json").stdout.starts_with("melter line\n")
+    expect run_command("station.json --hours 24")
+      == CommandResult { stdout: example_report.utf8_lossy() }
   })
 }
 

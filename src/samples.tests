@@ -1,5 +1,5 @@
 // Small stations for other modules' tests.
-import ./station { Run, Weather }
+import ./station { Point, Run, Station, Weather }
 
 // 50 m of insulated 25 mm steel pipe.
 pub fn plain_run(name: Str, from: Str, to: Str) -> Run {
@@ -17,3 +17,13 @@ pub fn plain_run(name: Str, from: Str, to: Str) -> Run {
 }
 
 pub const gale = Weather { from_hour: 0.0, air_c: -40.0, wind_m_per_s: 15.0 }
+
+// A level station in a gale, with the points that these runs name.
+pub fn station_of(runs: [Run]) -> Station {
+  var points = List<Point>()
+  for run in runs {
+    for name in [run.from, run.to] { points.push_unique(Point { name, height_m: 0 }) }
+  }
+
+  Station { weather: [gale], points, runs: copy runs }
+}

@@ -1,0 +1,43 @@
+// The text that the technician reads.
+import unicode
+import ./freezing { Fate }
+import ./heat { Water }
+import ./station { Station }
+
+// Hours and minutes since the fault.
+fn clock(minute: Int) -> Text { "{minute / 60}:{(minute % 60).zero_pad(2)}" }
+
+fn condition(water: Water) -> Text {
+  if water.ice == 0.0 { return "water at {water.celsius.to_fixed(1)} C" }
+  "{(water.ice * 100.0).ceil()}% ice"
+}
+
+fn indented_table(rows: [List<Text>], alignments: [unicode.Align]) -> Text {
+  unicode.format_table(rows, alignments).lines().map(line => "  {line}\n").join("")
+}
+
+// Lists the runs, with the first to block at the top.
+pub fn blockage_times(site: Station, fates: [Fate], hours: Int) -> Text {
+  order = List.filled_by(fates.size, run => run).sorted_by(run => match fates[run] {
+    :blocks(minute) => minute
+    :stays_open(_) => hours * 60
+  })
+
+  var rows: List<List<Text>> = [["Run", "Blocks at"]]
+  for run in order {
+    name = site.runs[run].name
+    rows.push(match fates[run] {
+      :blocks(minute) => [name, clock(minute)]
+      :stays_open(worst) => [name, "-", "{condition(worst)} at {clock(hours * 60)}"]
+    })
+  }
+
+  "Time to blockage ({site.ice_limit_percent}% ice), in hours:minutes after the fault\n"
+    + indented_table(rows, [:left, :right])
+}
+
+test clock {
+  0    => "0:00"
+  65   => "1:05"
+  4320 => "72:00"
+}
