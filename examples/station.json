@@ -27,11 +27,15 @@
     },
     {
       "name": "lab feed", "from": "lab tank", "to": "lab", "length_m": 30,
-      "bore_mm": 20, "wall_mm": 1, "material": "copper", "insulation_mm": 19, "water_c": 10
+      "bore_mm": 20, "wall_mm": 1, "material": "copper", "insulation_mm": 19, "water_c": 10,
+      "fittings": [{"name": "bare union", "at_m": 12, "length_m": 0.1}]
     },
     {
       "name": "garage down", "from": "garage tank", "to": "gully", "length_m": 25,
-      "bore_mm": 20, "wall_mm": 2.5, "material": "steel", "insulation_mm": 25, "water_c": 5
+      "bore_mm": 20, "wall_mm": 2.5, "material": "steel", "insulation_mm": 25, "water_c": 5,
+      "fittings": [
+        {"name": "gate valve", "at_m": 3, "length_m": 0.2, "insulation_mm": 15, "surface_ratio": 1.5}
+      ]
     },
     {
       "name": "garage up", "from": "gully", "to": "garage", "length_m": 20,

@@ -1,8 +1,8 @@
 Time to blockage (25% ice), in hours:minutes after the fault
-  Run          Blocks at
-  garage down       1:41
-  garage up         1:41
-  lab feed          1:45
-  galley feed       2:50
-  melter line       4:20
-  fire main            -  2% ice at 24:00
+  Run          Blocks at  Worst segment
+  lab feed          0:06  bare union at 12 m
+  garage down       0:49  gate valve at 3 m
+  garage up         1:41  pipe from 0 to 20 m
+  galley feed       2:50  pipe from 0 to 45 m
+  melter line       4:20  pipe from 0 to 120 m
+  fire main            -  pipe from 0 to 60 m: 2% ice at 24:00

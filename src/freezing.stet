@@ -1,23 +1,52 @@
 // Steps every run through the weather, as if nobody drained it, and finds when each one blocks.
 import ./heat { Exposure, Section, Water }
-import ./station { Run, Station, Weather }
+import ./station { Metres, Run, Station, Weather }
 
 const step_seconds = 10
 
+// Where a segment is on its run.
+pub data Span { from_m: Metres, to_m: Metres, fitting: Text? = none }
+
 // Times count from the fault.
 pub type Fate =
-  | blocks(minute: Int)       // the last whole minute at which the run is below the ice limit
-  | stays_open(worst: Water)  // its iciest, or else coldest, water when the look-ahead ends
+  // the last whole minute at which the run is below the ice limit
+  | blocks(minute: Int, span: Span)
+  | stays_open(worst: Water, span: Span)  // its worst segment when the look-ahead ends
 
-// A stretch of a run that has the same cross-section throughout.
-data Segment { section: Section, exposure: Exposure, water: Water }
+// A stretch of a run that has the same cross-section and the same water throughout.
+data Segment { span: Span, section: Section, exposure: Exposure, water: Water }
 
 data RunState { segments: List<Segment>, blocked_at: Int? = none }
 
+// Cuts a run into its fittings and the plain pipe between them, from its start to its end.
+fn stretches(run: Run) -> List<(Span, Section)> {
+  plain = Section.of_run(run)
+  var found = List<(Span, Section)>(), covered: Metres = 0
+  for fitting in run.fittings.sorted_by(fitting => fitting.at_m) {
+    if covered < fitting.at_m {
+      found.push((Span { from_m: covered, to_m: fitting.at_m }, plain))
+    }
+
+    covered = fitting.end_m()
+    span = Span { from_m: fitting.at_m, to_m: covered, fitting: fitting.name }
+    found.push((span, Section.of_fitting(run, fitting)))
+  }
+
+  if covered < run.length_m {
+    found.push((Span { from_m: covered, to_m: run.length_m }, plain))
+  }
+
+  found
+}
+
 fn RunState.new(run: Run, weather: Weather) -> RunState {
-  section = Section.of_run(run)
   water = Water { celsius: run.water_c }
-  RunState { segments: [Segment { section, exposure: section.exposure(weather), water }] }
+  var segments = List<Segment>()
+  for (span, section) in stretches(run) {
+    segments.push(Segment { span, section, exposure: section.exposure(weather), water })
+  }
+
+  RunState { segments }
 }
 
 fn RunState.expose(edit self, weather: Weather) {
@@ -30,14 +59,11 @@ fn RunState.step(edit self) {
   }
 }
 
-fn RunState.worst(self) -> Water {
+fn RunState.fate(self) -> Fate {
   worst = @segments.max_by(segment => (segment.water.ice, -segment.water.celsius))
     else panic("a run has a segment")
-  worst.water
-}
-
-fn RunState.fate(self) -> Fate {
-  if @blocked_at is some(minute) { :blocks(minute) } else { :stays_open(@worst()) }
+  if @blocked_at is some(minute) { return :blocks(minute, worst.span) }
+  :stays_open(worst.water, worst.span)
 }
 
 // Returns the fate of each of the station's runs.
@@ -56,7 +82,9 @@ pub fn forecast(site: Station, hours: Int) -> List<Fate> {
       run.step()
 
       // The limit was reached at some time in this step, so the step's start is the safe answer.
-      if run.worst().ice >= ice_limit { run.blocked_at = second / 60 }
+      if run.segments.any(segment => segment.water.ice >= ice_limit) {
+        run.blocked_at = second / 60
+      }
     }
   }
 

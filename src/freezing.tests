@@ -1,8 +1,9 @@
 import math { pi }
 import ./samples { gale, plain_run, station_of }
+import ./station { Fitting }
 
 fn blocking_minute(site: Station, run: Int = 0) -> Int {
-  :blocks(minute) = forecast(site, 48)[run] else panic("the run should block")
+  :blocks(minute, _) = forecast(site, 48)[run] else panic("the run should block")
   minute
 }
 
@@ -37,7 +38,7 @@ test "warm water takes the handbook's time to cool, and then the time to freeze"
 test "mild weather at 0 °C never makes ice" {
   var site = one_run()
   site.weather[0].air_c = 0.0
-  expect forecast(site, 48)[0] is :stays_open(worst) and worst.ice == 0.0
+  expect forecast(site, 48)[0] is :stays_open(worst, _) and worst.ice == 0.0
 }
 
 test "the clock starts when the cold arrives" {
@@ -50,6 +51,39 @@ test "a run that has blocked stays blocked through a thaw" {
   var site = one_run()
   site.weather.push(Weather { ..gale, from_hour: 3.0, air_c: 10.0 })
   expect blocking_minute(site) == blocking_minute(one_run())
+}
+
+test "a run blocks when and where its worst fitting does" {
+  var site = one_run(), bare = one_run()
+  bare.runs[0].insulation_mm = 0.0
+  site.runs[0].fittings = [
+    Fitting { name: "union", at_m: 49.8, length_m: 0.2 },
+    Fitting { name: "lagged tee", at_m: 0, length_m: 0.2, insulation_mm: 10.0 },
+  ]
+  expect forecast(site, 48)
+    == [Fate.blocks(blocking_minute(bare), Span { from_m: 49.8, to_m: 50, fitting: "union" })]
+}
+
+test "a fitting with twice the surface freezes in half the time" {
+  var site = one_run()
+  site.runs[0].fittings = [
+    Fitting { name: "valve", at_m: 5, length_m: 0.2, insulation_mm: 30.0, surface_ratio: 2.0 },
+  ]
+  expect (blocking_minute(site) - blocking_minute(one_run()) / 2).abs() <= 1
+}
+
+test "the stretches cover a run with no gap" {
+  fittings = [
+    Fitting { name: "b", at_m: 7, length_m: 1 },
+    Fitting { name: "a", at_m: 5, length_m: 2 },
+  ]
+  spans = stretches(Run { ..plain_run("a", "p", "q"), fittings }).map(((span, _)) => span)
+  expect spans == [
+    Span { from_m: 0, to_m: 5 },
+    Span { from_m: 5, to_m: 7, fitting: "a" },
+    Span { from_m: 7, to_m: 8, fitting: "b" },
+    Span { from_m: 8, to_m: 50 },
+  ]
 }
 
 type Change = Int where 0 <= it <= 30

@@ -4,7 +4,7 @@
 // insulation, to the air. The ice's inner face is at 0 °C, and the ring grows by whatever heat the
 // air takes that the water doesn't supply.
 import math { pi }
-import ./station { Run, Weather }
+import ./station { Fitting, Run, Weather }
 
 const water_heat_capacity = 4.2e6        // J/(m³ K)
 const water_conductivity = 0.56          // W/(m K)
@@ -23,6 +23,7 @@ pub type Section {
   heat_capacity: F64,     // of the water and the wall
   heat_to_freeze: F64,    // the whole bore
   cover_resistance: F64,  // of the wall and the insulation
+  surface_ratio: F64 = 1.0,
 }
 
 pub fn Section.of_run(run: Run) -> Section {
@@ -37,6 +38,12 @@ pub fn Section.of_run(run: Run) -> Section {
     cover_resistance: ring_resistance(pipe / bore, run.material.conductivity)
       + ring_resistance(outer_diameter / pipe, run.insulation_w_per_m_k),
   }
+}
+
+// The extra metal of a bulky fitting isn't counted as a store of heat, which errs on the safe side.
+pub fn Section.of_fitting(run: Run, fitting: Fitting) -> Section {
+  plain = Section.of_run(Run { ..run, insulation_mm: fitting.insulation_mm })
+  Section { ..plain, surface_ratio: fitting.surface_ratio }
 }
 
 fn disc_area(diameter: F64) -> F64 { pi * diameter * diameter / 4.0 }
@@ -62,7 +69,7 @@ pub data Exposure { air_c: F64, resistance: F64 }
 
 pub fn Section.exposure(self, weather: Weather) -> Exposure {
   surface = 1.0 / (pi * @outer_diameter * surface_coefficient(@outer_diameter, weather))
-  Exposure { air_c: weather.air_c, resistance: @cover_resistance + surface }
+  Exposure { air_c: weather.air_c, resistance: (@cover_resistance + surface) / @surface_ratio }
 }
 
 // `ice` is the share of the bore's cross-section that has frozen.

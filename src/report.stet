@@ -1,11 +1,18 @@
 // The text that the technician reads.
 import unicode
-import ./freezing { Fate }
+import ./freezing { Fate, Span }
 import ./heat { Water }
-import ./station { Station }
+import ./station { Metres, Station }
 
 // Hours and minutes since the fault.
 fn clock(minute: Int) -> Text { "{minute / 60}:{(minute % 60).zero_pad(2)}" }
+
+fn metres(distance: Metres) -> Text { distance.text().without_trailing_zeros() }
+
+fn place(span: Span) -> Text {
+  if span.fitting is some(name) { return "{name} at {metres(span.from_m)} m" }
+  "pipe from {metres(span.from_m)} to {metres(span.to_m)} m"
+}
 
 fn condition(water: Water) -> Text {
   if water.ice == 0.0 { return "water at {water.celsius.to_fixed(1)} C" }
@@ -19,16 +26,20 @@ fn indented_table(rows: [List<Text>], alignments: [unicode.Align]) -> Text {
 // Lists the runs, with the first to block at the top.
 pub fn blockage_times(site: Station, fates: [Fate], hours: Int) -> Text {
   order = List.filled_by(fates.size, run => run).sorted_by(run => match fates[run] {
-    :blocks(minute) => minute
-    :stays_open(_) => hours * 60
+    :blocks(minute, _) => minute
+    :stays_open(_, _) => hours * 60
   })
 
-  var rows: List<List<Text>> = [["Run", "Blocks at"]]
+  var rows: List<List<Text>> = [["Run", "Blocks at", "Worst segment"]]
   for run in order {
     name = site.runs[run].name
     rows.push(match fates[run] {
-      :blocks(minute) => [name, clock(minute)]
-      :stays_open(worst) => [name, "-", "{condition(worst)} at {clock(hours * 60)}"]
+      :blocks(minute, span) => [name, clock(minute), place(span)]
+      :stays_open(worst, span) => [
+        name,
+        "-",
+        "{place(span)}: {condition(worst)} at {clock(hours * 60)}",
+      ]
     })
   }
 

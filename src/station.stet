@@ -9,11 +9,13 @@ pub type Name = Text where is_one_line(it), "must be one line of printable text,
 // Exact, so that "level" and "overlaps" never depend on rounding.
 pub type Metres = Decimal(3)
 pub type Height = Metres where -10_000 <= it <= 10_000
+pub type Distance = Metres where 0 <= it <= 100_000
 pub type Length = Metres where 0.01 <= it <= 100_000
 
 type Bore = F64 where 2.0 <= it <= 2000.0
 type Thickness = F64 where 0.0 <= it <= 2000.0
 type Conductivity = F64 where 0.001 <= it <= 10.0
+type SurfaceRatio = F64 where 1.0 <= it <= 100.0
 type WaterTemperature = F64 where 0.0 <= it <= 100.0
 type AirTemperature = F64 where -100.0 <= it <= 60.0
 type WindSpeed = F64 where 0.0 <= it <= 150.0
@@ -31,6 +33,17 @@ pub table Material | conductivity: F64 | heat_capacity: F64 {
 // A place where runs end or meet.
 pub data Point { name: Name, height_m: Height }
 
+// A valve body, a flange or a gap in the insulation.
+pub data Fitting {
+  name: Name,
+  at_m: Distance,  // where it begins, from the start of its run
+  length_m: Length,
+  insulation_mm: Thickness = 0.0,
+  surface_ratio: SurfaceRatio = 1.0,  // its surface, as a multiple of the same length of pipe's
+}
+
+pub fn Fitting.end_m(self) -> Metres { @at_m + @length_m }
+
 // A pipe of one size, with one steady slope between two points.
 pub data Run {
   name: Name,
@@ -43,6 +56,7 @@ pub data Run {
   insulation_mm: Thickness,
   insulation_w_per_m_k: Conductivity = 0.035,
   water_c: WaterTemperature,
+  fittings: List<Fitting> = [],
 }
 
 // Holds from its hour until the next entry's, and the last entry holds for good.
@@ -116,5 +130,17 @@ fn Station.check_run(self, run: Run) {
   if run.from == run.to { fail Invalid { message: "{owner}: it ends where it starts" } }
   if (@height(run.to) - @height(run.from)).abs() > run.length_m {
     fail Invalid { message: "{owner}: it's shorter than the height between its ends" }
+  }
+
+  var covered: Metres = 0
+  for fitting in run.fittings.sorted_by(fitting => fitting.at_m) {
+    if fitting.at_m < covered {
+      fail Invalid { message: "{owner}: fitting \"{fitting.name}\" overlaps another" }
+    }
+
+    covered = fitting.end_m()
+    if covered > run.length_m {
+      fail Invalid { message: "{owner}: fitting \"{fitting.name}\" goes past its end" }
+    }
   }
 }

@@ -7,7 +7,11 @@ const sample = """
     "points": [\{"name": "tank", "height_m": 2.5}, \{"name": "galley", "height_m": 0}],
     "runs": [\{
       "name": "main", "from": "tank", "to": "galley", "length_m": 40, "bore_mm": 25,
-      "wall_mm": 3, "material": "steel", "insulation_mm": 30, "water_c": 5
+      "wall_mm": 3, "material": "steel", "insulation_mm": 30, "water_c": 5,
+      "fittings": [
+        \{"name": "flange", "at_m": 0.3, "length_m": 0.2},
+        \{"name": "tee", "at_m": 0.1, "length_m": 0.2}
+      ]
     }]
   }
   """
@@ -41,4 +45,12 @@ test complaint {
   `"to": "galley"`, `"to": "tank"`     => `run "main": it ends where it starts`
   `"length_m": 40`, `"length_m": 2`    => `run "main": it's shorter than the height between its ends`
   `"length_m": 40`, `"length_m": 2.5`  => "accepted"
+}
+
+test "fittings may touch, but not overlap or overhang" {
+  expect complaint(`"at_m": 0.3`, `"at_m": 39.8`) == "accepted"
+  expect complaint(`"at_m": 0.3`, `"at_m": 39.801`)
+    == `run "main": fitting "flange" goes past its end`
+  expect complaint(`"at_m": 0.3`, `"at_m": 0.299`)
+    == `run "main": fitting "flange" overlaps another`
 }
