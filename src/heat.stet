@@ -8,9 +8,9 @@ import ./station { Fitting, Run, Weather }
 
 const water_heat_capacity = 4.2e6        // J/(m³ K)
 const water_conductivity = 0.56          // W/(m K)
+const water_viscosity = 1.7e-6           // m²/s, near freezing
 const ice_conductivity = 2.2             // W/(m K)
 const freezing_heat = 917.0 * 334_000.0  // J for each m³ of ice
-const still_nusselt = 3.66
 
 // Air at about -25 °C.
 const air_conductivity = 0.0223  // W/(m K)
@@ -19,6 +19,7 @@ const radiation = 3.6            // W/(m² K), from a dull surface
 
 // A cross-section of pipe. Its heats and resistances are for one metre.
 pub type Section {
+  bore: F64,
   outer_diameter: F64,
   heat_capacity: F64,     // of the water and the wall
   heat_to_freeze: F64,    // the whole bore
@@ -31,6 +32,7 @@ pub fn Section.of_run(run: Run) -> Section {
   pipe = bore + 2.0 * run.wall_mm / 1000.0
   outer_diameter = pipe + 2.0 * run.insulation_mm / 1000.0
   Section {
+    bore,
     outer_diameter,
     heat_capacity: disc_area(bore) * water_heat_capacity
       + (disc_area(pipe) - disc_area(bore)) * run.material.heat_capacity,
@@ -75,17 +77,49 @@ pub fn Section.exposure(self, weather: Weather) -> Exposure {
 // `ice` is the share of the bore's cross-section that has frozen.
 pub data Water { celsius: F64, ice: F64 = 0.0 }
 
+// The water that enters a well-mixed length of pipe, and pushes as much out of its far end.
+pub data Inflow { cubic_metres_per_second: F64, celsius: F64, length: F64 }
+
+pub const still = Inflow { cubic_metres_per_second: 0.0, celsius: 0.0, length: 1.0 }
+
+// The Nusselt number of water near freezing: constant while it's still or laminar, Dittus and
+// Boelter's once it's turbulent, and a straight line between.
+fn film_nusselt(reynolds: F64) -> F64 {
+  laminar = 3.66
+  if reynolds <= 2300.0 { return laminar }
+  if reynolds >= 10_000.0 { return 0.05 * reynolds.pow(0.8) }
+  laminar + (79.24 - laminar) * (reynolds - 2300.0) / 7700.0
+}
+
+// The conductance from the water to the wall or the ice. Ice narrows the bore, which speeds the
+// flow.
+fn Section.film(self, ice: F64, inflow: Inflow) -> F64 {
+  open_bore = @bore * (1.0 - ice).sqrt()
+  reynolds = 4.0 * inflow.cubic_metres_per_second / (pi * open_bore * water_viscosity)
+  pi * water_conductivity * film_nusselt(reynolds)
+}
+
 // The water some seconds later. The step is implicit, so it's stable however thin the pipe is.
-pub fn Section.step(self, water: Water, exposure: Exposure, seconds: F64) -> Water {
+pub fn Section.step(
+  self,
+  water: Water,
+  exposure: Exposure,
+  seconds: F64,
+  inflow: Inflow = still,
+) -> Water {
   require water.ice < 1.0
 
   // These are all in W/K.
-  inertia = @heat_capacity / seconds
-  film = pi * water_conductivity * still_nusselt
+  stored = @heat_capacity / seconds
+  carried = inflow.cubic_metres_per_second * water_heat_capacity / inflow.length
+  film = @film(water.ice, inflow)
   outward = 1.0 / (exposure.resistance + ice_resistance(water.ice))
 
+  // What the stored and the arriving water would give up in cooling to 0 °C.
+  warmth_watts = stored * water.celsius + carried * inflow.celsius
+
   // First suppose that the step ends with ice on the wall.
-  iced_celsius = inertia * water.celsius / (inertia + film)
+  iced_celsius = warmth_watts / (stored + carried + film)
   freezing_watts = -outward * exposure.air_c - film * iced_celsius
   ice = water.ice + freezing_watts * seconds / @heat_to_freeze
   if ice > 0.0 { return Water { celsius: iced_celsius, ice } }
@@ -93,7 +127,7 @@ pub fn Section.step(self, water: Water, exposure: Exposure, seconds: F64) -> Wat
   // It doesn't. Melting any ice that there was draws heat from the wall, as colder air would.
   air_c = exposure.air_c - water.ice * @heat_to_freeze / (seconds * outward)
   to_air = film * outward / (film + outward)
-  Water { celsius: (inertia * water.celsius + to_air * air_c) / (inertia + to_air) }
+  Water { celsius: (warmth_watts + to_air * air_c) / (stored + carried + to_air) }
 }
 
 fn ice_resistance(ice: F64) -> F64 {

@@ -50,25 +50,48 @@ test "freezing holds the water at 0 °C, and a thaw melts the ice again" {
   expect water.ice == 0.0 and water.celsius > 0.0
 }
 
+test "the film has no jump between laminar and turbulent flow" {
+  expect film_nusselt(2300.1).is_near(film_nusselt(2299.9), 0.01)
+  expect film_nusselt(10_000.1).is_near(film_nusselt(9_999.9), 0.01)
+}
+
+test "a trickle lets ice grow on a bare wall while the water is above 0 °C, and a torrent doesn't" {
+  section = sample_section()
+  bare = Exposure { air_c: -40.0, resistance: 0.1 }
+  trickle = Inflow { cubic_metres_per_second: 2e-5, celsius: 4.0, length: 0.2 }
+  iced = section.step(Water { celsius: 4.0 }, bare, 10.0, trickle)
+  expect iced.ice > 0.0 and iced.celsius > 3.0
+
+  torrent = Inflow { ..trickle, cubic_metres_per_second: 1e-3 }
+  expect section.step(Water { celsius: 4.0 }, bare, 10.0, torrent).ice == 0.0
+}
+
 type Degrees = Int where 0 <= it <= 100
 type Thousandths = Int where 0 <= it <= 999
 
-test "the heat that a step removes is the heat that the air takes" (
+test "the air takes the heat of cooling, freezing and inflow, and no other" (
   celsius: Degrees,
   ice: Thousandths,
   air: Degrees,
   resistance: Thousandths,
+  arriving: Degrees,
+  millilitres_per_second: Thousandths,
 ) {
   section = sample_section()
   exposure = Exposure { air_c: F64(air) - 80.0, resistance: 0.01 + F64(resistance) / 100.0 }
+  rate = F64(millilitres_per_second) / 1e6
+  inflow = Inflow { cubic_metres_per_second: rate, celsius: F64(arriving), length: 2.0 }
   before = Water { celsius: F64(celsius), ice: F64(ice) / 1000.0 }
-  after = section.step(before, exposure, 10.0)
+  after = section.step(before, exposure, 10.0, inflow)
   expect after.celsius >= 0.0 and after.ice >= 0.0
 
   melting = (before.ice - after.ice) * section.heat_to_freeze
-  cooling = (before.celsius - after.celsius) * section.heat_capacity
-  wall_c = if after.ice > 0.0 { 0.0 } else { after.celsius - cooling / 10.0 / (pi * 0.56 * 3.66) }
+  from_water = (before.celsius - after.celsius) * section.heat_capacity
+    + 10.0 * rate * 4.2e6 * (inflow.celsius - after.celsius) / 2.0
+  wall_c = after.celsius - from_water / 10.0 / section.film(before.ice, inflow)
+  if after.ice > 0.0 { expect wall_c.is_near(0.0, 1e-6) }
+
   ring = -(1.0 - before.ice).ln() / (4.0 * pi * 2.2)
   to_air = 10.0 * (wall_c - exposure.air_c) / (exposure.resistance + ring)
-  expect (cooling - melting).is_near(to_air, 0.001)
+  expect (from_water - melting).is_near(to_air, 0.001)
 }
