@@ -3,6 +3,9 @@
 // The ranges are far wider than any real station needs. They catch a slip of units, and keep the
 // physics finite.
 import json { Json }
+import math { pi }
+
+const max_metres_per_second = 20.0
 
 pub type Name = Text where is_one_line(it), "must be one line of printable text, and not blank"
 
@@ -11,6 +14,10 @@ pub type Metres = Decimal(3)
 pub type Height = Metres where -10_000 <= it <= 10_000
 pub type Distance = Metres where 0 <= it <= 100_000
 pub type Length = Metres where 0.01 <= it <= 100_000
+
+pub type Minutes = Int where 0 <= it <= 1_000_000
+pub type Rate = Decimal(3)
+pub type LitresPerMinute = Rate where 0.001 <= it <= 1_000_000
 
 type Bore = F64 where 2.0 <= it <= 2000.0
 type Thickness = F64 where 0.0 <= it <= 2000.0
@@ -59,6 +66,20 @@ pub data Run {
   fittings: List<Fitting> = [],
 }
 
+pub fn Run.bore_area(self) -> F64 { pi * (@bore_mm / 2000.0).powi(2) }
+
+// Water that keeps moving after the fault, by gravity or by a pump on a battery. It passes along
+// each of its runs from `from` to `to`. With no supply, it goes round a closed loop.
+pub data Flow {
+  name: Name,
+  through: List<Name>,
+  litres_per_minute: LitresPerMinute,
+  supply_c: WaterTemperature?,
+  stops_after_minutes: Minutes,  // It has no default, since "never" would be an unsafe guess.
+}
+
+pub fn Flow.cubic_metres_per_second(self) -> F64 { F64(@litres_per_minute) / 60_000.0 }
+
 // Holds from its hour until the next entry's, and the last entry holds for good.
 pub data Weather { from_hour: Hour, air_c: AirTemperature, wind_m_per_s: WindSpeed }
 
@@ -67,6 +88,7 @@ pub data Station {
   weather: List<Weather>,
   points: List<Point>,
   runs: List<Run>,
+  flows: List<Flow> = [],
 }
 
 pub Station is Json
@@ -83,12 +105,18 @@ pub fn parse(source: [u8]) -> Station {
   check_unique("runs", station.runs.map(run => run.name))
   if station.runs.is_empty() { fail Invalid { message: "there are no runs" } }
   for run in station.runs { station.check_run(run) }
+  check_unique("flows", station.flows.map(flow => flow.name))
+  for flow in station.flows { station.check_flow(flow) }
   station
 }
 
 // The position of a point that the station names. `parse` has checked that there is one.
 pub fn Station.point_index(self, name: Str) -> Size {
   @points.find_where(point => point.name == name) else panic("a station names only its own points")
+}
+
+pub fn Station.run_index(self, name: Str) -> Size {
+  @runs.find_where(run => run.name == name) else panic("a station names only its own runs")
 }
 
 pub fn Station.height(self, point: Str) -> Height { @points[@point_index(point)].height_m }
@@ -142,5 +170,34 @@ fn Station.check_run(self, run: Run) {
     if covered > run.length_m {
       fail Invalid { message: "{owner}: fitting \"{fitting.name}\" goes past its end" }
     }
+  }
+}
+
+fn Station.check_flow(self, flow: Flow) {
+  owner = "flow \"{flow.name}\""
+  first = flow.through.first() else fail Invalid { message: "{owner}: it goes through no runs" }
+  var reached: Text? = none
+  for name in flow.through {
+    run = @runs.first_where(run => run.name == name)
+      else fail Invalid { message: "{owner}: there's no run named \"{name}\"" }
+    if flow.through.count(other => other == name) > 1 {
+      fail Invalid { message: "{owner}: it goes through \"{name}\" twice" }
+    }
+
+    if reached is some(point) and point != run.from {
+      fail Invalid { message: "{owner}: run \"{name}\" doesn't start at \"{point}\"" }
+    }
+
+    if flow.cubic_metres_per_second() > max_metres_per_second * run.bore_area() {
+      fail Invalid {
+        message: "{owner}: it would go over {max_metres_per_second} m/s in \"{name}\"",
+      }
+    }
+
+    reached = run.to
+  }
+
+  if flow.supply_c is none and reached != @runs[@run_index(first)].from {
+    fail Invalid { message: "{owner}: it needs supply_c, since it isn't a closed loop" }
   }
 }

@@ -12,6 +12,16 @@ const sample = """
         \{"name": "flange", "at_m": 0.3, "length_m": 0.2},
         \{"name": "tee", "at_m": 0.1, "length_m": 0.2}
       ]
+    }, \{
+      "name": "back", "from": "galley", "to": "tank", "length_m": 41, "bore_mm": 20,
+      "wall_mm": 1, "material": "copper", "insulation_mm": 30, "water_c": 4
+    }, \{
+      "name": "spare", "from": "galley", "to": "tank", "length_m": 41, "bore_mm": 20,
+      "wall_mm": 1, "material": "copper", "insulation_mm": 30, "water_c": 4
+    }],
+    "flows": [\{
+      "name": "loop", "through": ["main", "back"], "litres_per_minute": 8,
+      "stops_after_minutes": 60
     }]
   }
   """
@@ -53,4 +63,16 @@ test "fittings may touch, but not overlap or overhang" {
     == `run "main": fitting "flange" goes past its end`
   expect complaint(`"at_m": 0.3`, `"at_m": 0.299`)
     == `run "main": fitting "flange" overlaps another`
+}
+
+test "a flow has to follow its runs, from a supply or round a loop" {
+  path = `["main", "back"]`
+  expect complaint(path, `["main"], "supply_c": 4`) == "accepted"
+  expect complaint(path, `[]`) == `flow "loop": it goes through no runs`
+  expect complaint(path, `["mian"]`) == `flow "loop": there's no run named "mian"`
+  expect complaint(path, `["main", "back", "main"]`) == `flow "loop": it goes through "main" twice`
+  expect complaint(path, `["back", "spare"]`) == `flow "loop": run "spare" doesn't start at "tank"`
+  expect complaint(path, `["main"]`)
+    == `flow "loop": it needs supply_c, since it isn't a closed loop`
+  expect complaint(`minute": 8`, `minute": 400`) == `flow "loop": it would go over 20 m/s in "back"`
 }
