@@ -45,5 +45,11 @@
       "name": "fire main", "from": "fire tank", "to": "hydrant", "length_m": 60,
       "bore_mm": 150, "wall_mm": 5, "material": "steel", "insulation_mm": 100, "water_c": 10
     }
+  ],
+  "flows": [
+    {
+      "name": "transfer pump", "through": ["melter line", "galley feed"],
+      "litres_per_minute": 12, "supply_c": 8, "stops_after_minutes": 120
+    }
   ]
 }

@@ -1,9 +1,9 @@
 import math { pi }
 import ./samples { gale, plain_run, station_of }
-import ./station { Fitting }
+import ./station { Fitting, Flow, LitresPerMinute, Name }
 
 fn blocking_minute(site: Station, run: Int = 0) -> Int {
-  :blocks(minute, _) = forecast(site, 48)[run] else panic("the run should block")
+  :blocks(minute, _) = forecast(site, 48).fates[run] else panic("the run should block")
   minute
 }
 
@@ -38,7 +38,7 @@ test "warm water takes the handbook's time to cool, and then the time to freeze"
 test "mild weather at 0 °C never makes ice" {
   var site = one_run()
   site.weather[0].air_c = 0.0
-  expect forecast(site, 48)[0] is :stays_open(worst, _) and worst.ice == 0.0
+  expect forecast(site, 48).fates[0] is :stays_open(worst, _) and worst.ice == 0.0
 }
 
 test "the clock starts when the cold arrives" {
@@ -60,7 +60,7 @@ test "a run blocks when and where its worst fitting does" {
     Fitting { name: "union", at_m: 49.8, length_m: 0.2 },
     Fitting { name: "lagged tee", at_m: 0, length_m: 0.2, insulation_mm: 10.0 },
   ]
-  expect forecast(site, 48)
+  expect forecast(site, 48).fates
     == [Fate.blocks(blocking_minute(bare), Span { from_m: 49.8, to_m: 50, fitting: "union" })]
 }
 
@@ -98,4 +98,65 @@ test "colder air, more wind or cooler water never buys time" (
   site.weather[0].wind_m_per_s += F64(windier)
   site.runs[0].water_c -= F64(cooler) / 3.0
   expect blocking_minute(site) <= blocking_minute(one_run())
+}
+
+fn flow(through: [Name], litres_per_minute: LitresPerMinute, supply_c: F64?) -> Flow {
+  name = through.join("+")
+  Flow { name, through: copy through, litres_per_minute, supply_c, stops_after_minutes: 100_000 }
+}
+
+fn coldest_celsius(site: Station, run: Int) -> F64 {
+  :stays_open(worst, _) = forecast(site, 6).fates[run] else panic("the run should stay open")
+  worst.celsius
+}
+
+// Steady laminar flow in the plain run, which loses heat through 5.06 + 0.155 K m/W.
+fn exact_outlet(inlet_c: F64, metres: F64, litres_per_minute: F64) -> F64 {
+  -40.0 + (inlet_c + 40.0) * (-metres / (5.215 * 70.0 * litres_per_minute)).exp()
+}
+
+test "steady flow cools along the exact curve, through runs listed in any order" {
+  var site = station_of([plain_run("b", "q", "r"), plain_run("a", "p", "q")])
+  site.flows = [flow(["a", "b"], 2, 12.0)]
+  expect coldest_celsius(site, 1).is_near(exact_outlet(12.0, 50.0, 2.0), 0.02)
+  expect coldest_celsius(site, 0).is_near(exact_outlet(12.0, 100.0, 2.0), 0.02)
+  expect forecast(site, 6).fates[0] is :stays_open(_, span)
+    and span == Span { from_m: 49, to_m: 50 }
+}
+
+test "flows that join are mixed by their rates" {
+  var site =
+    station_of([plain_run("a", "p", "j"), plain_run("b", "q", "j"), plain_run("c", "j", "r")])
+  site.flows = [flow(["a", "c"], 1, 30.0), flow(["b", "c"], 3, 6.0)]
+  mixed = (exact_outlet(30.0, 50.0, 1.0) + 3.0 * exact_outlet(6.0, 50.0, 3.0)) / 4.0
+  expect coldest_celsius(site, 2).is_near(exact_outlet(mixed, 50.0, 4.0), 0.05)
+}
+
+test "a loop with no supply gains no time, however fast it goes round" {
+  var site = station_of([plain_run("out", "p", "q"), plain_run("back", "q", "p")])
+  for edit run in site.runs { run.length_m = 5 }
+  site.flows = [flow(["out", "back"], each(1, 20, 200), none)]
+  expect -2 <= blocking_minute(site) - blocking_minute(one_run()) <= 0
+}
+
+test "a flow holds off the ice until it stops" {
+  var site = one_run()
+  site.flows = [Flow { ..flow(["a"], 200, 10.0), stops_after_minutes: 300 }]
+  expect (blocking_minute(site) - 300 - blocking_minute(one_run())).abs() <= 1
+  expect forecast(site, 48).still_from == [300]
+}
+
+test "a flow that stops at the fault changes nothing" {
+  var site = one_run()
+  site.flows = [Flow { ..flow(["a"], 200, 90.0), stops_after_minutes: 0 }]
+  expect blocking_minute(site) == blocking_minute(one_run())
+}
+
+test "a blockage stops its flow, so the runs upstream freeze too" {
+  var site =
+    station_of([plain_run("a", "p", "q"), Run { ..plain_run("b", "q", "r"), insulation_mm: 0.0 }])
+  site.flows = [flow(["a", "b"], 2, 10.0)]
+  first = blocking_minute(site, 1)
+  expect forecast(site, 48).still_from == [first + 1]
+  expect first < blocking_minute(site, 0) <= first + 1 + blocking_minute(one_run())
 }

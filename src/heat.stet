@@ -80,8 +80,6 @@ pub data Water { celsius: F64, ice: F64 = 0.0 }
 // The water that enters a well-mixed length of pipe, and pushes as much out of its far end.
 pub data Inflow { cubic_metres_per_second: F64, celsius: F64, length: F64 }
 
-pub const still = Inflow { cubic_metres_per_second: 0.0, celsius: 0.0, length: 1.0 }
-
 // The Nusselt number of water near freezing: constant while it's still or laminar, Dittus and
 // Boelter's once it's turbulent, and a straight line between.
 fn film_nusselt(reynolds: F64) -> F64 {
@@ -100,13 +98,7 @@ fn Section.film(self, ice: F64, inflow: Inflow) -> F64 {
 }
 
 // The water some seconds later. The step is implicit, so it's stable however thin the pipe is.
-pub fn Section.step(
-  self,
-  water: Water,
-  exposure: Exposure,
-  seconds: F64,
-  inflow: Inflow = still,
-) -> Water {
+pub fn Section.step(self, water: Water, exposure: Exposure, seconds: F64, inflow: Inflow) -> Water {
   require water.ice < 1.0
 
   // These are all in W/K.

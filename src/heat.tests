@@ -1,5 +1,7 @@
 import ./samples { gale, plain_run }
 
+const still = Inflow { cubic_metres_per_second: 0.0, celsius: 0.0, length: 1.0 }
+
 fn sample_section() -> Section { Section.of_run(plain_run("a", "p", "q")) }
 
 test "a section's figures match a calculation by hand" {
@@ -26,7 +28,7 @@ test "water cools along the exponential curve" {
   section = sample_section()
   exposure = Exposure { air_c: -40.0, resistance: 5.0 }
   var water = Water { celsius: 30.0 }
-  for _ in 0..360 { water = section.step(water, exposure, 10.0) }
+  for _ in 0..360 { water = section.step(water, exposure, 10.0, still) }
 
   time_constant = 2839.2 * (5.0 + 0.1553)
   expect water.celsius.is_near(-40.0 + 70.0 * (-3600.0 / time_constant).exp(), 0.01)
@@ -37,14 +39,14 @@ test "freezing holds the water at 0 °C, and a thaw melts the ice again" {
   section = sample_section()
   var water = Water { celsius: 0.0 }
   for _ in 0..360 {
-    water = section.step(water, Exposure { air_c: -40.0, resistance: 5.0 }, 10.0)
+    water = section.step(water, Exposure { air_c: -40.0, resistance: 5.0 }, 10.0, still)
   }
 
   expect water.celsius == 0.0
   expect water.ice.is_near(8.0 * 3600.0 / 150_344.0, 0.001)
 
   for _ in 0..400 {
-    water = section.step(water, Exposure { air_c: 40.0, resistance: 5.0 }, 10.0)
+    water = section.step(water, Exposure { air_c: 40.0, resistance: 5.0 }, 10.0, still)
   }
 
   expect water.ice == 0.0 and water.celsius > 0.0
