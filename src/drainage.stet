@@ -1,0 +1,119 @@
+// Which pipes a valve drains, and until when.
+import ./station { Height }
+
+// `from` and `to` are points. The pipe may be blocked from the minute `deadline` on.
+pub data Pipe { from: Size, to: Size, deadline: Int }
+
+pub data Network { heights: List<Height>, pipes: List<Pipe> }
+  where every pipe in pipes { pipe.from < heights.size and pipe.to < heights.size }
+
+// A pipe taken from one end to the other.
+pub data Leg { pipe: Size, from: Size, to: Size }
+
+// The leg follows a real pipe, doesn't go down, and isn't blocked before `until`.
+pub spec fn is_open_climb(network: Network, leg: Leg, until: Int) -> Bool {
+  pipe = network.pipes.get(leg.pipe) else return false
+  ((leg.from == pipe.from and leg.to == pipe.to) or (leg.from == pipe.to and leg.to == pipe.from))
+    and network.heights[leg.from] <= network.heights[leg.to]
+    and until <= pipe.deadline
+}
+
+// The legs lead from the valve to `end` with no gap, so water there can run down to the valve.
+pub spec fn is_way_up(network: Network, valve: Int, legs: [Leg], end: Int, until: Int) -> Bool {
+  (every leg in legs { is_open_climb(network, leg, until) })
+    and (every at in 1..legs.size { legs[at - 1].to == legs[at].from })
+    and if legs.size == 0 {
+      end == valve
+    } else {
+      legs[0].from == valve and legs[legs.size - 1].to == end
+    }
+}
+
+// Until that minute, the pipe is at the top of an open way up from the valve, and is above it.
+pub spec fn drains(network: Network, valve: Int, pipe: Int, until: Int) -> Bool {
+  any legs: List<Leg>, top: Leg {
+    top.pipe == pipe
+      and is_way_up(network, valve, legs, top.from, until)
+      and is_open_climb(network, top, until)
+      and 0 <= valve < network.heights.size
+      and network.heights[valve] < network.heights[top.to]
+  }
+}
+
+// Each pipe from its lower end, and a level one from both.
+fn Network.climbs(self) -> List<Leg> {
+  claim every leg in result {
+    leg.pipe < @pipes.size and is_open_climb(self, leg, @pipes[leg.pipe].deadline)
+  }
+
+  var legs = List<Leg>()
+  for index, pipe in @pipes {
+    if @heights[pipe.from] <= @heights[pipe.to] {
+      legs.push(Leg { pipe: index, from: pipe.from, to: pipe.to })
+    }
+
+    if @heights[pipe.to] <= @heights[pipe.from] {
+      legs.push(Leg { pipe: index, from: pipe.to, to: pipe.from })
+    }
+  }
+
+  legs
+}
+
+data Way { legs: List<Leg>, open_until: Int }
+
+// For each point, the way up to it from the valve that stays open longest.
+fn Network.ways_up(self, valve: Size) -> List<Way?> {
+  require valve < @heights.size
+  claim result.size == @heights.size
+  claim every point, found in result {
+    if found is some(way) { is_way_up(self, valve, way.legs, point, way.open_until) }
+  }
+
+  claim every point, found in result { found is none or @heights[valve] <= @heights[point] }
+
+  climbs = @climbs()
+  var ways: List<Way?> = List.filled(@heights.size, none), has_changed = true
+  ways[valve] = Way { legs: [], open_until: Int.max_value() }
+  while has_changed {
+    has_changed = false
+    for leg in climbs {
+      below = ways[leg.from] else continue
+      open_until = min(below.open_until, @pipes[leg.pipe].deadline)
+      if ways[leg.to] is some(known) and known.open_until >= open_until { continue }
+      ways[leg.to] = Way { legs: below.legs + [leg], open_until }
+      has_changed = true
+    }
+  }
+
+  ways
+}
+
+// For each pipe that a valve at this point drains, the minute before which it has to finish: the
+// pipe's own deadline, or an earlier one of a pipe that its water has to pass through.
+pub fn Network.cutoffs(self, valve: Size) -> List<Int?> {
+  require valve < @heights.size
+  claim result.size == @pipes.size
+  claim every pipe, found in result {
+    if found is some(cutoff) { drains(self, valve, pipe, cutoff) }
+  }
+
+  // Whatever the way, no cutoff is past the pipe's deadline, and no part of it is below the valve.
+  claim every index, pipe in @pipes {
+    if result[index] is some(cutoff) {
+      cutoff <= pipe.deadline and @heights[valve] <= min(@heights[pipe.from], @heights[pipe.to])
+    }
+  }
+
+  ways = @ways_up(valve)
+  var cutoffs: List<Int?> = List.filled(@pipes.size, none)
+  for leg in @climbs() {
+    way = ways[leg.from] else continue
+    if @heights[leg.to] <= @heights[valve] { continue }
+    cutoff = min(way.open_until, @pipes[leg.pipe].deadline)
+    if cutoffs[leg.pipe] is some(known) and known >= cutoff { continue }
+    cutoffs[leg.pipe] = cutoff
+  }
+
+  cutoffs
+}

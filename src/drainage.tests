@@ -1,0 +1,69 @@
+// Points at these heights, each joined to the next by a pipe with the deadline 100.
+fn line(heights: [Height]) -> Network {
+  pipes = List.filled_by(heights.size - 1, at => Pipe { from: at, to: at + 1, deadline: 100 })
+  Network { heights: copy heights, pipes }
+}
+
+fn drained(heights: [Height], valve: Size) -> List<Bool> {
+  line(heights).cutoffs(valve).map(cutoff => cutoff is not none)
+}
+
+test "a valve drains what's uphill on both sides, and nothing below it" {
+  expect drained([3, 2, 0, 1], 2) == [true, true, true]
+  expect drained([3, 2, 0, 1], 1) == [true, false, false]
+}
+
+test "pipe beyond a hump or a dip isn't drained, though it's higher than the valve" {
+  expect drained([0, 2, 1, 5, 6], 0) == [true, false, false, false]
+}
+
+test "level pipe drains if it's above the valve, and passes water on if it's not" {
+  expect drained([0, 0, 1, 1], 0) == [false, true, true]
+}
+
+test "a pipe that blocks early cuts off those above it" {
+  var pipes = line([0, 1, 2, 3]).pipes
+  pipes[1].deadline = 7
+  expect Network { heights: [0, 1, 2, 3], pipes }.cutoffs(0) == [100, 7, 7]
+}
+
+type Small = Int where 0 <= it <= 4
+
+fn small_network(heights: [Small; 5], pipes: [(Small, Small, Small)]) -> Network {
+  Network {
+    heights: List.filled_by(5, at => Height(heights[at])),
+    pipes: pipes.map(((from, to, deadline)) => Pipe { from, to, deadline }),
+  }
+}
+
+// Lets a drop of water run down from a point by every open pipe, to see if it reaches the valve.
+fn trickles(network: Network, start: Int, valve: Int, minute: Int) -> Bool {
+  var wet = Set.of([start])
+  for _ in network.heights {
+    for pipe in network.pipes.filter(pipe => minute < pipe.deadline) {
+      for (from, to) in [(pipe.from, pipe.to), (pipe.to, pipe.from)] {
+        if wet.has(from) and network.heights[to] <= network.heights[from] { wet.add(to) }
+      }
+    }
+  }
+
+  wet.has(valve)
+}
+
+test "a pipe drains just when water from both its ends trickles down to the valve" (
+  heights: [Small; 5],
+  pipes: List<(Small, Small, Small)>,
+  valve: Small,
+) {
+  network = small_network(heights, pipes)
+  cutoffs = network.cutoffs(valve)
+  for index, pipe in network.pipes {
+    for minute in -1..5 {
+      expected = minute < pipe.deadline
+        and max(heights[pipe.from], heights[pipe.to]) > heights[valve]
+        and trickles(network, pipe.from, valve, minute)
+        and trickles(network, pipe.to, valve, minute)
+      expect (cutoffs[index] is some(cutoff) and minute < cutoff) == expected
+    }
+  }
+}
