@@ -117,3 +117,41 @@ pub fn Network.cutoffs(self, valve: Size) -> List<Int?> {
 
   cutoffs
 }
+
+// For each point that's connected to the valve, the level that its water can fall to: the highest
+// hump on the lowest way there.
+fn Network.spill_levels(self, valve: Size) -> List<Height?> {
+  var levels: List<Height?> = List.filled(@heights.size, none), has_changed = true
+  levels[valve] = @heights[valve]
+  while has_changed {
+    has_changed = false
+    for pipe in @pipes {
+      for (from, to) in [(pipe.from, pipe.to), (pipe.to, pipe.from)] {
+        level = max(levels[from] else continue, @heights[to])
+        if levels[to] is some(known) and known <= level { continue }
+        levels[to] = level
+        has_changed = true
+      }
+    }
+  }
+
+  levels
+}
+
+// For each pipe that's connected to the valve, the share of its water that would come out there.
+// A pipe beyond a hump isn't drained, but it may still spill over the hump and make the job longer.
+pub fn Network.spilled_shares(self, valve: Size) -> List<F64?> {
+  levels = @spill_levels(valve)
+  @pipes.map(pipe => {
+    level = min(try levels[pipe.from], try levels[pipe.to])
+    bottom = min(@heights[pipe.from], @heights[pipe.to])
+    top = max(@heights[pipe.from], @heights[pipe.to])
+    if top > level {
+      F64(top - level) / F64(top - bottom)
+    } else if bottom == level and top > @heights[valve] {
+      1.0
+    } else {
+      0.0
+    }
+  })
+}

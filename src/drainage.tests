@@ -27,6 +27,17 @@ test "a pipe that blocks early cuts off those above it" {
   expect Network { heights: [0, 1, 2, 3], pipes }.cutoffs(0) == [100, 7, 7]
 }
 
+test "water above a hump spills over it, and water below stays" {
+  expect line([0, 2, 1, 5, 6]).spilled_shares(0) == [1.0, 0.0, 0.75, 1.0]
+  expect line([0, 0, 1, 1]).spilled_shares(0) == [0.0, 1.0, 1.0]
+  expect line([0, 1, 2]).spilled_shares(1) == [0.0, 1.0]
+}
+
+test "a pipe that isn't connected has no share" {
+  network = Network { heights: [0, 1, 2], pipes: [Pipe { from: 1, to: 2, deadline: 9 }] }
+  expect network.spilled_shares(0) == [none]
+}
+
 type Small = Int where 0 <= it <= 4
 
 fn small_network(heights: [Small; 5], pipes: [(Small, Small, Small)]) -> Network {
@@ -65,5 +76,18 @@ test "a pipe drains just when water from both its ends trickles down to the valv
         and trickles(network, pipe.to, valve, minute)
       expect (cutoffs[index] is some(cutoff) and minute < cutoff) == expected
     }
+  }
+}
+
+test "all the water of a drained pipe is counted" (
+  heights: [Small; 5],
+  pipes: List<(Small, Small, Small)>,
+  valve: Small,
+) {
+  network = small_network(heights, pipes)
+  shares = network.spilled_shares(valve)
+  for index, cutoff in network.cutoffs(valve) {
+    if cutoff is not none { expect shares[index] == 1.0 }
+    if shares[index] is some(share) { expect 0.0 <= share <= 1.0 }
   }
 }
