@@ -51,5 +51,19 @@
       "name": "transfer pump", "through": ["melter line", "galley feed"],
       "litres_per_minute": 12, "supply_c": 8, "stops_after_minutes": 120
     }
-  ]
+  ],
+  "valves": [
+    {"name": "road drain", "at": "road crossing", "work_minutes": 10, "litres_per_minute": 8},
+    {"name": "lab drain", "at": "lab", "work_minutes": 2, "litres_per_minute": 5},
+    {"name": "gully drain", "at": "gully", "work_minutes": 12, "litres_per_minute": 4},
+    {"name": "hydrant drain", "at": "hydrant", "work_minutes": 5, "litres_per_minute": 60}
+  ],
+  "walks": [
+    {"from": "galley", "to": "road crossing", "minutes": 3},
+    {"from": "galley", "to": "lab", "minutes": 6},
+    {"from": "galley", "to": "garage", "minutes": 5},
+    {"from": "garage", "to": "gully", "minutes": 4},
+    {"from": "road crossing", "to": "hydrant", "minutes": 4}
+  ],
+  "technician": {"at": "galley", "ready_after_minutes": 10}
 }

@@ -16,8 +16,17 @@ pub type Fate =
   | stays_open(worst: Water, span: Span)  // its worst segment when the look-ahead ends
 
 pub data Outlook {
+  last_minute: Int,       // of the look-ahead
   fates: List<Fate>,      // for each of the station's runs
   still_from: List<Int>,  // for each of its flows, the first whole minute at which it has stopped
+}
+
+// The minute before which a run has to be drained. Nothing is known past the look-ahead.
+pub fn Outlook.deadline(self, run: Int) -> Int {
+  match @fates[run] {
+    :blocks(minute, _) => minute
+    :stays_open(_, _) => @last_minute
+  }
 }
 
 // A length of a run that has the same cross-section and the same water throughout.
@@ -190,6 +199,7 @@ pub fn forecast(site: Station, hours: Int) -> Outlook {
   }
 
   Outlook {
+    last_minute: hours * 60,
     fates: runs.map(run => run.fate()),
     still_from: stop_seconds.map(stop => stop.ceil_div(60)),
   }

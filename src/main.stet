@@ -24,7 +24,7 @@ fn main() -> u8 {
   options = cli.read<Options>("pipefreeze") catch e { return cli.report(e) }
   source = io.reader_or_stdin(options.file.path()).read_all() catch e { return complain(2, "{e}") }
   site = station.parse(source) catch e { return complain(2, e.message) }
-  text = report.blockage_times(site, freezing.forecast(site, options.hours).fates, options.hours)
+  text = report.blockage_times(site, freezing.forecast(site, options.hours))
   io.write_stdout(text) catch e { return complain(3, "the report is incomplete: {e}") }
 
   0

@@ -19,7 +19,7 @@ test "a station that can't be read ends with 2, and no plan" with scenarios {
   with_tool(() => {
     expect run_command("x")
       == CommandResult { exit_code: 2, stderr: "pipefreeze: \"x\": no such file or folder\n" }
-    expect run_command("-", input: `{"weather": [], "points": [], "runs": []}`)
+    expect run_command("-", input: example.utf8_lossy().replace(`"from_hour": 0`, `"from_hour": 1`))
       == CommandResult { exit_code: 2, stderr: "pipefreeze: the weather must begin at hour 0\n" }
   })
 }

@@ -1,6 +1,6 @@
 // The text that the technician reads.
 import unicode
-import ./freezing { Fate, Span }
+import ./freezing { Outlook, Span }
 import ./heat { Water }
 import ./station { Metres, Station }
 
@@ -24,21 +24,17 @@ fn indented_table(rows: [List<Text>], alignments: [unicode.Align]) -> Text {
 }
 
 // Lists the runs, with the first to block at the top.
-pub fn blockage_times(site: Station, fates: [Fate], hours: Int) -> Text {
-  order = List.filled_by(fates.size, run => run).sorted_by(run => match fates[run] {
-    :blocks(minute, _) => minute
-    :stays_open(_, _) => hours * 60
-  })
-
+pub fn blockage_times(site: Station, outlook: Outlook) -> Text {
+  order = List.filled_by(site.runs.size, run => run).sorted_by(run => outlook.deadline(run))
   var rows: List<List<Text>> = [["Run", "Blocks at", "Worst segment"]]
   for run in order {
     name = site.runs[run].name
-    rows.push(match fates[run] {
+    rows.push(match outlook.fates[run] {
       :blocks(minute, span) => [name, clock(minute), place(span)]
       :stays_open(worst, span) => [
         name,
         "-",
-        "{place(span)}: {condition(worst)} at {clock(hours * 60)}",
+        "{place(span)}: {condition(worst)} at {clock(outlook.last_minute)}",
       ]
     })
   }

@@ -1,5 +1,5 @@
 // Small stations for other modules' tests.
-import ./station { Point, Run, Station, Weather }
+import ./station { Point, Run, Station, Technician, Weather }
 
 // 50 m of insulated 25 mm steel pipe.
 pub fn plain_run(name: Str, from: Str, to: Str) -> Run {
@@ -25,5 +25,6 @@ pub fn station_of(runs: [Run]) -> Station {
     for name in [run.from, run.to] { points.push_unique(Point { name, height_m: 0 }) }
   }
 
-  Station { weather: [gale], points, runs: copy runs }
+  technician = Technician { at: points[0].name, ready_after_minutes: 0 }
+  Station { weather: [gale], points, runs: copy runs, valves: [], walks: [], technician }
 }

@@ -37,7 +37,7 @@ pub table Material | conductivity: F64 | heat_capacity: F64 {
   polyethylene     | 0.45              | 1.7e6
 }
 
-// A place where runs end or meet.
+// A place where runs end or meet, or that the technician walks through.
 pub data Point { name: Name, height_m: Height }
 
 // A valve body, a flange or a gap in the insulation.
@@ -80,6 +80,18 @@ pub data Flow {
 
 pub fn Flow.cubic_metres_per_second(self) -> F64 { F64(@litres_per_minute) / 60_000.0 }
 
+pub data Valve {
+  name: Name,
+  at: Name,
+  work_minutes: Minutes,               // to dig it out and open it, before any water runs
+  litres_per_minute: LitresPerMinute,  // the average over a whole draining
+}
+
+// It takes the same time both ways.
+pub data Walk { from: Name, to: Name, minutes: Minutes }
+
+pub data Technician { at: Name, ready_after_minutes: Minutes }
+
 // Holds from its hour until the next entry's, and the last entry holds for good.
 pub data Weather { from_hour: Hour, air_c: AirTemperature, wind_m_per_s: WindSpeed }
 
@@ -89,6 +101,9 @@ pub data Station {
   points: List<Point>,
   runs: List<Run>,
   flows: List<Flow> = [],
+  valves: List<Valve>,
+  walks: List<Walk>,
+  technician: Technician,
 }
 
 pub Station is Json
@@ -107,6 +122,7 @@ pub fn parse(source: [u8]) -> Station {
   for run in station.runs { station.check_run(run) }
   check_unique("flows", station.flows.map(flow => flow.name))
   for flow in station.flows { station.check_flow(flow) }
+  station.check_access()
   station
 }
 
@@ -200,4 +216,15 @@ fn Station.check_flow(self, flow: Flow) {
   if flow.supply_c is none and reached != @runs[@run_index(first)].from {
     fail Invalid { message: "{owner}: it needs supply_c, since it isn't a closed loop" }
   }
+}
+
+fn Station.check_access(self) {
+  check_unique("valves", @valves.map(valve => valve.name))
+  for valve in @valves { @check_point("valve \"{valve.name}\"", valve.at) }
+  for walk in @walks {
+    @check_point("a walk", walk.from)
+    @check_point("a walk", walk.to)
+  }
+
+  @check_point("the technician", @technician.at)
 }

@@ -22,7 +22,10 @@ const sample = """
     "flows": [\{
       "name": "loop", "through": ["main", "back"], "litres_per_minute": 8,
       "stops_after_minutes": 60
-    }]
+    }],
+    "valves": [\{"name": "V1", "at": "galley", "work_minutes": 3, "litres_per_minute": 10}],
+    "walks": [\{"minutes": 4, "from": "tank", "to": "galley"}],
+    "technician": \{"at": "tank", "ready_after_minutes": 10}
   }
   """
 
@@ -75,4 +78,11 @@ test "a flow has to follow its runs, from a supply or round a loop" {
   expect complaint(path, `["main"]`)
     == `flow "loop": it needs supply_c, since it isn't a closed loop`
   expect complaint(`minute": 8`, `minute": 400`) == `flow "loop": it would go over 20 m/s in "back"`
+}
+
+test "valves, walks and the technician are at known points" {
+  expect complaint(`"at": "galley"`, `"at": "x"`) == `valve "V1": there's no point named "x"`
+  expect complaint(`4, "from": "tank"`, `4, "from": "x"`) == `a walk: there's no point named "x"`
+  expect complaint(`"at": "tank"`, `"at": "x"`) == `the technician: there's no point named "x"`
+  expect complaint(`"minutes": 4`, `"minutes": -4`).contains("walks[0].minutes")
 }
