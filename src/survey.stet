@@ -22,6 +22,15 @@ pub data Survey {
   is_at_risk: List<Bool>,  // for each run, whether it blocks within the look-ahead
   outlets: List<Outlet>,   // for each valve
 }
+  where is_at_risk.size == deadlines.size,
+    every outlet in outlets {
+      outlet.cutoffs.size == deadlines.size and outlet.millilitres.size == deadlines.size
+    },
+    every outlet in outlets {
+      every run, deadline in deadlines {
+        if outlet.cutoffs[run] is some(cutoff) { cutoff <= deadline }
+      }
+    }
 
 pub fn Survey.new(site: Station, outlook: Outlook) -> Survey {
   deadlines = List.filled_by(site.runs.size, run => outlook.deadline(run))

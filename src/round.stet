@@ -1,0 +1,134 @@
+// A draining round. The planner only chooses the valves: the times and what's saved are worked out
+// here, so the rules below hold for any round that it makes.
+import ./survey { Outlet, Survey }
+
+// Times are minutes after the fault. The technician stays at the valve until the job finishes.
+pub data Job { valve: Size, walk_minutes: Size, starts_at: Int, finishes_at: Int }
+
+pub type Round {
+  pub readonly survey: read Survey,
+  pub readonly jobs: List<Job>,
+  pub readonly saved_by: List<Size?>,  // for each run, the job that saves it
+}
+  claim @saved_by.size == @survey.deadlines.size
+  claim every job in @jobs { job.valve < @survey.outlets.size }
+
+  // Each job leaves time to walk from the one before, and to work the valve once the water is
+  // still.
+  claim every at, job in @jobs { can_follow(@survey, @jobs[..at], job) }
+
+  // No two jobs overlap.
+  claim every at, job in @jobs {
+    every earlier in @jobs[..at] { earlier.finishes_at <= job.starts_at }
+  }
+
+  // A saved run is one that its job's valve drains, and that job finishes before the run blocks.
+  claim every run, found in @saved_by {
+    if found is some(at) {
+      at < @jobs.size
+        and @survey.outlets[@jobs[at].valve].cutoffs[run] is some(cutoff)
+        and @jobs[at].finishes_at < cutoff
+        and @jobs[at].finishes_at < @survey.deadlines[run]
+    }
+  }
+
+spec fn can_follow(survey: Survey, earlier: [Job], job: Job) -> Bool {
+  last = earlier.last() else return can_reach(survey, survey.start_point, survey.ready_at, job)
+  left = survey.outlets.get(last.valve) else return false
+  can_reach(survey, left.point, last.finishes_at, job)
+}
+
+spec fn can_reach(survey: Survey, point: Size, free_at: Int, job: Job) -> Bool {
+  outlet = survey.outlets.get(job.valve) else return false
+  point < outlet.walk_minutes.size
+    and outlet.walk_minutes[point] == job.walk_minutes
+    and free_at + job.walk_minutes <= job.starts_at
+    and outlet.open_from <= job.starts_at
+    and job.starts_at + outlet.work_minutes <= job.finishes_at
+}
+
+pub fn Round.new(survey: Survey) -> Round {
+  Round { survey, jobs: [], saved_by: List.filled(survey.deadlines.size, none) }
+}
+
+pub fn Round.point(self) -> Size {
+  if @jobs.last() is some(last) { @survey.outlets[last.valve].point } else { @survey.start_point }
+}
+
+pub fn Round.free_at(self) -> Int {
+  if @jobs.last() is some(last) { last.finishes_at } else { @survey.ready_at }
+}
+
+// The water that a valve has to let out. The runs that are saved are empty already.
+fn Round.millilitres_left(self, outlet: Outlet) -> Int {
+  claim result == range_list(0, @saved_by.size).sum(run => {
+    if @saved_by[run] is none { outlet.millilitres[run] } else { 0 }
+  })
+
+  var total = 0
+  for run, found in @saved_by {
+    if found is none { total += outlet.millilitres[run] }
+  }
+
+  total
+}
+
+// The job at this valve if it's done next, or none if the technician can't walk there.
+pub fn Round.next_job(self, valve: Size) -> Job? {
+  require valve < @survey.outlets.size
+  spec chosen = @survey.outlets[valve]
+  claim (result is none) == (chosen.walk_minutes[@point()] is none)
+  claim if result is some(job) { job.valve == valve and can_follow(@survey, @jobs, job) }
+
+  // The job lasts until all the water is out.
+  claim if result is some(job) {
+    (job.finishes_at - job.starts_at - chosen.work_minutes) * chosen.millilitres_per_minute
+      >= @millilitres_left(chosen)
+  }
+
+  outlet = @survey.outlets[valve]
+  walk_minutes = try outlet.walk_minutes[@point()]
+  starts_at = max(@free_at() + walk_minutes, outlet.open_from)
+  draining_minutes = @millilitres_left(outlet).ceil_div(outlet.millilitres_per_minute)
+  Job {
+    valve,
+    walk_minutes,
+    starts_at,
+    finishes_at: starts_at + outlet.work_minutes + draining_minutes,
+  }
+}
+
+// The run's cutoff, if this job would save it and no earlier job has.
+pub fn Round.cutoff_met(self, job: Job, run: Size) -> Int? {
+  cutoff = try @survey.outlets[job.valve].cutoffs[run]
+  if @saved_by[run] is none and job.finishes_at < cutoff { cutoff } else { none }
+}
+
+// Adds the job at a valve that the technician can walk to.
+pub fn Round.add(edit self, valve: Size) {
+  require valve < @survey.outlets.size
+  claim (old self).next_job(valve) is some(job) and @jobs == old @jobs + [job]
+
+  // What was saved stays so, and the job saves every other run that it drains in time.
+  claim every run, before in old @saved_by {
+    is_in_time = @survey.outlets[valve].cutoffs[run] is some(cutoff) and @free_at() < cutoff
+    @saved_by[run] == if before is none and is_in_time { (old @jobs).size } else { before }
+  }
+
+  job = @next_job(valve) else panic("there's a way to the valve")
+  @saved_by = List.filled_by(@saved_by.size, run => {
+    if @cutoff_met(job, run) is none { @saved_by[run] } else { @jobs.size }
+  })
+
+  @jobs.push(job)
+}
+
+// How many of the runs that would block are saved.
+pub fn Round.score(self) -> Int {
+  var score = 0
+  for run, found in @saved_by {
+    if found is not none and @survey.is_at_risk[run] { score += 1 }
+  }
+
+  score
+}

@@ -1,0 +1,42 @@
+import ./samples { Errand, hub_survey }
+
+fn round_of(survey: Survey, valves: [Size]) -> Round {
+  var round = Round(survey)
+  for valve in valves { round.add(valve) }
+  round
+}
+
+test "jobs follow each other, with walks and waits between" {
+  survey = hub_survey([
+    Errand { walk: 3, work: 4, deadline: 99 },
+    Errand { walk: 5, work: 2, deadline: 99 },
+    Errand { walk: 1, work: 2, deadline: 99, open_from: 60 },
+  ])
+  expect round_of(survey, [0, 1, 2]).jobs == [
+    Job { valve: 0, walk_minutes: 3, starts_at: 3, finishes_at: 8 },
+    Job { valve: 1, walk_minutes: 8, starts_at: 16, finishes_at: 19 },
+    Job { valve: 2, walk_minutes: 6, starts_at: 60, finishes_at: 63 },
+  ]
+}
+
+test "a job that finishes just at the deadline saves nothing" {
+  deadline = each(7, 8, 9)
+  survey = hub_survey([Errand { walk: 3, work: 4, deadline }])
+  expect round_of(survey, [0]).score() == if deadline == 9 { 1 } else { 0 }
+}
+
+test "a part of a minute's draining takes the whole minute, and saved runs take none" {
+  errand = Errand { walk: 0, work: 0, deadline: 99 }
+  hub = hub_survey([errand, errand])
+  lower = Outlet { ..hub.outlets[1], cutoffs: [99, 99], millilitres: [5000, 1001] }
+  survey = Survey { ..hub, outlets: [hub.outlets[0], lower] }
+  expect round_of(survey, [1]).free_at() == 7
+  expect round_of(survey, [0, 1]).free_at() == 1 + 2
+  expect round_of(survey, [0, 1]).saved_by == [0, 1]
+}
+
+test "there's no job at a valve that can't be reached" {
+  hub = hub_survey([Errand { walk: 0, work: 0, deadline: 99 }])
+  survey = Survey { ..hub, outlets: [Outlet { ..hub.outlets[0], walk_minutes: [0, none] }] }
+  expect Round(survey).next_job(0) is none
+}
