@@ -1,10 +1,15 @@
 // pipefreeze [--hours N] STATION
+//
+// Exits with 0 if the round saves every run that would block, 1 if it doesn't, 2 if the input is
+// wrong and 3 if the report couldn't be written.
 import cli
 import io
 import system
 import ./freezing
+import ./planner
 import ./report
 import ./station
+import ./survey { Survey }
 
 type Hours = Int where 1 <= it <= 8760
 
@@ -24,8 +29,11 @@ fn main() -> u8 {
   options = cli.read<Options>("pipefreeze") catch e { return cli.report(e) }
   source = io.reader_or_stdin(options.file.path()).read_all() catch e { return complain(2, "{e}") }
   site = station.parse(source) catch e { return complain(2, e.message) }
-  text = report.blockage_times(site, freezing.forecast(site, options.hours))
+  outlook = freezing.forecast(site, options.hours)
+  surveyed = Survey(site, outlook)
+  round = planner.plan(surveyed)
+  text = report.text(site, outlook, round)
   io.write_stdout(text) catch e { return complain(3, "the report is incomplete: {e}") }
 
-  0
+  if round.score() < surveyed.count_at_risk() { 1 } else { 0 }
 }

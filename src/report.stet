@@ -2,7 +2,18 @@
 import unicode
 import ./freezing { Outlook, Span }
 import ./heat { Water }
+import ./round { Job, Round }
 import ./station { Metres, Station }
+import ./verdict { Unsaved }
+
+pub fn text(site: Station, outlook: Outlook, round: Round) -> Text {
+  [
+    blockage_times(site, outlook),
+    draining_round(site, round),
+    not_saved(site, round),
+    summary(round, outlook),
+  ].join("\n")
+}
 
 // Hours and minutes since the fault.
 fn clock(minute: Int) -> Text { "{minute / 60}:{(minute % 60).zero_pad(2)}" }
@@ -24,7 +35,7 @@ fn indented_table(rows: [List<Text>], alignments: [unicode.Align]) -> Text {
 }
 
 // Lists the runs, with the first to block at the top.
-pub fn blockage_times(site: Station, outlook: Outlook) -> Text {
+fn blockage_times(site: Station, outlook: Outlook) -> Text {
   order = List.filled_by(site.runs.size, run => run).sorted_by(run => outlook.deadline(run))
   var rows: List<List<Text>> = [["Run", "Blocks at", "Worst segment"]]
   for run in order {
@@ -41,6 +52,79 @@ pub fn blockage_times(site: Station, outlook: Outlook) -> Text {
 
   "Time to blockage ({site.ice_limit_percent}% ice), in hours:minutes after the fault\n"
     + indented_table(rows, [:left, :right])
+}
+
+// Has a row for each run that a job saves.
+fn draining_round(site: Station, round: Round) -> Text {
+  if round.jobs.is_empty() { return "Draining round: no jobs\n" }
+
+  var rows: List<List<Text>> = [["Job", "Valve", "Walk", "Start", "Finish", "Saves", "To spare"]]
+  for at, job in round.jobs {
+    var cells: List<Text> = [
+      "{at + 1}",
+      site.valves[job.valve].name,
+      clock(job.walk_minutes),
+      clock(job.starts_at),
+      clock(job.finishes_at),
+    ]
+
+    for run, saved_by in round.saved_by {
+      if saved_by != at { continue }
+      cutoff = round.survey.outlets[job.valve].cutoffs[run] else panic("a saved run has a cutoff")
+      rows.push(cells + [site.runs[run].name, clock(cutoff - job.finishes_at)])
+      cells = cells.map(_ => "")
+    }
+  }
+
+  "Draining round, leaving {site.technician.at} at {clock(round.survey.ready_at)}\n"
+    + indented_table(rows, [:right, :left, :right, :right, :right, :left, :right])
+    + round.jobs.filter_map(job => flow_warning(site, round, job)).join("")
+}
+
+// Opening a valve early would take the flow from other runs, and bring their deadlines forward.
+fn flow_warning(site: Station, round: Round, job: Job) -> Text? {
+  open_from = round.survey.outlets[job.valve].open_from
+  if open_from == 0 { return none }
+  "  Keep {site.valves[job.valve].name} shut until its pipes stop flowing, at {clock(open_from)}.\n"
+}
+
+fn not_saved(site: Station, round: Round) -> Text {
+  unsaved = verdict.unsaved_runs(round)
+  if unsaved.is_empty() { return "Not saved: none\n" }
+
+  var lines = "Not saved\n"
+  for each in unsaved.sorted_by(each => round.survey.deadlines[each.run]) {
+    lines.add("  {site.runs[each.run].name}: {explanation(site, round, each)}\n")
+  }
+
+  lines
+}
+
+fn explanation(site: Station, round: Round, unsaved: Unsaved) -> Text {
+  deadline = round.survey.deadlines[unsaved.run]
+  blocks = "blocks at {clock(deadline)}"
+  match unsaved.reason {
+    :outlasts_forecast => "left full, since it's still open at {clock(deadline)}"
+    :no_valve => "{blocks}, and no valve drains it"
+    :no_way_to(valve) => "{blocks}, and no walk leads to {site.valves[valve].name}"
+    :crowded_out(valve) =>
+      "{blocks}, and the other jobs leave no time for {site.valves[valve].name}"
+    :still_flowing(valve, cutoff) => "{blocks}{cut_off(cutoff, deadline)}, and a flow keeps "
+      + "{site.valves[valve].name} shut until {clock(round.survey.outlets[valve].open_from)}"
+    :too_slow(job, cutoff) => "{blocks}{cut_off(cutoff, deadline)}, and going first to "
+      + "{site.valves[job.valve].name} would finish at {clock(job.finishes_at)}"
+  }
+}
+
+fn cut_off(cutoff: Int, deadline: Int) -> Text {
+  if cutoff < deadline { " (its way to the valve at {clock(cutoff)})" } else { "" }
+}
+
+fn summary(round: Round, outlook: Outlook) -> Text {
+  at_risk = round.survey.count_at_risk()
+  horizon = clock(outlook.last_minute)
+  if at_risk == 0 { return "No run blocks before {horizon}.\n" }
+  "Saved {round.score()} of the {at_risk.with_noun("run", "runs")} that would block before {horizon}.\n"
 }
 
 test clock {

@@ -53,6 +53,8 @@ pub fn Survey.new(site: Station, outlook: Outlook) -> Survey {
   }
 }
 
+pub fn Survey.count_at_risk(self) -> Int { @is_at_risk.count(is_at_risk => is_at_risk) }
+
 fn footpaths(site: Station) -> graph.Network {
   ends: List<(Int, Int)> =
     site.walks.map(walk => (site.point_index(walk.from), site.point_index(walk.to)))

@@ -12,8 +12,8 @@ expect_exit() {
   [ "$code" = "$expected" ] || { echo "$*: exit code $code, not $expected: $(cat err)"; exit 1; }
 }
 
-expect_exit 0 "$PROGRAM" - < "$examples/station.json"
-grep -q 'melter line' out
+expect_exit 1 "$PROGRAM" --hours 24 - < "$examples/station.json"
+diff "$examples/station.txt" out
 
 expect_exit 2 "$PROGRAM" missing
 grep -q 'no such file or folder' err
