@@ -31,9 +31,9 @@ fn main() -> u8 {
   site = station.parse(source) catch e { return complain(2, e.message) }
   outlook = freezing.forecast(site, options.hours)
   surveyed = Survey(site, outlook)
-  round = planner.plan(surveyed)
-  text = report.text(site, outlook, round)
+  plan = planner.plan(surveyed)
+  text = report.text(site, outlook, plan)
   io.write_stdout(text) catch e { return complain(3, "the report is incomplete: {e}") }
 
-  if round.score() < surveyed.count_at_risk() { 1 } else { 0 }
+  if plan.round.score() < surveyed.count_at_risk() { 1 } else { 0 }
 }

@@ -29,6 +29,84 @@ fn by_deadline(survey: Survey, valves: [Size]) -> Round {
   }
 }
 
-pub fn plan(survey: Survey) -> Round {
-  by_deadline(survey, List.filled_by(survey.outlets.size, valve => Size(valve)))
+// No round that begins with this one can save more of the runs that are at risk.
+fn best_hope(round: Round) -> Int {
+  free_at = round.free_at()
+  var hope = 0
+  for run, is_at_risk in round.survey.is_at_risk {
+    is_possible = round.saved_by[run] is not none or free_at < round.survey.deadlines[run]
+    if is_at_risk and is_possible { hope += 1 }
+  }
+
+  hope
+}
+
+// All that a round's future depends on, apart from the time: where it is, and what it has saved.
+fn situation(round: Round) -> (Size, List<Bool>) {
+  (round.point(), round.saved_by.map(job => job is not none))
+}
+
+data Search { best: Round, is_complete: Bool }
+
+// Looks for a round that saves more than `to_beat`. Each job saves something, so rounds are built
+// up in order of their scores, and of those in the same situation only the earliest is kept. If
+// there are more than `width` with one score, only the most hopeful are carried on.
+fn search(take to_beat: Round, width: Int) -> Search {
+  survey = to_beat.survey
+  var best = to_beat, is_complete = true
+  var by_score = List.filled(survey.count_at_risk() + 1, Map<(Size, List<Bool>), Round>())
+  by_score[0][situation(Round(survey))] = Round(survey)
+  for score in 0..by_score.size {
+    var rounds = replace(edit by_score[score], Map()).values()
+    if score > best.score() and rounds.min_by(round => round.free_at()) is some(soonest) {
+      best = soonest
+    }
+
+    rounds.retain(round => best_hope(round) > best.score())
+    if rounds.size > width {
+      rounds.sort_by(round => (-best_hope(round), round.free_at()))
+      rounds.truncate(width)
+      is_complete = false
+    }
+
+    for round in rounds {
+      for valve in 0..survey.outlets.size {
+        next = candidate(round, valve) else continue
+        var longer = copy round
+        longer.add(valve)
+        edit rivals = by_score[score + next.saves]
+        key = situation(longer)
+        if rivals.get(key) is some(rival) and rival.free_at() <= longer.free_at() { continue }
+        rivals[key] = longer
+      }
+    }
+  }
+
+  Search { best, is_complete }
+}
+
+pub data Plan {
+  round: Round,
+  is_in_deadline_order: Bool,
+  is_best: Bool,  // false if there were too many orders to try
+}
+
+// Deadline order is easy to follow and to trust, so it's only left in order to save more runs.
+// `effort` bounds the search, in looks at one run for one job.
+pub fn plan(survey: Survey, effort: Int = 300_000_000) -> Plan {
+  plain = by_deadline(survey, List.filled_by(survey.outlets.size, valve => Size(valve)))
+  effort_per_width = survey.outlets.size * survey.deadlines.size * survey.count_at_risk()
+  Search { best, is_complete } = search(plain, max(effort / max(effort_per_width, 1), 1))
+  if best.score() == plain.score() {
+    return Plan { round: plain, is_in_deadline_order: true, is_best: is_complete }
+  }
+
+  // It's often enough to give up on the same valves, and take the others in deadline order.
+  sorted = by_deadline(survey, best.jobs.map(job => job.valve))
+  is_in_deadline_order = sorted.score() >= best.score()
+  Plan {
+    round: if is_in_deadline_order { sorted } else { best },
+    is_in_deadline_order,
+    is_best: is_complete,
+  }
 }

@@ -1,7 +1,9 @@
+import arrays
+import random
 import ./samples { Errand, hub_survey }
 import ./survey { Outlet }
 
-fn order(survey: Survey) -> List<Size> { plan(survey).jobs.map(job => job.valve) }
+fn order(survey: Survey) -> List<Size> { plan(survey).round.jobs.map(job => job.valve) }
 
 fn due(deadline: Int) -> Errand { Errand { walk: 1, work: 3, deadline } }
 
@@ -19,4 +21,88 @@ test "of two valves for the most urgent run, the one that saves more is chosen" 
   hub = hub_survey([due(30), due(60)])
   lower = Outlet { ..hub.outlets[1], cutoffs: [30, 60], millilitres: [1000, 1000] }
   expect order(Survey { ..hub, outlets: [hub.outlets[0], lower] }) == [1]
+}
+
+test "one long job is given up to save two short ones, which stay in deadline order" {
+  survey = hub_survey([Errand { walk: 1, work: 20, deadline: 23 }, due(25), due(24)])
+  expect order(survey) == [2, 1]
+  expect plan(survey).is_in_deadline_order and plan(survey).is_best
+}
+
+test "a later deadline goes first if the wait for a flow would lose it" {
+  survey = hub_survey([Errand { ..due(50), open_from: 45 }, due(52)])
+  expect order(survey) == [1, 0]
+  expect not plan(survey).is_in_deadline_order
+}
+
+test "a search that's cut short says so, and is no worse than deadline order" {
+  survey = hub_survey(List.filled(6, due(20)))
+  hurried = plan(survey, effort: 1)
+  expect not hurried.is_best and hurried.round.score() == 3
+  expect plan(survey).is_best
+}
+
+type Few = Int where 0 <= it <= 6
+type Soon = Int where 0 <= it <= 50
+data SampleRun { deadline: Soon, litres: Few, is_safe: Bool }
+data SampleValve { place: Few, work: Few, open_from: Soon, drains: [Bool; 5] }
+
+// The valves stand along one straight path, and any of them may drain any run.
+fn sample_survey(runs: [SampleRun; 5], valves: [SampleValve; 4]) -> Survey {
+  Survey {
+    start_point: 3,
+    ready_at: 0,
+    deadlines: runs.map(run => Int(run.deadline)),
+    is_at_risk: runs.map(run => not run.is_safe),
+    outlets: valves.map(valve => Outlet {
+      point: valve.place,
+      walk_minutes: List.filled_by(7, from => Size((from - valve.place).abs())),
+      open_from: valve.open_from / 2,
+      work_minutes: valve.work,
+      millilitres_per_minute: 2000,
+      cutoffs: List.filled_by(5, run => if valve.drains[run] { runs[run].deadline } else { none }),
+      millilitres: List.filled_by(5, run => if valve.drains[run] {
+        runs[run].litres * 1000
+      } else {
+        0
+      }),
+    }),
+  }
+}
+
+// Tries every order of jobs that each save a run at risk, with none of the program's code.
+fn most_saved(runs: [SampleRun], valves: [SampleValve], place: Int, now: Int, saved: [Int]) -> Int {
+  var most = saved.count(run => not runs[run].is_safe)
+  for valve in valves {
+    full = [0, 1, 2, 3, 4].filter(run => valve.drains[run] and not saved.has(run))
+    start = max(now + (place - valve.place).abs(), valve.open_from / 2)
+    finish = start + valve.work + (full.sum(run => Int(runs[run].litres)) + 1) / 2
+    in_time = full.filter(run => finish < runs[run].deadline)
+    if in_time.all(run => runs[run].is_safe) { continue }
+    most = max(most, most_saved(runs, valves, valve.place, finish, saved + in_time))
+  }
+
+  most
+}
+
+test "the plan saves as many runs as the best of all orders" (seed: u64) {
+  var rng = random.new(seed)
+  for _ in 0..30 {
+    runs = arrays.map([0; 5], _ => SampleRun {
+      deadline: rng.below(31),
+      litres: rng.below(7),
+      is_safe: rng.below(6) == 0,
+    })
+
+    valves = arrays.map([0; 4], _ => SampleValve {
+      place: rng.below(7),
+      work: rng.below(7),
+      open_from: rng.below(2) * rng.below(40),
+      drains: arrays.map([0; 5], _ => rng.below(3) == 0),
+    })
+
+    survey = sample_survey(runs, valves)
+    expect plan(survey).is_best
+    expect plan(survey).round.score() == most_saved(runs, valves, 3, 0, [])
+  }
 }

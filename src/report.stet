@@ -2,14 +2,16 @@
 import unicode
 import ./freezing { Outlook, Span }
 import ./heat { Water }
+import ./planner { Plan }
 import ./round { Job, Round }
 import ./station { Metres, Station }
 import ./verdict { Unsaved }
 
-pub fn text(site: Station, outlook: Outlook, round: Round) -> Text {
+pub fn text(site: Station, outlook: Outlook, plan: Plan) -> Text {
+  round = plan.round
   [
     blockage_times(site, outlook),
-    draining_round(site, round),
+    draining_round(site, round) + remarks(plan),
     not_saved(site, round),
     summary(round, outlook),
   ].join("\n")
@@ -86,6 +88,19 @@ fn flow_warning(site: Station, round: Round, job: Job) -> Text? {
   open_from = round.survey.outlets[job.valve].open_from
   if open_from == 0 { return none }
   "  Keep {site.valves[job.valve].name} shut until its pipes stop flowing, at {clock(open_from)}.\n"
+}
+
+fn remarks(plan: Plan) -> Text {
+  var lines = ""
+  if not plan.is_in_deadline_order {
+    lines.add("  This isn't deadline order, which would save fewer runs.\n")
+  }
+
+  if not plan.is_best {
+    lines.add("  There were too many orders to try, so another may save more.\n")
+  }
+
+  lines
 }
 
 fn not_saved(site: Station, round: Round) -> Text {
