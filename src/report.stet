@@ -104,16 +104,21 @@ fn remarks(plan: Plan) -> Text {
 }
 
 fn not_saved(site: Station, round: Round) -> Text {
-  unsaved = verdict.unsaved_runs(round)
-  if unsaved.is_empty() { return "Not saved: none\n" }
+  lines = unsaved_lines(site, round)
+  if lines.is_empty() { "Not saved: none\n" } else { "Not saved\n" + lines.join("") }
+}
 
-  var lines = "Not saved\n"
-  for each in unsaved.sorted_by(each => round.survey.deadlines[each.run]) {
-    lines.add("  {site.runs[each.run].name}: {explanation(site, round, each)}\n")
+fn unsaved_lines(site: Station, round: Round) -> List<Text> {
+  // Every run that isn't saved has a line that begins with its name.
+  claim every run, job in round.saved_by {
+    job is not none or any line in result { line.starts_with(label(site, run)) }
   }
 
-  lines
+  unsaved = verdict.unsaved_runs(round).sorted_by(each => round.survey.deadlines[each.run])
+  unsaved.map(each => label(site, each.run) + explanation(site, round, each) + "\n")
 }
+
+fn label(site: Station, run: Int) -> Text { "  {site.runs[run].name}: " }
 
 fn explanation(site: Station, round: Round, unsaved: Unsaved) -> Text {
   deadline = round.survey.deadlines[unsaved.run]

@@ -33,16 +33,14 @@ pub data Survey {
     }
 
 pub fn Survey.new(site: Station, outlook: Outlook) -> Survey {
-  deadlines = List.filled_by(site.runs.size, run => outlook.deadline(run))
-  network = Network {
-    heights: site.points.map(point => point.height_m),
-    pipes: List.filled_by(site.runs.size, run => Pipe {
-      from: site.point_index(site.runs[run].from),
-      to: site.point_index(site.runs[run].to),
-      deadline: deadlines[run],
-    }),
+  // A run that blocks is at risk, and its deadline is the minute that the report gives for it.
+  claim result.deadlines.size == site.runs.size
+  claim every run, deadline in result.deadlines {
+    if outlook.fates[run] is :blocks(minute, _) { deadline == minute and result.is_at_risk[run] }
   }
 
+  deadlines = List.filled_by(site.runs.size, run => outlook.deadline(run))
+  network = network_of(site, deadlines)
   paths = footpaths(site)
   Survey {
     start_point: site.point_index(site.technician.at),
@@ -54,6 +52,17 @@ pub fn Survey.new(site: Station, outlook: Outlook) -> Survey {
 }
 
 pub fn Survey.count_at_risk(self) -> Int { @is_at_risk.count(is_at_risk => is_at_risk) }
+
+fn network_of(site: Station, deadlines: [Int]) -> Network {
+  Network {
+    heights: site.points.map(point => point.height_m),
+    pipes: List.filled_by(site.runs.size, run => Pipe {
+      from: site.point_index(site.runs[run].from),
+      to: site.point_index(site.runs[run].to),
+      deadline: deadlines[run],
+    }),
+  }
+}
 
 fn footpaths(site: Station) -> graph.Network {
   ends: List<(Int, Int)> =
@@ -68,6 +77,10 @@ fn outlet_of(
   paths: graph.Network,
   valve: Valve,
 ) -> Outlet {
+  claim every run, found in result.cutoffs {
+    if found is some(cutoff) { drainage.drains(network, result.point, run, cutoff) }
+  }
+
   point = site.point_index(valve.at)
 
   // allow(slow-guard): the list that it checks has one point.
