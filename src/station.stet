@@ -4,6 +4,7 @@
 // physics finite.
 import json { Json }
 import math { pi }
+import scan
 
 const max_metres_per_second = 20.0
 
@@ -112,7 +113,8 @@ pub data Invalid { message: Text }
 
 pub fn parse(source: [u8]) -> Station {
   station = json.decode_strict<Station>(source, accepts_non_finite: false) catch e {
-    fail Invalid { message: "{e}" }
+    offset = e.offset else fail Invalid { message: "{e}" }
+    fail Invalid { message: "line {scan.position(source.utf8_lossy(), offset).line}: {e}" }
   }
 
   check_weather(station.weather)

@@ -86,3 +86,8 @@ test "valves, walks and the technician are at known points" {
   expect complaint(`"at": "tank"`, `"at": "x"`) == `the technician: there's no point named "x"`
   expect complaint(`"minutes": 4`, `"minutes": -4`).contains("walks[0].minutes")
 }
+
+test "a slip in the JSON is given with its line" {
+  expect complaint(`"air_c": -40,`, `"air_c": -40`).starts_with("line 4: ")
+  expect complaint(`"air_c": -40`, `"air_c": -400`).starts_with("line 4: ")
+}
