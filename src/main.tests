@@ -89,6 +89,7 @@ test "a run is lost if the pipe below it blocks first" with scenarios {
 
 test "a station that can't be read ends with 2, and no plan" with scenarios {
   with_tool(() => {
+    expect run_command("station.json --hours 0").exit_code == 2
     expect run_command("x")
       == CommandResult { exit_code: 2, stderr: "pipefreeze: \"x\": no such file or folder\n" }
     expect run_changed(`"from_hour": 0`, `"from_hour": 1`)

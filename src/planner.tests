@@ -1,4 +1,3 @@
-import arrays
 import random
 import ./samples { Errand, hub_survey }
 import ./survey { Outlet }
@@ -45,10 +44,10 @@ test "a search that's cut short says so, and is no worse than deadline order" {
 type Few = Int where 0 <= it <= 6
 type Soon = Int where 0 <= it <= 50
 data SampleRun { deadline: Soon, litres: Few, is_safe: Bool }
-data SampleValve { place: Few, work: Few, open_from: Soon, drains: [Bool; 5] }
+data SampleValve { place: Few, work: Few, open_from: Soon, drains: List<Bool> }
 
 // The valves stand along one straight path, and any of them may drain any run.
-fn sample_survey(runs: [SampleRun; 5], valves: [SampleValve; 4]) -> Survey {
+fn sample_survey(runs: [SampleRun], valves: [SampleValve]) -> Survey {
   Survey {
     start_point: 3,
     ready_at: 0,
@@ -88,17 +87,17 @@ fn most_saved(runs: [SampleRun], valves: [SampleValve], place: Int, now: Int, sa
 test "the plan saves as many runs as the best of all orders" (seed: u64) {
   var rng = random.new(seed)
   for _ in 0..30 {
-    runs = arrays.map([0; 5], _ => SampleRun {
+    runs = List.filled_by(5, _ => SampleRun {
       deadline: rng.below(31),
       litres: rng.below(7),
       is_safe: rng.below(6) == 0,
     })
 
-    valves = arrays.map([0; 4], _ => SampleValve {
+    valves = List.filled_by(4, _ => SampleValve {
       place: rng.below(7),
       work: rng.below(7),
       open_from: rng.below(2) * rng.below(40),
-      drains: arrays.map([0; 5], _ => rng.below(3) == 0),
+      drains: List.filled_by(5, _ => rng.below(3) == 0),
     })
 
     survey = sample_survey(runs, valves)

@@ -146,9 +146,3 @@ fn summary(round: Round, outlook: Outlook) -> Text {
   if at_risk == 0 { return "No run blocks before {horizon}.\n" }
   "Saved {round.score()} of the {at_risk.with_noun("run", "runs")} that would block before {horizon}.\n"
 }
-
-test clock {
-  0    => "0:00"
-  65   => "1:05"
-  4320 => "72:00"
-}

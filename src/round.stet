@@ -61,6 +61,7 @@ pub fn Round.free_at(self) -> Int {
 
 // The water that a valve has to let out. The runs that are saved are empty already.
 fn Round.millilitres_left(self, outlet: Outlet) -> Int {
+  require outlet.millilitres.size == @saved_by.size
   claim result == range_list(0, @saved_by.size).sum(run => {
     if @saved_by[run] is none { outlet.millilitres[run] } else { 0 }
   })
