@@ -18,3 +18,21 @@
 5. Heat is neither made nor lost: what the air takes comes from cooling water, from the heat that
    freezing releases, or from water that flows in.
 6. Rounding to whole minutes never gives me time that I don't have.
+
+## Other rules
+- Deadlines are rounded down to the minute, and draining times and flows' stops up. A job that
+  finishes in the very minute of a deadline doesn't save the run.
+- The technician stays at a valve until all its water is out, and nothing counts as drained before
+  then. That includes water that spills over a hump, and water in runs that are already lost, but
+  not runs that an earlier job saved.
+- Level pipe drains if it's above the valve. At the valve's own height it isn't uphill, so it only
+  passes water on. Nothing is siphoned over a hump.
+- When a run blocks, every flow through it stops, and the run stays blocked even in a thaw.
+- A flow that has stopped is taken to be shut off from its supply, so it doesn't refill the pipes.
+- A run that's still open at the end of the look-ahead gets no job of its own, and doesn't affect
+  the exit code. Unless another run's job drains it, it's named as not saved.
+- Every run counts the same in choosing a round.
+- With more than about 25 valves there may be too many orders to try. The report then says so, and
+  the round still saves at least as many runs as deadline order would.
+- An unknown field is refused, and so is a number far outside what a station could have, such as a
+  flow of over 20 m/s. The message gives the range. Lengths and heights are in whole millimetres.
