@@ -174,33 +174,54 @@ fn step_runs(edit runs: List<RunState>, is_flowing: [Bool]) {
   }
 }
 
-pub fn forecast(site: Station, hours: Int) -> Outlook {
-  ice_limit = F64(site.ice_limit_percent) / 100.0
-  var runs = site.runs.map(run => RunState.new(site, run)), next_weather = 1
-  var stop_seconds = site.flows.map(flow => flow.stops_after_minutes * 60)
-  for second in 0..hours * 3600 by step_seconds {
-    while site.weather.get(next_weather) is some(weather)
-        and weather.from_hour * 3600.0 <= F64(second) {
-      for edit run in runs { run.expose(weather) }
-      next_weather += 1
-    }
+// The whole station, some seconds after the fault.
+type Simulation {
+  site: read Station,
+  runs: List<RunState>,
+  stop_seconds: List<Int>,  // for each flow
+  second: Int = 0,
+  next_weather: Int = 1,
+}
 
-    step_runs(edit runs, stop_seconds.map(stop => second < stop))
-    for edit run in runs {
-      if run.blocked_at is not none { continue }
-      if run.segments.all(segment => segment.water.ice < ice_limit) { continue }
+fn Simulation.new(site: Station) -> Simulation {
+  Simulation {
+    site,
+    runs: site.runs.map(run => RunState.new(site, run)),
+    stop_seconds: site.flows.map(flow => flow.stops_after_minutes * 60),
+  }
+}
 
-      // The limit was reached at some time in this step, so the step's start is the safe answer.
-      run.blocked_at = second / 60
-      for feed in run.feeds {
-        stop_seconds[feed.flow] = min(stop_seconds[feed.flow], second + step_seconds)
-      }
+fn Simulation.step(edit self) {
+  start = @second
+  @second += step_seconds
+  while @site.weather.get(@next_weather) is some(weather)
+      and weather.from_hour * 3600.0 <= F64(start) {
+    for edit run in @runs { run.expose(weather) }
+    @next_weather += 1
+  }
+
+  step_runs(edit @runs, @stop_seconds.map(stop => start < stop))
+
+  ice_limit = F64(@site.ice_limit_percent) / 100.0
+  for edit run in @runs {
+    if run.blocked_at is not none { continue }
+    if run.segments.all(segment => segment.water.ice < ice_limit) { continue }
+
+    // The limit was reached at some time in this step, so the step's start is the safe answer.
+    run.blocked_at = start / 60
+    for feed in run.feeds {
+      @stop_seconds[feed.flow] = min(@stop_seconds[feed.flow], @second)
     }
   }
+}
+
+pub fn forecast(site: Station, hours: Int) -> Outlook {
+  var simulation = Simulation(site)
+  while simulation.second < hours * 3600 { simulation.step() }
 
   Outlook {
     last_minute: hours * 60,
-    fates: runs.map(run => run.fate()),
-    still_from: stop_seconds.map(stop => stop.ceil_div(60)),
+    fates: simulation.runs.map(run => run.fate()),
+    still_from: simulation.stop_seconds.map(stop => stop.ceil_div(60)),
   }
 }

@@ -1,6 +1,7 @@
 import math { pi }
+import random
 import ./samples { gale, plain_run, station_of }
-import ./station { Fitting, Flow, LitresPerMinute, Name }
+import ./station { Fitting, Flow, LitresPerMinute, Name, Rate }
 
 fn blocking_minute(site: Station, run: Int = 0) -> Int {
   :blocks(minute, _) = forecast(site, 48).fates[run] else panic("the run should block")
@@ -159,4 +160,126 @@ test "a blockage stops its flow, so the runs upstream freeze too" {
   first = blocking_minute(site, 1)
   expect forecast(site, 48).still_from == [first + 1]
   expect first < blocking_minute(site, 0) <= first + 1 + blocking_minute(one_run())
+}
+
+// Two supplies join at j and part at k, and a closed loop shares the run between those points. The
+// weather changes twice, with a thaw in some stations.
+fn tangled_station(seed: u64) -> Station {
+  var rng = random.new(seed), runs = List<Run>()
+  for name in ["pj", "qj", "jk", "kj", "kr"] {
+    runs.push(Run {
+      ..plain_run(name, name[..1], name[1..]),
+      length_m: Metres.units(rng.between(300, 9000)),
+      bore_mm: F64(rng.between(15, 40)),
+      insulation_mm: F64(rng.between(2, 30)),
+      water_c: F64(rng.below(20)),
+      fittings: if rng.chance(0.3) {
+        [Fitting { name: "tee", at_m: 0.1, length_m: 0.2 }]
+      } else {
+        []
+      },
+    })
+  }
+
+  rng.shuffle(edit runs)
+  var site = station_of(runs)
+  site.weather.push(Weather {
+    from_hour: 0.125,
+    air_c: F64(rng.between(-20, 30)),
+    wind_m_per_s: 9.0,
+  })
+
+  site.weather.push(Weather { from_hour: 0.25, air_c: -60.0, wind_m_per_s: F64(rng.below(20)) })
+  site.flows = [
+    flow(["pj", "jk", "kr"], 1, F64(rng.below(5))),
+    flow(["qj", "jk"], 1, F64(rng.below(60))),
+    flow(["jk", "kj"], 1, none),
+  ]
+  for edit each in site.flows {
+    each.litres_per_minute = Rate.units(25 << rng.below(11))
+    each.stops_after_minutes = rng.below(40)
+  }
+
+  site
+}
+
+// The joules in the whole station, counted from liquid water at 0 °C.
+fn stored_heat(simulation: Simulation) -> F64 {
+  var joules = 0.0
+  for at, run in simulation.site.runs {
+    bore = pi * (run.bore_mm / 2000.0).powi(2)
+    wall = pi * (run.bore_mm / 2000.0 + run.wall_mm / 1000.0).powi(2) - bore
+    per_degree = bore * 4.2e6 + wall * run.material.heat_capacity
+    for segment in simulation.runs[at].segments {
+      joules += segment.length
+        * (per_degree * segment.water.celsius - bore * 917.0 * 334_000.0 * segment.water.ice)
+    }
+  }
+
+  joules
+}
+
+// The flows that run in the next step, going by the station file and by which runs have blocked.
+fn running_flows(simulation: Simulation) -> List<Flow> {
+  simulation.site.flows.filter(each => {
+    simulation.second < each.stops_after_minutes * 60
+      and each.through.all(
+        name => simulation.runs[simulation.site.run_index(name)].blocked_at is none
+      )
+  })
+}
+
+// The joules that the supplies brought in during a step, less those that left at their far ends.
+fn supplied_heat(before: Simulation, after: Simulation) -> F64 {
+  var joules = 0.0
+  for each in running_flows(before) {
+    supply_c = each.supply_c else continue
+    last = after.runs[after.site.run_index(each.through[each.through.size - 1])]
+    joules += 10.0 * 70.0 * F64(each.litres_per_minute) * (supply_c - last.outlet_celsius())
+  }
+
+  joules
+}
+
+// The joules that the air took during a step, from the temperature of each segment's wall. A run
+// that has blocked is no longer followed, so it has to keep the heat that it had.
+fn heat_to_air(before: Simulation, after: Simulation) -> F64 {
+  weather = before.site.weather.last_where(each => each.from_hour * 3600.0 <= F64(before.second))
+    else panic("the weather begins at hour 0")
+  flows = running_flows(before)
+  var joules = 0.0
+  for index, run in before.site.runs {
+    if before.runs[index].blocked_at is not none { continue }
+    rate = flows.filter(each => each.through.has(run.name)).sum(each => F64(each.litres_per_minute))
+    inflow = Inflow { cubic_metres_per_second: rate / 60_000.0, celsius: 0.0, length: 1.0 }
+    for at, segment in after.runs[index].segments {
+      ice = before.runs[index].segments[at].water.ice
+      resistance =
+        segment.section.exposure(weather).resistance - (1.0 - ice).ln() / (4.0 * pi * 2.2)
+      film = segment.section.film(ice, inflow)
+      melting_watts = ice * run.bore_area() * 917.0 * 334_000.0 / 10.0
+      wall_c = if segment.next.ice > 0.0 {
+        0.0
+      } else {
+        (film * segment.next.celsius + weather.air_c / resistance - melting_watts)
+          / (film + 1.0 / resistance)
+      }
+
+      joules += 10.0 * segment.length * (wall_c - weather.air_c) / resistance
+    }
+  }
+
+  joules
+}
+
+test "a whole station neither makes nor loses heat, as flows join, loop and stop" (seed: u64) {
+  site = tangled_station(seed)
+  var simulation = Simulation(site)
+  var expected = stored_heat(simulation)
+  while simulation.second < 1800 {
+    before = simulation
+    simulation.step()
+    expected += supplied_heat(before, simulation) - heat_to_air(before, simulation)
+    expect stored_heat(simulation).is_near(expected, 0.01)
+  }
 }

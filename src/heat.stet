@@ -91,7 +91,7 @@ fn film_nusselt(reynolds: F64) -> F64 {
 
 // The conductance from the water to the wall or the ice. Ice narrows the bore, which speeds the
 // flow.
-fn Section.film(self, ice: F64, inflow: Inflow) -> F64 {
+pub fn Section.film(self, ice: F64, inflow: Inflow) -> F64 {
   open_bore = @bore * (1.0 - ice).sqrt()
   reynolds = 4.0 * inflow.cubic_metres_per_second / (pi * open_bore * water_viscosity)
   pi * water_conductivity * film_nusselt(reynolds)
