@@ -1,13 +1,9 @@
 // Steps every run through the weather, as if nobody drained it, and finds when each one blocks.
-import ./heat { Exposure, Inflow, Section, Water }
-import ./station { Metres, Run, Station, Weather }
+import ./heat { Water }
+import ./segments { Chain, Span, step_seconds }
+import ./station { Run, Station }
 
-const step_seconds = 10
-const max_segments_per_stretch = 100
 const settled_celsius = 1e-9
-
-// Where a segment is on its run.
-pub data Span { from_m: Metres, to_m: Metres, fitting: Text? = none }
 
 // Times count from the fault.
 pub type Fate =
@@ -29,53 +25,11 @@ pub fn Outlook.deadline(self, run: Int) -> Int {
   }
 }
 
-// A length of a run that has the same cross-section and the same water throughout.
-data Segment {
-  span: Span,
-  length: F64,
-  section: Section,
-  exposure: Exposure,
-  water: Water,
-  next: Water,  // the latest try at the step that's under way
-}
-
 // One flow's way into a run.
 data Feed { flow: Size, source: Source, cubic_metres_per_second: F64 }
 type Source = supply(celsius: F64) | run(Size)
 
-data RunState { segments: List<Segment>, feeds: List<Feed>, blocked_at: Int? = none }
-
-// Cuts a run into its fittings and the plain pipe between them, from its start to its end.
-fn stretches(run: Run) -> List<(Span, Section)> {
-  plain = Section.of_run(run)
-  var found = List<(Span, Section)>(), covered: Metres = 0
-  for fitting in run.fittings.sorted_by(fitting => fitting.at_m) {
-    if covered < fitting.at_m {
-      found.push((Span { from_m: covered, to_m: fitting.at_m }, plain))
-    }
-
-    covered = fitting.end_m()
-    span = Span { from_m: fitting.at_m, to_m: covered, fitting: fitting.name }
-    found.push((span, Section.of_fitting(run, fitting)))
-  }
-
-  if covered < run.length_m {
-    found.push((Span { from_m: covered, to_m: run.length_m }, plain))
-  }
-
-  found
-}
-
-// Flowing water cools along its way, so it's followed a metre at a time, or in a hundred parts.
-fn divided(span: Span) -> List<Span> {
-  length = span.to_m - span.from_m
-  count = min(length.to_int(:up), max_segments_per_stretch)
-  List.filled_by(count, at => Span {
-    ..span,
-    from_m: span.from_m + (length * at).div(count, :down),
-    to_m: span.from_m + (length * (at + 1)).div(count, :down),
-  })
-}
+data RunState { chain: Chain, feeds: List<Feed>, blocked_at: Int? = none }
 
 fn feeds_of(site: Station, run: Run) -> List<Feed> {
   var feeds = List<Feed>()
@@ -99,38 +53,11 @@ fn feeds_of(site: Station, run: Run) -> List<Feed> {
 
 fn RunState.new(site: Station, run: Run) -> RunState {
   feeds = feeds_of(site, run)
-  water = Water { celsius: run.water_c }
-  var segments = List<Segment>()
-  for (stretch, section) in stretches(run) {
-    exposure = section.exposure(site.weather[0])
-    spans: List<Span> = if feeds.is_empty() { [stretch] } else { divided(stretch) }
-    for span in spans {
-      length = F64(span.to_m - span.from_m)
-      segments.push(Segment { span, length, section, exposure, water, next: water })
-    }
-  }
-
-  RunState { segments, feeds }
+  RunState { chain: Chain(run, site.weather[0], has_flow: not feeds.is_empty()), feeds }
 }
-
-fn RunState.expose(edit self, weather: Weather) {
-  for edit segment in @segments { segment.exposure = segment.section.exposure(weather) }
-}
-
-// Works out each segment's next water from the one upstream of it, and keeps its present water.
-fn RunState.try_step(edit self, cubic_metres_per_second: F64, inlet_celsius: F64) {
-  var celsius = inlet_celsius
-  for edit segment in @segments {
-    inflow = Inflow { cubic_metres_per_second, celsius, length: segment.length }
-    segment.next = segment.section.step(segment.water, segment.exposure, F64(step_seconds), inflow)
-    celsius = segment.next.celsius
-  }
-}
-
-fn RunState.outlet_celsius(self) -> F64 { @segments[@segments.size - 1].next.celsius }
 
 fn RunState.fate(self) -> Fate {
-  worst = @segments.max_by(segment => (segment.water.ice, -segment.water.celsius))
+  worst = @chain.segments.max_by(segment => (segment.water.ice, -segment.water.celsius))
     else panic("a run has a segment")
   if @blocked_at is some(minute) { return :blocks(minute, worst.span) }
   :stays_open(worst.water, worst.span)
@@ -144,7 +71,7 @@ fn mixed_inflow(runs: [RunState], feeds: [Feed], is_flowing: [Bool]) -> (F64, F6
     rate += feed.cubic_metres_per_second
     warmth += feed.cubic_metres_per_second * match feed.source {
       :supply(celsius) => celsius
-      :run(upstream) => runs[upstream].outlet_celsius()
+      :run(upstream) => runs[upstream].chain.outlet_celsius()
     }
   }
 
@@ -163,15 +90,13 @@ fn step_runs(edit runs: List<RunState>, is_flowing: [Bool]) {
       if runs[at].blocked_at is not none { continue }
       (rate, inlet) = mixed_inflow(runs, runs[at].feeds, is_flowing)
       if tried_inlets[at] is some(tried) and (tried - inlet).abs() <= settled_celsius { continue }
-      runs[at].try_step(rate, inlet)
+      runs[at].chain.try_step(rate, inlet)
       tried_inlets[at] = inlet
       is_settled = false
     }
   }
 
-  for edit run in runs {
-    for edit segment in run.segments { segment.water = segment.next }
-  }
+  for edit run in runs { run.chain.finish_step() }
 }
 
 // The whole station, some seconds after the fault.
@@ -196,7 +121,7 @@ fn Simulation.step(edit self) {
   @second += step_seconds
   while @site.weather.get(@next_weather) is some(weather)
       and weather.from_hour * 3600.0 <= F64(start) {
-    for edit run in @runs { run.expose(weather) }
+    for edit run in @runs { run.chain.expose(weather) }
     @next_weather += 1
   }
 
@@ -205,7 +130,7 @@ fn Simulation.step(edit self) {
   ice_limit = F64(@site.ice_limit_percent) / 100.0
   for edit run in @runs {
     if run.blocked_at is not none { continue }
-    if run.segments.all(segment => segment.water.ice < ice_limit) { continue }
+    if run.chain.segments.all(segment => segment.water.ice < ice_limit) { continue }
 
     // The limit was reached at some time in this step, so the step's start is the safe answer.
     run.blocked_at = start / 60

@@ -1,7 +1,8 @@
 import math { pi }
 import random
+import ./heat { Inflow, Section }
 import ./samples { gale, plain_run, station_of }
-import ./station { Fitting, Flow, LitresPerMinute, Name, Rate }
+import ./station { Fitting, Flow, LitresPerMinute, Metres, Name, Rate, Weather }
 
 fn blocking_minute(site: Station, run: Int = 0) -> Int {
   :blocks(minute, _) = forecast(site, 48).fates[run] else panic("the run should block")
@@ -71,20 +72,6 @@ test "a fitting with twice the surface freezes in half the time" {
     Fitting { name: "valve", at_m: 5, length_m: 0.2, insulation_mm: 30.0, surface_ratio: 2.0 },
   ]
   expect (blocking_minute(site) - blocking_minute(one_run()) / 2).abs() <= 1
-}
-
-test "the stretches cover a run with no gap" {
-  fittings = [
-    Fitting { name: "b", at_m: 7, length_m: 1 },
-    Fitting { name: "a", at_m: 5, length_m: 2 },
-  ]
-  spans = stretches(Run { ..plain_run("a", "p", "q"), fittings }).map(((span, _)) => span)
-  expect spans == [
-    Span { from_m: 0, to_m: 5 },
-    Span { from_m: 5, to_m: 7, fitting: "a" },
-    Span { from_m: 7, to_m: 8, fitting: "b" },
-    Span { from_m: 8, to_m: 50 },
-  ]
 }
 
 type Change = Int where 0 <= it <= 30
@@ -210,7 +197,7 @@ fn stored_heat(simulation: Simulation) -> F64 {
     bore = pi * (run.bore_mm / 2000.0).powi(2)
     wall = pi * (run.bore_mm / 2000.0 + run.wall_mm / 1000.0).powi(2) - bore
     per_degree = bore * 4.2e6 + wall * run.material.heat_capacity
-    for segment in simulation.runs[at].segments {
+    for segment in simulation.runs[at].chain.segments {
       joules += segment.length
         * (per_degree * segment.water.celsius - bore * 917.0 * 334_000.0 * segment.water.ice)
     }
@@ -235,7 +222,7 @@ fn supplied_heat(before: Simulation, after: Simulation) -> F64 {
   for each in running_flows(before) {
     supply_c = each.supply_c else continue
     last = after.runs[after.site.run_index(each.through[each.through.size - 1])]
-    joules += 10.0 * 70.0 * F64(each.litres_per_minute) * (supply_c - last.outlet_celsius())
+    joules += 10.0 * 70.0 * F64(each.litres_per_minute) * (supply_c - last.chain.outlet_celsius())
   }
 
   joules
@@ -252,8 +239,8 @@ fn heat_to_air(before: Simulation, after: Simulation) -> F64 {
     if before.runs[index].blocked_at is not none { continue }
     rate = flows.filter(each => each.through.has(run.name)).sum(each => F64(each.litres_per_minute))
     inflow = Inflow { cubic_metres_per_second: rate / 60_000.0, celsius: 0.0, length: 1.0 }
-    for at, segment in after.runs[index].segments {
-      ice = before.runs[index].segments[at].water.ice
+    for at, segment in after.runs[index].chain.segments {
+      ice = before.runs[index].chain.segments[at].water.ice
       resistance =
         segment.section.exposure(weather).resistance - (1.0 - ice).ln() / (4.0 * pi * 2.2)
       film = segment.section.film(ice, inflow)

@@ -1,9 +1,10 @@
 // The text that the technician reads.
 import unicode
-import ./freezing { Outlook, Span }
+import ./freezing { Outlook }
 import ./heat { Water }
 import ./planner { Plan }
 import ./round { Job, Round }
+import ./segments { Span }
 import ./station { Metres, Station }
 import ./verdict { Unsaved }
 
