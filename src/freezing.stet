@@ -59,23 +59,28 @@ fn RunState.new(site: Station, run: Run) -> RunState {
 fn RunState.fate(self) -> Fate {
   worst = @chain.segments.max_by(segment => (segment.water.ice, -segment.water.celsius))
     else panic("a run has a segment")
-  if @blocked_at is some(minute) { return :blocks(minute, worst.span) }
-  :stays_open(worst.water, worst.span)
+  span = @chain.pieces[worst.piece].span
+  if @blocked_at is some(minute) { return :blocks(minute, span) }
+  :stays_open(worst.water, span)
 }
 
-// The rate and the temperature of all that's flowing into a run.
-fn mixed_inflow(runs: [RunState], feeds: [Feed], is_flowing: [Bool]) -> (F64, F64) {
+fn flow_rate(feeds: [Feed], is_flowing: [Bool]) -> F64 {
+  feeds.sum(feed => if is_flowing[feed.flow] { feed.cubic_metres_per_second } else { 0.0 })
+}
+
+// The temperature of all that's flowing into a run.
+fn inlet_celsius(runs: [RunState], feeds: [Feed], is_flowing: [Bool]) -> F64 {
   var rate = 0.0, warmth = 0.0
   for feed in feeds {
     if not is_flowing[feed.flow] { continue }
     rate += feed.cubic_metres_per_second
     warmth += feed.cubic_metres_per_second * match feed.source {
       :supply(celsius) => celsius
-      :run(upstream) => runs[upstream].chain.outlet_celsius()
+      :run(upstream) => runs[upstream].chain.outlet_celsius
     }
   }
 
-  (rate, if rate == 0.0 { 0.0 } else { warmth / rate })
+  if rate == 0.0 { 0.0 } else { warmth / rate }
 }
 
 // A run's inlet is another's outlet at the end of the same step, and in a loop it depends on its
@@ -83,20 +88,26 @@ fn mixed_inflow(runs: [RunState], feeds: [Feed], is_flowing: [Bool]) -> (F64, F6
 // on only a part of any change. The last step's outlets wouldn't do: a loop would then act as if it
 // held an extra step's worth of warm water, and its deadline would be late.
 fn step_runs(edit runs: List<RunState>, is_flowing: [Bool]) {
+  for edit run in runs {
+    if run.blocked_at is none { run.chain.begin_step(flow_rate(run.feeds, is_flowing)) }
+  }
+
   var tried_inlets: List<F64?> = List.filled(runs.size, none), is_settled = false
   while not is_settled {
     is_settled = true
     for at in 0..runs.size {
       if runs[at].blocked_at is not none { continue }
-      (rate, inlet) = mixed_inflow(runs, runs[at].feeds, is_flowing)
+      inlet = inlet_celsius(runs, runs[at].feeds, is_flowing)
       if tried_inlets[at] is some(tried) and (tried - inlet).abs() <= settled_celsius { continue }
-      runs[at].chain.try_step(rate, inlet)
+      runs[at].chain.try_step(inlet)
       tried_inlets[at] = inlet
       is_settled = false
     }
   }
 
-  for edit run in runs { run.chain.finish_step() }
+  for edit run in runs {
+    if run.blocked_at is none { run.chain.finish_step() }
+  }
 }
 
 // The whole station, some seconds after the fault.

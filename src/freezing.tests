@@ -198,7 +198,7 @@ fn stored_heat(simulation: Simulation) -> F64 {
     wall = pi * (run.bore_mm / 2000.0 + run.wall_mm / 1000.0).powi(2) - bore
     per_degree = bore * 4.2e6 + wall * run.material.heat_capacity
     for segment in simulation.runs[at].chain.segments {
-      joules += segment.length
+      joules += segment.length()
         * (per_degree * segment.water.celsius - bore * 917.0 * 334_000.0 * segment.water.ice)
     }
   }
@@ -222,10 +222,15 @@ fn supplied_heat(before: Simulation, after: Simulation) -> F64 {
   for each in running_flows(before) {
     supply_c = each.supply_c else continue
     last = after.runs[after.site.run_index(each.through[each.through.size - 1])]
-    joules += 10.0 * 70.0 * F64(each.litres_per_minute) * (supply_c - last.chain.outlet_celsius())
+    joules += 10.0 * 70.0 * F64(each.litres_per_minute) * (supply_c - last.chain.outlet_celsius)
   }
 
   joules
+}
+
+fn mean_ice(chain: Chain, from: Int, to: Int) -> F64 {
+  chain.segments.sum(each => each.water.ice * F64(max(min(each.to, to) - max(each.from, from), 0)))
+    / F64(to - from)
 }
 
 // The joules that the air took during a step, from the temperature of each segment's wall. A run
@@ -239,11 +244,12 @@ fn heat_to_air(before: Simulation, after: Simulation) -> F64 {
     if before.runs[index].blocked_at is not none { continue }
     rate = flows.filter(each => each.through.has(run.name)).sum(each => F64(each.litres_per_minute))
     inflow = Inflow { cubic_metres_per_second: rate / 60_000.0, celsius: 0.0, length: 1.0 }
-    for at, segment in after.runs[index].chain.segments {
-      ice = before.runs[index].chain.segments[at].water.ice
-      resistance =
-        segment.section.exposure(weather).resistance - (1.0 - ice).ln() / (4.0 * pi * 2.2)
-      film = segment.section.film(ice, inflow)
+    chain = after.runs[index].chain
+    for segment in chain.segments {
+      section = chain.pieces[segment.piece].section
+      ice = mean_ice(before.runs[index].chain, segment.from, segment.to)
+      resistance = section.exposure(weather).resistance - (1.0 - ice).ln() / (4.0 * pi * 2.2)
+      film = section.film(ice, inflow)
       melting_watts = ice * run.bore_area() * 917.0 * 334_000.0 / 10.0
       wall_c = if segment.next.ice > 0.0 {
         0.0
@@ -252,7 +258,7 @@ fn heat_to_air(before: Simulation, after: Simulation) -> F64 {
           / (film + 1.0 / resistance)
       }
 
-      joules += 10.0 * segment.length * (wall_c - weather.air_c) / resistance
+      joules += 10.0 * segment.length() * (wall_c - weather.air_c) / resistance
     }
   }
 

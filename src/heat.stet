@@ -80,6 +80,8 @@ pub data Water { celsius: F64, ice: F64 = 0.0 }
 // The water that enters a well-mixed length of pipe, and pushes as much out of its far end.
 pub data Inflow { cubic_metres_per_second: F64, celsius: F64, length: F64 }
 
+pub const still = Inflow { cubic_metres_per_second: 0.0, celsius: 0.0, length: 1.0 }
+
 // The Nusselt number of water near freezing: constant while it's still or laminar, Dittus and
 // Boelter's once it's turbulent, and a straight line between.
 fn film_nusselt(reynolds: F64) -> F64 {
@@ -92,13 +94,20 @@ fn film_nusselt(reynolds: F64) -> F64 {
 // The conductance from the water to the wall or the ice. Ice narrows the bore, which speeds the
 // flow.
 pub fn Section.film(self, ice: F64, inflow: Inflow) -> F64 {
+  if inflow.cubic_metres_per_second == 0.0 { return pi * water_conductivity * film_nusselt(0.0) }
   open_bore = @bore * (1.0 - ice).sqrt()
   reynolds = 4.0 * inflow.cubic_metres_per_second / (pi * open_bore * water_viscosity)
   pi * water_conductivity * film_nusselt(reynolds)
 }
 
 // The water some seconds later. The step is implicit, so it's stable however thin the pipe is.
-pub fn Section.step(self, water: Water, exposure: Exposure, seconds: F64, inflow: Inflow) -> Water {
+pub inline fn Section.step(
+  self,
+  water: Water,
+  exposure: Exposure,
+  seconds: F64,
+  inflow: Inflow,
+) -> Water {
   require water.ice < 1.0
 
   // These are all in W/K.
@@ -120,6 +129,17 @@ pub fn Section.step(self, water: Water, exposure: Exposure, seconds: F64, inflow
   air_c = exposure.air_c - water.ice * @heat_to_freeze / (seconds * outward)
   to_air = film * outward / (film + outward)
   Water { celsius: (warmth_watts + to_air * air_c) / (stored + carried + to_air) }
+}
+
+// For a step in which only this share of the heat that's stored stays, and the rest is carried on.
+pub fn Section.keeping(self, share: F64) -> Section {
+  Section { ..self, heat_capacity: @heat_capacity * share }
+}
+
+// How many metres a flow carries a change of temperature. The wall has to be warmed or cooled too,
+// so that's less than the water itself goes.
+pub fn Section.travel(self, cubic_metres_per_second: F64, seconds: F64) -> F64 {
+  cubic_metres_per_second * seconds * water_heat_capacity / @heat_capacity
 }
 
 fn ice_resistance(ice: F64) -> F64 {

@@ -1,7 +1,5 @@
 import ./samples { gale, plain_run }
 
-const still = Inflow { cubic_metres_per_second: 0.0, celsius: 0.0, length: 1.0 }
-
 fn sample_section() -> Section { Section.of_run(plain_run("a", "p", "q")) }
 
 test "a section's figures match a calculation by hand" {

@@ -1,25 +1,50 @@
 // Cuts one run into segments, and passes water along them.
+//
+// A segment mixes the water that enters it with its own. That's only safe if the two are nearly as
+// warm as each other: a metre of cold water would be lost in ten metres of warm, and the deadline
+// would be late. So at a front between two waters, segments are cut into slugs. A slug holds one
+// step's flow, and its water is pushed out by the water behind it, without mixing.
 import ./heat { Exposure, Inflow, Section, Water }
 import ./station { Metres, Run, Weather }
 
 pub const step_seconds = 10
 const max_segments_per_stretch = 100
+const max_ice_difference = 0.0005  // between segments that are joined again
+const steep_ice = 0.005            // a rise from one segment to the next
+const finest_ice_metres = 0.1
 
 // Where a segment is on its run.
 pub data Span { from_m: Metres, to_m: Metres, fitting: Text? = none }
 
-// A length of a run that has the same cross-section and the same water throughout.
+// A distance along a run. It's whole, so that cuts never leave a gap or a sliver, and fine enough
+// that the slowest flow in the widest pipe still moves in a step.
+type Nanometres = Int
+
+fn nanometres(distance: Metres) -> Nanometres { distance.units * 1_000_000 }
+
+// A length of a run that has one cross-section. The report names these, and they never change.
+pub data Piece { span: Span, section: Section, exposure: Exposure }
+
+// As much of a piece as has the same water throughout.
 pub data Segment {
-  span: Span,
-  length: F64,
-  section: Section,
-  exposure: Exposure,
+  piece: Size,
+  from: Nanometres,
+  to: Nanometres,
+  is_mid_slug: Bool = false,  // whether the next segment is in the same slug
   water: Water,
   next: Water,  // the latest try at the step that's under way
 }
 
+pub fn Segment.length(self) -> F64 { F64(@to - @from) * 1e-9 }
+
 // A run's segments, from its start to its end.
-pub type Chain { pub readonly segments: List<Segment> }
+pub type Chain {
+  pub readonly pieces: List<Piece>,
+  pub readonly segments: List<Segment>,
+  pub readonly outlet_celsius: F64,  // of the water that left the run in the latest try
+  cubic_metres_per_second: F64 = 0.0,
+  needs_recut: Bool = true,  // even if the flow stays the same
+}
 
 // Cuts a run into its fittings and the plain pipe between them, from its start to its end.
 fn stretches(run: Run) -> List<(Span, Section)> {
@@ -55,36 +80,168 @@ fn divided(span: Span) -> List<Span> {
 
 pub fn Chain.new(run: Run, weather: Weather, has_flow: Bool) -> Chain {
   water = Water { celsius: run.water_c }
-  var segments = List<Segment>()
+  var pieces = List<Piece>(), segments = List<Segment>()
   for (stretch, section) in stretches(run) {
     exposure = section.exposure(weather)
     spans: List<Span> = if has_flow { divided(stretch) } else { [stretch] }
     for span in spans {
-      length = F64(span.to_m - span.from_m)
-      segments.push(Segment { span, length, section, exposure, water, next: water })
+      (from, to) = (nanometres(span.from_m), nanometres(span.to_m))
+      segments.push(Segment { piece: pieces.size, from, to, water, next: water })
+      pieces.push(Piece { span, section, exposure })
     }
   }
 
-  Chain { segments }
+  Chain { pieces, segments, outlet_celsius: run.water_c }
 }
 
 pub fn Chain.expose(edit self, weather: Weather) {
-  for edit segment in @segments { segment.exposure = segment.section.exposure(weather) }
+  for edit piece in @pieces { piece.exposure = piece.section.exposure(weather) }
 }
 
-// Works out each segment's next water from the one upstream of it, and keeps its present water.
-pub fn Chain.try_step(edit self, cubic_metres_per_second: F64, inlet_celsius: F64) {
-  var celsius = inlet_celsius
-  for edit segment in @segments {
-    inflow = Inflow { cubic_metres_per_second, celsius, length: segment.length }
-    segment.next = segment.section.step(segment.water, segment.exposure, F64(step_seconds), inflow)
-    celsius = segment.next.celsius
+// How far apart two waters can be and still be mixed. Small differences matter most near freezing.
+fn mixing_limit(a: Segment, b: Segment) -> F64 {
+  0.002 + 0.005 * min(a.water.celsius, b.water.celsius)
+}
+
+fn is_front(a: Segment, b: Segment) -> Bool {
+  (a.water.celsius - b.water.celsius).abs() > mixing_limit(a, b)
+}
+
+// A slug's halves are joined once their ice has melted. Outside slugs, the limit is much stricter
+// than for mixing, since the water behind a front may be joined at every step.
+fn can_join(a: Segment, b: Segment, slugs_end: Nanometres) -> Bool {
+  if a.piece != b.piece { return false }
+  if b.from <= slugs_end {
+    return a.is_mid_slug and a.water.ice == 0.0 and b.water.ice == 0.0
+  }
+
+  (a.water.celsius - b.water.celsius).abs() <= mixing_limit(a, b) / 8.0
+    and (a.water.ice - b.water.ice).abs() <= max_ice_difference
+}
+
+fn Segment.join(edit self, next: Segment) {
+  share = next.length() / (@length() + next.length())
+  @water.celsius += share * (next.water.celsius - @water.celsius)
+  @water.ice += share * (next.water.ice - @water.ice)
+  @to = next.to
+  @is_mid_slug = next.is_mid_slug
+}
+
+// Cuts slugs as far as `first_reach`, and wherever a front may get to in the next step. Joins up
+// what was cut for fronts that have gone. Slugs end at multiples of `travel`, so a front that
+// leaves one slug fills the next exactly.
+fn recut(segments: [Segment], travel: Nanometres, first_reach: Nanometres) -> List<Segment> {
+  require travel > 0
+
+  run_end = segments[segments.size - 1].to
+  var cut = List<Segment>(), reach = first_reach
+  cut.reserve(segments.size)
+  for whole in segments {
+    var rest = Segment { ..whole, is_mid_slug: false }
+    if cut.last() is some(last) and is_front(last, rest) {
+      reach = max(reach, (rest.from + travel).round_up(travel))
+    }
+
+    while rest.from < reach {
+      edge = (rest.from + 1).round_up(travel)
+      if rest.to <= edge {
+        rest.is_mid_slug = rest.to < min(edge, run_end)
+        break
+      }
+
+      cut.push(Segment { ..rest, to: edge })
+      rest.from = edge
+    }
+
+    if edit cut.last() is some(last) and can_join(last, rest, reach) {
+      last.join(rest)
+    } else {
+      cut.push(rest)
+    }
+  }
+
+  cut
+}
+
+fn Chain.is_still(self) -> Bool { @cubic_metres_per_second == 0.0 }
+
+// In metres. A run's fittings have its bore and its wall, so any piece will do.
+fn Chain.travel(self) -> F64 {
+  @pieces[0].section.travel(@cubic_metres_per_second, F64(step_seconds))
+}
+
+// Fast water can go from clear to frozen over within one slug. The mean would hide the thickest
+// ice, so segments are halved where it rises steeply.
+fn Chain.halve_steep_ice(edit self, travel: Nanometres) {
+  for at in reverse 1..@segments.size {
+    whole = @segments[at]
+    if whole.water.ice - @segments[at - 1].water.ice <= steep_ice { continue }
+    if whole.length() <= finest_ice_metres or whole.to - whole.from > travel { continue }
+    middle = (whole.from + whole.to) / 2
+    @segments[at].from = middle
+    @segments.insert(at, Segment { ..whole, to: middle, is_mid_slug: true })
+    @needs_recut = true
   }
 }
 
-// The water that left the run in the latest try.
-pub fn Chain.outlet_celsius(self) -> F64 { @segments[@segments.size - 1].next.celsius }
+// Cuts the run to suit the next step's flow. The inlet is always a slug, since any water may arrive
+// there. If the flow passes through every segment within a step, then they're all slugs.
+pub fn Chain.begin_step(edit self, cubic_metres_per_second: F64) {
+  is_same_flow = cubic_metres_per_second == @cubic_metres_per_second
+  @cubic_metres_per_second = cubic_metres_per_second
+  if @is_still() { return }
 
+  travel = (@travel() * 1e9).floor().to_int() else panic("a flow's speed is bounded")
+  if @needs_recut or not is_same_flow {
+    is_fast = @segments.all(segment => segment.to - segment.from < travel)
+    @segments = recut(@segments, travel, if is_fast { Int.max_value() } else { travel })
+    @needs_recut = not is_fast or @segments.any(segment => segment.water.ice > 0.0)
+  }
+
+  @halve_steep_ice(travel)
+}
+
+// Works out each segment's next water from the one upstream of it, and keeps its present water.
+pub fn Chain.try_step(edit self, inlet_celsius: F64) {
+  seconds = F64(step_seconds)
+  if @is_still() {
+    for edit segment in @segments {
+      piece = @pieces[segment.piece]
+      segment.next = piece.section.step(segment.water, piece.exposure, seconds, heat.still)
+    }
+
+    return
+  }
+
+  (cubic_metres_per_second, travel) = (@cubic_metres_per_second, @travel())
+  var celsius = inlet_celsius, slug_length = 0.0, slug_warmth = 0.0
+  for edit segment in @segments {
+    piece = @pieces[segment.piece]
+    inflow = Inflow { cubic_metres_per_second, celsius, length: segment.length() }
+    leaving = min(inflow.length, travel)
+    section = piece.section.keeping(1.0 - leaving / inflow.length)
+    segment.next = section.step(segment.water, piece.exposure, seconds, inflow)
+    celsius = segment.next.celsius
+
+    slug_length += leaving
+    slug_warmth += leaving * segment.water.celsius
+    if not segment.is_mid_slug {
+      // The old water leaves first, and then any new water that there isn't room for.
+      celsius = (slug_warmth + max(travel - slug_length, 0.0) * celsius) / travel
+      slug_length = 0.0
+      slug_warmth = 0.0
+    }
+  }
+
+  @outlet_celsius = celsius
+}
+
+// Keeps the latest try. A slug is left full of the water that reached its end.
 pub fn Chain.finish_step(edit self) {
-  for edit segment in @segments { segment.water = segment.next }
+  is_still = @is_still()
+  var celsius = 0.0
+  for edit segment in reverse @segments {
+    if is_still or not segment.is_mid_slug { celsius = segment.next.celsius }
+    segment.water = Water { celsius, ice: segment.next.ice }
+  }
 }

@@ -1,5 +1,7 @@
-import ./samples { plain_run }
-import ./station { Fitting }
+import random
+import ./freezing
+import ./samples { plain_run, station_of }
+import ./station { Fitting, Flow, LitresPerMinute, Rate }
 
 test "the stretches cover a run with no gap" {
   fittings = [
@@ -13,4 +15,114 @@ test "the stretches cover a run with no gap" {
     Span { from_m: 7, to_m: 8, fitting: "b" },
     Span { from_m: 8, to_m: 50 },
   ]
+}
+
+data Feeding { water_c: F64, supply_c: F64, litres_per_minute: LitresPerMinute, minutes: Size }
+
+// When a line of polyethylene first blocks, if it's given as runs of these lengths.
+fn first_blockage(feeding: Feeding, lengths: [Metres]) -> Int {
+  var site = station_of(List.filled_by(lengths.size, at => Run {
+    ..plain_run("r{at}", "p{at}", "p{at + 1}"),
+    length_m: lengths[at],
+    wall_mm: 3.0,
+    material: :polyethylene,
+    insulation_mm: 50.0,
+    water_c: feeding.water_c,
+  }))
+
+  site.weather = [Weather { from_hour: 0.0, air_c: -35.0, wind_m_per_s: 10.0 }]
+  site.flows.push(Flow {
+    name: "feed",
+    through: site.runs.map(run => run.name),
+    litres_per_minute: feeding.litres_per_minute,
+    supply_c: feeding.supply_c,
+    stops_after_minutes: feeding.minutes,
+  })
+
+  outlook = freezing.forecast(site, 8)
+  List.filled_by(lengths.size, run => outlook.deadline(run)).min() else panic("there's a run")
+}
+
+fn kilometre_in(count: Int) -> List<Metres> { List.filled(count, Metres(1000).div(count, :down)) }
+
+fn still_blockage(water_c: F64) -> Int {
+  first_blockage(Feeding { water_c, supply_c: 0.0, litres_per_minute: 1, minutes: 0 }, [1])
+}
+
+test "a kilometre that's fed cold water blocks at the same time as one run or as many" {
+  feeding = Feeding { water_c: 15.0, supply_c: 2.0, litres_per_minute: 1, minutes: 20 }
+  expect first_blockage(feeding, kilometre_in(each(1, 3, 10, 64))) == 139
+}
+
+test "a little cold water in a hot pipe freezes as soon as a pipe that's full of it" {
+  feeding = Feeding { water_c: 60.0, supply_c: 2.0, litres_per_minute: each(0.001, 1), minutes: 2 }
+  expect first_blockage(feeding, [each(10, 1000, 100_000)]) == still_blockage(2.0)
+}
+
+test "hot water that stops short of the far end buys no time there" {
+  feeding = Feeding { water_c: 2.0, supply_c: 60.0, litres_per_minute: 28, minutes: 20 }
+  expect -1 <= first_blockage(feeding, kilometre_in(each(1, 10))) - still_blockage(2.0) <= 0
+}
+
+test "the coldest water isn't worn away on a long journey" {
+  feeding = Feeding { water_c: 34.0, supply_c: 24.0, litres_per_minute: 1.024, minutes: 64 }
+  expect -1 <= first_blockage(feeding, [60.315, 119.972, 0.112]) - still_blockage(24.0) <= 0
+}
+
+test "ice that begins just before a fast run's end isn't averaged away" {
+  feeding = Feeding { water_c: 34.0, supply_c: 2.0, litres_per_minute: 16.384, minutes: 128 }
+  expect first_blockage(feeding, [429.19]) <= first_blockage(feeding, [400, 28, 1, 0.19]) + 1
+}
+
+// If a front is just leaving the pipe as the flow stops, a few seconds of flow are worth hours. So
+// the deadline is compared with those for a minute's less and a minute's more flow too.
+test "cutting a pipe into runs matters no more than a minute does" (seed: u64) {
+  var rng = random.new(seed)
+  feeding = Feeding {
+    water_c: F64(rng.below(40)),
+    supply_c: F64(rng.below(40)),
+    litres_per_minute: Rate.units(1 << rng.below(16)),
+    minutes: 1 << rng.below(8),
+  }
+
+  lengths =
+    List.filled_by(rng.between(2, 5), _ => Metres.units(rng.between(10, 100 << rng.below(15))))
+  whole = Metres.units(lengths.sum(length => length.units))
+  uncut = [-1, 0, 1]
+    .map(more => first_blockage(Feeding { ..feeding, minutes: feeding.minutes + more }, [whole]))
+    .sorted()
+  expect uncut[0] - 1 <= first_blockage(feeding, lengths) <= uncut[2] + 1
+}
+
+test "a front leaves no gap in its run, and the segments that it cut are joined again" {
+  run = Run { ..plain_run("a", "p", "q"), insulation_w_per_m_k: 0.001 }
+  var chain = Chain(run, samples.gale, has_flow: true)
+  for _ in 0..3000 {
+    chain.begin_step(2e-6)
+    chain.try_step(40.0)
+    chain.finish_step()
+
+    var covered = 0
+    for segment in chain.segments {
+      expect covered == segment.from and segment.from < segment.to
+      covered = segment.to
+    }
+
+    expect covered == nanometres(50) and chain.segments.size <= 60
+  }
+
+  expect chain.outlet_celsius > 35.0
+}
+
+test "hot water that melts its way along a run leaves no more segments than there were" {
+  run = Run { ..plain_run("a", "p", "q"), length_m: 500, water_c: 0.0 }
+  var chain = Chain(run, samples.gale, has_flow: true), counts = List<Int>()
+  for step in 0..600 {
+    chain.begin_step(5e-4)
+    chain.try_step(if step < 300 { 0.0 } else { 40.0 })
+    chain.finish_step()
+    counts.push(chain.segments.size)
+  }
+
+  expect counts[330] > counts[0] and counts[599] == counts[0]
 }
