@@ -1,6 +1,7 @@
 import math { pi }
 import random
 import ./heat { Inflow, Section }
+import ./plain_line
 import ./samples { gale, plain_run, station_of }
 import ./station { Fitting, Flow, LitresPerMinute, Metres, Name, Rate, Weather }
 
@@ -275,4 +276,28 @@ test "a whole station neither makes nor loses heat, as flows join, loop and stop
     expected += supplied_heat(before, simulation) - heat_to_air(before, simulation)
     expect stored_heat(simulation).is_near(expected, 0.01)
   }
+}
+
+// Nothing shorter than a step can be told apart, so the model's flow also stops a step sooner and a
+// step later. The seeds are fixed, since about one line in 1,000 meets a limit that README.md
+// lists.
+test "each run's deadline is that of a plain model that never mixes, to within a minute" {
+  set_time_limit(120s)
+  var late_count = 0
+  for seed in 0..100 {
+    site = plain_line.sample_line(u64(seed))
+    var simulation = Simulation(site)
+    while simulation.runs.any(run => run.blocked_at is none) { simulation.step() }
+
+    stop = simulation.stop_seconds[0]
+    answers = [-10, 0, 10].map(shift => plain_line.blocking_seconds(site, stop + shift))
+    for at, run in simulation.runs {
+      seconds = answers.map(answer => answer[at]).sorted()
+      :blocks(minute, _) = run.fate() else panic("it has blocked")
+      if minute * 60 > seconds[2] + 10 { late_count += 1 }
+      expect seconds[0] - 90 <= minute * 60 <= seconds[2] + 60
+    }
+  }
+
+  expect late_count <= 1
 }
