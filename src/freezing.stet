@@ -87,33 +87,34 @@ fn inlet_celsius(runs: [RunState], feeds: [Feed], is_flowing: [Bool]) -> F64 {
 // own. So runs are tried again until no inlet changes, which has to happen because each run passes
 // on only a part of any change. The last step's outlets wouldn't do: a loop would then act as if it
 // held an extra step's worth of warm water, and its deadline would be late.
-fn step_runs(edit runs: List<RunState>, is_flowing: [Bool]) {
-  for edit run in runs {
-    if run.blocked_at is none { run.chain.begin_step(flow_rate(run.feeds, is_flowing)) }
+fn step_runs(edit runs: List<RunState>, open: [Size], is_flowing: [Bool]) {
+  for at in open {
+    runs[at].chain.begin_step(flow_rate(runs[at].feeds, is_flowing))
   }
 
-  var tried_inlets: List<F64?> = List.filled(runs.size, none), is_settled = false
+  var tried_inlets: List<F64?> = List.filled(open.size, none), is_settled = false
   while not is_settled {
     is_settled = true
-    for at in 0..runs.size {
-      if runs[at].blocked_at is not none { continue }
+    for index, at in open {
       inlet = inlet_celsius(runs, runs[at].feeds, is_flowing)
-      if tried_inlets[at] is some(tried) and (tried - inlet).abs() <= settled_celsius { continue }
+      if tried_inlets[index] is some(tried) and (tried - inlet).abs() <= settled_celsius {
+        continue
+      }
+
       runs[at].chain.try_step(inlet)
-      tried_inlets[at] = inlet
+      tried_inlets[index] = inlet
       is_settled = false
     }
   }
 
-  for edit run in runs {
-    if run.blocked_at is none { run.chain.finish_step() }
-  }
+  for at in open { runs[at].chain.finish_step() }
 }
 
 // The whole station, some seconds after the fault.
 type Simulation {
   site: read Station,
   runs: List<RunState>,
+  open: List<Size>,         // the runs that haven't blocked
   stop_seconds: List<Int>,  // for each flow
   second: Int = 0,
   next_weather: Int = 1,
@@ -123,6 +124,7 @@ fn Simulation.new(site: Station) -> Simulation {
   Simulation {
     site,
     runs: site.runs.map(run => RunState.new(site, run)),
+    open: List.filled_by(site.runs.size, at => Size(at)),
     stop_seconds: site.flows.map(flow => flow.stops_after_minutes * 60),
   }
 }
@@ -136,11 +138,11 @@ fn Simulation.step(edit self) {
     @next_weather += 1
   }
 
-  step_runs(edit @runs, @stop_seconds.map(stop => start < stop))
+  step_runs(edit @runs, @open, @stop_seconds.map(stop => start < stop))
 
   ice_limit = F64(@site.ice_limit_percent) / 100.0
-  for edit run in @runs {
-    if run.blocked_at is not none { continue }
+  for at in @open {
+    edit run = @runs[at]
     if run.chain.segments.all(segment => segment.water.ice < ice_limit) { continue }
 
     // The limit was reached at some time in this step, so the step's start is the safe answer.
@@ -149,6 +151,8 @@ fn Simulation.step(edit self) {
       @stop_seconds[feed.flow] = min(@stop_seconds[feed.flow], @second)
     }
   }
+
+  @open.retain(at => @runs[at].blocked_at is none)
 }
 
 pub fn forecast(site: Station, hours: Int) -> Outlook {

@@ -95,12 +95,14 @@ fn film_nusselt(reynolds: F64) -> F64 {
 // flow.
 pub fn Section.film(self, ice: F64, inflow: Inflow) -> F64 {
   if inflow.cubic_metres_per_second == 0.0 { return pi * water_conductivity * film_nusselt(0.0) }
-  open_bore = @bore * (1.0 - ice).sqrt()
+  open_bore = if ice == 0.0 { @bore } else { @bore * (1.0 - ice).sqrt() }
   reynolds = 4.0 * inflow.cubic_metres_per_second / (pi * open_bore * water_viscosity)
   pi * water_conductivity * film_nusselt(reynolds)
 }
 
 // The water some seconds later. The step is implicit, so it's stable however thin the pipe is.
+// Each segment waits for the last one's temperature, so nothing that depends on the inflow's is
+// divided.
 pub inline fn Section.step(
   self,
   water: Water,
@@ -120,15 +122,16 @@ pub inline fn Section.step(
   warmth_watts = stored * water.celsius + carried * inflow.celsius
 
   // First suppose that the step ends with ice on the wall.
-  iced_celsius = warmth_watts / (stored + carried + film)
+  iced_celsius = warmth_watts * (1.0 / (stored + carried + film))
   freezing_watts = -outward * exposure.air_c - film * iced_celsius
-  ice = water.ice + freezing_watts * seconds / @heat_to_freeze
+  ice = water.ice + freezing_watts * (seconds / @heat_to_freeze)
   if ice > 0.0 { return Water { celsius: iced_celsius, ice } }
 
   // It doesn't. Melting any ice that there was draws heat from the wall, as colder air would.
-  air_c = exposure.air_c - water.ice * @heat_to_freeze / (seconds * outward)
+  var air_c = exposure.air_c
+  if water.ice > 0.0 { air_c -= water.ice * @heat_to_freeze / (seconds * outward) }
   to_air = film * outward / (film + outward)
-  Water { celsius: (warmth_watts + to_air * air_c) / (stored + carried + to_air) }
+  Water { celsius: (warmth_watts + to_air * air_c) * (1.0 / (stored + carried + to_air)) }
 }
 
 // For a step in which only this share of the heat that's stored stays, and the rest is carried on.

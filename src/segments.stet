@@ -227,7 +227,8 @@ pub fn Chain.try_step(edit self, inlet_celsius: F64) {
     slug_warmth += leaving * segment.water.celsius
     if not segment.is_mid_slug {
       // The old water leaves first, and then any new water that there isn't room for.
-      celsius = (slug_warmth + max(travel - slug_length, 0.0) * celsius) / travel
+      if slug_length < travel { slug_warmth += (travel - slug_length) * celsius }
+      celsius = slug_warmth * (1.0 / travel)
       slug_length = 0.0
       slug_warmth = 0.0
     }
