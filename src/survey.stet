@@ -32,12 +32,58 @@ pub data Survey {
       }
     }
 
-pub fn Survey.new(site: Station, outlook: Outlook) -> Survey {
-  // A run that blocks is at risk, and its deadline is the minute that the report gives for it.
-  claim result.deadlines.size == site.runs.size
-  claim every run, deadline in result.deadlines {
-    if outlook.fates[run] is :blocks(minute, _) { deadline == minute and result.is_at_risk[run] }
+// The deadlines are the minutes that the report gives, and just the runs that block are at risk.
+pub spec fn has_deadlines(survey: Survey, outlook: Outlook) -> Bool {
+  survey.deadlines.size == outlook.fates.size and every run, fate in outlook.fates {
+    match fate {
+      :blocks(minute, _) => survey.is_at_risk[run] and survey.deadlines[run] == minute
+      :stays_open(_, _) =>
+        not survey.is_at_risk[run] and survey.deadlines[run] == outlook.last_minute
+    }
   }
+}
+
+pub spec fn is_point(site: Station, point: Size, name: Str) -> Bool {
+  point < site.points.size and site.points[point].name == name
+}
+
+// The network has the station's own heights, and a pipe between the ends of each of its runs.
+pub spec fn is_network_of(network: Network, site: Station, deadlines: [Int]) -> Bool {
+  network.heights.size == site.points.size
+    and network.pipes.size == site.runs.size
+    and deadlines.size == site.runs.size
+    and (every at, point in site.points { network.heights[at] == point.height_m })
+    and every at, pipe in network.pipes {
+      is_point(site, pipe.from, site.runs[at].from)
+        and is_point(site, pipe.to, site.runs[at].to)
+        and pipe.deadline == deadlines[at]
+    }
+}
+
+// The outlet has the valve's place and figures, and drains only connected pipe uphill of it.
+pub spec fn is_outlet_of(outlet: Outlet, valve: Valve, site: Station, network: Network) -> Bool {
+  is_point(site, outlet.point, valve.at)
+    and outlet.work_minutes == valve.work_minutes
+    and outlet.millilitres_per_minute == valve.litres_per_minute.units
+    and every run, found in outlet.cutoffs {
+      if found is some(cutoff) { drainage.drains(network, outlet.point, run, cutoff) }
+    }
+}
+
+pub spec fn is_survey_of(survey: Survey, site: Station, outlook: Outlook) -> Bool {
+  has_deadlines(survey, outlook)
+    and is_point(site, survey.start_point, site.technician.at)
+    and survey.ready_at == site.technician.ready_after_minutes
+    and survey.outlets.size == site.valves.size
+    and any network: Network {
+      is_network_of(network, site, survey.deadlines) and every at, valve in site.valves {
+        is_outlet_of(survey.outlets[at], valve, site, network)
+      }
+    }
+}
+
+pub fn Survey.new(site: Station, outlook: Outlook) -> Survey {
+  claim is_survey_of(result, site, outlook)
 
   deadlines = List.filled_by(site.runs.size, run => outlook.deadline(run))
   network = network_of(site, deadlines)
@@ -54,6 +100,9 @@ pub fn Survey.new(site: Station, outlook: Outlook) -> Survey {
 pub fn Survey.count_at_risk(self) -> Int { @is_at_risk.count(is_at_risk => is_at_risk) }
 
 fn network_of(site: Station, deadlines: [Int]) -> Network {
+  require deadlines.size == site.runs.size
+  claim is_network_of(result, site, deadlines)
+
   Network {
     heights: site.points.map(point => point.height_m),
     pipes: List.filled_by(site.runs.size, run => Pipe {
@@ -77,9 +126,7 @@ fn outlet_of(
   paths: graph.Network,
   valve: Valve,
 ) -> Outlet {
-  claim every run, found in result.cutoffs {
-    if found is some(cutoff) { drainage.drains(network, result.point, run, cutoff) }
-  }
+  claim is_outlet_of(result, valve, site, network)
 
   point = site.point_index(valve.at)
 
