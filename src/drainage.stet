@@ -40,6 +40,25 @@ pub spec fn drains(network: Network, valve: Int, pipe: Int, until: Int) -> Bool 
   }
 }
 
+spec fn has_pipe_between(network: Network, a: Size, b: Size) -> Bool {
+  any pipe in network.pipes {
+    (pipe.from == a and pipe.to == b) or (pipe.from == b and pipe.to == a)
+  }
+}
+
+// Pipes lead from the valve through these points, up or down.
+pub spec fn is_route(network: Network, valve: Size, points: [Size]) -> Bool {
+  points.size > 0
+    and points[0] == valve
+    and every at in 1..points.size { has_pipe_between(network, points[at - 1], points[at]) }
+}
+
+pub spec fn is_connected(network: Network, valve: Size, point: Size) -> Bool {
+  any points: List<Size> {
+    is_route(network, valve, points) and points[points.size - 1] == point
+  }
+}
+
 // Each pipe from its lower end, and a level one from both.
 fn Network.climbs(self) -> List<Leg> {
   claim every leg in result {
@@ -118,14 +137,44 @@ pub fn Network.cutoffs(self, valve: Size) -> List<Int?> {
   cutoffs
 }
 
+// The valve has a level, and no pipe leads from a point that has one to a point that hasn't.
+spec fn is_closed(network: Network, valve: Size, levels: [Height?]) -> Bool {
+  valve < levels.size
+    and levels.size == network.heights.size
+    and levels[valve] is not none
+    and every pipe in network.pipes { (levels[pipe.from] is none) == (levels[pipe.to] is none) }
+}
+
+proof fn route_has_levels(
+  network: Network,
+  valve: Size,
+  levels: [Height?],
+  points: [Size],
+  at: Int,
+) {
+  require is_closed(network, valve, levels), is_route(network, valve, points), 0 <= at < points.size
+  claim points[at] < levels.size and levels[points[at]] is not none
+
+  if at > 0 { route_has_levels(network, valve, levels, points, at - 1) }
+}
+
 // For each point that's connected to the valve, the level that its water can fall to: the highest
 // hump on the lowest way there.
 fn Network.spill_levels(self, valve: Size) -> List<Height?> {
+  claim is_closed(self, valve, result)
+
   var levels: List<Height?> = List.filled(@heights.size, none), has_changed = true
   levels[valve] = @heights[valve]
   while has_changed {
+    invariant levels[valve] is not none
+    invariant has_changed or is_closed(self, valve, levels)
+
     has_changed = false
-    for pipe in @pipes {
+    for at, pipe in @pipes {
+      invariant levels[valve] is not none
+      invariant has_changed
+        or every done in @pipes[..at] { (levels[done.from] is none) == (levels[done.to] is none) }
+
       for (from, to) in [(pipe.from, pipe.to), (pipe.to, pipe.from)] {
         level = max(levels[from] else continue, @heights[to])
         if levels[to] is some(known) and known <= level { continue }
@@ -141,7 +190,18 @@ fn Network.spill_levels(self, valve: Size) -> List<Height?> {
 // For each pipe that's connected to the valve, the share of its water that would come out there.
 // A pipe beyond a hump isn't drained, but it may still spill over the hump and make the job longer.
 pub fn Network.spilled_shares(self, valve: Size) -> List<F64?> {
+  claim result.size == @pipes.size
+  claim every at, pipe in @pipes {
+    if is_connected(self, valve, pipe.from) { result[at] is not none }
+  }
+
   levels = @spill_levels(valve)
+  prove every points: List<Size> {
+    if is_route(self, valve, points) { levels.get(points[points.size - 1]) is some(some(_)) }
+  } by {
+    route_has_levels(self, valve, levels, points, points.size - 1)
+  }
+
   @pipes.map(pipe => {
     level = min(try levels[pipe.from], try levels[pipe.to])
     bottom = min(@heights[pipe.from], @heights[pipe.to])

@@ -70,6 +70,28 @@ pub spec fn is_outlet_of(outlet: Outlet, valve: Valve, site: Station, network: N
     }
 }
 
+// The valve stays shut until every flow has stopped in all the pipe that's connected to it.
+pub spec fn waits_for_flows(
+  outlet: Outlet,
+  site: Station,
+  outlook: Outlook,
+  network: Network,
+) -> Bool {
+  every run, pipe in network.pipes {
+    if drainage.is_connected(network, outlet.point, pipe.from) {
+      is_still(site, outlook, run, outlet.open_from)
+    }
+  }
+}
+
+pub spec fn is_still(site: Station, outlook: Outlook, run: Size, minute: Int) -> Bool {
+  run < site.runs.size and every at, flow in site.flows {
+    if flow.through.has(site.runs[run].name) {
+      outlook.still_from.get(at) is some(stop) and stop <= minute
+    }
+  }
+}
+
 pub spec fn is_survey_of(survey: Survey, site: Station, outlook: Outlook) -> Bool {
   has_deadlines(survey, outlook)
     and is_point(site, survey.start_point, site.technician.at)
@@ -78,6 +100,7 @@ pub spec fn is_survey_of(survey: Survey, site: Station, outlook: Outlook) -> Boo
     and any network: Network {
       is_network_of(network, site, survey.deadlines) and every at, valve in site.valves {
         is_outlet_of(survey.outlets[at], valve, site, network)
+          and waits_for_flows(survey.outlets[at], site, outlook, network)
       }
     }
 }
@@ -88,12 +111,13 @@ pub fn Survey.new(site: Station, outlook: Outlook) -> Survey {
   deadlines = List.filled_by(site.runs.size, run => outlook.deadline(run))
   network = network_of(site, deadlines)
   paths = footpaths(site)
+  still_from = List.filled_by(site.runs.size, run => last_stop(site, outlook, run))
   Survey {
     start_point: site.point_index(site.technician.at),
     ready_at: site.technician.ready_after_minutes,
     deadlines,
     is_at_risk: outlook.fates.map(fate => fate is :blocks(_, _)),
-    outlets: site.valves.map(valve => outlet_of(site, outlook, network, paths, valve)),
+    outlets: site.valves.map(valve => outlet_of(site, still_from, network, paths, valve)),
   }
 }
 
@@ -113,6 +137,18 @@ fn network_of(site: Station, deadlines: [Int]) -> Network {
   }
 }
 
+fn last_stop(site: Station, outlook: Outlook, run: Size) -> Int {
+  require run < site.runs.size
+  claim is_still(site, outlook, run, result)
+
+  var last = 0
+  for at, flow in site.flows {
+    if flow.through.has(site.runs[run].name) { last = max(last, outlook.still_from[at]) }
+  }
+
+  last
+}
+
 fn footpaths(site: Station) -> graph.Network {
   ends: List<(Int, Int)> =
     site.walks.map(walk => (site.point_index(walk.from), site.point_index(walk.to)))
@@ -121,12 +157,18 @@ fn footpaths(site: Station) -> graph.Network {
 
 fn outlet_of(
   site: Station,
-  outlook: Outlook,
+  still_from: [Int],  // for each run
   network: Network,
   paths: graph.Network,
   valve: Valve,
 ) -> Outlet {
+  require still_from.size == network.pipes.size
   claim is_outlet_of(result, valve, site, network)
+  claim every run, pipe in network.pipes {
+    if drainage.is_connected(network, result.point, pipe.from) {
+      still_from[run] <= result.open_from
+    }
+  }
 
   point = site.point_index(valve.at)
 
@@ -135,9 +177,8 @@ fn outlet_of(
   shares = network.spilled_shares(point)
 
   var open_from = 0
-  for index, flow in site.flows {
-    is_connected = shares[site.run_index(flow.through[0])] is not none
-    if is_connected { open_from = max(open_from, outlook.still_from[index]) }
+  for run, share in shares {
+    if share is not none { open_from = max(open_from, still_from[run]) }
   }
 
   Outlet {

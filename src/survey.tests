@@ -50,3 +50,19 @@ test "a valve waits for flows in the pipes that are connected to it, and no othe
   ]
   expect survey_of(site).outlets.map(outlet => outlet.open_from) == [45, 0]
 }
+
+test "a valve waits for the last flow to stop, even one in pipe that it doesn't drain" {
+  var site = hillside()
+  site.valves[0].at = "q"
+  early = Flow {
+    name: "early",
+    through: ["a", "b"],
+    litres_per_minute: 9,
+    supply_c: 5.0,
+    stops_after_minutes: 20,
+  }
+
+  site.flows = [Flow { ..early, name: "late", through: ["b"], stops_after_minutes: 70 }, early]
+  outlet = survey_of(site).outlets[0]
+  expect outlet.cutoffs[1] is none and outlet.open_from == 70
+}
