@@ -8,14 +8,37 @@ import ./segments { Span }
 import ./station { Metres, Station }
 import ./verdict { Unsaved }
 
+// Every run that isn't saved has a line that begins with its name.
+pub spec fn has_unsaved_names(lines: [Text], site: Station, round: Round) -> Bool {
+  (every line in lines { line.ends_with("\n") }) and every at, run in site.runs {
+    round.saved_by.get(at) is some(some(_))
+      or any line in lines { line.starts_with("  {run.name}: ") }
+  }
+}
+
+pub spec fn names_every_unsaved_run(printed: [u8], site: Station, round: Round) -> Bool {
+  any lines: List<Text> {
+    has_unsaved_names(lines, site, round)
+      and (lines.size == 0 or printed.contains("\nNot saved\n".bytes + lines.join("").bytes))
+  }
+}
+
 pub fn text(site: Station, outlook: Outlook, plan: Plan) -> Text {
+  require plan.round.saved_by.size == site.runs.size
+  claim names_every_unsaved_run(result, site, plan.round)
+
   round = plan.round
-  [
-    blockage_times(site, outlook),
-    draining_round(site, round) + remarks(plan),
-    not_saved(site, round),
-    summary(round, outlook),
-  ].join("\n")
+  above = blockage_times(site, outlook) + "\n" + draining_round(site, round) + remarks(plan)
+  list = "\n" + not_saved(site, round)
+  below = "\n" + summary(round, outlook)
+  proof contains_middle(above, list, below)
+  above + list + below
+}
+
+proof fn contains_middle(above: [u8], middle: [u8], below: [u8]) {
+  claim (above + middle + below).contains(middle)
+
+  prove appears_at(above + middle + below, middle, above.size)
 }
 
 // Hours and minutes since the fault.
@@ -110,10 +133,8 @@ fn not_saved(site: Station, round: Round) -> Text {
 }
 
 fn unsaved_lines(site: Station, round: Round) -> List<Text> {
-  // Every run that isn't saved has a line that begins with its name.
-  claim every run, job in round.saved_by {
-    job is not none or any line in result { line.starts_with(label(site, run)) }
-  }
+  require round.saved_by.size == site.runs.size
+  claim has_unsaved_names(result, site, round)
 
   unsaved = verdict.unsaved_runs(round).sorted_by(each => round.survey.deadlines[each.run])
   unsaved.map(each => label(site, each.run) + explanation(site, round, each) + "\n")
