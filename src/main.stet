@@ -5,10 +5,12 @@
 import cli
 import io
 import system
-import ./freezing
+import ./drainage { Network }
+import ./freezing { Outlook }
 import ./planner
 import ./report
-import ./station
+import ./round { Job, Round }
+import ./station { Station }
 import ./survey { Survey }
 
 type Hours = Int where 1 <= it <= 8760
@@ -25,7 +27,52 @@ fn complain(exit_code: u8, message: Str) -> u8 {
   io.report(exit_code, "pipefreeze: {system.unquoted_line(message)}")
 }
 
+spec fn saves_all_that_block(round: Round, outlook: Outlook) -> Bool {
+  every run, fate in outlook.fates {
+    fate is :stays_open(_, _) or round.saved_by.get(run) is some(some(_))
+  }
+}
+
+// The job ends before the run blocks, and while its water can still run down to the job's valve.
+spec fn drains_in_time(round: Round, job: Job, run: Size, site: Station, outlook: Outlook) -> Bool {
+  valve = site.valves.get(job.valve) else return false
+  fate = outlook.fates.get(run) else return false
+  if fate is :blocks(minute, _) and minute <= job.finishes_at { return false }
+  any network: Network, point: Size, until: Int {
+    survey.is_network_of(network, site, round.survey.deadlines)
+      and survey.is_point(site, point, valve.at)
+      and drainage.drains(network, point, run, until)
+      and job.finishes_at < until
+  }
+}
+
 fn main() -> u8 {
+  // What's printed is the report of a round for the station that was read, with its own forecast.
+  claim before io.write_stdout(printed) {
+    any report.text(site, outlook, plan) returned text {
+      printed == text.bytes
+        and (any station.parse(_) returned read { identical(read, site) })
+        and (any freezing.forecast(given, _) returned made {
+          identical(given, site) and identical(made, outlook)
+        })
+        and survey.is_survey_of(plan.round.survey, site, outlook)
+        and (every run, found in plan.round.saved_by {
+          if found is some(at) {
+            drains_in_time(plan.round, plan.round.jobs[at], run, site, outlook)
+          }
+        })
+        and report.names_every_unsaved_run(printed, site, plan.round)
+    }
+  }
+
+  // Apart from --help, 0 means that the printed round saves every run that would block.
+  claim if result == 0 and cli.report never called {
+    io.write_stdout returned _
+      and any report.text(_, outlook, plan) returned _ { saves_all_that_block(plan.round, outlook) }
+  }
+
+  claim never uses Stdout except [io.write_stdout, cli.read, cli.report]
+
   options = cli.read<Options>("pipefreeze") catch e { return cli.report(e) }
   source = io.reader_or_stdin(options.file.path()).read_all() catch e { return complain(2, "{e}") }
   site = station.parse(source) catch e { return complain(2, e.message) }
@@ -35,5 +82,5 @@ fn main() -> u8 {
   text = report.text(site, outlook, plan)
   io.write_stdout(text) catch e { return complain(3, "the report is incomplete: {e}") }
 
-  if plan.round.score() < surveyed.count_at_risk() { 1 } else { 0 }
+  if plan.round.loses_a_run() { 1 } else { 0 }
 }

@@ -20,6 +20,8 @@ fn candidate(round: Round, valve: Size) -> Candidate? {
 
 // Keeps taking the job that's due first, of those at these valves that can still save something.
 fn by_deadline(survey: Survey, valves: [Size]) -> Round {
+  claim result.survey == survey
+
   var round = Round(survey)
   loop {
     candidates = valves.filter_map(valve => candidate(round, valve))
@@ -46,17 +48,27 @@ fn situation(round: Round) -> (Size, List<Bool>) {
   (round.point(), round.saved_by.map(job => job is not none))
 }
 
+spec fn are_rounds_of(by_score: [Map<(Size, List<Bool>), Round>], survey: Survey) -> Bool {
+  every rivals in by_score {
+    every _, round in rivals { round.survey == survey }
+  }
+}
+
 data Search { best: Round, is_complete: Bool }
 
 // Looks for a round that saves more than `to_beat`. Each job saves something, so rounds are built
 // up in order of their scores, and of those in the same situation only the earliest is kept. If
 // there are more than `width` with one score, only the most hopeful are carried on.
 fn search(take to_beat: Round, width: Int) -> Search {
+  claim result.best.survey == (old to_beat).survey
+
   survey = to_beat.survey
   var best = to_beat, is_complete = true
   var by_score = List.filled(survey.count_at_risk() + 1, Map<(Size, List<Bool>), Round>())
   by_score[0][situation(Round(survey))] = Round(survey)
   for score in 0..by_score.size {
+    invariant best.survey == survey and are_rounds_of(by_score, survey)
+
     var rounds = replace(edit by_score[score], Map()).values()
     if score > best.score() and rounds.min_by(round => round.free_at()) is some(soonest) {
       best = soonest
@@ -70,7 +82,11 @@ fn search(take to_beat: Round, width: Int) -> Search {
     }
 
     for round in rounds {
+      invariant are_rounds_of(by_score, survey)
+
       for valve in 0..survey.outlets.size {
+        invariant are_rounds_of(by_score, survey)
+
         next = candidate(round, valve) else continue
         var longer = copy round
         longer.add(valve)
@@ -94,6 +110,8 @@ pub data Plan {
 // Deadline order is easy to follow and to trust, so it's only left in order to save more runs.
 // `effort` bounds the search, in looks at one run for one job.
 pub fn plan(survey: Survey, effort: Int = 300_000_000) -> Plan {
+  claim result.round.survey == survey
+
   plain = by_deadline(survey, List.filled_by(survey.outlets.size, valve => Size(valve)))
   effort_per_width = survey.outlets.size * survey.deadlines.size * survey.count_at_risk()
   Search { best, is_complete } = search(plain, max(effort / max(effort_per_width, 1), 1))

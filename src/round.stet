@@ -133,3 +133,13 @@ pub fn Round.score(self) -> Int {
 
   score
 }
+
+pub fn Round.loses_a_run(self) -> Bool {
+  claim result == any run, found in @saved_by { found is none and @survey.is_at_risk[run] }
+
+  for run, found in @saved_by {
+    if found is none and @survey.is_at_risk[run] { return true }
+  }
+
+  false
+}
