@@ -3,6 +3,7 @@
 
 The check reads only the printed report, and shares no code with the program.
 """
+import collections
 import json
 import math
 import os
@@ -10,10 +11,26 @@ import random
 import re
 import subprocess
 
+LAST_MINUTE = 72 * 60
+seen = collections.Counter()  # How often the stations reached each case that's worth checking.
+
+
+def make_flow(rng, runs, first):
+    path = [first]
+    while rng.random() < 0.8:
+        onward = [run for run in runs if run["from"] == path[-1]["to"] and run not in path]
+        if not onward:
+            break
+        path.append(rng.choice(onward))
+    flow = {"name": f"f{first['name']}", "through": [run["name"] for run in path],
+            "litres_per_minute": rng.choice([0.2, 10, 10]),
+            "stops_after_minutes": rng.choice([30, 45, 120, 9000])}
+    return flow if path[-1]["to"] == first["from"] else flow | {"supply_c": 8}
+
 
 def make_station(rng, run_count):
     points = [{"name": f"p{n}", "height_m": rng.randrange(6)} for n in range(run_count + 1)]
-    runs, flows = [], []
+    runs = []
     for n in range(run_count):
         start = rng.choice([n, n, rng.randrange(n + 1)])
         if n % 5 == 0:  # Begin a network of its own.
@@ -29,9 +46,12 @@ def make_station(rng, run_count):
             "fittings": [{"name": "tee", "at_m": 5, "length_m": 0.2,
                           "insulation_mm": rng.choice([5, 20, 40])}],
         })
-        if rng.random() < 0.1:
-            flows.append({"name": f"f{n}", "through": [f"r{n}"], "litres_per_minute": 10,
-                          "supply_c": 8, "stops_after_minutes": rng.choice([30, 120, 9000])})
+        if rng.random() < 0.1:  # A return pipe makes a loop, and a second way down.
+            runs.append(runs[-1] | {"name": f"r{run_count + n}", "from": f"p{n + 1}",
+                                    "to": f"p{start}", "water_c": rng.randrange(2, 40)})
+    flows = [make_flow(rng, runs, run) for run in runs if rng.random() < 0.15]
+    names = [point["name"] for point in points]
+    paths = [("p0", name) for name in names[1:]] + [rng.sample(names, 2) for _ in names]
     return {
         "weather": [{"from_hour": 0, "air_c": -25, "wind_m_per_s": 3},
                     {"from_hour": 4, "air_c": -40, "wind_m_per_s": 15}],
@@ -39,8 +59,7 @@ def make_station(rng, run_count):
         "valves": [{"name": f"v{point['name']}", "at": point["name"],
                     "work_minutes": rng.randrange(1, 15), "litres_per_minute": 12}
                    for point in points if point["height_m"] < 3],
-        "walks": [{"from": "p0", "to": point["name"], "minutes": rng.randrange(1, 10)}
-                  for point in points[1:]],
+        "walks": [{"from": a, "to": b, "minutes": rng.randrange(1, 10)} for a, b in paths],
         "technician": {"at": "p0", "ready_after_minutes": 10},
     }
 
@@ -66,39 +85,107 @@ def uphill_runs(station, valve, is_open):
     return found
 
 
+def shortest_walk(station, start, end):
+    best, todo = {start: 0}, [start]
+    for here in todo:
+        for walk in station["walks"]:
+            for near, far in [(walk["from"], walk["to"]), (walk["to"], walk["from"])]:
+                if near == here and best[here] + walk["minutes"] < best.get(far, math.inf):
+                    best[far] = best[here] + walk["minutes"]
+                    todo.append(far)
+    return best[end]
+
+
+def connected_runs(station, valve, ceiling=math.inf):
+    """The runs that can be reached from the valve without passing a point above the ceiling."""
+    low = {point["name"] for point in station["points"] if point["height_m"] <= ceiling}
+    found, todo = set(), [valve["at"]]
+    for here in todo:
+        for run in station["runs"]:
+            if here in low and here in (run["from"], run["to"]) and run["name"] not in found:
+                found.add(run["name"])
+                todo += [run["from"], run["to"]]
+    return found
+
+
+def still_from(station, deadline, among):
+    """When the last flow in these runs stops: at its own time, or the minute after it's blocked."""
+    return max((min([flow["stops_after_minutes"]]
+                    + [deadline[run] + 1 for run in flow["through"] if deadline[run] < LAST_MINUTE])
+                for flow in station["flows"] if among & set(flow["through"])), default=0)
+
+
+def draining_minutes(station, valve, saved):
+    height = {point["name"]: point["height_m"] for point in station["points"]}
+    levels = sorted({h for h in height.values() if h >= height[valve["at"]]}, reverse=True)
+    lowest = {run: level for level in levels for run in connected_runs(station, valve, level)}
+    millilitres = 0
+    for run in station["runs"]:
+        bottom, top = sorted([height[run["from"]], height[run["to"]]])
+        level = lowest.get(run["name"], math.inf)
+        if run["name"] not in saved and top >= level and top > height[valve["at"]]:
+            share = 1 if top == bottom else (top - level) / (top - bottom)
+            seen["a spill over a hump"] += 0 < share < 1
+            millilitres += math.ceil(share * math.pi * run["bore_mm"] ** 2 / 4 * run["length_m"])
+    return math.ceil(millilitres / (1000 * valve["litres_per_minute"]))
+
+
+def check_round(station, deadline, text):
+    """Works out every figure of the printed round, given its valves. Returns the saved runs."""
+    valves = {valve["name"]: valve for valve in station["valves"]}
+    saved, warnings, here, free_at = [], [], "p0", 10
+    for job in re.split(r"\n +\d+  (?=v)", text)[1:]:
+        name, *times = job.split()[:4]
+        valve, (walk, start, finish) = valves[name], map(minutes, times)
+        spare = {run: minutes(time) for run, time in re.findall(r"\b(r\d+) +(\S+)", job)}
+        open_from = still_from(station, deadline, connected_runs(station, valve))
+        assert walk == shortest_walk(station, here, valve["at"]), job
+        assert start == max(free_at + walk, open_from), job
+        assert finish - start == valve["work_minutes"] + draining_minutes(station, valve, saved), job
+
+        def drained_at(minute):
+            return uphill_runs(station, valve, lambda run: minute < deadline[run])
+
+        assert spare and set(spare) == drained_at(finish) - set(saved), job
+        for run, time in spare.items():
+            assert run in drained_at(finish + time - 1) - drained_at(finish + time), job
+            seen["a way down that blocks first"] += finish + time < deadline[run]
+        seen["a wait for pipe that isn't saved"] += (
+            start > max(free_at + walk, still_from(station, deadline, set(spare))))
+        seen["a wait for a blockage"] += open_from not in (0, 30, 45, 120)
+        if open_from:
+            warnings.append((name, open_from))
+        saved, here, free_at = saved + re.findall(r"\br\d+", job), valve["at"], finish
+
+    printed = re.findall(r"Keep (\S+) shut until its pipes stop flowing, at (\S+)\.", text)
+    assert [(name, minutes(time)) for name, time in printed] == warnings, text
+    return saved
+
+
 def check(station):
     done = subprocess.run([os.environ["PROGRAM"], "-"], input=json.dumps(station),
                           capture_output=True, text=True)
-    times, jobs, unsaved, _ = done.stdout.split("\n\n")
+    assert not done.stderr, done.stderr
+    times, jobs, unsaved, summary = done.stdout.split("\n\n")
     blocks = dict(re.findall(r"^  (r\d+) +(\S+)", times, re.M))
-    deadline = {run: 72 * 60 if at == "-" else minutes(at) for run, at in blocks.items()}
-    runs = {run["name"]: run for run in station["runs"]}
-    valves = {valve["name"]: valve for valve in station["valves"]}
-    from_hub = {"p0": 0} | {walk["to"]: walk["minutes"] for walk in station["walks"]}
-
-    saved, here, free_at = [], "p0", 10
-    for job in re.split(r"\n +\d+  (?=v)", jobs)[1:]:
-        name, _, start, finish = job.split()[:4]
-        valve, start, finish = valves[name], minutes(start), minutes(finish)
-        saves = re.findall(r"\br\d+", job)
-        walk = 0 if here == valve["at"] else from_hub[here] + from_hub[valve["at"]]
-        litres = sum(math.pi * runs[run]["bore_mm"] ** 2 / 4000 * runs[run]["length_m"]
-                     for run in saves)
-        assert start >= free_at + walk, job
-        assert finish >= start + valve["work_minutes"] + litres / valve["litres_per_minute"], job
-        in_time = uphill_runs(station, valve, lambda run: finish < deadline[run])
-        assert saves and set(saves) == in_time - set(saved), job
-        for flow in station["flows"]:
-            assert flow["through"][0] not in saves or start >= flow["stops_after_minutes"], job
-        saved, here, free_at = saved + saves, valve["at"], finish
+    deadline = {run: LAST_MINUTE if at == "-" else minutes(at) for run, at in blocks.items()}
+    saved = check_round(station, deadline, jobs)
 
     named = re.findall(r"^  (r\d+):", unsaved, re.M)
-    assert sorted(saved + named) == sorted(runs) == sorted(blocks)
-    assert done.returncode == any(blocks[run] != "-" for run in named)
+    assert sorted(saved + named) == sorted(run["name"] for run in station["runs"]) == sorted(blocks)
+    at_risk = {run for run, at in blocks.items() if at != "-"}
+    lost = at_risk - set(saved)
+    assert all(f"  {run}: blocks at {blocks[run]}" in unsaved for run in lost), unsaved
+    assert summary.startswith(
+        f"Saved {len(at_risk - lost)} of the {len(at_risk)} " if at_risk else "No run blocks")
+    assert done.returncode == bool(lost)
+    seen["a flow through three runs"] += any(len(flow["through"]) > 2 for flow in station["flows"])
+    seen["a closed loop"] += any("supply_c" not in flow for flow in station["flows"])
     return len(saved)
 
 
 if __name__ == "__main__":
     rng = random.Random(1)
-    assert sum(check(make_station(rng, rng.randrange(1, 16))) for _ in range(100)) > 100
+    assert sum(check(make_station(rng, rng.randrange(1, 16))) for _ in range(300)) > 300
     assert check(make_station(rng, 200)) > 20
+    assert min(seen.values()) >= 5, seen
