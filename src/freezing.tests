@@ -128,6 +128,34 @@ test "a loop with no supply gains no time, however fast it goes round" {
   expect -2 <= blocking_minute(site) - blocking_minute(one_run()) <= 0
 }
 
+// When a 40 m loop first blocks, if half of it starts at 10 °C and half at 30 °C.
+fn uneven_loop_minute(run_count: Int, litres_per_minute: LitresPerMinute) -> Int {
+  var site = station_of(List.filled_by(run_count, at => Run {
+    ..plain_run("r{at}", "p{at}", "p{(at + 1) % run_count}"),
+    length_m: Metres(40).div(run_count, :down),
+    water_c: if at < run_count / 2 { 10.0 } else { 30.0 },
+  }))
+
+  site.flows = [
+    Flow {
+      ..flow(site.runs.map(run => run.name), litres_per_minute, none),
+      stops_after_minutes: 40,
+    },
+  ]
+  outlook = forecast(site, 6)
+  List.filled_by(run_count, run => outlook.deadline(run)).min() else panic("there's a run")
+}
+
+test "a slow loop's warm half doesn't buy time for its cold half, however it's cut" {
+  expect -1 <= uneven_loop_minute(each(2, 4, 20), 1) - blocking_minute(one_run()) <= 0
+}
+
+test "a fast loop is mixed at its runs' ends, but never outlasts water at its mean temperature" {
+  mean = station_of([Run { ..plain_run("a", "p", "q"), water_c: 20.0 }])
+  minute = uneven_loop_minute(each(2, 4, 20), each(12, 200))
+  expect blocking_minute(one_run()) - 1 <= minute <= blocking_minute(mean)
+}
+
 test "a flow holds off the ice until it stops" {
   var site = one_run()
   site.flows = [Flow { ..flow(["a"], 200, 10.0), stops_after_minutes: 300 }]

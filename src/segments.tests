@@ -126,3 +126,25 @@ test "hot water that melts its way along a run leaves no more segments than ther
 
   expect counts[330] > counts[0] and counts[599] == counts[0]
 }
+
+test "a front isn't mixed into the water ahead of it when the flow changes" {
+  run = Run { ..plain_run("a", "p", "q"), water_c: 0.0 }
+  var chain = Chain(run, Weather { ..samples.gale, air_c: 0.0 }, has_flow: true), travelled = 0.0
+  for rate in [1.0e-5, 1.1e-5] {
+    chain.begin_step(rate)
+    chain.try_step(40.0)
+    chain.finish_step()
+    travelled += chain.travel()
+  }
+
+  warmed = chain.segments.filter(segment => segment.water.celsius > 0.01)
+  expect travelled <= warmed.sum(segment => segment.length()) <= travelled + chain.travel()
+}
+
+test "thick ice isn't joined with thin, even under the same water" {
+  water = Water { celsius: 0.0, ice: 0.2 }
+  thick = Segment { piece: 0, from: 0, to: 100, water, next: water }
+  thin = Segment { ..thick, from: 100, to: 1000, water: Water { ..water, ice: 0.199 } }
+  expect recut([thick, thin], 10, 10).map(segment => (segment.to, segment.water.ice))
+    == [(10, 0.2), (100, 0.2), (1000, 0.199)]
+}
