@@ -17,3 +17,9 @@ diff "$examples/station.txt" out
 
 expect_exit 2 "$PROGRAM" missing
 grep -q 'no such file or folder' err
+
+# A report that's lost mustn't pass for one that was read.
+if [ -w /dev/full ]; then
+  expect_exit 3 sh -c '"$PROGRAM" - > /dev/full' < "$examples/station.json"
+  grep -q 'the report is incomplete' err
+fi
