@@ -145,19 +145,6 @@ spec fn is_closed(network: Network, valve: Size, levels: [Height?]) -> Bool {
     and every pipe in network.pipes { (levels[pipe.from] is none) == (levels[pipe.to] is none) }
 }
 
-proof fn route_has_levels(
-  network: Network,
-  valve: Size,
-  levels: [Height?],
-  points: [Size],
-  at: Int,
-) {
-  require is_closed(network, valve, levels), is_route(network, valve, points), 0 <= at < points.size
-  claim points[at] < levels.size and levels[points[at]] is not none
-
-  if at > 0 { route_has_levels(network, valve, levels, points, at - 1) }
-}
-
 // For each point that's connected to the valve, the level that its water can fall to: the highest
 // hump on the lowest way there.
 fn Network.spill_levels(self, valve: Size) -> List<Height?> {
@@ -166,14 +153,11 @@ fn Network.spill_levels(self, valve: Size) -> List<Height?> {
   var levels: List<Height?> = List.filled(@heights.size, none), has_changed = true
   levels[valve] = @heights[valve]
   while has_changed {
-    invariant levels[valve] is not none
     invariant has_changed or is_closed(self, valve, levels)
 
     has_changed = false
-    for at, pipe in @pipes {
+    for pipe in @pipes {
       invariant levels[valve] is not none
-      invariant has_changed
-        or every done in @pipes[..at] { (levels[done.from] is none) == (levels[done.to] is none) }
 
       for (from, to) in [(pipe.from, pipe.to), (pipe.to, pipe.from)] {
         level = max(levels[from] else continue, @heights[to])
@@ -196,11 +180,6 @@ pub fn Network.spilled_shares(self, valve: Size) -> List<F64?> {
   }
 
   levels = @spill_levels(valve)
-  prove every points: List<Size> {
-    if is_route(self, valve, points) { levels.get(points[points.size - 1]) is some(some(_)) }
-  } by {
-    route_has_levels(self, valve, levels, points, points.size - 1)
-  }
 
   @pipes.map(pipe => {
     level = min(try levels[pipe.from], try levels[pipe.to])

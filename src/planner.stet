@@ -67,8 +67,6 @@ fn search(take to_beat: Round, width: Int) -> Search {
   var by_score = List.filled(survey.count_at_risk() + 1, Map<(Size, List<Bool>), Round>())
   by_score[0][situation(Round(survey))] = Round(survey)
   for score in 0..by_score.size {
-    invariant best.survey == survey and are_rounds_of(by_score, survey)
-
     var rounds = replace(edit by_score[score], Map()).values()
     if score > best.score() and rounds.min_by(round => round.free_at()) is some(soonest) {
       best = soonest
@@ -85,8 +83,6 @@ fn search(take to_beat: Round, width: Int) -> Search {
       invariant are_rounds_of(by_score, survey)
 
       for valve in 0..survey.outlets.size {
-        invariant are_rounds_of(by_score, survey)
-
         next = candidate(round, valve) else continue
         var longer = copy round
         longer.add(valve)

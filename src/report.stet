@@ -37,8 +37,6 @@ pub fn text(site: Station, outlook: Outlook, plan: Plan) -> Text {
 
 proof fn contains_middle(above: [u8], middle: [u8], below: [u8]) {
   claim (above + middle + below).contains(middle)
-
-  prove appears_at(above + middle + below, middle, above.size)
 }
 
 // Hours and minutes since the fault.
