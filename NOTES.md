@@ -1,6 +1,10 @@
 # Notes
 
 ## Open questions
+- **Does water mix as it flows along a pipe?** Taken as no, which keeps the coldest water cold. Real
+  pipe mixes a little, so a few centimetres of cold supply may be given too early a deadline.
+- **Should deadlines have a margin built in?** They have none. README.md lists the borderline cases
+  in which the 10-second step can still make one late.
 - **What is the ice limit?** SPEC.md doesn't give a number. It's a share of the bore's cross-section,
   25% unless the station file says otherwise.
 - **May the technician stop a pump in order to drain?** Taken as no. A valve stays shut while water
@@ -27,6 +31,7 @@
   not runs that an earlier job saved.
 - Level pipe drains if it's above the valve. At the valve's own height it isn't uphill, so it only
   passes water on. Nothing is siphoned over a hump.
+- A change of weather takes effect at the first 10-second step that begins at or after its hour.
 - When a run blocks, every flow through it stops, and the run stays blocked even in a thaw.
 - A flow that has stopped is taken to be shut off from its supply, so it doesn't refill the pipes.
 - A run that's still open at the end of the look-ahead gets no job of its own, and doesn't affect
