@@ -69,6 +69,25 @@ test "the coldest water isn't worn away on a long journey" {
   expect -1 <= first_blockage(feeding, [60.315, 119.972, 0.112]) - still_blockage(24.0) <= 0
 }
 
+test "the coldest water isn't worn away in a pipe that cools slowly" {
+  run = Run { ..plain_run("a", "p", "q"), length_m: 400, bore_mm: 50.0, insulation_mm: 80.0 }
+  var site = station_of([Run { ..run, water_c: 24.0 }])
+  site.weather[0].air_c = -20.0
+  unfed = freezing.forecast(site, 30).deadline(0)
+
+  site.runs[0].water_c = 40.0
+  site.flows = [
+    Flow {
+      name: "f",
+      through: ["a"],
+      litres_per_minute: 4,
+      supply_c: 24.0,
+      stops_after_minutes: 120,
+    },
+  ]
+  expect -1 <= freezing.forecast(site, 30).deadline(0) - unfed <= 0
+}
+
 test "ice that begins just before a fast run's end isn't averaged away" {
   feeding = Feeding { water_c: 34.0, supply_c: 2.0, litres_per_minute: 16.384, minutes: 128 }
   expect first_blockage(feeding, [429.19]) <= first_blockage(feeding, [400, 28, 1, 0.19]) + 1
