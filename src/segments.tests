@@ -88,6 +88,54 @@ test "the coldest water isn't worn away in a pipe that cools slowly" {
   expect -1 <= freezing.forecast(site, 30).deadline(0) - unfed <= 0
 }
 
+// Laminar water cools as still water does. So if no ice forms before the flow stops, a run's
+// deadline is that of still water, counted from when its coldest water entered the line.
+test "after a slow flow, each run blocks when its coldest water would have if it had stood still" (
+  seed: u64,
+) {
+  var rng = random.new(seed)
+  run = Run {
+    ..plain_run("a", "p", "q"),
+    length_m: Metres(rng.between(2, 100)),
+    bore_mm: F64(rng.between(35, 55)),
+    wall_mm: 0.0,
+    insulation_mm: F64(rng.between(60, 100)),
+    water_c: F64(10 * rng.between(2, 4)),
+  }
+
+  (supply_c, stop) = (F64(10 * rng.between(2, 4)), rng.between(10, 120))
+  var site = station_of([run, Run { ..run, name: "b", from: "q", to: "r", water_c: supply_c }])
+  site.weather[0].air_c = F64(rng.between(-40, -15))
+  site.ice_limit_percent = 1
+  still = freezing.forecast(site, 24)
+
+  litres = run.bore_area() * F64(run.length_m) * 1000.0
+  litres_per_minute =
+    Rate.from_float(litres / (F64(rng.between(30, 80)) + 0.25), :half_even) else panic("it's small")
+  site.runs[1].water_c = run.water_c
+  site.flows = [
+    Flow { name: "f", through: ["a", "b"], litres_per_minute, supply_c, stops_after_minutes: stop },
+  ]
+
+  fed = freezing.forecast(site, 24)
+  passage = litres / F64(litres_per_minute)
+  for at in 0..2 {
+    // How long before the stop the supply's water reached the run's start, and its end.
+    (at_start, at_end) = (F64(stop) - passage * F64(at), F64(stop) - passage * F64(at + 1))
+
+    // A front that's within a step of either may be on either side of it.
+    answers = [-0.2, 0.2].map(shift => {
+      first_water = if at_end < shift { F64(still.deadline(0)) } else { 1440.0 }
+      supplied = if at_start > shift { F64(still.deadline(1)) + max(at_end, 0.0) } else { 1440.0 }
+      min(first_water, supplied)
+    })
+
+    expect min(answers[0], answers[1]) - 1.5
+      <= F64(fed.deadline(at))
+      <= max(answers[0], answers[1]) + 1.5
+  }
+}
+
 test "ice that begins just before a fast run's end isn't averaged away" {
   feeding = Feeding { water_c: 34.0, supply_c: 2.0, litres_per_minute: 16.384, minutes: 128 }
   expect first_blockage(feeding, [429.19]) <= first_blockage(feeding, [400, 28, 1, 0.19]) + 1
