@@ -9,6 +9,7 @@ import ./station { Metres, Run, Weather }
 
 pub const step_seconds = 10
 const max_segments_per_stretch = 100
+const many_segments = 1000.0
 const max_ice_difference = 0.0005  // between segments that are joined again
 const steep_ice = 0.005            // a rise from one segment to the next
 const finest_ice_metres = 0.1
@@ -103,19 +104,23 @@ fn mixing_limit(a: Segment, b: Segment) -> F64 {
   0.002 + 0.005 * min(a.water.celsius, b.water.celsius)
 }
 
-fn is_front(a: Segment, b: Segment) -> Bool {
-  (a.water.celsius - b.water.celsius).abs() > mixing_limit(a, b)
+// How much of that limit a run may use. Even slight mixing adds up over hours of flow, and all that
+// it saves is work. So a run mixes next to nothing until it has many segments.
+fn leeway_for(segment_count: Int) -> F64 { min(F64(segment_count) / many_segments, 1.0).powi(2) }
+
+fn is_front(a: Segment, b: Segment, leeway: F64) -> Bool {
+  (a.water.celsius - b.water.celsius).abs() > leeway * mixing_limit(a, b)
 }
 
 // A slug's halves are joined once their ice has melted. Outside slugs, the limit is much stricter
 // than for mixing, since the water behind a front may be joined at every step.
-fn can_join(a: Segment, b: Segment, slugs_end: Nanometres) -> Bool {
+fn can_join(a: Segment, b: Segment, slugs_end: Nanometres, leeway: F64) -> Bool {
   if a.piece != b.piece { return false }
   if b.from <= slugs_end {
     return a.is_mid_slug and a.water.ice == 0.0 and b.water.ice == 0.0
   }
 
-  (a.water.celsius - b.water.celsius).abs() <= mixing_limit(a, b) / 8.0
+  (a.water.celsius - b.water.celsius).abs() <= leeway * mixing_limit(a, b) / 8.0
     and (a.water.ice - b.water.ice).abs() <= max_ice_difference
 }
 
@@ -134,11 +139,12 @@ fn recut(segments: [Segment], travel: Nanometres, first_reach: Nanometres) -> Li
   require travel > 0
 
   run_end = segments[segments.size - 1].to
+  leeway = leeway_for(segments.size)
   var cut = List<Segment>(), reach = first_reach
   cut.reserve(segments.size)
   for whole in segments {
     var rest = Segment { ..whole, is_mid_slug: false }
-    if cut.last() is some(last) and is_front(last, rest) {
+    if cut.last() is some(last) and is_front(last, rest, leeway) {
       reach = max(reach, (rest.from + travel).round_up(travel))
     }
 
@@ -153,7 +159,7 @@ fn recut(segments: [Segment], travel: Nanometres, first_reach: Nanometres) -> Li
       rest.from = edge
     }
 
-    if edit cut.last() is some(last) and can_join(last, rest, reach) {
+    if edit cut.last() is some(last) and can_join(last, rest, reach, leeway) {
       last.join(rest)
     } else {
       cut.push(rest)

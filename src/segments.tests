@@ -161,9 +161,12 @@ test "cutting a pipe into runs matters no more than a minute does" (seed: u64) {
   expect uncut[0] - 1 <= first_blockage(feeding, lengths) <= uncut[2] + 1
 }
 
+// If the air is as warm as the supply, all the water behind the front is alike. In a gale it isn't,
+// and its 1,700 slugs have to be thinned out.
 test "a front leaves no gap in its run, and the segments that it cut are joined again" {
+  (air_c, most_segments) = each((40.0, 60), (-40.0, 500))
   run = Run { ..plain_run("a", "p", "q"), insulation_w_per_m_k: 0.001 }
-  var chain = Chain(run, samples.gale, has_flow: true)
+  var chain = Chain(run, Weather { ..samples.gale, air_c }, has_flow: true)
   for _ in 0..3000 {
     chain.begin_step(2e-6)
     chain.try_step(40.0)
@@ -175,7 +178,7 @@ test "a front leaves no gap in its run, and the segments that it cut are joined 
       covered = segment.to
     }
 
-    expect covered == nanometres(50) and chain.segments.size <= 60
+    expect covered == nanometres(50) and chain.segments.size <= most_segments
   }
 
   expect chain.outlet_celsius > 35.0
