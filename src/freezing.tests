@@ -150,6 +150,19 @@ test "a slow loop's warm half doesn't buy time for its cold half, however it's c
   expect -1 <= uneven_loop_minute(each(2, 4, 20), 1) - blocking_minute(one_run()) <= 0
 }
 
+test "a brisk loop's warm half doesn't buy time for its cold half, as two runs or as ten" {
+  expect -2 <= uneven_loop_minute(each(2, 10), 12) - blocking_minute(one_run()) <= 0
+}
+
+test "a few seconds' flow of cold water keeps its deadline when it's pushed into a hot run" {
+  var site = station_of([
+    Run { ..plain_run("cold", "p", "q"), length_m: 2 },
+    Run { ..plain_run("hot", "q", "r"), water_c: 60.0 },
+  ])
+  site.flows = [Flow { ..flow(["cold", "hot"], 20, 60.0), stops_after_minutes: 1 }]
+  expect -1 <= blocking_minute(site, 1) - blocking_minute(one_run()) <= 0
+}
+
 test "a fast loop is mixed at its runs' ends, but never outlasts water at its mean temperature" {
   mean = station_of([Run { ..plain_run("a", "p", "q"), water_c: 20.0 }])
   minute = uneven_loop_minute(each(2, 4, 20), each(12, 200))
