@@ -1,7 +1,7 @@
 import math { pi }
 import random
 import ./heat { Inflow, Section }
-import ./plain_line
+import ./plain_model
 import ./samples { gale, plain_run, station_of }
 import ./station { Fitting, Flow, LitresPerMinute, Metres, Name, Rate, Weather }
 
@@ -326,12 +326,12 @@ test "each run's deadline is that of a plain model that never mixes, to within a
   set_time_limit(120s)
   var late_count = 0
   for seed in 0..100 {
-    site = plain_line.sample_line(u64(seed))
+    site = plain_model.sample_line(u64(seed))
     var simulation = Simulation(site)
     while simulation.runs.any(run => run.blocked_at is none) { simulation.step() }
 
     stop = simulation.stop_seconds[0]
-    answers = [-10, 0, 10].map(shift => plain_line.blocking_seconds(site, stop + shift))
+    answers = [-10, 0, 10].map(shift => plain_model.blocking_seconds(site, [stop + shift]))
     for at, run in simulation.runs {
       seconds = answers.map(answer => answer[at]).sorted()
       :blocks(minute, _) = run.fate() else panic("it has blocked")
@@ -341,4 +341,25 @@ test "each run's deadline is that of a plain model that never mixes, to within a
   }
 
   expect late_count <= 1
+}
+
+// Here a front is often just at a run's end as the flows stop, and rounding the lengths to
+// millimetres can leave a sliver of its water on the other side. That may only cost time.
+test "where flows join and loop through short runs, no deadline is past the plain model's" (
+  seed: u64,
+) {
+  site = plain_model.sample_junction(seed)
+  answers = [0, -1, 1].map(ticks => {
+    shift = ticks * plain_model.tick_seconds
+    plain_model.blocking_seconds(
+      site,
+      site.flows.map(each => each.stops_after_minutes * 60 + shift),
+    )
+  })
+
+  outlook = forecast(site, 8)
+  for run, seconds in answers[0] {
+    earliest = min(seconds, min(answers[1][run], answers[2][run]))
+    expect earliest - 90 <= outlook.deadline(run) * 60 <= seconds + 60
+  }
 }
