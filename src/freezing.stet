@@ -1,7 +1,12 @@
 // Steps every run through the weather, as if nobody drained it, and finds when each one blocks.
 import ./heat { Water }
-import ./segments { Chain, Span, step_seconds }
+import ./segments { Chain, Span }
 import ./station { Run, Station }
+
+// All the water that leaves a run within one step is mixed, which would hide a pocket of cold water
+// in the warm around it. So steps are short while a front may be moving fast.
+const short_step_seconds = 1
+const long_step_seconds = 10
 
 const settled_celsius = 1e-9
 
@@ -87,9 +92,9 @@ fn inlet_celsius(runs: [RunState], feeds: [Feed], is_flowing: [Bool]) -> F64 {
 // own. So runs are tried again until no inlet changes, which has to happen because each run passes
 // on only a part of any change. The last step's outlets wouldn't do: a loop would then act as if it
 // held an extra step's worth of warm water, and its deadline would be late.
-fn step_runs(edit runs: List<RunState>, open: [Size], is_flowing: [Bool]) {
+fn try_runs(edit runs: List<RunState>, open: [Size], is_flowing: [Bool], seconds: F64) {
   for at in open {
-    runs[at].chain.begin_step(flow_rate(runs[at].feeds, is_flowing))
+    runs[at].chain.begin_step(flow_rate(runs[at].feeds, is_flowing), seconds)
   }
 
   var tried_inlets: List<F64?> = List.filled(open.size, none), is_settled = false
@@ -106,8 +111,6 @@ fn step_runs(edit runs: List<RunState>, open: [Size], is_flowing: [Bool]) {
       is_settled = false
     }
   }
-
-  for at in open { runs[at].chain.finish_step() }
 }
 
 // The whole station, some seconds after the fault.
@@ -118,6 +121,7 @@ type Simulation {
   stop_seconds: List<Int>,  // for each flow
   second: Int = 0,
   next_weather: Int = 1,
+  had_fast_front: Bool = true,  // in the last step
 }
 
 fn Simulation.new(site: Station) -> Simulation {
@@ -129,16 +133,29 @@ fn Simulation.new(site: Station) -> Simulation {
   }
 }
 
+// A flow that stops makes a front in any other that it was mixed with. Long steps keep in time with
+// the minutes, at which flows stop.
+fn Simulation.next_step_seconds(self) -> Int {
+  is_steady = not @had_fast_front and not @stop_seconds.has(@second)
+  if is_steady and @second % long_step_seconds == 0 {
+    long_step_seconds
+  } else {
+    short_step_seconds
+  }
+}
+
 fn Simulation.step(edit self) {
-  start = @second
-  @second += step_seconds
+  (start, seconds) = (@second, @next_step_seconds())
+  @second += seconds
   while @site.weather.get(@next_weather) is some(weather)
       and weather.from_hour * 3600.0 <= F64(start) {
     for edit run in @runs { run.chain.expose(weather) }
     @next_weather += 1
   }
 
-  step_runs(edit @runs, @open, @stop_seconds.map(stop => start < stop))
+  try_runs(edit @runs, @open, @stop_seconds.map(stop => start < stop), F64(seconds))
+  @had_fast_front = @open.any(at => @runs[at].chain.has_fast_front())
+  for at in @open { @runs[at].chain.finish_step() }
 
   ice_limit = F64(@site.ice_limit_percent) / 100.0
   for at in @open {

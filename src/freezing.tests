@@ -166,7 +166,9 @@ test "a few seconds' flow of cold water keeps its deadline when it's pushed into
 test "a fast loop is mixed at its runs' ends, but never outlasts water at its mean temperature" {
   mean = station_of([Run { ..plain_run("a", "p", "q"), water_c: 20.0 }])
   minute = uneven_loop_minute(each(2, 4, 20), each(12, 200))
-  expect blocking_minute(one_run()) - 1 <= minute <= blocking_minute(mean)
+
+  // Stirred water loses its heat a little faster than still water.
+  expect blocking_minute(one_run()) - 2 <= minute <= blocking_minute(mean)
 }
 
 test "a flow holds off the ice until it stops" {
@@ -260,11 +262,12 @@ fn running_flows(simulation: Simulation) -> List<Flow> {
 
 // The joules that the supplies brought in during a step, less those that left at their far ends.
 fn supplied_heat(before: Simulation, after: Simulation) -> F64 {
+  seconds = F64(after.second - before.second)
   var joules = 0.0
   for each in running_flows(before) {
     supply_c = each.supply_c else continue
     last = after.runs[after.site.run_index(each.through[each.through.size - 1])]
-    joules += 10.0 * 70.0 * F64(each.litres_per_minute) * (supply_c - last.chain.outlet_celsius)
+    joules += seconds * 70.0 * F64(each.litres_per_minute) * (supply_c - last.chain.outlet_celsius)
   }
 
   joules
@@ -278,6 +281,7 @@ fn mean_ice(chain: Chain, from: Int, to: Int) -> F64 {
 // The joules that the air took during a step, from the temperature of each segment's wall. A run
 // that has blocked is no longer followed, so it has to keep the heat that it had.
 fn heat_to_air(before: Simulation, after: Simulation) -> F64 {
+  seconds = F64(after.second - before.second)
   weather = before.site.weather.last_where(each => each.from_hour * 3600.0 <= F64(before.second))
     else panic("the weather begins at hour 0")
   flows = running_flows(before)
@@ -292,7 +296,7 @@ fn heat_to_air(before: Simulation, after: Simulation) -> F64 {
       ice = mean_ice(before.runs[index].chain, segment.from, segment.to)
       resistance = section.exposure(weather).resistance - (1.0 - ice).ln() / (4.0 * pi * 2.2)
       film = section.film(ice, inflow)
-      melting_watts = ice * run.bore_area() * 917.0 * 334_000.0 / 10.0
+      melting_watts = ice * run.bore_area() * 917.0 * 334_000.0 / seconds
       wall_c = if segment.next.ice > 0.0 {
         0.0
       } else {
@@ -300,7 +304,7 @@ fn heat_to_air(before: Simulation, after: Simulation) -> F64 {
           / (film + 1.0 / resistance)
       }
 
-      joules += 10.0 * segment.length() * (wall_c - weather.air_c) / resistance
+      joules += seconds * segment.length() * (wall_c - weather.air_c) / resistance
     }
   }
 

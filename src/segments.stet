@@ -7,18 +7,19 @@
 import ./heat { Exposure, Inflow, Section, Water }
 import ./station { Metres, Run, Weather }
 
-pub const step_seconds = 10
 const max_segments_per_stretch = 100
 const many_segments = 1000.0
 const max_ice_difference = 0.0005  // between segments that are joined again
 const steep_ice = 0.005            // a rise from one segment to the next
 const finest_ice_metres = 0.1
+const fast_metres_per_second = 0.05
+const abrupt_celsius_per_second = 0.2  // well over what cutting and joining segments can cause
 
 // Where a segment is on its run.
 pub data Span { from_m: Metres, to_m: Metres, fitting: Text? = none }
 
-// A distance along a run. It's whole, so that cuts never leave a gap or a sliver, and fine enough
-// that the slowest flow in the widest pipe still moves in a step.
+// A distance along a run. It's whole, so that cuts never leave a gap or a sliver. The slowest flow
+// in the widest pipe goes a little under one in a second.
 type Nanometres = Int
 
 fn nanometres(distance: Metres) -> Nanometres { distance.units * 1_000_000 }
@@ -44,7 +45,8 @@ pub type Chain {
   pub readonly segments: List<Segment>,
   pub readonly outlet_celsius: F64,  // of the water that left the run in the latest try
   cubic_metres_per_second: F64 = 0.0,
-  needs_recut: Bool = true,  // even if the flow stays the same
+  seconds: F64 = 0.0,        // of the step that's under way
+  needs_recut: Bool = true,  // even if the flow and the step stay the same
 }
 
 // Cuts a run into its fittings and the plain pipe between them, from its start to its end.
@@ -173,7 +175,7 @@ fn Chain.is_still(self) -> Bool { @cubic_metres_per_second == 0.0 }
 
 // In metres. A run's fittings have its bore and its wall, so any piece will do.
 fn Chain.travel(self) -> F64 {
-  @pieces[0].section.travel(@cubic_metres_per_second, F64(step_seconds))
+  @pieces[0].section.travel(@cubic_metres_per_second, @seconds)
 }
 
 // Fast water can go from clear to frozen over within one slug. The mean would hide the thickest
@@ -192,13 +194,14 @@ fn Chain.halve_steep_ice(edit self, travel: Nanometres) {
 
 // Cuts the run to suit the next step's flow. The inlet is always a slug, since any water may arrive
 // there. If the flow passes through every segment within a step, then they're all slugs.
-pub fn Chain.begin_step(edit self, cubic_metres_per_second: F64) {
-  is_same_flow = cubic_metres_per_second == @cubic_metres_per_second
+pub fn Chain.begin_step(edit self, cubic_metres_per_second: F64, seconds: F64) {
+  is_same_step = cubic_metres_per_second == @cubic_metres_per_second and seconds == @seconds
   @cubic_metres_per_second = cubic_metres_per_second
+  @seconds = seconds
   if @is_still() { return }
 
-  travel = (@travel() * 1e9).floor().to_int() else panic("a flow's speed is bounded")
-  if @needs_recut or not is_same_flow {
+  travel = max(@travel() * 1e9, 1.0).floor().to_int() else panic("a flow's speed is bounded")
+  if @needs_recut or not is_same_step {
     is_fast = @segments.all(segment => segment.to - segment.from < travel)
     @segments = recut(@segments, travel, if is_fast { Int.max_value() } else { travel })
     @needs_recut = not is_fast or @segments.any(segment => segment.water.ice > 0.0)
@@ -209,7 +212,7 @@ pub fn Chain.begin_step(edit self, cubic_metres_per_second: F64) {
 
 // Works out each segment's next water from the one upstream of it, and keeps its present water.
 pub fn Chain.try_step(edit self, inlet_celsius: F64) {
-  seconds = F64(step_seconds)
+  seconds = @seconds
   if @is_still() {
     for edit segment in @segments {
       piece = @pieces[segment.piece]
@@ -241,6 +244,15 @@ pub fn Chain.try_step(edit self, inlet_celsius: F64) {
   }
 
   @outlet_celsius = celsius
+}
+
+// Whether the flow is fast, and the latest try changes some segment's water abruptly.
+pub fn Chain.has_fast_front(self) -> Bool {
+  if @is_still() or @travel() <= fast_metres_per_second * @seconds { return false }
+  @segments.any(segment => {
+    change = (segment.next.celsius - segment.water.celsius).abs()
+    not segment.is_mid_slug and change > abrupt_celsius_per_second * @seconds
+  })
 }
 
 // Keeps the latest try. A slug is left full of the water that reached its end.

@@ -59,6 +59,20 @@ test "a little cold water in a hot pipe freezes as soon as a pipe that's full of
   expect first_blockage(feeding, [each(10, 1000, 100_000)]) == still_blockage(2.0)
 }
 
+test "the slowest flow in the widest pipe still brings its water in" {
+  var site = station_of([Run { ..plain_run("a", "p", "q"), bore_mm: 2000.0, wall_mm: 2000.0 }])
+  site.flows = [
+    Flow {
+      name: "f",
+      through: ["a"],
+      litres_per_minute: 0.001,
+      supply_c: 2.0,
+      stops_after_minutes: 1,
+    },
+  ]
+  expect freezing.forecast(site, 1).fates[0] is :stays_open(worst, _) and worst.celsius < 2.0
+}
+
 test "hot water that stops short of the far end buys no time there" {
   feeding = Feeding { water_c: 2.0, supply_c: 60.0, litres_per_minute: 28, minutes: 20 }
   expect -1 <= first_blockage(feeding, kilometre_in(each(1, 10))) - still_blockage(2.0) <= 0
@@ -168,7 +182,7 @@ test "a front leaves no gap in its run, and the segments that it cut are joined 
   run = Run { ..plain_run("a", "p", "q"), insulation_w_per_m_k: 0.001 }
   var chain = Chain(run, Weather { ..samples.gale, air_c }, has_flow: true)
   for _ in 0..3000 {
-    chain.begin_step(2e-6)
+    chain.begin_step(2e-6, 10.0)
     chain.try_step(40.0)
     chain.finish_step()
 
@@ -188,7 +202,7 @@ test "hot water that melts its way along a run leaves no more segments than ther
   run = Run { ..plain_run("a", "p", "q"), length_m: 500, water_c: 0.0 }
   var chain = Chain(run, samples.gale, has_flow: true), counts = List<Int>()
   for step in 0..600 {
-    chain.begin_step(5e-4)
+    chain.begin_step(5e-4, 10.0)
     chain.try_step(if step < 300 { 0.0 } else { 40.0 })
     chain.finish_step()
     counts.push(chain.segments.size)
@@ -201,7 +215,7 @@ test "a front isn't mixed into the water ahead of it when the flow changes" {
   run = Run { ..plain_run("a", "p", "q"), water_c: 0.0 }
   var chain = Chain(run, Weather { ..samples.gale, air_c: 0.0 }, has_flow: true), travelled = 0.0
   for rate in [1.0e-5, 1.1e-5] {
-    chain.begin_step(rate)
+    chain.begin_step(rate, 10.0)
     chain.try_step(40.0)
     chain.finish_step()
     travelled += chain.travel()
