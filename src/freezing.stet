@@ -1,4 +1,5 @@
 // Steps every run through the weather, as if nobody drained it, and finds when each one blocks.
+import graph
 import ./heat { Water }
 import ./segments { Chain, Span }
 import ./station { Run, Station }
@@ -113,7 +114,7 @@ fn try_runs(edit runs: List<RunState>, open: [Size], is_flowing: [Bool], seconds
   }
 }
 
-// The whole station, some seconds after the fault.
+// A station or a part of one, some seconds after the fault.
 type Simulation {
   site: read Station,
   runs: List<RunState>,
@@ -172,13 +173,36 @@ fn Simulation.step(edit self) {
   @open.retain(at => @runs[at].blocked_at is none)
 }
 
+// The station's runs and flows, in parts that pass no water to each other.
+fn separate_parts(site: Station) -> List<Station> {
+  var joined = graph.UnionFind()
+  for flow in site.flows {
+    first = site.run_index(flow.through[0])
+    for name in flow.through { _ = joined.union(first, site.run_index(name)) }
+  }
+
+  labels = joined.labels(site.runs.size)
+  groups = List.filled_by(site.runs.size, run => run).group_by(run => labels[run])
+  groups.values().map(group => {
+    runs = group.map(run => site.runs[run])
+    flows = site.flows.filter(flow => runs.any(run => flow.through.has(run.name)))
+    Station { ..site, runs, flows, points: [], valves: [], walks: [] }
+  })
+}
+
+// Each part keeps its own time, so that one's short steps don't slow the others.
 pub fn forecast(site: Station, hours: Int) -> Outlook {
-  var simulation = Simulation(site)
-  while simulation.second < hours * 3600 { simulation.step() }
+  var fates = Map<Text, Fate>(), stop_seconds = Map<Text, Int>()
+  for part in separate_parts(site) {
+    var simulation = Simulation(part)
+    while simulation.second < hours * 3600 and not simulation.open.is_empty() { simulation.step() }
+    for at, run in part.runs { fates[run.name] = simulation.runs[at].fate() }
+    for at, flow in part.flows { stop_seconds[flow.name] = simulation.stop_seconds[at] }
+  }
 
   Outlook {
     last_minute: hours * 60,
-    fates: simulation.runs.map(run => run.fate()),
-    still_from: simulation.stop_seconds.map(stop => stop.ceil_div(60)),
+    fates: site.runs.map(run => fates[run.name]),
+    still_from: site.flows.map(flow => stop_seconds[flow.name].ceil_div(60)),
   }
 }

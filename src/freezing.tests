@@ -234,6 +234,15 @@ fn tangled_station(seed: u64) -> Station {
   site
 }
 
+test "a run that shares no flow with the others has no bearing on them" (seed: u64) {
+  site = tangled_station(seed)
+  apart = Station { ..one_run(), weather: site.weather, flows: [flow(["a"], 3, 1.0)] }
+  both = Station { ..site, runs: apart.runs + site.runs, flows: site.flows + apart.flows }
+  (tangle, alone, together) = (forecast(site, 1), forecast(apart, 1), forecast(both, 1))
+  expect together.fates == alone.fates + tangle.fates
+  expect together.still_from == tangle.still_from + alone.still_from
+}
+
 // The joules in the whole station, counted from liquid water at 0 °C.
 fn stored_heat(simulation: Simulation) -> F64 {
   var joules = 0.0
