@@ -50,6 +50,17 @@ test "the clock starts when the cold arrives" {
   expect blocking_minute(site) == 150 + blocking_minute(one_run())
 }
 
+// The air is as warm as the water until the gale arrives.
+fn blocking_minute_after_lull(water_c: F64, gale_hour: F64) -> Int {
+  var site = station_of([Run { ..plain_run("a", "p", "q"), water_c }])
+  site.weather = [Weather { ..gale, air_c: water_c }, Weather { ..gale, from_hour: gale_hour }]
+  blocking_minute(site)
+}
+
+test "a gale at hour 1.1 comes just six minutes after one at hour 1" {
+  expect blocking_minute_after_lull(11.0, 1.1) == blocking_minute_after_lull(11.0, 1.0) + 6
+}
+
 test "a run that has blocked stays blocked through a thaw" {
   var site = one_run()
   site.weather.push(Weather { ..gale, from_hour: 3.0, air_c: 10.0 })
