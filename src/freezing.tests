@@ -61,6 +61,16 @@ test "a gale at hour 1.1 comes just six minutes after one at hour 1" {
   expect blocking_minute_after_lull(11.0, 1.1) == blocking_minute_after_lull(11.0, 1.0) + 6
 }
 
+test "putting the cold off by whole minutes puts the deadline off by just as many" {
+  for water_c in 0..12 {
+    on_the_hour = blocking_minute_after_lull(F64(water_c), 1.0)
+    for minute in 1..600 {
+      expect blocking_minute_after_lull(F64(water_c), F64(minute) / 60.0) - minute
+        == on_the_hour - 60
+    }
+  }
+}
+
 test "a run that has blocked stays blocked through a thaw" {
   var site = one_run()
   site.weather.push(Weather { ..gale, from_hour: 3.0, air_c: 10.0 })
