@@ -31,7 +31,8 @@
   not runs that an earlier job saved.
 - Level pipe drains if it's above the valve. At the valve's own height it isn't uphill, so it only
   passes water on. Nothing is siphoned over a hump.
-- A change of weather takes effect at the first 10-second step that begins at or after its hour.
+- A change of weather takes effect at the first step that begins at or after its hour, taken to the
+  nearest second.
 - When a run blocks, every flow through it stops, and the run stays blocked even in a thaw.
 - A flow that has stopped is taken to be shut off from its supply, so it doesn't refill the pipes.
 - A run that's still open at the end of the look-ahead gets no job of its own, and doesn't affect

@@ -149,7 +149,7 @@ fn Simulation.step(edit self) {
   (start, seconds) = (@second, @next_step_seconds())
   @second += seconds
   while @site.weather.get(@next_weather) is some(weather)
-      and weather.from_hour * 3600.0 <= F64(start) {
+      and (weather.from_hour * 3600.0).round() <= F64(start) {
     for edit run in @runs { run.chain.expose(weather) }
     @next_weather += 1
   }
