@@ -34,6 +34,23 @@ test "a later deadline goes first if the wait for a flow would lose it" {
   expect not plan(survey).is_in_deadline_order
 }
 
+// A main that's above a spur. The spur's own valve would take 100 minutes to let out the main too.
+fn main_and_spur() -> Survey {
+  hub = hub_survey([due(900), due(60)])
+  spur_valve = Outlet { ..hub.outlets[1], cutoffs: [60, 60], millilitres: [100_000, 1000] }
+  main_valve = Outlet {
+    ..hub.outlets[0],
+    millilitres_per_minute: 20_000,
+    millilitres: [100_000, 0],
+  }
+
+  Survey { ..hub, outlets: [main_valve, spur_valve] }
+}
+
+test "a main that won't block is drained first, if that saves the spur below it" {
+  expect order(Survey { ..main_and_spur(), is_at_risk: [false, true] }) == [0, 1]
+}
+
 test "a search that's cut short says so, and is no worse than deadline order" {
   survey = hub_survey(List.filled(6, due(20)))
   hurried = plan(survey, effort: 1)
