@@ -61,7 +61,14 @@ test "a search that's cut short says so, and is no worse than deadline order" {
 type Few = Int where 0 <= it <= 6
 type Soon = Int where 0 <= it <= 50
 data SampleRun { deadline: Soon, litres: Few, is_safe: Bool }
-data SampleValve { place: Few, work: Few, open_from: Soon, drains: List<Bool> }
+
+data SampleValve {
+  place: Few,
+  work: Few,
+  litres_per_minute: Few,
+  open_from: Soon,
+  drains: List<Bool>,
+}
 
 // The valves stand along one straight path, and any of them may drain any run.
 fn sample_survey(runs: [SampleRun], valves: [SampleValve]) -> Survey {
@@ -75,7 +82,7 @@ fn sample_survey(runs: [SampleRun], valves: [SampleValve]) -> Survey {
       walk_minutes: List.filled_by(7, from => Size((from - valve.place).abs())),
       open_from: valve.open_from / 2,
       work_minutes: valve.work,
-      millilitres_per_minute: 2000,
+      millilitres_per_minute: valve.litres_per_minute * 1000,
       cutoffs: List.filled_by(5, run => if valve.drains[run] { runs[run].deadline } else { none }),
       millilitres: List.filled_by(5, run => if valve.drains[run] {
         runs[run].litres * 1000
@@ -86,15 +93,16 @@ fn sample_survey(runs: [SampleRun], valves: [SampleValve]) -> Survey {
   }
 }
 
-// Tries every order of jobs that each save a run at risk, with none of the program's code.
+// Tries every order of jobs that each save some run, with none of the program's code.
 fn most_saved(runs: [SampleRun], valves: [SampleValve], place: Int, now: Int, saved: [Int]) -> Int {
   var most = saved.count(run => not runs[run].is_safe)
   for valve in valves {
     full = [0, 1, 2, 3, 4].filter(run => valve.drains[run] and not saved.has(run))
     start = max(now + (place - valve.place).abs(), valve.open_from / 2)
-    finish = start + valve.work + (full.sum(run => Int(runs[run].litres)) + 1) / 2
+    litres = full.sum(run => Int(runs[run].litres))
+    finish = start + valve.work + litres.ceil_div(valve.litres_per_minute)
     in_time = full.filter(run => finish < runs[run].deadline)
-    if in_time.all(run => runs[run].is_safe) { continue }
+    if in_time.is_empty() { continue }
     most = max(most, most_saved(runs, valves, valve.place, finish, saved + in_time))
   }
 
@@ -113,6 +121,7 @@ test "the plan saves as many runs as the best of all orders" (seed: u64) {
     valves = List.filled_by(4, _ => SampleValve {
       place: rng.below(7),
       work: rng.below(7),
+      litres_per_minute: [1, 2, 6][rng.below(3)],
       open_from: rng.below(2) * rng.below(40),
       drains: List.filled_by(5, _ => rng.below(3) == 0),
     })
