@@ -35,8 +35,9 @@
   nearest second.
 - When a run blocks, every flow through it stops, and the run stays blocked even in a thaw.
 - A flow that has stopped is taken to be shut off from its supply, so it doesn't refill the pipes.
-- A run that's still open at the end of the look-ahead gets no job of its own, and doesn't affect
-  the exit code. Unless another run's job drains it, it's named as not saved.
+- A run that's still open at the end of the look-ahead doesn't affect the exit code. It only gets a
+  job of its own to get its water out of another job's way. If it's left full, it's named as not
+  saved.
 - Every run counts the same in choosing a round.
 - With more than about 25 valves there may be too many orders to try. The report then says so, and
   the round still saves at least as many runs as deadline order would.

@@ -43,13 +43,36 @@ fn best_hope(round: Round) -> Int {
   hope
 }
 
+// For each run, whether it's at risk, or its water would hold up a job that drains one that is.
+fn runs_worth_draining(survey: Survey) -> List<Bool> {
+  runs = List.filled_by(survey.deadlines.size, run => run)
+  urgent = survey.outlets.filter(outlet => {
+    runs.any(run => survey.is_at_risk[run] and outlet.cutoffs[run] is not none)
+  })
+
+  runs.map(run => survey.is_at_risk[run] or urgent.any(outlet => outlet.millilitres[run] > 0))
+}
+
+// How many runs a job at this valve would save next, or none unless one of them is worth draining.
+fn useful_saves(round: Round, valve: Size, is_worth_draining: [Bool]) -> Int? {
+  job = try round.next_job(valve)
+  var saves = 0, is_useful = false
+  for run, is_worth_it in is_worth_draining {
+    if round.cutoff_met(job, run) is none { continue }
+    saves += 1
+    is_useful = is_useful or is_worth_it
+  }
+
+  if is_useful { saves } else { none }
+}
+
 // All that a round's future depends on, apart from the time: where it is, and what it has saved.
 fn situation(round: Round) -> (Size, List<Bool>) {
   (round.point(), round.saved_by.map(job => job is not none))
 }
 
-spec fn are_rounds_of(by_score: [Map<(Size, List<Bool>), Round>], survey: Survey) -> Bool {
-  every rivals in by_score {
+spec fn are_rounds_of(by_count: [Map<(Size, List<Bool>), Round>], survey: Survey) -> Bool {
+  every rivals in by_count {
     every _, round in rivals { round.survey == survey }
   }
 }
@@ -57,36 +80,36 @@ spec fn are_rounds_of(by_score: [Map<(Size, List<Bool>), Round>], survey: Survey
 data Search { best: Round, is_complete: Bool }
 
 // Looks for a round that saves more than `to_beat`. Each job saves something, so rounds are built
-// up in order of their scores, and of those in the same situation only the earliest is kept. If
-// there are more than `width` with one score, only the most hopeful are carried on.
+// up in order of how many runs they drain, and of those in the same situation only the earliest is
+// kept. If there are more than `width` with one count, only the most hopeful are carried on.
 fn search(take to_beat: Round, width: Int) -> Search {
   claim result.best.survey == (old to_beat).survey
 
   survey = to_beat.survey
+  is_worth_draining = runs_worth_draining(survey)
   var best = to_beat, is_complete = true
-  var by_score = List.filled(survey.count_at_risk() + 1, Map<(Size, List<Bool>), Round>())
-  by_score[0][situation(Round(survey))] = Round(survey)
-  for score in 0..by_score.size {
-    var rounds = replace(edit by_score[score], Map()).values()
-    if score > best.score() and rounds.min_by(round => round.free_at()) is some(soonest) {
-      best = soonest
-    }
+  var by_count = List.filled(survey.deadlines.size + 1, Map<(Size, List<Bool>), Round>())
+  by_count[0][situation(Round(survey))] = Round(survey)
+  for count in 0..by_count.size {
+    var rounds = replace(edit by_count[count], Map()).values()
+    leader = rounds.min_by(round => (-round.score(), round.free_at())) else continue
+    if leader.score() > best.score() { best = leader }
 
     rounds.retain(round => best_hope(round) > best.score())
     if rounds.size > width {
-      rounds.sort_by(round => (-best_hope(round), round.free_at()))
+      rounds.sort_by(round => (-best_hope(round), -round.score(), round.free_at()))
       rounds.truncate(width)
       is_complete = false
     }
 
     for round in rounds {
-      invariant are_rounds_of(by_score, survey)
+      invariant are_rounds_of(by_count, survey)
 
       for valve in 0..survey.outlets.size {
-        next = candidate(round, valve) else continue
+        saves = useful_saves(round, valve, is_worth_draining) else continue
         var longer = copy round
         longer.add(valve)
-        edit rivals = by_score[score + next.saves]
+        edit rivals = by_count[count + saves]
         key = situation(longer)
         if rivals.get(key) is some(rival) and rival.free_at() <= longer.free_at() { continue }
         rivals[key] = longer
