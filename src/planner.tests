@@ -51,6 +51,20 @@ test "a main that won't block is drained first, if that saves the spur below it"
   expect order(Survey { ..main_and_spur(), is_at_risk: [false, true] }) == [0, 1]
 }
 
+test "a round that has to begin with its least urgent job isn't called deadline order" {
+  expect order(main_and_spur()) == [0, 1]
+  expect not plan(main_and_spur()).is_in_deadline_order
+}
+
+test "two jobs with the same deadline are in deadline order, whichever has to go first" {
+  survey = hub_survey([
+    Errand { walk: 5, work: 0, deadline: 20 },
+    Errand { walk: 1, work: 9, deadline: 20 },
+  ])
+  expect order(survey) == [1, 0]
+  expect plan(survey).is_in_deadline_order
+}
+
 test "a search that's cut short says so, and is no worse than deadline order" {
   survey = hub_survey(List.filled(6, due(20)))
   hurried = plan(survey, effort: 1)
