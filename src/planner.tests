@@ -123,25 +123,51 @@ fn most_saved(runs: [SampleRun], valves: [SampleValve], place: Int, now: Int, sa
   most
 }
 
+fn sample(edit rng: random.Rng) -> (List<SampleRun>, List<SampleValve>) {
+  runs = List.filled_by(5, _ => SampleRun {
+    deadline: rng.below(31),
+    litres: rng.below(7),
+    is_safe: rng.below(6) == 0,
+  })
+
+  valves = List.filled_by(4, _ => SampleValve {
+    place: rng.below(7),
+    work: rng.below(7),
+    litres_per_minute: [1, 2, 6][rng.below(3)],
+    open_from: rng.below(2) * rng.below(40),
+    drains: List.filled_by(5, _ => rng.below(3) == 0),
+  })
+
+  (runs, valves)
+}
+
 test "the plan saves as many runs as the best of all orders" (seed: u64) {
   var rng = random.new(seed)
   for _ in 0..30 {
-    runs = List.filled_by(5, _ => SampleRun {
-      deadline: rng.below(31),
-      litres: rng.below(7),
-      is_safe: rng.below(6) == 0,
-    })
-
-    valves = List.filled_by(4, _ => SampleValve {
-      place: rng.below(7),
-      work: rng.below(7),
-      litres_per_minute: [1, 2, 6][rng.below(3)],
-      open_from: rng.below(2) * rng.below(40),
-      drains: List.filled_by(5, _ => rng.below(3) == 0),
-    })
-
+    (runs, valves) = sample(edit rng)
     survey = sample_survey(runs, valves)
     expect plan(survey).is_best
     expect plan(survey).round.score() == most_saved(runs, valves, 3, 0, [])
+  }
+}
+
+test "a round leaves deadline order only to save more, and says so just when it does" (seed: u64) {
+  var rng = random.new(seed)
+  for _ in 0..100 {
+    (runs, valves) = sample(edit rng)
+    survey = sample_survey(runs, valves)
+    Plan { round, is_in_deadline_order, .. } = plan(survey)
+    dues = List.filled_by(round.jobs.size, job => {
+      saved = [0, 1, 2, 3, 4].filter(run => round.saved_by[run] == job)
+      saved.map(run => runs[run].deadline).min() else panic("every job saves a run")
+    })
+
+    var sorted = Round(survey)
+    for job in List.filled_by(dues.size, job => job).sorted_by(job => dues[job]) {
+      sorted.add(round.jobs[job].valve)
+    }
+
+    expect is_in_deadline_order == dues.is_sorted()
+    expect is_in_deadline_order or sorted.score() < round.score()
   }
 }
