@@ -38,6 +38,7 @@
 - A run that's still open at the end of the look-ahead doesn't affect the exit code. It only gets a
   job of its own to get its water out of another job's way. If it's left full, it's named as not
   saved.
+- A job's deadline is the earliest among the runs that it saves and the pipes on their way down.
 - Every run counts the same in choosing a round.
 - With more than about 25 valves there may be too many orders to try. The report then says so, and
   the round still saves at least as many runs as deadline order would.

@@ -120,6 +120,43 @@ fn search(take to_beat: Round, width: Int) -> Search {
   Search { best, is_complete }
 }
 
+// For each job, the earliest cutoff of the runs that it saves.
+fn due_minutes(round: Round) -> List<Int> {
+  var dues = List.filled(round.jobs.size, Int.max_value())
+  for run, found in round.saved_by {
+    at = found else continue
+    cutoff =
+      round.survey.outlets[round.jobs[at].valve].cutoffs[run] else panic("a saved run has a cutoff")
+    dues[at] = min(dues[at], cutoff)
+  }
+
+  dues
+}
+
+// Even a round that always took the most urgent job can be out of order, since one job's draining
+// can bring a more urgent run within reach. Sorting the jobs may change what each saves, and so
+// when it's due, which is why it's tried once for each job.
+fn sorted_if_as_good(take given: Round) -> Round {
+  claim result.survey == (old given).survey
+
+  var round = given
+  is_worth_draining = runs_worth_draining(round.survey)
+  for _ in 0..round.jobs.size {
+    dues = due_minutes(round)
+    if dues.is_sorted() { break }
+    var sorted = Round(round.survey)
+    for at in List.filled_by(dues.size, at => at).sorted_by(at => dues[at]) {
+      valve = round.jobs[at].valve
+      if useful_saves(sorted, valve, is_worth_draining) is not none { sorted.add(valve) }
+    }
+
+    if sorted.score() < round.score() { break }
+    round = sorted
+  }
+
+  round
+}
+
 pub data Plan {
   round: Round,
   is_in_deadline_order: Bool,
@@ -134,16 +171,9 @@ pub fn plan(survey: Survey, effort: Int = 300_000_000) -> Plan {
   plain = by_deadline(survey, List.filled_by(survey.outlets.size, valve => Size(valve)))
   effort_per_width = survey.outlets.size * survey.deadlines.size * survey.count_at_risk()
   Search { best, is_complete } = search(plain, max(effort / max(effort_per_width, 1), 1))
-  if best.score() == plain.score() {
-    return Plan { round: plain, is_in_deadline_order: true, is_best: is_complete }
-  }
 
   // It's often enough to give up on the same valves, and take the others in deadline order.
-  sorted = by_deadline(survey, best.jobs.map(job => job.valve))
-  is_in_deadline_order = sorted.score() >= best.score()
-  Plan {
-    round: if is_in_deadline_order { sorted } else { best },
-    is_in_deadline_order,
-    is_best: is_complete,
-  }
+  simpler = by_deadline(survey, best.jobs.map(job => job.valve))
+  round = sorted_if_as_good(if simpler.score() >= best.score() { simpler } else { best })
+  Plan { round, is_in_deadline_order: due_minutes(round).is_sorted(), is_best: is_complete }
 }
