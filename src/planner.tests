@@ -72,6 +72,11 @@ test "a search that's cut short says so, and is no worse than deadline order" {
   expect plan(survey).is_best
 }
 
+test "a run that's past saving doesn't cast doubt on a round that saves all the rest" {
+  found = plan(hub_survey(List.filled(20, due(900)) + [Errand { ..due(900), open_from: 900 }]))
+  expect found.round.score() == 20 and found.is_best
+}
+
 type Few = Int where 0 <= it <= 6
 type Soon = Int where 0 <= it <= 50
 data SampleRun { deadline: Soon, litres: Few, is_safe: Bool }
