@@ -77,6 +77,29 @@ test "a run that's past saving doesn't cast doubt on a round that saves all the 
   expect found.round.score() == 20 and found.is_best
 }
 
+type Obstacle = no_valve | no_way | long_walk | long_flow | long_work | much_water
+
+test "no search is spent on runs that are past saving, whatever the reason" (
+  obstacles: [Obstacle; 3],
+) {
+  hub = hub_survey(List.filled(6, due(900)))
+  var outlets = hub.outlets
+  for at, obstacle in obstacles {
+    edit outlet = outlets[at]
+    match obstacle {
+      :no_valve => outlet.cutoffs[at] = none
+      :no_way => outlet.walk_minutes = List.filled(7, none)
+      :long_walk => outlet.walk_minutes = List.filled(7, 896)
+      :long_flow => outlet.open_from = 896
+      :long_work => outlet.work_minutes = 898
+      :much_water => outlet.millilitres[at] = 895_001
+    }
+  }
+
+  hurried = plan(Survey { ..hub, outlets }, effort: 1)
+  expect hurried.round.score() == 3 and hurried.is_best
+}
+
 type Few = Int where 0 <= it <= 6
 type Soon = Int where 0 <= it <= 50
 data SampleRun { deadline: Soon, litres: Few, is_safe: Bool }
