@@ -40,7 +40,7 @@
   saved.
 - A job's deadline is the earliest among the runs that it saves and the pipes on their way down.
 - Every run counts the same in choosing a round.
-- With more than about 25 valves there may be too many orders to try. The report then says so, and
-  the round still saves at least as many runs as deadline order would.
+- With more than about a dozen valves there may be too many orders to try. The report then says so,
+  and the round still saves at least as many runs as deadline order would.
 - An unknown field is refused, and so is a number far outside what a station could have, such as a
   flow of over 20 m/s. The message gives the range. Lengths and heights are in whole millimetres.

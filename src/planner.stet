@@ -18,6 +18,10 @@ fn candidate(round: Round, valve: Size) -> Candidate? {
   if saves > 0 { Candidate { job, due_at, saves } } else { none }
 }
 
+fn all_valves(survey: Survey) -> List<Size> {
+  List.filled_by(survey.outlets.size, valve => Size(valve))
+}
+
 // Keeps taking the job that's due first, of those at these valves that can still save something.
 fn by_deadline(survey: Survey, valves: [Size]) -> Round {
   claim result.survey == survey
@@ -31,12 +35,27 @@ fn by_deadline(survey: Survey, valves: [Size]) -> Round {
   }
 }
 
+// The last minute at which a job could start and still save the run, even if no other water had to
+// come out. It's none if the technician couldn't start by then, even by going there first.
+fn last_start(survey: Survey, run: Size, first_jobs: [Job]) -> Int? {
+  starts = first_jobs.filter_map(job => {
+    outlet = survey.outlets[job.valve]
+    cutoff = try outlet.cutoffs[run]
+    draining_minutes = outlet.millilitres[run].ceil_div(outlet.millilitres_per_minute)
+    last = cutoff - 1 - draining_minutes - outlet.work_minutes
+    if job.starts_at <= last { last } else { none }
+  })
+
+  starts.max()
+}
+
 // No round that begins with this one can save more of the runs that are at risk.
-fn best_hope(round: Round) -> Int {
+fn best_hope(round: Round, last_starts: [Int?]) -> Int {
   free_at = round.free_at()
   var hope = 0
   for run, is_at_risk in round.survey.is_at_risk {
-    is_possible = round.saved_by[run] is not none or free_at < round.survey.deadlines[run]
+    is_possible =
+      round.saved_by[run] is not none or (last_starts[run] is some(last) and free_at <= last)
     if is_at_risk and is_possible { hope += 1 }
   }
 
@@ -87,17 +106,21 @@ fn search(take to_beat: Round, width: Int) -> Search {
 
   survey = to_beat.survey
   is_worth_draining = runs_worth_draining(survey)
+  untouched = Round(survey)
+  first_jobs = all_valves(survey).filter_map(valve => untouched.next_job(valve))
+  last_starts = List.filled_by(survey.deadlines.size, run => last_start(survey, run, first_jobs))
+
   var best = to_beat, is_complete = true
   var by_count = List.filled(survey.deadlines.size + 1, Map<(Size, List<Bool>), Round>())
-  by_count[0][situation(Round(survey))] = Round(survey)
+  by_count[0][situation(untouched)] = untouched
   for count in 0..by_count.size {
     var rounds = replace(edit by_count[count], Map()).values()
     leader = rounds.min_by(round => (-round.score(), round.free_at())) else continue
     if leader.score() > best.score() { best = leader }
 
-    rounds.retain(round => best_hope(round) > best.score())
+    rounds.retain(round => best_hope(round, last_starts) > best.score())
     if rounds.size > width {
-      rounds.sort_by(round => (-best_hope(round), -round.score(), round.free_at()))
+      rounds.sort_by(round => (-best_hope(round, last_starts), -round.score(), round.free_at()))
       rounds.truncate(width)
       is_complete = false
     }
@@ -168,7 +191,7 @@ pub data Plan {
 pub fn plan(survey: Survey, effort: Int = 300_000_000) -> Plan {
   claim result.round.survey == survey
 
-  plain = by_deadline(survey, List.filled_by(survey.outlets.size, valve => Size(valve)))
+  plain = by_deadline(survey, all_valves(survey))
   effort_per_width = survey.outlets.size * survey.deadlines.size * survey.count_at_risk()
   Search { best, is_complete } = search(plain, max(effort / max(effort_per_width, 1), 1))
 
