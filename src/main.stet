@@ -47,13 +47,16 @@ spec fn drains_in_time(round: Round, job: Job, run: Size, site: Station, outlook
 }
 
 fn main() -> u8 {
-  // What's printed is the report of a round for the station that was read, with its own forecast.
+  // What's printed is the report of a round for the station that was read, with its own forecast
+  // for the hours that were asked for.
   claim before io.write_stdout(printed) {
     any report.text(site, outlook, plan) returned text {
       printed == text.bytes
         and (any station.parse(_) returned read { identical(read, site) })
-        and (any freezing.forecast(given, _) returned made {
-          identical(given, site) and identical(made, outlook)
+        and (any freezing.forecast(given, hours) returned made {
+          identical(given, site)
+            and identical(made, outlook)
+            and any cli.read<Options>(_) returned options { hours == options.hours }
         })
         and survey.is_survey_of(plan.round.survey, site, outlook)
         and (every run, found in plan.round.saved_by {
@@ -69,6 +72,13 @@ fn main() -> u8 {
   claim if result == 0 and cli.report never called {
     io.write_stdout returned _
       and any report.text(_, outlook, plan) returned _ { saves_all_that_block(plan.round, outlook) }
+  }
+
+  // And 1 means that it doesn't.
+  claim if result == 1 and cli.report never called {
+    io.write_stdout returned _ and any report.text(_, outlook, plan) returned _ {
+      not saves_all_that_block(plan.round, outlook)
+    }
   }
 
   claim never uses Stdout except [io.write_stdout, cli.read, cli.report]

@@ -17,6 +17,13 @@ pub type Round {
   // still.
   claim every at, job in @jobs { can_follow(@survey, @jobs[..at], job) }
 
+  // Each job lasts until all its water is out, apart from the runs that earlier jobs saved.
+  claim every at, job in @jobs {
+    outlet = @survey.outlets[job.valve]
+    (job.finishes_at - job.starts_at - outlet.work_minutes) * outlet.millilitres_per_minute
+      >= millilitres_before(outlet, @saved_by, at)
+  }
+
   // No two jobs overlap.
   claim every at, job in @jobs {
     every earlier in @jobs[..at] { earlier.finishes_at <= job.starts_at }
@@ -31,6 +38,12 @@ pub type Round {
         and @jobs[at].finishes_at < @survey.deadlines[run]
     }
   }
+
+spec fn millilitres_before(outlet: Outlet, saved_by: [Size?], job: Int) -> Int {
+  range_list(0, saved_by.size).sum(run => {
+    if saved_by[run] is some(earlier) and earlier < job { 0 } else { outlet.millilitres[run] }
+  })
+}
 
 spec fn can_follow(survey: Survey, earlier: [Job], job: Job) -> Bool {
   last = earlier.last() else return can_reach(survey, survey.start_point, survey.ready_at, job)
