@@ -4,7 +4,16 @@
 - **Does water mix as it flows along a pipe?** Taken as no, which keeps the coldest water cold. Real
   pipe mixes a little, so a few centimetres of cold supply may be given too early a deadline.
 - **Should deadlines have a margin built in?** They have none. README.md lists the borderline cases
-  in which the 10-second step can still make one late.
+  in which one can still be late.
+- **Should a lost run's water be waited for again at every valve?** Taken as yes, which is cautious
+  but can give up a run. If a large main has blocked, the spur below it is lost whenever the spur's
+  own valve is too slow for both, even if the main has a large valve. The alternative is to count
+  water as gone once any job has waited for it, and to allow jobs that save nothing themselves.
+- **Is pipe beyond a dip "uphill" of a valve?** Taken as no, so it's reported as one that no valve
+  drains, even if it's above the hump and all its water would spill over.
+- **Should a run that blocks after the look-ahead be drained?** Taken as no. The example's fire main
+  does block in the end, but by default it gets no time and no job. The alternative is to look
+  ahead until every run has blocked or can't.
 - **What is the ice limit?** SPEC.md doesn't give a number. It's a share of the bore's cross-section,
   25% unless the station file says otherwise.
 - **May the technician stop a pump in order to drain?** Taken as no. A valve stays shut while water
@@ -26,6 +35,7 @@
 ## Other rules
 - Deadlines are rounded down to the minute, and draining times and flows' stops up. A job that
   finishes in the very minute of a deadline doesn't save the run.
+- The ice in a run that's still open is rounded up to a whole percent, so it can show as the limit.
 - The technician stays at a valve until all its water is out, and nothing counts as drained before
   then. That includes water that spills over a hump, and water in runs that are already lost, but
   not runs that an earlier job saved.
