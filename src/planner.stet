@@ -192,7 +192,8 @@ pub fn plan(survey: Survey, effort: Int = 300_000_000) -> Plan {
   claim result.round.survey == survey
 
   plain = by_deadline(survey, all_valves(survey))
-  effort_per_width = survey.outlets.size * survey.deadlines.size * survey.count_at_risk()
+  most_jobs = runs_worth_draining(survey).count(is_worth_it => is_worth_it)
+  effort_per_width = survey.outlets.size * survey.deadlines.size * most_jobs
   Search { best, is_complete } = search(plain, max(effort / max(effort_per_width, 1), 1))
 
   // It's often enough to give up on the same valves, and take the others in deadline order.

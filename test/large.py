@@ -64,6 +64,29 @@ def make_station(rng, run_count):
     }
 
 
+def make_fan(count):
+    """A spur below mains that never block, and that take too long to empty in any order."""
+    def run(name, start, end, **sizes):
+        return {"name": name, "from": start, "to": end, "length_m": 50, "wall_mm": 2,
+                "material": "steel", "water_c": 40} | sizes
+
+    tops = range(2, count + 2)
+    return {
+        "weather": [{"from_hour": 0, "air_c": -20, "wind_m_per_s": 3}],
+        "points": [{"name": f"p{n}", "height_m": min(n, 2)} for n in range(count + 2)]
+                  + [{"name": f"t{n}", "height_m": 3} for n in tops],
+        "runs": [run("r0", "p1", "p0", bore_mm=25, insulation_mm=40)]
+                + [run(f"r{n}", f"p{n}", "p1", bore_mm=150, insulation_mm=200) for n in tops]
+                + [run(f"r{count + n}", f"t{n}", f"p{n}", bore_mm=150, insulation_mm=200)
+                   for n in tops],
+        "flows": [],
+        "valves": [{"name": f"vp{n}", "at": f"p{n}", "work_minutes": 1,
+                    "litres_per_minute": 300 if n else 4} for n in [0, *tops]],
+        "walks": [{"from": "p0", "to": f"p{n}", "minutes": 1} for n in tops],
+        "technician": {"at": "p0", "ready_after_minutes": 10},
+    }
+
+
 def minutes(clock):
     hours, rest = clock.split(":")
     return int(hours) * 60 + int(rest)
@@ -164,7 +187,7 @@ def check_round(station, deadline, text):
 
 def check(station):
     done = subprocess.run([os.environ["PROGRAM"], "-"], input=json.dumps(station),
-                          capture_output=True, text=True)
+                          capture_output=True, text=True, timeout=60)
     assert not done.stderr, done.stderr
     times, jobs, unsaved, summary = done.stdout.split("\n\n")
     blocks = dict(re.findall(r"^  (r\d+) +(\S+)", times, re.M))
@@ -188,4 +211,5 @@ if __name__ == "__main__":
     rng = random.Random(1)
     assert sum(check(make_station(rng, rng.randrange(1, 16))) for _ in range(300)) > 300
     assert check(make_station(rng, 200)) > 20
+    assert check(make_fan(30)) == 0
     assert min(seen.values()) >= 5, seen
