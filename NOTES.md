@@ -14,8 +14,8 @@
 - **Should a run that blocks after the look-ahead be drained?** Taken as no. The example's fire main
   does block in the end, but by default it gets no time and no job. The alternative is to look
   ahead until every run has blocked or can't.
-- **What is the ice limit?** SPEC.md doesn't give a number. It's a share of the bore's cross-section,
-  25% unless the station file says otherwise.
+- **What is the ice limit?** SPEC.md doesn't give a number. It's a share of the bore's
+  cross-section, 25% unless the station file says otherwise.
 - **May the technician stop a pump in order to drain?** Taken as no. A valve stays shut while water
   flows in any pipe that's connected to it, so draining one run can never make another freeze
   sooner. To plan on stopping a pump, give its flow an earlier `stops_after_minutes`.
