@@ -149,12 +149,16 @@ test "a loop with no supply gains no time, however fast it goes round" {
   expect -2 <= blocking_minute(site) - blocking_minute(one_run()) <= 0
 }
 
-// When a 40 m loop first blocks, if half of it starts at 10 °C and half at 30 °C.
-fn uneven_loop_minute(run_count: Int, litres_per_minute: LitresPerMinute) -> Int {
+// When a 40 m loop first blocks, if half of it starts at 10 °C and half at `warm_c`.
+fn uneven_loop_minute(
+  run_count: Int,
+  litres_per_minute: LitresPerMinute,
+  warm_c: F64 = 30.0,
+) -> Int {
   var site = station_of(List.filled_by(run_count, at => Run {
     ..plain_run("r{at}", "p{at}", "p{(at + 1) % run_count}"),
     length_m: Metres(40).div(run_count, :down),
-    water_c: if at < run_count / 2 { 10.0 } else { 30.0 },
+    water_c: if at < run_count / 2 { 10.0 } else { warm_c },
   }))
 
   site.flows = [
@@ -186,10 +190,12 @@ test "a few seconds' flow of cold water keeps its deadline when it's pushed into
 
 test "a fast loop is mixed at its runs' ends, but never outlasts water at its mean temperature" {
   mean = station_of([Run { ..plain_run("a", "p", "q"), water_c: 20.0 }])
-  minute = uneven_loop_minute(each(2, 4, 20), each(12, 200))
+  (run_count, rate) = (each(2, 4, 10, 20), each(12, 200))
+  minute = uneven_loop_minute(run_count, Rate(rate))
 
-  // Stirred water loses its heat a little faster than still water.
-  expect blocking_minute(one_run()) - 2 <= minute <= blocking_minute(mean)
+  // Stirred water loses its heat a little faster than still water, so the cold water flows too.
+  all_cold = uneven_loop_minute(run_count, Rate(rate), warm_c: 10.0)
+  expect all_cold - 1 <= minute <= blocking_minute(mean)
 }
 
 test "a flow holds off the ice until it stops" {
