@@ -69,6 +69,9 @@ pub data Run {
 
 pub fn Run.bore_area(self) -> F64 { pi * (@bore_mm / 2000.0).powi(2) }
 
+// Where the technician can stop a flow for good.
+pub data Switch { at: Name, work_minutes: Minutes }
+
 // Water that keeps moving after the fault, by gravity or by a pump on a battery. It passes along
 // each of its runs from `from` to `to`. With no supply, it goes round a closed loop.
 pub data Flow {
@@ -77,6 +80,7 @@ pub data Flow {
   litres_per_minute: LitresPerMinute,
   supply_c: WaterTemperature?,
   stops_after_minutes: Minutes,  // It has no default, since "never" would be an unsafe guess.
+  switch: Switch? = none,
 }
 
 pub fn Flow.cubic_metres_per_second(self) -> F64 { F64(@litres_per_minute) / 60_000.0 }
@@ -223,6 +227,11 @@ fn Station.check_flow(self, flow: Flow) {
 fn Station.check_access(self) {
   check_unique("valves", @valves.map(valve => valve.name))
   for valve in @valves { @check_point("valve \"{valve.name}\"", valve.at) }
+  for flow in @flows {
+    switch = flow.switch else continue
+    @check_point("the switch of flow \"{flow.name}\"", switch.at)
+  }
+
   for walk in @walks {
     @check_point("a walk", walk.from)
     @check_point("a walk", walk.to)

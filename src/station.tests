@@ -91,3 +91,19 @@ test "a slip in the JSON is given with its line" {
   expect complaint(`"air_c": -40,`, `"air_c": -40`).starts_with("line 4: ")
   expect complaint(`"air_c": -40`, `"air_c": -400`).starts_with("line 4: ")
 }
+
+fn switch_complaint(fields: Str) -> Text {
+  complaint(`"name": "loop"`, `"name": "loop", "switch": {` + fields + "}")
+}
+
+test "a switch needs a known point and whole minutes of work, as a valve does" {
+  expect parse(sample).flows[0].switch is none
+  expect switch_complaint(`"at": "tank", "work_minutes": 0`) == "accepted"
+  expect switch_complaint(`"at": "boathouse", "work_minutes": 2`)
+    == `the switch of flow "loop": there's no point named "boathouse"`
+  expect switch_complaint(`"work_minutes": 2`).contains("flows[0].switch")
+  expect switch_complaint(`"at": "tank"`).contains("work_minutes")
+  expect switch_complaint(`"at": "tank", "work_minutes": 2, "colour": 1`).contains("isn't allowed")
+  expect switch_complaint(`"at": "tank", "work_minutes": ` + each("-1", "1.5", "1000001"))
+    .contains("flows[0].switch.work_minutes")
+}
