@@ -190,14 +190,39 @@ fn separate_parts(site: Station) -> List<Station> {
   })
 }
 
+// The technician has switched this flow off by this minute.
+pub data Stop { flow: Size, minute: Int }
+
+// When each of a part's flows stops, unless it's blocked first.
+fn stop_minutes(site: Station, part: Station, stops: [Stop]) -> List<Int> {
+  part.flows.map(flow => {
+    stop = stops.first_where(each => site.flows[each.flow].name == flow.name)
+      else return Int(flow.stops_after_minutes)
+    min(stop.minute, flow.stops_after_minutes)
+  })
+}
+
+// `effort` is how many steps it took, counted once for each segment.
+data PartForecast { fates: List<Fate>, stop_seconds: List<Int>, effort: Int }
+
 // Each part keeps its own time, so that one's short steps don't slow the others.
-pub fn forecast(site: Station, hours: Int) -> Outlook {
+fn forecast_part(part: Station, hours: Int, minutes: [Int]) -> PartForecast {
+  var simulation = Simulation(part), effort = 0
+  simulation.stop_seconds = minutes.map(minute => minute * 60)
+  while simulation.second < hours * 3600 and not simulation.open.is_empty() {
+    effort += simulation.open.sum(at => simulation.runs[at].chain.segments.size)
+    simulation.step()
+  }
+
+  fates = simulation.runs.map(run => run.fate())
+  PartForecast { fates, stop_seconds: simulation.stop_seconds, effort }
+}
+
+fn combined(site: Station, hours: Int, parts: [Station], forecasts: [PartForecast]) -> Outlook {
   var fates = Map<Text, Fate>(), stop_seconds = Map<Text, Int>()
-  for part in separate_parts(site) {
-    var simulation = Simulation(part)
-    while simulation.second < hours * 3600 and not simulation.open.is_empty() { simulation.step() }
-    for at, run in part.runs { fates[run.name] = simulation.runs[at].fate() }
-    for at, flow in part.flows { stop_seconds[flow.name] = simulation.stop_seconds[at] }
+  for index, part in parts {
+    for at, run in part.runs { fates[run.name] = forecasts[index].fates[at] }
+    for at, flow in part.flows { stop_seconds[flow.name] = forecasts[index].stop_seconds[at] }
   }
 
   Outlook {
@@ -205,4 +230,42 @@ pub fn forecast(site: Station, hours: Int) -> Outlook {
     fates: site.runs.map(run => fates[run.name]),
     still_from: site.flows.map(flow => stop_seconds[flow.name].ceil_div(60)),
   }
+}
+
+pub fn forecast(site: Station, hours: Int, stops: [Stop] = []) -> Outlook {
+  parts = separate_parts(site)
+  forecasts = parts.map(part => forecast_part(part, hours, stop_minutes(site, part, stops)))
+  combined(site, hours, parts, forecasts)
+}
+
+// Forecasts one station with many choices of stops, and only steps the parts that a choice changes.
+pub type Forecaster {
+  pub readonly site: read Station,
+  pub readonly hours: Int,
+  parts: List<Station>,
+  known: List<Map<List<Int>, PartForecast>>,  // for each part, by when its flows stop
+}
+  claim identical(@parts, separate_parts(@site)) and @known.size == @parts.size
+  claim every at, part in @parts {
+    every minutes, found in @known[at] { identical(found, forecast_part(part, @hours, minutes)) }
+  }
+
+pub fn Forecaster.new(site: Station, hours: Int) -> Forecaster {
+  claim identical(result.site, site) and result.hours == hours
+
+  parts = separate_parts(site)
+  Forecaster { site, hours, known: List.filled(parts.size, Map()), parts }
+}
+
+pub fn Forecaster.outlook(edit self, stops: [Stop]) -> Outlook {
+  claim identical(result, forecast(@site, @hours, stops))
+
+  var forecasts = List<PartForecast>()
+  for at, part in @parts {
+    minutes = stop_minutes(@site, part, stops)
+    if not @known[at].has(minutes) { @known[at][minutes] = forecast_part(part, @hours, minutes) }
+    forecasts.push(@known[at][minutes])
+  }
+
+  combined(@site, @hours, @parts, forecasts)
 }

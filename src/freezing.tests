@@ -270,6 +270,33 @@ test "a run that shares no flow with the others has no bearing on them" (seed: u
   expect together.still_from == tangle.still_from + alone.still_from
 }
 
+test "a stop is just like an earlier stops_after_minutes, whatever was forecast before" (
+  seed: u64,
+) {
+  tangle = tangled_station(seed)
+  site = Station {
+    ..tangle,
+    runs: tangle.runs + one_run().runs,
+    flows: [flow(["a"], 30, 1.0)] + tangle.flows,
+  }
+
+  var rng = random.new(seed), forecaster = Forecaster(site, 1)
+  var rewritten = copy site, stops = List<Stop>()
+  for at in [1 + rng.below(3), 0] {
+    minute = rng.below(30)
+    stops.push(Stop { flow: at, minute })
+    rewritten.flows[at].stops_after_minutes = min(minute, site.flows[at].stops_after_minutes)
+    expect forecaster.outlook(stops) == forecast(rewritten, 1)
+  }
+}
+
+test "a stop never makes a flow last longer" {
+  var site = one_run()
+  site.flows = [Flow { ..flow(["a"], 200, 10.0), stops_after_minutes: 30 }]
+  expect forecast(site, 6, [Stop { flow: 0, minute: 29 }]).still_from == [29]
+  expect forecast(site, 6, [Stop { flow: 0, minute: 31 }]) == forecast(site, 6)
+}
+
 // The joules in the whole station, counted from liquid water at 0 °C.
 fn stored_heat(simulation: Simulation) -> F64 {
   var joules = 0.0
