@@ -35,7 +35,8 @@ spec fn saves_all_that_block(round: Round, outlook: Outlook) -> Bool {
 
 // The job ends before the run blocks, and while its water can still run down to the job's valve.
 spec fn drains_in_time(round: Round, job: Job, run: Size, site: Station, outlook: Outlook) -> Bool {
-  valve = site.valves.get(job.valve) else return false
+  :drain(at) = job.task else return false
+  valve = site.valves.get(at) else return false
   fate = outlook.fates.get(run) else return false
   if fate is :blocks(minute, _) and minute <= job.finishes_at { return false }
   any network: Network, point: Size, until: Int {

@@ -31,7 +31,7 @@ fn by_deadline(survey: Survey, valves: [Size]) -> Round {
     candidates = valves.filter_map(valve => candidate(round, valve))
     next =
       candidates.min_by(each => (each.due_at, -each.saves, each.job.finishes_at)) else return round
-    round.add(next.job.valve)
+    round.add(next.job.valve())
   }
 }
 
@@ -39,7 +39,7 @@ fn by_deadline(survey: Survey, valves: [Size]) -> Round {
 // come out. It's none if the technician couldn't start by then, even by going there first.
 fn last_start(survey: Survey, run: Size, first_jobs: [Job]) -> Int? {
   starts = first_jobs.filter_map(job => {
-    outlet = survey.outlets[job.valve]
+    outlet = survey.outlets[job.valve()]
     cutoff = try outlet.cutoffs[run]
     draining_minutes = outlet.millilitres[run].ceil_div(outlet.millilitres_per_minute)
     last = cutoff - 1 - draining_minutes - outlet.work_minutes
@@ -148,8 +148,8 @@ fn due_minutes(round: Round) -> List<Int> {
   var dues = List.filled(round.jobs.size, Int.max_value())
   for run, found in round.saved_by {
     at = found else continue
-    cutoff =
-      round.survey.outlets[round.jobs[at].valve].cutoffs[run] else panic("a saved run has a cutoff")
+    cutoff = round.survey.outlets[round.jobs[at].valve()].cutoffs[run]
+      else panic("a saved run has a cutoff")
     dues[at] = min(dues[at], cutoff)
   }
 
@@ -169,7 +169,7 @@ fn sorted_if_as_good(take given: Round) -> Round {
     if dues.is_sorted() { break }
     var sorted = Round(round.survey)
     for at in List.filled_by(dues.size, at => at).sorted_by(at => dues[at]) {
-      valve = round.jobs[at].valve
+      valve = round.jobs[at].valve()
       if useful_saves(sorted, valve, is_worth_draining) is not none { sorted.add(valve) }
     }
 
@@ -197,7 +197,7 @@ pub fn plan(survey: Survey, effort: Int = 300_000_000) -> Plan {
   Search { best, is_complete } = search(plain, max(effort / max(effort_per_width, 1), 1))
 
   // It's often enough to give up on the same valves, and take the others in deadline order.
-  simpler = by_deadline(survey, best.jobs.map(job => job.valve))
+  simpler = by_deadline(survey, best.jobs.map(job => job.valve()))
   round = sorted_if_as_good(if simpler.score() >= best.score() { simpler } else { best })
   Plan { round, is_in_deadline_order: due_minutes(round).is_sorted(), is_best: is_complete }
 }

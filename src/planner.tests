@@ -2,7 +2,7 @@ import random
 import ./samples { Errand, hub_survey }
 import ./survey { Outlet }
 
-fn order(survey: Survey) -> List<Size> { plan(survey).round.jobs.map(job => job.valve) }
+fn order(survey: Survey) -> List<Size> { plan(survey).round.jobs.map(job => job.valve()) }
 
 fn due(deadline: Int) -> Errand { Errand { walk: 1, work: 3, deadline } }
 
@@ -192,7 +192,7 @@ test "a round leaves deadline order only to save more, and says so just when it 
 
     var sorted = Round(survey)
     for job in List.filled_by(dues.size, job => job).sorted_by(job => dues[job]) {
-      sorted.add(round.jobs[job].valve)
+      sorted.add(round.jobs[job].valve())
     }
 
     expect is_in_deadline_order == dues.is_sorted()

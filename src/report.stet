@@ -86,7 +86,7 @@ fn draining_round(site: Station, round: Round) -> Text {
   for at, job in round.jobs {
     var cells: List<Text> = [
       "{at + 1}",
-      site.valves[job.valve].name,
+      site.valves[job.valve()].name,
       clock(job.walk_minutes),
       clock(job.starts_at),
       clock(job.finishes_at),
@@ -94,7 +94,7 @@ fn draining_round(site: Station, round: Round) -> Text {
 
     for run, saved_by in round.saved_by {
       if saved_by != at { continue }
-      cutoff = round.survey.outlets[job.valve].cutoffs[run] else panic("a saved run has a cutoff")
+      cutoff = round.survey.outlets[job.valve()].cutoffs[run] else panic("a saved run has a cutoff")
       rows.push(cells + [site.runs[run].name, clock(cutoff - job.finishes_at)])
       cells = cells.map(_ => "")
     }
@@ -107,9 +107,9 @@ fn draining_round(site: Station, round: Round) -> Text {
 
 // Opening a valve early would take the flow from other runs, and bring their deadlines forward.
 fn flow_warning(site: Station, round: Round, job: Job) -> Text? {
-  open_from = round.survey.outlets[job.valve].open_from
+  open_from = round.survey.outlets[job.valve()].open_from
   if open_from == 0 { return none }
-  "  Keep {site.valves[job.valve].name} shut until its pipes stop flowing, at {clock(open_from)}.\n"
+  "  Keep {site.valves[job.valve()].name} shut until its pipes stop flowing, at {clock(open_from)}.\n"
 }
 
 fn remarks(plan: Plan) -> Text {
@@ -152,7 +152,7 @@ fn explanation(site: Station, round: Round, unsaved: Unsaved) -> Text {
     :still_flowing(valve, cutoff) => "{blocks}{cut_off(cutoff, deadline)}, and a flow keeps "
       + "{site.valves[valve].name} shut until {clock(round.survey.outlets[valve].open_from)}"
     :too_slow(job, cutoff) => "{blocks}{cut_off(cutoff, deadline)}, and going first to "
-      + "{site.valves[job.valve].name} would finish at {clock(job.finishes_at)}"
+      + "{site.valves[job.valve()].name} would finish at {clock(job.finishes_at)}"
   }
 }
 

@@ -1,9 +1,17 @@
-// A draining round. The planner only chooses the valves: the times and what's saved are worked out
+// A draining round. The planner only chooses the tasks: the times and what's saved are worked out
 // here, so the rules below hold for any round that it makes.
+import ./freezing { Stop }
 import ./survey { Outlet, Survey }
 
-// Times are minutes after the fault. The technician stays at the valve until the job finishes.
-pub data Job { valve: Size, walk_minutes: Size, starts_at: Int, finishes_at: Int }
+pub type Task = drain(valve: Size) | stop(flow: Size)
+
+// Times are minutes after the fault. The technician stays in place until the job finishes.
+pub data Job { task: Task, walk_minutes: Size, starts_at: Int, finishes_at: Int }
+
+pub fn Job.valve(self) -> Size {
+  :drain(valve) = @task else panic("the job is a draining")
+  valve
+}
 
 pub type Round {
   pub readonly survey: read Survey,
@@ -11,17 +19,19 @@ pub type Round {
   pub readonly saved_by: List<Size?>,  // for each run, the job that saves it
 }
   claim @saved_by.size == @survey.deadlines.size
-  claim every job in @jobs { job.valve < @survey.outlets.size }
+  claim every job in @jobs { place_of(@survey, job.task) is not none }
 
-  // Each job leaves time to walk from the one before, and to work the valve once the water is
-  // still.
+  // Each job leaves time to walk from the one before, and to do its work. A valve is only worked
+  // once the water is still.
   claim every at, job in @jobs { can_follow(@survey, @jobs[..at], job) }
 
-  // Each job lasts until all its water is out, apart from the runs that earlier jobs saved.
+  // Each draining lasts until all its water is out, apart from the runs that earlier jobs saved.
   claim every at, job in @jobs {
-    outlet = @survey.outlets[job.valve]
-    (job.finishes_at - job.starts_at - outlet.work_minutes) * outlet.millilitres_per_minute
-      >= millilitres_before(outlet, @saved_by, at)
+    if job.task is :drain(valve) {
+      outlet = @survey.outlets[valve]
+      (job.finishes_at - job.starts_at - outlet.work_minutes) * outlet.millilitres_per_minute
+        >= millilitres_before(outlet, @saved_by, at)
+    }
   }
 
   // No two jobs overlap.
@@ -33,7 +43,8 @@ pub type Round {
   claim every run, found in @saved_by {
     if found is some(at) {
       at < @jobs.size
-        and @survey.outlets[@jobs[at].valve].cutoffs[run] is some(cutoff)
+        and @jobs[at].task is :drain(valve)
+        and @survey.outlets[valve].cutoffs[run] is some(cutoff)
         and @jobs[at].finishes_at < cutoff
         and @jobs[at].finishes_at < @survey.deadlines[run]
     }
@@ -45,19 +56,33 @@ spec fn millilitres_before(outlet: Outlet, saved_by: [Size?], job: Int) -> Int {
   })
 }
 
+spec fn place_of(survey: Survey, task: Task) -> Size? {
+  match task {
+    :drain(valve) => survey.outlets.get(valve)?.point
+    :stop(flow) => (try survey.shutoffs.get(flow))?.point
+  }
+}
+
 spec fn can_follow(survey: Survey, earlier: [Job], job: Job) -> Bool {
   last = earlier.last() else return can_reach(survey, survey.start_point, survey.ready_at, job)
-  left = survey.outlets.get(last.valve) else return false
-  can_reach(survey, left.point, last.finishes_at, job)
+  left = place_of(survey, last.task) else return false
+  can_reach(survey, left, last.finishes_at, job)
 }
 
 spec fn can_reach(survey: Survey, point: Size, free_at: Int, job: Job) -> Bool {
-  outlet = survey.outlets.get(job.valve) else return false
-  point < outlet.walk_minutes.size
-    and outlet.walk_minutes[point] == job.walk_minutes
-    and free_at + job.walk_minutes <= job.starts_at
-    and outlet.open_from <= job.starts_at
-    and job.starts_at + outlet.work_minutes <= job.finishes_at
+  match job.task {
+    :drain(valve) => survey.outlets.get(valve) is some(outlet)
+      and point < outlet.walk_minutes.size
+      and outlet.walk_minutes[point] == job.walk_minutes
+      and free_at + job.walk_minutes <= job.starts_at
+      and outlet.open_from <= job.starts_at
+      and job.starts_at + outlet.work_minutes <= job.finishes_at
+    :stop(flow) => survey.shutoffs.get(flow) is some(some(shutoff))
+      and point < shutoff.walk_minutes.size
+      and shutoff.walk_minutes[point] == job.walk_minutes
+      and free_at + job.walk_minutes == job.starts_at
+      and job.starts_at + shutoff.work_minutes == job.finishes_at
+  }
 }
 
 pub fn Round.new(survey: Survey) -> Round {
@@ -65,7 +90,11 @@ pub fn Round.new(survey: Survey) -> Round {
 }
 
 pub fn Round.point(self) -> Size {
-  if @jobs.last() is some(last) { @survey.outlets[last.valve].point } else { @survey.start_point }
+  last = @jobs.last() else return @survey.start_point
+  match last.task {
+    :drain(valve) => @survey.outlets[valve].point
+    :stop(flow) => @survey.shutoffs[flow]?.point else panic("a stopped flow has a switch")
+  }
 }
 
 pub fn Round.free_at(self) -> Int {
@@ -92,7 +121,9 @@ pub fn Round.next_job(self, valve: Size) -> Job? {
   require valve < @survey.outlets.size
   spec chosen = @survey.outlets[valve]
   claim (result is none) == (chosen.walk_minutes[@point()] is none)
-  claim if result is some(job) { job.valve == valve and can_follow(@survey, @jobs, job) }
+  claim if result is some(job) {
+    job.task == :drain(valve) and can_follow(@survey, @jobs, job)
+  }
 
   // The job lasts until all the water is out.
   claim if result is some(job) {
@@ -105,7 +136,7 @@ pub fn Round.next_job(self, valve: Size) -> Job? {
   starts_at = max(@free_at() + walk_minutes, outlet.open_from)
   draining_minutes = @millilitres_left(outlet).ceil_div(outlet.millilitres_per_minute)
   Job {
-    valve,
+    task: :drain(valve),
     walk_minutes,
     starts_at,
     finishes_at: starts_at + outlet.work_minutes + draining_minutes,
@@ -114,7 +145,8 @@ pub fn Round.next_job(self, valve: Size) -> Job? {
 
 // The run's cutoff, if this job would save it and no earlier job has.
 pub fn Round.cutoff_met(self, job: Job, run: Size) -> Int? {
-  cutoff = try @survey.outlets[job.valve].cutoffs[run]
+  :drain(valve) = job.task else return none
+  cutoff = try @survey.outlets[valve].cutoffs[run]
   if @saved_by[run] is none and job.finishes_at < cutoff { cutoff } else { none }
 }
 
@@ -135,6 +167,42 @@ pub fn Round.add(edit self, valve: Size) {
   })
 
   @jobs.push(job)
+}
+
+// The stop of this flow if it's done next, or none if there's no switch that a walk leads to.
+pub fn Round.next_stop(self, flow: Size) -> Job? {
+  claim if result is some(job) { job.task == :stop(flow) and can_follow(@survey, @jobs, job) }
+
+  shutoff = try @survey.shutoffs[flow]
+  walk_minutes = try shutoff.walk_minutes[@point()]
+  starts_at = @free_at() + walk_minutes
+  Job { task: :stop(flow), walk_minutes, starts_at, finishes_at: starts_at + shutoff.work_minutes }
+}
+
+// This doesn't move the deadlines. They're only right if the survey was forecast with `stops()`.
+pub fn Round.add_stop(edit self, flow: Size) {
+  claim (old self).next_stop(flow) is some(job) and @jobs == old @jobs + [job]
+
+  job = @next_stop(flow) else panic("there's a way to the switch")
+  @jobs.push(job)
+}
+
+// Each flow stops as its job finishes.
+pub fn Round.stops(self) -> List<Stop> {
+  claim every job in @jobs {
+    if job.task is :stop(flow) { result.has(Stop { flow, minute: job.finishes_at }) }
+  }
+
+  claim every stop in result {
+    any job in @jobs {
+      job.task == :stop(stop.flow) and job.finishes_at == stop.minute
+    }
+  }
+
+  @jobs.filter_map(job => {
+    :stop(flow) = job.task else return none
+    Stop { flow, minute: job.finishes_at }
+  })
 }
 
 // How many of the runs that would block are saved.

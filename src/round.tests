@@ -1,4 +1,5 @@
 import ./samples { Errand, hub_survey }
+import ./survey { Shutoff }
 
 fn round_of(survey: Survey, valves: [Size]) -> Round {
   var round = Round(survey)
@@ -13,9 +14,9 @@ test "jobs follow each other, with walks and waits between" {
     Errand { walk: 1, work: 2, deadline: 99, open_from: 60 },
   ])
   expect round_of(survey, [0, 1, 2]).jobs == [
-    Job { valve: 0, walk_minutes: 3, starts_at: 3, finishes_at: 8 },
-    Job { valve: 1, walk_minutes: 8, starts_at: 16, finishes_at: 19 },
-    Job { valve: 2, walk_minutes: 6, starts_at: 60, finishes_at: 63 },
+    Job { task: :drain(0), walk_minutes: 3, starts_at: 3, finishes_at: 8 },
+    Job { task: :drain(1), walk_minutes: 8, starts_at: 16, finishes_at: 19 },
+    Job { task: :drain(2), walk_minutes: 6, starts_at: 60, finishes_at: 63 },
   ]
 }
 
@@ -39,4 +40,24 @@ test "there's no job at a valve that can't be reached" {
   hub = hub_survey([Errand { walk: 0, work: 0, deadline: 99 }])
   survey = Survey { ..hub, outlets: [Outlet { ..hub.outlets[0], walk_minutes: [0, none] }] }
   expect Round(survey).next_job(0) is none
+}
+
+test "a stop starts on arrival, and the next walk is from its switch" {
+  hub = hub_survey([
+    Errand { walk: 3, work: 4, deadline: 99 },
+    Errand { walk: 5, work: 2, deadline: 99 },
+  ])
+  shutoff = Shutoff { point: 1, walk_minutes: [none, 0, 5], work_minutes: 2, still_from: 7 }
+  survey = Survey { ..hub, shutoffs: [none, shutoff] }
+  var round = Round(survey)
+  expect round.next_stop(0) is none
+
+  round.add_stop(1)
+  round.add(0)
+  expect round.jobs == [
+    Job { task: :stop(1), walk_minutes: 5, starts_at: 5, finishes_at: 7 },
+    Job { task: :drain(0), walk_minutes: 8, starts_at: 15, finishes_at: 20 },
+  ]
+  expect round.stops() == [Stop { flow: 1, minute: 7 }] and round.saved_by == [1, none]
+  expect round.next_stop(1) is none
 }

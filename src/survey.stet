@@ -2,7 +2,7 @@
 import graph
 import ./drainage { Network, Pipe }
 import ./freezing { Outlook }
-import ./station { Station, Valve }
+import ./station { Flow, Station, Valve }
 
 // What one valve can do.
 pub data Outlet {
@@ -15,12 +15,21 @@ pub data Outlet {
   millilitres: List<Size>,  // how much of each run's water comes out
 } where millilitres_per_minute > 0
 
+// What one flow's switch can do.
+pub data Shutoff {
+  point: Size,
+  walk_minutes: List<Size?>,  // from each point, if there's a way
+  work_minutes: Size,
+  still_from: Int,  // the minute by which the forecast has the flow stopped
+}
+
 pub data Survey {
   start_point: Size,
   ready_at: Int,
-  deadlines: List<Int>,    // for each run
-  is_at_risk: List<Bool>,  // for each run, whether it blocks within the look-ahead
-  outlets: List<Outlet>,   // for each valve
+  deadlines: List<Int>,           // for each run
+  is_at_risk: List<Bool>,         // for each run, whether it blocks within the look-ahead
+  outlets: List<Outlet>,          // for each valve
+  shutoffs: List<Shutoff?> = [],  // for each flow
 }
   where is_at_risk.size == deadlines.size,
     every outlet in outlets {
@@ -70,6 +79,13 @@ pub spec fn is_outlet_of(outlet: Outlet, valve: Valve, site: Station, network: N
     }
 }
 
+// The flow has a switch, and the shutoff has its place and its work.
+pub spec fn is_shutoff_of(shutoff: Shutoff, flow: Flow, site: Station) -> Bool {
+  flow.switch is some(switch)
+    and is_point(site, shutoff.point, switch.at)
+    and shutoff.work_minutes == switch.work_minutes
+}
+
 // The valve stays shut until every flow has stopped in all the pipe that's connected to it.
 pub spec fn waits_for_flows(
   outlet: Outlet,
@@ -97,6 +113,10 @@ pub spec fn is_survey_of(survey: Survey, site: Station, outlook: Outlook) -> Boo
     and is_point(site, survey.start_point, site.technician.at)
     and survey.ready_at == site.technician.ready_after_minutes
     and survey.outlets.size == site.valves.size
+    and survey.shutoffs.size == site.flows.size
+    and (every at, found in survey.shutoffs {
+      if found is some(shutoff) { is_shutoff_of(shutoff, site.flows[at], site) }
+    })
     and any network: Network {
       is_network_of(network, site, survey.deadlines) and every at, valve in site.valves {
         is_outlet_of(survey.outlets[at], valve, site, network)
@@ -118,6 +138,10 @@ pub fn Survey.new(site: Station, outlook: Outlook) -> Survey {
     deadlines,
     is_at_risk: outlook.fates.map(fate => fate is :blocks(_, _)),
     outlets: site.valves.map(valve => outlet_of(site, still_from, network, paths, valve)),
+    shutoffs: List.filled_by(
+      site.flows.size,
+      at => shutoff_of(site, paths, site.flows[at], outlook.still_from[at]),
+    ),
   }
 }
 
@@ -155,6 +179,25 @@ fn footpaths(site: Station) -> graph.Network {
   graph.Network.undirected(site.points.size, ends) else panic("walks join known points")
 }
 
+fn walks_to(site: Station, paths: graph.Network, point: Size) -> List<Size?> {
+  // allow(slow-guard): the list that it checks has one point.
+  shortest = paths.shortest_paths([point], site.walks.map(walk => u32(walk.minutes)))
+  List.filled_by(site.points.size, from => Size(try shortest.cost(from)))
+}
+
+fn shutoff_of(site: Station, paths: graph.Network, flow: Flow, still_from: Int) -> Shutoff? {
+  claim if result is some(shutoff) { is_shutoff_of(shutoff, flow, site) }
+
+  switch = try flow.switch
+  point = site.point_index(switch.at)
+  Shutoff {
+    point,
+    walk_minutes: walks_to(site, paths, point),
+    work_minutes: switch.work_minutes,
+    still_from,
+  }
+}
+
 fn outlet_of(
   site: Station,
   still_from: [Int],  // for each run
@@ -171,9 +214,6 @@ fn outlet_of(
   }
 
   point = site.point_index(valve.at)
-
-  // allow(slow-guard): the list that it checks has one point.
-  shortest = paths.shortest_paths([point], site.walks.map(walk => u32(walk.minutes)))
   shares = network.spilled_shares(point)
 
   var open_from = 0
@@ -183,7 +223,7 @@ fn outlet_of(
 
   Outlet {
     point,
-    walk_minutes: List.filled_by(site.points.size, from => Size(try shortest.cost(from))),
+    walk_minutes: walks_to(site, paths, point),
     open_from,
     work_minutes: valve.work_minutes,
     millilitres_per_minute: valve.litres_per_minute.units,

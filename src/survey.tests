@@ -1,5 +1,6 @@
+import ./freezing { Stop }
 import ./samples { plain_run, station_of }
-import ./station { Flow, Walk }
+import ./station { Flow, Switch, Walk }
 
 // Runs a and b slope down from p through q to r, and run c is apart from them.
 fn hillside() -> Station {
@@ -65,4 +66,25 @@ test "a valve waits for the last flow to stop, even one in pipe that it doesn't 
   site.flows = [Flow { ..early, name: "late", through: ["b"], stops_after_minutes: 70 }, early]
   outlet = survey_of(site).outlets[0]
   expect outlet.cutoffs[1] is none and outlet.open_from == 70
+}
+
+test "a switch has its own walks, and its stop opens the valve sooner" {
+  var site = hillside()
+  site.walks = [Walk { from: "p", to: "s", minutes: 4 }]
+  plain = Flow {
+    name: "plain",
+    through: ["a"],
+    litres_per_minute: 9,
+    supply_c: 5.0,
+    stops_after_minutes: 3,
+  }
+
+  switch = Switch { at: "s", work_minutes: 2 }
+  site.flows = [plain, Flow { ..plain, name: "switched", stops_after_minutes: 45, switch }]
+  survey = Survey(site, freezing.forecast(site, 6, [Stop { flow: 1, minute: 6 }]))
+  expect survey.shutoffs == [
+    none,
+    Shutoff { point: 3, walk_minutes: [4, none, none, 0, none], work_minutes: 2, still_from: 6 },
+  ]
+  expect survey.outlets[0].open_from == 6
 }

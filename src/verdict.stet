@@ -43,10 +43,10 @@ fn reason_for(untouched: Round, run: Size) -> Reason {
 
   (job, cutoff) =
     tries.min_by(((first, due_at)) => first.finishes_at - due_at) else return :no_way_to(some_valve)
-  if job.finishes_at < cutoff { return :crowded_out(job.valve) }
-  open_from = survey.outlets[job.valve].open_from
+  if job.finishes_at < cutoff { return :crowded_out(job.valve()) }
+  open_from = survey.outlets[job.valve()].open_from
   if open_from > 0 and open_from >= cutoff {
-    :still_flowing(job.valve, cutoff)
+    :still_flowing(job.valve(), cutoff)
   } else {
     :too_slow(job, cutoff)
   }

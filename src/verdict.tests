@@ -24,7 +24,7 @@ test "each run that couldn't be saved anyway has its own reason" {
   expect reasons(Survey { ..hub, outlets: [Outlet { ..outlet, open_from: 8 }] })
     == [Reason.still_flowing(0, 8)]
   expect reasons(Survey { ..hub, ready_at: 3 })
-    == [Reason.too_slow(Job { valve: 0, walk_minutes: 1, starts_at: 4, finishes_at: 8 }, 8)]
+    == [Reason.too_slow(Job { task: :drain(0), walk_minutes: 1, starts_at: 4, finishes_at: 8 }, 8)]
 }
 
 test "a run that blocks in the first minute isn't blamed on a flow" {
