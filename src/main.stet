@@ -51,7 +51,7 @@ fn main() -> u8 {
   // What's printed is the report of a round for the station that was read, with its own forecast
   // for the hours that were asked for.
   claim before io.write_stdout(printed) {
-    any report.text(site, outlook, plan) returned text {
+    any report.text(site, outlook, plan, _) returned text {
       printed == text.bytes
         and (any station.parse(_) returned read { identical(read, site) })
         and (any freezing.forecast(given, hours) returned made {
@@ -71,13 +71,14 @@ fn main() -> u8 {
 
   // Apart from --help, 0 means that the printed round saves every run that would block.
   claim if result == 0 and cli.report never called {
-    io.write_stdout returned _
-      and any report.text(_, outlook, plan) returned _ { saves_all_that_block(plan.round, outlook) }
+    io.write_stdout returned _ and any report.text(_, outlook, plan, _) returned _ {
+      saves_all_that_block(plan.round, outlook)
+    }
   }
 
   // And 1 means that it doesn't.
   claim if result == 1 and cli.report never called {
-    io.write_stdout returned _ and any report.text(_, outlook, plan) returned _ {
+    io.write_stdout returned _ and any report.text(_, outlook, plan, _) returned _ {
       not saves_all_that_block(plan.round, outlook)
     }
   }
@@ -90,7 +91,7 @@ fn main() -> u8 {
   outlook = freezing.forecast(site, options.hours)
   surveyed = Survey(site, outlook)
   plan = planner.plan(surveyed)
-  text = report.text(site, outlook, plan)
+  text = report.text(site, outlook, plan, outlook)
   io.write_stdout(text) catch e { return complain(3, "the report is incomplete: {e}") }
 
   if plan.round.loses_a_run() { 1 } else { 0 }

@@ -1,9 +1,9 @@
 // The text that the technician reads.
 import unicode
-import ./freezing { Outlook }
+import ./freezing { Fate, Outlook }
 import ./heat { Water }
 import ./planner { Plan }
-import ./round { Job, Round }
+import ./round { Job, Round, Task }
 import ./segments { Span }
 import ./station { Metres, Station }
 import ./verdict { Unsaved }
@@ -23,12 +23,14 @@ pub spec fn names_every_unsaved_run(printed: [u8], site: Station, round: Round) 
   }
 }
 
-pub fn text(site: Station, outlook: Outlook, plan: Plan) -> Text {
+// `outlook` has the round's stops made, and `left_on` has no switch touched.
+pub fn text(site: Station, outlook: Outlook, plan: Plan, left_on: Outlook) -> Text {
   require plan.round.saved_by.size == site.runs.size
   claim names_every_unsaved_run(result, site, plan.round)
 
   round = plan.round
-  above = blockage_times(site, outlook) + "\n" + draining_round(site, round) + remarks(plan)
+  times = blockage_times(site, outlook, left_on, has_stop: not round.stops().is_empty())
+  above = times + "\n" + draining_round(site, round) + unused_switches(site, round) + remarks(plan)
   list = "\n" + not_saved(site, round)
   below = "\n" + summary(round, outlook)
   proof contains_middle(above, list, below)
@@ -58,27 +60,44 @@ fn indented_table(rows: [List<Text>], alignments: [unicode.Align]) -> Text {
   unicode.format_table(rows, alignments).lines().map(line => "  {line}\n").join("")
 }
 
+fn blocks_at(fate: Fate) -> Text {
+  match fate {
+    :blocks(minute, _) => clock(minute)
+    :stays_open(_, _) => "-"
+  }
+}
+
+fn worst_segment(fate: Fate, last_minute: Int) -> Text {
+  match fate {
+    :blocks(_, span) => place(span)
+    :stays_open(worst, span) => "{place(span)}: {condition(worst)} at {clock(last_minute)}"
+  }
+}
+
 // Lists the runs, with the first to block at the top.
-fn blockage_times(site: Station, outlook: Outlook) -> Text {
+fn blockage_times(site: Station, outlook: Outlook, left_on: Outlook, has_stop: Bool) -> Text {
   order = List.filled_by(site.runs.size, run => run).sorted_by(run => outlook.deadline(run))
   var rows: List<List<Text>> = [["Run", "Blocks at", "Worst segment"]]
+  if has_stop { rows[0].insert(2, "If left on") }
   for run in order {
-    name = site.runs[run].name
-    rows.push(match outlook.fates[run] {
-      :blocks(minute, span) => [name, clock(minute), place(span)]
-      :stays_open(worst, span) => [
-        name,
-        "-",
-        "{place(span)}: {condition(worst)} at {clock(outlook.last_minute)}",
-      ]
-    })
+    var cells: List<Text> = [site.runs[run].name, blocks_at(outlook.fates[run])]
+    if has_stop { cells.push(blocks_at(left_on.fates[run])) }
+    cells.push(worst_segment(outlook.fates[run], outlook.last_minute))
+    rows.push(cells)
   }
 
   "Time to blockage ({site.ice_limit_percent}% ice), in hours:minutes after the fault\n"
-    + indented_table(rows, [:left, :right])
+    + indented_table(rows, [:left, :right, if has_stop { :right } else { :left }])
 }
 
-// Has a row for each run that a job saves.
+fn task_name(site: Station, task: Task) -> Text {
+  match task {
+    :drain(valve) => site.valves[valve].name
+    :stop(flow) => "stop {site.flows[flow].name}"
+  }
+}
+
+// Has a row for each stop, and for each run that a job saves.
 fn draining_round(site: Station, round: Round) -> Text {
   if round.jobs.is_empty() { return "Draining round: no jobs\n" }
 
@@ -86,12 +105,13 @@ fn draining_round(site: Station, round: Round) -> Text {
   for at, job in round.jobs {
     var cells: List<Text> = [
       "{at + 1}",
-      site.valves[job.valve()].name,
+      task_name(site, job.task),
       clock(job.walk_minutes),
       clock(job.starts_at),
       clock(job.finishes_at),
     ]
 
+    if job.task is :stop(_) { rows.push(cells) }
     for run, saved_by in round.saved_by {
       if saved_by != at { continue }
       cutoff = round.survey.outlets[job.valve()].cutoffs[run] else panic("a saved run has a cutoff")
@@ -107,9 +127,20 @@ fn draining_round(site: Station, round: Round) -> Text {
 
 // Opening a valve early would take the flow from other runs, and bring their deadlines forward.
 fn flow_warning(site: Station, round: Round, job: Job) -> Text? {
-  open_from = round.survey.outlets[job.valve()].open_from
+  :drain(valve) = job.task else return none
+  open_from = round.survey.outlets[valve].open_from
   if open_from == 0 { return none }
-  "  Keep {site.valves[job.valve()].name} shut until its pipes stop flowing, at {clock(open_from)}.\n"
+  "  Keep {site.valves[valve].name} shut until its pipes stop flowing, at {clock(open_from)}.\n"
+}
+
+fn unused_switches(site: Station, round: Round) -> Text {
+  var lines = ""
+  for at, flow in site.flows {
+    if flow.switch is none or round.jobs.any(job => job.task == :stop(at)) { continue }
+    lines.add("  Leave {flow.name} switched on.\n")
+  }
+
+  lines
 }
 
 fn remarks(plan: Plan) -> Text {

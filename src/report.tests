@@ -1,5 +1,6 @@
 import ./samples { Errand, hub_survey, plain_run, station_of }
-import ./station { Valve }
+import ./station { Flow, Switch, Valve }
+import ./survey { Shutoff, Survey }
 
 test clock {
   0    => "0:00"
@@ -35,4 +36,49 @@ test "a round that isn't in deadline order says so" {
   plan = planner.plan(survey)
   expect not_saved(two_runs(), plan.round) == "Not saved: none\n"
   expect remarks(plan) == "  This isn't deadline order, which would save fewer runs.\n"
+}
+
+test "a stop has a short row, and each other switch is left on, in the file's order" {
+  plain = Flow {
+    name: "gravity",
+    through: ["a"],
+    litres_per_minute: 9,
+    supply_c: 5.0,
+    stops_after_minutes: 99,
+  }
+
+  switch = Switch { at: "p", work_minutes: 2 }
+  switched = ["z", "pump", "y"].map(name => Flow { ..plain, name, switch })
+  site = Station { ..two_runs(), flows: [plain] + switched }
+  shutoff = Shutoff { point: 2, walk_minutes: [1, 1, 0], work_minutes: 2, still_from: 2 }
+  survey = Survey { ..hub_survey([errand, errand]), shutoffs: [none, shutoff, shutoff, shutoff] }
+  var round = Round(survey)
+  round.add_stop(2)
+  round.add(0)
+  expect draining_round(site, round).lines()[1..] == [
+    "  Job  Valve      Walk  Start  Finish  Saves  To spare",
+    "    1  stop pump  0:00   0:00    0:02",
+    "    2  A          0:01   0:03    0:07  a          0:01",
+  ]
+  expect unused_switches(site, round) == "  Leave z switched on.\n  Leave y switched on.\n"
+}
+
+test "a round with a stop also gives each deadline with no switch touched" {
+  span = Span { from_m: 0, to_m: 1, fitting: "tee" }
+  stopped = Outlook {
+    last_minute: 600,
+    fates: [:blocks(70, span), :blocks(9, span)],
+    still_from: [],
+  }
+
+  left_on = Outlook {
+    ..stopped,
+    fates: [:blocks(80, span), :stays_open(Water { celsius: 5.0 }, span)],
+  }
+
+  expect blockage_times(two_runs(), stopped, left_on, has_stop: true).lines()[1..] == [
+    "  Run  Blocks at  If left on  Worst segment",
+    "  b         0:09           -  tee at 0 m",
+    "  a         1:10        1:20  tee at 0 m",
+  ]
 }
