@@ -6,12 +6,13 @@ import cli
 import io
 import system
 import ./drainage { Network }
-import ./freezing { Outlook }
-import ./planner
+import ./freezing { Forecaster, Outlook }
+import ./planner { Plan }
 import ./report
 import ./round { Job, Round }
 import ./station { Station }
 import ./survey { Survey }
+import ./switching { Choice }
 
 type Hours = Int where 1 <= it <= 8760
 
@@ -88,10 +89,17 @@ fn main() -> u8 {
   options = cli.read<Options>("pipefreeze") catch e { return cli.report(e) }
   source = io.reader_or_stdin(options.file.path()).read_all() catch e { return complain(2, "{e}") }
   site = station.parse(source) catch e { return complain(2, e.message) }
-  outlook = freezing.forecast(site, options.hours)
-  surveyed = Survey(site, outlook)
-  plan = planner.plan(surveyed)
-  text = report.text(site, outlook, plan, outlook)
+  var forecaster = Forecaster(site, options.hours)
+  left_on = forecaster.outlook([])
+  untouched = Survey(site, left_on)
+  plain = planner.plan(untouched)
+
+  Choice { proposal, is_best } = switching.choose(edit forecaster, plain)
+  outlook = forecaster.outlook(proposal.stops)
+  surveyed = if proposal.stops.is_empty() { copy untouched } else { Survey(site, outlook) }
+  round = proposal.checked_round(surveyed, plain.round)
+  plan = Plan { is_in_deadline_order: planner.is_in_deadline_order(round), round, is_best }
+  text = report.text(site, outlook, plan, left_on)
   io.write_stdout(text) catch e { return complain(3, "the report is incomplete: {e}") }
 
   if plan.round.loses_a_run() { 1 } else { 0 }

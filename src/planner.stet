@@ -23,10 +23,10 @@ fn all_valves(survey: Survey) -> List<Size> {
 }
 
 // Keeps taking the job that's due first, of those at these valves that can still save something.
-fn by_deadline(survey: Survey, valves: [Size]) -> Round {
-  claim result.survey == survey
+fn by_deadline(take start: Round, valves: [Size]) -> Round {
+  claim result.survey == (old start).survey
 
-  var round = Round(survey)
+  var round = start
   loop {
     candidates = valves.filter_map(valve => candidate(round, valve))
     next =
@@ -34,6 +34,8 @@ fn by_deadline(survey: Survey, valves: [Size]) -> Round {
     round.add(next.job.valve())
   }
 }
+
+pub fn finished_by_deadline(start: Round) -> Round { by_deadline(start, all_valves(start.survey)) }
 
 // The last minute at which a job could start and still save the run, even if no other water had to
 // come out. It's none if the technician couldn't start by then, even by going there first.
@@ -156,6 +158,12 @@ fn due_minutes(round: Round) -> List<Int> {
   dues
 }
 
+// A stop has no deadline, so this goes by the draining jobs alone.
+pub fn is_in_deadline_order(round: Round) -> Bool {
+  dues = due_minutes(round)
+  round.drainings().map(at => dues[at]).is_sorted()
+}
+
 // Even a round that always took the most urgent job can be out of order, since one job's draining
 // can bring a more urgent run within reach. Sorting the jobs may change what each saves, and so
 // when it's due, which is why it's tried once for each job.
@@ -191,13 +199,13 @@ pub data Plan {
 pub fn plan(survey: Survey, effort: Int = 300_000_000) -> Plan {
   claim result.round.survey == survey
 
-  plain = by_deadline(survey, all_valves(survey))
+  plain = by_deadline(Round(survey), all_valves(survey))
   most_jobs = runs_worth_draining(survey).count(is_worth_it => is_worth_it)
   effort_per_width = survey.outlets.size * survey.deadlines.size * most_jobs
   Search { best, is_complete } = search(plain, max(effort / max(effort_per_width, 1), 1))
 
   // It's often enough to give up on the same valves, and take the others in deadline order.
-  simpler = by_deadline(survey, best.jobs.map(job => job.valve()))
+  simpler = by_deadline(Round(survey), best.jobs.map(job => job.valve()))
   round = sorted_if_as_good(if simpler.score() >= best.score() { simpler } else { best })
-  Plan { round, is_in_deadline_order: due_minutes(round).is_sorted(), is_best: is_complete }
+  Plan { round, is_in_deadline_order: is_in_deadline_order(round), is_best: is_complete }
 }

@@ -50,7 +50,14 @@ test "a stop has a short row, and each other switch is left on, in the file's or
   switch = Switch { at: "p", work_minutes: 2 }
   switched = ["z", "pump", "y"].map(name => Flow { ..plain, name, switch })
   site = Station { ..two_runs(), flows: [plain] + switched }
-  shutoff = Shutoff { point: 2, walk_minutes: [1, 1, 0], work_minutes: 2, still_from: 2 }
+  shutoff = Shutoff {
+    point: 2,
+    walk_minutes: [1, 1, 0],
+    work_minutes: 2,
+    still_from: 2,
+    is_connected: [true, false],
+  }
+
   survey = Survey { ..hub_survey([errand, errand]), shutoffs: [none, shutoff, shutoff, shutoff] }
   var round = Round(survey)
   round.add_stop(2)

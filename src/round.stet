@@ -187,6 +187,36 @@ pub fn Round.add_stop(edit self, flow: Size) {
   @jobs.push(job)
 }
 
+pub fn Round.would_save(self, valve: Size) -> Bool {
+  job = @next_job(valve) else return false
+  for run in 0..@saved_by.size {
+    if @cutoff_met(job, run) is not none { return true }
+  }
+
+  false
+}
+
+// Does these tasks in order, but leaves out any draining that would save nothing.
+pub fn Round.of(survey: Survey, tasks: [Task]) -> Round {
+  from survey
+  claim result.survey == survey
+
+  var round = Round(survey)
+  for task in tasks {
+    match task {
+      :drain(valve) => if round.would_save(valve) { round.add(valve) }
+      :stop(flow) => round.add_stop(flow)
+    }
+  }
+
+  round
+}
+
+// The positions of the jobs that aren't stops.
+pub fn Round.drainings(self) -> List<Int> {
+  List.filled_by(@jobs.size, at => at).filter(at => @jobs[at].task is :drain(_))
+}
+
 // Each flow stops as its job finishes.
 pub fn Round.stops(self) -> List<Stop> {
   claim every job in @jobs {
@@ -213,6 +243,17 @@ pub fn Round.score(self) -> Int {
   }
 
   score
+}
+
+pub fn Round.loses(self, run: Size) -> Bool { @saved_by[run] is none and @survey.is_at_risk[run] }
+
+pub fn Round.lost_count(self) -> Int {
+  var count = 0
+  for run in 0..@saved_by.size {
+    if @loses(run) { count += 1 }
+  }
+
+  count
 }
 
 pub fn Round.loses_a_run(self) -> Bool {

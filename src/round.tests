@@ -47,7 +47,14 @@ test "a stop starts on arrival, and the next walk is from its switch" {
     Errand { walk: 3, work: 4, deadline: 99 },
     Errand { walk: 5, work: 2, deadline: 99 },
   ])
-  shutoff = Shutoff { point: 1, walk_minutes: [none, 0, 5], work_minutes: 2, still_from: 7 }
+  shutoff = Shutoff {
+    point: 1,
+    walk_minutes: [none, 0, 5],
+    work_minutes: 2,
+    still_from: 7,
+    is_connected: [true, false],
+  }
+
   survey = Survey { ..hub, shutoffs: [none, shutoff] }
   var round = Round(survey)
   expect round.next_stop(0) is none

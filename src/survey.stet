@@ -20,16 +20,18 @@ pub data Shutoff {
   point: Size,
   walk_minutes: List<Size?>,  // from each point, if there's a way
   work_minutes: Size,
-  still_from: Int,  // the minute by which the forecast has the flow stopped
+  still_from: Int,           // the minute by which the forecast has the flow stopped
+  is_connected: List<Bool>,  // for each run, whether pipe joins it to the flow
 }
 
 pub data Survey {
   start_point: Size,
   ready_at: Int,
-  deadlines: List<Int>,           // for each run
-  is_at_risk: List<Bool>,         // for each run, whether it blocks within the look-ahead
-  outlets: List<Outlet>,          // for each valve
-  shutoffs: List<Shutoff?> = [],  // for each flow
+  deadlines: List<Int>,             // for each run
+  is_at_risk: List<Bool>,           // for each run, whether it blocks within the look-ahead
+  outlets: List<Outlet>,            // for each valve
+  shutoffs: List<Shutoff?> = [],    // for each flow
+  flowing_runs: Set<Size> = Set(),  // those that any flow goes through
 }
   where is_at_risk.size == deadlines.size,
     every outlet in outlets {
@@ -138,9 +140,10 @@ pub fn Survey.new(site: Station, outlook: Outlook) -> Survey {
     deadlines,
     is_at_risk: outlook.fates.map(fate => fate is :blocks(_, _)),
     outlets: site.valves.map(valve => outlet_of(site, still_from, network, paths, valve)),
+    flowing_runs: flowing_runs(site),
     shutoffs: List.filled_by(
       site.flows.size,
-      at => shutoff_of(site, paths, site.flows[at], outlook.still_from[at]),
+      at => shutoff_of(site, network, paths, site.flows[at], outlook.still_from[at]),
     ),
   }
 }
@@ -173,6 +176,10 @@ fn last_stop(site: Station, outlook: Outlook, run: Size) -> Int {
   last
 }
 
+fn flowing_runs(site: Station) -> Set<Size> {
+  Set.of(site.flows.flat_map(flow => flow.through.map(name => site.run_index(name))))
+}
+
 fn footpaths(site: Station) -> graph.Network {
   ends: List<(Int, Int)> =
     site.walks.map(walk => (site.point_index(walk.from), site.point_index(walk.to)))
@@ -185,16 +192,24 @@ fn walks_to(site: Station, paths: graph.Network, point: Size) -> List<Size?> {
   List.filled_by(site.points.size, from => Size(try shortest.cost(from)))
 }
 
-fn shutoff_of(site: Station, paths: graph.Network, flow: Flow, still_from: Int) -> Shutoff? {
+fn shutoff_of(
+  site: Station,
+  network: Network,
+  paths: graph.Network,
+  flow: Flow,
+  still_from: Int,
+) -> Shutoff? {
   claim if result is some(shutoff) { is_shutoff_of(shutoff, flow, site) }
 
   switch = try flow.switch
   point = site.point_index(switch.at)
+  inlet = network.pipes[site.run_index(flow.through[0])].from
   Shutoff {
     point,
     walk_minutes: walks_to(site, paths, point),
     work_minutes: switch.work_minutes,
     still_from,
+    is_connected: network.spilled_shares(inlet).map(share => share is not none),
   }
 }
 

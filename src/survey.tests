@@ -84,7 +84,13 @@ test "a switch has its own walks, and its stop opens the valve sooner" {
   survey = Survey(site, freezing.forecast(site, 6, [Stop { flow: 1, minute: 6 }]))
   expect survey.shutoffs == [
     none,
-    Shutoff { point: 3, walk_minutes: [4, none, none, 0, none], work_minutes: 2, still_from: 6 },
+    Shutoff {
+      point: 3,
+      walk_minutes: [4, none, none, 0, none],
+      work_minutes: 2,
+      still_from: 6,
+      is_connected: [true, true, false],
+    },
   ]
   expect survey.outlets[0].open_from == 6
 }

@@ -1,0 +1,32 @@
+// The search for stops only proposes a round. Whether it may be reported is decided here.
+import ./freezing { Stop }
+import ./round { Round, Task }
+import ./survey { Survey }
+
+// A round apart from its survey, which is the one that's forecast with these stops.
+pub data Proposal { tasks: List<Task>, stops: List<Stop> }
+
+pub fn Proposal.of(round: Round) -> Proposal {
+  Proposal { tasks: round.jobs.map(job => job.task), stops: round.stops() }
+}
+
+type Objection = other_stops | loses_more | loses_an_open_run
+
+// `plain` is the round with no switch touched.
+fn objection(round: Round, forecast_stops: [Stop], plain: Round) -> Objection? {
+  if round.stops() != forecast_stops { return :other_stops }
+  if round.lost_count() > plain.lost_count() { return :loses_more }
+  for run in 0..round.saved_by.size {
+    if round.loses(run) and not plain.survey.is_at_risk[run] { return :loses_an_open_run }
+  }
+
+  none
+}
+
+pub fn Proposal.checked_round(self, survey: Survey, plain: Round) -> Round {
+  from survey
+
+  round = Round.of(survey, @tasks)
+  if objection(round, @stops, plain) is not none { panic("the search only proposes safe rounds") }
+  round
+}

@@ -1,0 +1,120 @@
+// Stations whose flows have switches, for other modules' tests.
+import ./station {
+  Fitting, Flow, Height, Length, Name, Point, Run, Station, Switch, Technician, Valve, Walk,
+  Weather,
+}
+
+pub fn pipe(
+  name: Str,
+  from: Str,
+  to: Str,
+  length_m: Length,
+  bore_mm: F64,
+  insulation_mm: F64,
+  fittings: [Fitting] = [],
+) -> Run {
+  Run {
+    name,
+    from,
+    to,
+    length_m,
+    bore_mm,
+    wall_mm: 3.0,
+    material: :polyethylene,
+    insulation_mm,
+    water_c: 6.0,
+    fittings: copy fittings,
+  }
+}
+
+fn flange(insulation_mm: F64) -> Fitting {
+  Fitting { name: "flange", at_m: 12, length_m: 0.25, insulation_mm }
+}
+
+pub fn pump(name: Str, through: [Name], supply_c: F64?) -> Flow {
+  Flow {
+    name,
+    through: copy through,
+    litres_per_minute: 30,
+    supply_c,
+    stops_after_minutes: 9999,
+    switch: Switch { at: "plant", work_minutes: 2 },
+  }
+}
+
+// Each point is six minutes from the plant.
+pub fn add_point(edit site: Station, name: Str, height_m: Height) {
+  site.points.push(Point { name, height_m })
+  site.walks.push(Walk { from: "plant", to: name, minutes: 6 })
+}
+
+pub fn add_drain(edit site: Station, at: Str, work_minutes: Int) {
+  add_point(edit site, at, 0)
+  site.valves.push(Valve { name: "{at} drain", at, work_minutes, litres_per_minute: 20 })
+}
+
+// These runs and a spur to the lab, which all drain at the dip.
+fn with_spur(runs: [Run], flow: Flow) -> Station {
+  var site = Station {
+    weather: [Weather { from_hour: 0.0, air_c: -35.0, wind_m_per_s: 10.0 }],
+    points: [Point { name: "plant", height_m: 5 }],
+    runs: runs + [pipe("lab spur", "dip", "lab", 30, 20.0, 25.0)],
+    flows: [flow],
+    valves: [],
+    walks: [],
+    technician: Technician { at: "plant", ready_after_minutes: 10 },
+  }
+
+  add_drain(edit site, "dip", 10)
+  add_point(edit site, "lab", 3)
+  site
+}
+
+pub fn ring_main() -> Station {
+  ring = [
+    pipe("out", "plant", "dip", 60, 40.0, 50.0, [flange(30.0)]),
+    pipe("up", "dip", "quarters", 60, 40.0, 40.0, [flange(20.0)]),
+    pipe("back", "quarters", "plant", 120, 40.0, 60.0, [flange(40.0)]),
+  ]
+  var site = with_spur(ring, pump("pump", ["out", "up", "back"], none))
+  add_point(edit site, "quarters", 4)
+  site
+}
+
+// A supply keeps the main open, and it ends in a union with this much insulation.
+pub fn fed_main(insulation_mm: F64) -> Station {
+  union = Fitting { name: "union", at_m: 59.75, length_m: 0.25, insulation_mm }
+  with_spur([pipe("main", "plant", "dip", 60, 40.0, 50.0, [union])], pump("pump", ["main"], 6.0))
+}
+
+pub fn main_and_garage() -> Station {
+  var site = fed_main(5.0)
+  add_point(edit site, "garage", 2)
+  add_drain(edit site, "gully", 20)
+  site.runs.push(pipe("garage line", "garage", "gully", 20, 20.0, 8.0))
+  site
+}
+
+pub fn bare_union() -> Station {
+  var site = fed_main(0.0)
+  add_point(edit site, "sauna", 2)
+  site.runs.push(pipe("sauna spur", "dip", "sauna", 10, 20.0, 30.0))
+  site
+}
+
+pub fn two_pumps() -> Station {
+  var site = fed_main(20.0)
+  add_point(edit site, "melter", 4)
+  site.runs.insert(1, pipe("melt line", "melter", "dip", 40, 25.0, 50.0, [flange(30.0)]))
+  site.flows.push(Flow {
+    ..pump("melt pump", ["melt line"], 8.0),
+    litres_per_minute: 12,
+    switch: Switch { at: "melter", work_minutes: 3 },
+  })
+
+  site.walks = [
+    Walk { from: "plant", to: "melter", minutes: 20 },
+    Walk { from: "melter", to: "dip", minutes: 9 },
+  ]
+  site
+}
