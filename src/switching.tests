@@ -1,0 +1,216 @@
+import random
+import ./pumps
+import ./station {
+  Fitting, Flow, Height, Length, Point, Rate, Station, Switch, Technician, Valve, Walk, Weather,
+}
+
+// Each valve has two short runs above it, and some are joined to the valve before. The flows may be
+// warm, cold or closed loops, and may share a run. Some stations have a thaw.
+fn sample_station(seed: Int, valve_count: Int, flow_count: Int) -> Station {
+  var rng = random.new(u64(seed))
+  var site = Station {
+    weather: [Weather { from_hour: 0.0, air_c: -35.0, wind_m_per_s: 10.0 }],
+    points: [Point { name: "plant", height_m: 0 }],
+    runs: [],
+    valves: [],
+    walks: [],
+    technician: Technician { at: "plant", ready_after_minutes: rng.below(4) },
+  }
+
+  if rng.chance(0.2) {
+    site.weather.push(Weather { from_hour: 1.0, air_c: 3.0, wind_m_per_s: 5.0 })
+  }
+
+  for n in 0..valve_count {
+    for (name, height) in [("low{n}", 0), ("high{n}", 1)] {
+      site.points.push(Point { name, height_m: Height(height) })
+      site.walks.push(Walk { from: "plant", to: name, minutes: rng.below(8) })
+    }
+
+    top = if rng.chance(0.2) { max(n - 1, 0) } else { n }
+    for (name, from, to) in [("down{n}", "high{n}", "low{n}"), ("up{n}", "low{n}", "high{top}")] {
+      var run = pumps.pipe(name, from, to, 2, 20.0, F64(rng.between(8, 45)))
+      run.water_c = [1.0, 6.0, 30.0][rng.below(3)]
+      if rng.chance(0.3) {
+        run.fittings = [
+          Fitting { name: "tee", at_m: 0, length_m: 0.2, insulation_mm: F64(rng.below(8)) },
+        ]
+      }
+
+      site.runs.push(run)
+    }
+
+    site.valves.push(Valve {
+      name: "v{n}",
+      at: "low{n}",
+      work_minutes: rng.below(30),
+      litres_per_minute: 1,
+    })
+  }
+
+  for at in 0..flow_count {
+    n = rng.below(flow_count)
+    is_loop = site.runs[2 * n + 1].to == "high{n}" and rng.chance(0.3)
+    site.flows.push(Flow {
+      name: "f{at}",
+      through: if is_loop or rng.chance(0.3) { ["down{n}", "up{n}"] } else { ["down{n}"] },
+      litres_per_minute: 6,
+      supply_c: if is_loop { none } else { [0.0, 6.0, 60.0][rng.below(3)] },
+      stops_after_minutes: if rng.chance(0.3) { rng.below(90) } else { 9999 },
+      switch: Switch {
+        at: site.points[rng.below(site.points.size)].name,
+        work_minutes: rng.below(4),
+      },
+    })
+  }
+
+  site
+}
+
+const sample_hours = 3
+
+data Progress { point: Size, now: Int, stops: Int = 0, saved: List<Int> = [], dues: List<Int> = [] }
+
+// Tries every order, with none of the search's or the round's code, and gives the fewest lost runs
+// and stops, and whether those mean leaving deadline order. A stop is written into the station as
+// its flow's `stops_after_minutes`.
+fn least_loss(
+  site: Station,
+  survey: Survey,
+  would_block: [Bool],
+  so_far: Progress,
+) -> (Int, Int, Bool) {
+  full = List.filled_by(site.runs.size, run => run).filter(run => not so_far.saved.has(run))
+  lost = full.filter(run => survey.is_at_risk[run])
+  var least = (
+    if lost.all(run => would_block[run]) { lost.size } else { 99 },
+    so_far.stops,
+    not so_far.dues.is_sorted(),
+  )
+  for outlet in survey.outlets {
+    start = max(so_far.now + (outlet.walk_minutes[so_far.point] else continue), outlet.open_from)
+    water = full.sum(run => Int(outlet.millilitres[run]))
+    now = start + outlet.work_minutes + water.ceil_div(outlet.millilitres_per_minute)
+    in_time = full.filter(run => outlet.cutoffs[run] is some(cutoff) and now < cutoff)
+    due = in_time.filter_map(run => outlet.cutoffs[run]).min() else continue
+    next = Progress {
+      ..so_far,
+      point: outlet.point,
+      now,
+      saved: so_far.saved + in_time,
+      dues: so_far.dues + [due],
+    }
+
+    least = min(least, least_loss(site, survey, would_block, next))
+  }
+
+  for flow, found in survey.shutoffs {
+    shutoff = found else continue
+    now = so_far.now + (shutoff.walk_minutes[so_far.point] else continue) + shutoff.work_minutes
+    if now >= shutoff.still_from { continue }
+    var stopped = copy site
+    stopped.flows[flow].stops_after_minutes = now
+    moved = Survey(stopped, freezing.forecast(stopped, sample_hours))
+    next = Progress { ..so_far, point: shutoff.point, now, stops: so_far.stops + 1 }
+    least = min(least, least_loss(stopped, moved, would_block, next))
+  }
+
+  least
+}
+
+fn best_of_all_orders(site: Station) -> (Int, Int, Bool) {
+  survey = Survey(site, freezing.forecast(site, sample_hours))
+  least_loss(site, survey, survey.is_at_risk, Progress {
+    point: survey.start_point,
+    now: survey.ready_at,
+  })
+}
+
+data Outcome {
+  tasks: List<Task>,
+  plain_tasks: List<Task>,
+  lost: Int,
+  stops: Int,
+  is_in_order: Bool,
+  is_best: Bool,
+}
+
+fn outcome_of(site: Station, hours: Int = sample_hours) -> Outcome {
+  var forecaster = Forecaster(site, hours)
+  left_on = survey_with(edit forecaster, [])
+  plain = planner.plan(left_on)
+  Choice { proposal, is_best } = choose(edit forecaster, plain)
+  moved = survey_with(edit forecaster, proposal.stops)
+  round = proposal.checked_round(moved, plain.round)
+  Outcome {
+    tasks: proposal.tasks,
+    plain_tasks: Proposal.of(plain.round).tasks,
+    lost: round.lost_count(),
+    stops: proposal.stops.size,
+    is_in_order: planner.is_in_deadline_order(round),
+    is_best,
+  }
+}
+
+test "with four valves and two switches, the round is the best of all orders" {
+  set_time_limit(120s)
+  var by_stops = [0, 0, 0], late_stops = 0
+  for seed in 0..150 {
+    site = sample_station(seed, 4, 2)
+    found = outcome_of(site)
+    expect (seed, (found.lost, found.stops, not found.is_in_order))
+      == (seed, best_of_all_orders(site))
+    expect found.is_best
+    if found.stops == 0 { expect found.tasks == found.plain_tasks }
+    by_stops[found.stops] += 1
+    if found.stops > 0 and found.tasks[0] is :drain(_) { late_stops += 1 }
+  }
+
+  expect by_stops.all(count => count >= 10) and late_stops >= 10
+}
+
+test "a flow that only chills its pipe is stopped, though there's no valve" {
+  var site = pumps.fed_main(50.0)
+  site.runs = [
+    pumps.pipe("main", "plant", "dip", 60, 40.0, 50.0),
+    pumps.pipe("on", "dip", "lab", 5, 40.0, 50.0),
+  ]
+  for edit run in site.runs { run.water_c = 60.0 }
+  site.flows = [Flow { ..pumps.pump("pump", ["main", "on"], 0.0), litres_per_minute: 3 }]
+  site.valves = []
+  found = outcome_of(site, 6)
+  expect found.tasks == [Task.stop(0)] and found.lost == 1
+}
+
+// The hot supply takes half an hour to reach the union, which then lasts long enough to be drained.
+fn warming_main() -> Station {
+  var site = pumps.fed_main(20.0)
+  site.runs.truncate(1)
+  site.flows[0].supply_c = 80.0
+  site.flows[0].litres_per_minute = 3
+  site.flows[0].stops_after_minutes = 300
+  site.valves[0].work_minutes = 200
+  site.runs.push(pumps.pipe("spur", "dip", "lab", 5, 40.0, 50.0))
+  site
+}
+
+test "a run that won't block is drained to put off a stop, but only if that saves more" {
+  var site = warming_main()
+  expect outcome_of(site, 6).lost == 1
+
+  pumps.add_point(edit site, "tank", 4)
+  pumps.add_drain(edit site, "hydrant", 30)
+  site.runs.push(pumps.pipe("fire main", "tank", "hydrant", 5, 150.0, 100.0))
+  expect outcome_of(site, 6).tasks == [Task.drain(1), :stop(0), :drain(0)]
+  expect outcome_of(site, 6).lost == 0 and not outcome_of(site, 6).is_in_order
+
+  site.valves[0].work_minutes = 100
+  expect outcome_of(site, 6).tasks == [Task.stop(0), :drain(0)]
+}
+
+test "deadline order goes by the draining jobs, wherever the stop comes among them" {
+  var site = pumps.main_and_garage()
+  site.runs[2].insulation_mm = each(8.0, 12.0, 20.0, 50.0)
+  found = outcome_of(site)
+  expect found.stops == 1 and found.lost == 0 and found.is_in_order
+}
