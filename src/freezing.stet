@@ -244,6 +244,7 @@ pub type Forecaster {
   pub readonly hours: Int,
   parts: List<Station>,
   known: List<Map<List<Int>, PartForecast>>,  // for each part, by when its flows stop
+  spent: List<Int>,  // for each part, the effort of its forecasts with stops
 }
   claim identical(@parts, separate_parts(@site)) and @known.size == @parts.size
   claim every at, part in @parts {
@@ -254,7 +255,13 @@ pub fn Forecaster.new(site: Station, hours: Int) -> Forecaster {
   claim identical(result.site, site) and result.hours == hours
 
   parts = separate_parts(site)
-  Forecaster { site, hours, known: List.filled(parts.size, Map()), parts }
+  Forecaster {
+    site,
+    hours,
+    known: List.filled(parts.size, Map()),
+    spent: List.filled(parts.size, 0),
+    parts,
+  }
 }
 
 pub fn Forecaster.outlook(edit self, stops: [Stop]) -> Outlook {
@@ -263,9 +270,24 @@ pub fn Forecaster.outlook(edit self, stops: [Stop]) -> Outlook {
   var forecasts = List<PartForecast>()
   for at, part in @parts {
     minutes = stop_minutes(@site, part, stops)
-    if not @known[at].has(minutes) { @known[at][minutes] = forecast_part(part, @hours, minutes) }
+    if not @known[at].has(minutes) {
+      @known[at][minutes] = forecast_part(part, @hours, minutes)
+      if not stops.is_empty() { @spent[at] += @known[at][minutes].effort }
+    }
+
     forecasts.push(@known[at][minutes])
   }
 
   combined(@site, @hours, @parts, forecasts)
+}
+
+// Whether each part that these stops change has some of its share of `effort` left. Each switch has
+// an equal share, so that a part that's slow to step can't use up another's.
+pub fn Forecaster.can_afford(self, stops: [Stop], effort: Int) -> Bool {
+  for at, part in @parts {
+    if @known[at].has(stop_minutes(@site, part, stops)) { continue }
+    if @spent[at] * @site.switch_count() > effort * part.switch_count() { return false }
+  }
+
+  true
 }

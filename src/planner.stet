@@ -158,11 +158,13 @@ fn due_minutes(round: Round) -> List<Int> {
   dues
 }
 
-// A stop has no deadline, so this goes by the draining jobs alone.
-pub fn is_in_deadline_order(round: Round) -> Bool {
+// A stop has no deadline, so it's left out.
+pub fn draining_dues(round: Round) -> List<Int> {
   dues = due_minutes(round)
-  round.drainings().map(at => dues[at]).is_sorted()
+  round.drainings().map(at => dues[at])
 }
+
+pub fn is_in_deadline_order(round: Round) -> Bool { draining_dues(round).is_sorted() }
 
 // Even a round that always took the most urgent job can be out of order, since one job's draining
 // can bring a more urgent run within reach. Sorting the jobs may change what each saves, and so

@@ -143,6 +143,8 @@ pub fn Station.run_index(self, name: Str) -> Size {
 
 pub fn Station.height(self, point: Str) -> Height { @points[@point_index(point)].height_m }
 
+pub fn Station.switch_count(self) -> Int { @flows.count(flow => flow.switch is not none) }
+
 fn is_one_line(text: Str) -> Bool {
   not text.is_blank() and text.chars.all(c => c >= ' ' and not c.is_unsafe_to_print())
 }

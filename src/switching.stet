@@ -10,13 +10,20 @@ import ./proposal { Proposal }
 import ./round { Round, Task }
 import ./survey { Survey }
 
+// Roughly what each takes, in passes over every run for every job.
+const passes_per_survey = 100
+const passes_per_draft = 4
+
 // The lower is the better.
 data Rank { lost: Int, stops: Int, is_out_of_order: Bool }
 
 Rank is Ordered
 
-// It's none if a run is lost that would have stayed open.
+// It's none if a run is lost that would have stayed open, or a stop finds its flow already still.
 fn rank_by(round: Round, left_on: Survey, is_lost: fn(Size) -> Bool) -> Rank? {
+  stops = round.stops()
+  if stops.any(stop => round.survey.shutoffs[stop.flow]?.still_from != stop.minute) { return none }
+
   var lost = 0
   for run, was_at_risk in left_on.is_at_risk {
     if not is_lost(run) { continue }
@@ -24,7 +31,7 @@ fn rank_by(round: Round, left_on: Survey, is_lost: fn(Size) -> Bool) -> Rank? {
     lost += 1
   }
 
-  Rank { lost, stops: round.stops().size, is_out_of_order: not planner.is_in_deadline_order(round) }
+  Rank { lost, stops: stops.size, is_out_of_order: not planner.is_in_deadline_order(round) }
 }
 
 fn rank_of(round: Round, left_on: Survey) -> Rank? {
@@ -70,14 +77,65 @@ fn best_hope(round: Round, left_on: Survey) -> Rank? {
   Rank { ..rank, stops: max(rank.stops, 1) }
 }
 
-// The beginning of a round.
-data Draft { start: Proposal, hope: Rank }
+// Each flow by itself, and first with all the others in its pipe, since a valve waits for them all.
+fn stop_choices(round: Round) -> List<List<Size>> {
+  flows = stoppable_flows(round)
+  pipes = round.survey.shutoffs.map(shutoff => shutoff?.is_connected)
+  groups = flows.map(first => {
+    [first] + flows.filter(flow => flow != first and pipes[flow] == pipes[first])
+  })
 
-type Search { left_on: read Survey, best: Proposal, rank: Rank }
+  groups.filter(group => group.size > 1) + groups.map(group => copy group[..1])
+}
+
+// All that a round's future depends on. `due_at` is its last draining's, while those are in order.
+data Situation { point: Size, free_at: Int, is_saved: List<Bool>, stops: List<Stop>, due_at: Int? }
+
+fn situation(round: Round) -> Situation {
+  dues = planner.draining_dues(round)
+  Situation {
+    point: round.point(),
+    free_at: round.free_at(),
+    is_saved: round.saved_by.map(job => job is not none),
+    stops: round.stops(),
+    due_at: if dues.is_sorted() { dues.max() } else { none },
+  }
+}
+
+// The beginning of a round. `likely_lost` is how many it loses if it's finished in deadline order.
+data Draft { start: Proposal, situation: Situation, hope: Rank, likely_lost: Int }
+
+// `looks` are at one run for one job, as in the planner. `steps` are of one segment in a forecast.
+pub data Budget { looks: Int = 2_000_000_000, steps: Int = 200_000_000 }
+
+type Search {
+  left_on: read Survey,
+  best: Proposal,
+  rank: Rank,
+  budget: Budget?,  // none if it has to find the best
+  looks: Int = 0,
+  has_skipped: Bool = false,  // anything, for lack of budget
+}
 
 fn survey_with(edit forecaster: Forecaster, stops: [Stop]) -> Survey {
   outlook = forecaster.outlook(stops)
   Survey(forecaster.site, outlook)
+}
+
+fn Search.spend(edit self, passes: Int) {
+  @looks += passes * (@left_on.outlets.size + @left_on.shutoffs.size) * @left_on.deadlines.size
+}
+
+// It's none if that's over the budget.
+fn Search.survey(edit self, edit forecaster: Forecaster, stops: [Stop]) -> Survey? {
+  if @budget is some(budget)
+      and (@looks > budget.looks or not forecaster.can_afford(stops, budget.steps)) {
+    @has_skipped = true
+    return none
+  }
+
+  @spend(passes_per_survey)
+  survey_with(edit forecaster, stops)
 }
 
 fn Search.offer(edit self, round: Round) {
@@ -89,22 +147,31 @@ fn Search.offer(edit self, round: Round) {
 
 // Tries finishing the round in deadline order. It's none if the round can't lead to a better one.
 fn Search.draft(edit self, round: Round) -> Draft? {
+  @spend(passes_per_draft)
   hope = try best_hope(round, @left_on)
   if hope >= @rank { return none }
-  @offer(planner.finished_by_deadline(round))
-  Draft { start: Proposal.of(round), hope }
+
+  finished = planner.finished_by_deadline(round)
+  @spend(finished.jobs.size - round.jobs.size)
+  @offer(finished)
+  Draft {
+    start: Proposal.of(round),
+    situation: situation(round),
+    hope,
+    likely_lost: finished.lost_count(),
+  }
 }
 
 fn Search.extensions(edit self, edit forecaster: Forecaster, draft: Draft) -> List<Draft> {
-  survey = survey_with(edit forecaster, draft.start.stops)
+  survey = @survey(edit forecaster, draft.start.stops) else return []
   round = Round.of(survey, draft.start.tasks)
   var drafts = List<Draft>()
-  for flow in stoppable_flows(round) {
+  for flows in stop_choices(round) {
     var longer = copy round
-    longer.add_stop(flow)
+    for flow in flows { longer.add_stop(flow) }
     Proposal { tasks, stops } = Proposal.of(longer)
     if (Rank { ..draft.hope, stops: stops.size }) >= @rank { continue }
-    moved = survey_with(edit forecaster, stops)
+    moved = @survey(edit forecaster, stops) else continue
     if @draft(Round.of(moved, tasks)) is some(next) { drafts.push(next) }
   }
 
@@ -118,13 +185,26 @@ fn Search.extensions(edit self, edit forecaster: Forecaster, draft: Draft) -> Li
   drafts
 }
 
-fn Search.explore(edit self, edit forecaster: Forecaster, root: Draft) {
-  var drafts: List<Draft> = [root]
+// Lengthens rounds step by step, and carries on only the most promising `width` at each. Returns
+// whether that was all of them.
+fn Search.explore(edit self, edit forecaster: Forecaster, root: Draft, width: Int) -> Bool {
+  var drafts: List<Draft> = [root], is_wide_enough = true
   while not drafts.is_empty() {
-    for draft in replace(edit drafts, []) {
-      if draft.hope < @rank { drafts.append(@extensions(edit forecaster, draft)) }
+    var longer = Map<Situation, Draft>()
+    for draft in drafts {
+      if draft.hope >= @rank { continue }
+      for next in @extensions(edit forecaster, draft) {
+        if not longer.has(next.situation) { longer[next.situation] = next }
+      }
     }
+
+    drafts = longer.values().filter(draft => draft.hope < @rank)
+    drafts.sort_by(draft => (draft.hope.lost + draft.likely_lost, draft.situation.free_at))
+    if drafts.size > width { is_wide_enough = false }
+    drafts.truncate(width)
   }
+
+  is_wide_enough
 }
 
 pub data Choice {
@@ -133,12 +213,23 @@ pub data Choice {
 }
 
 // `plain` is the plan with no switch touched, which is kept unless a stop loses fewer runs.
-pub fn choose(edit forecaster: Forecaster, plain: Plan) -> Choice {
+pub fn choose(edit forecaster: Forecaster, plain: Plan, budget: Budget = Budget {}) -> Choice {
   from plain
 
   left_on = plain.round.survey
-  rank = rank_of(plain.round, left_on) else panic("only a stop can put a run at risk")
-  var search = Search { left_on, best: Proposal.of(plain.round), rank }
-  if search.draft(Round(left_on)) is some(root) { search.explore(edit forecaster, root) }
-  Choice { proposal: search.best, is_best: plain.is_best }
+  is_small = left_on.outlets.size <= 4 and forecaster.site.switch_count() <= 2
+  var search = Search {
+    left_on,
+    best: Proposal.of(plain.round),
+    rank: rank_of(plain.round, left_on) else panic("only a stop can put a run at risk"),
+    budget: if is_small { none } else { budget },
+  }
+
+  root = search.draft(Round(left_on))
+    else return Choice { proposal: search.best, is_best: plain.is_best }
+  var width = 1
+  while not search.explore(edit forecaster, root, width) { width *= 4 }
+
+  is_best = (plain.is_best and not search.has_skipped) or search.rank.lost == root.hope.lost
+  Choice { proposal: search.best, is_best }
 }

@@ -135,11 +135,11 @@ data Outcome {
   is_best: Bool,
 }
 
-fn outcome_of(site: Station, hours: Int = sample_hours) -> Outcome {
+fn outcome_of(site: Station, hours: Int = sample_hours, budget: Budget = Budget {}) -> Outcome {
   var forecaster = Forecaster(site, hours)
   left_on = survey_with(edit forecaster, [])
   plain = planner.plan(left_on)
-  Choice { proposal, is_best } = choose(edit forecaster, plain)
+  Choice { proposal, is_best } = choose(edit forecaster, plain, budget)
   moved = survey_with(edit forecaster, proposal.stops)
   round = proposal.checked_round(moved, plain.round)
   Outcome {
@@ -152,12 +152,12 @@ fn outcome_of(site: Station, hours: Int = sample_hours) -> Outcome {
   }
 }
 
-test "with four valves and two switches, the round is the best of all orders" {
+test "with four valves and two switches, the round is the best of all, whatever the budget" {
   set_time_limit(120s)
   var by_stops = [0, 0, 0], late_stops = 0
   for seed in 0..150 {
     site = sample_station(seed, 4, 2)
-    found = outcome_of(site)
+    found = outcome_of(site, budget: Budget { looks: 0, steps: 0 })
     expect (seed, (found.lost, found.stops, not found.is_in_order))
       == (seed, best_of_all_orders(site))
     expect found.is_best
@@ -213,4 +213,31 @@ test "deadline order goes by the draining jobs, wherever the stop comes among th
   site.runs[2].insulation_mm = each(8.0, 12.0, 20.0, 50.0)
   found = outcome_of(site)
   expect found.stops == 1 and found.lost == 0 and found.is_in_order
+}
+
+// `outcome_of` panics if a round breaks a rule of proposal.stet.
+test "a larger search that's cut short is still safe, and owns up if it may have lost more" {
+  set_time_limit(120s)
+  var worse_count = 0
+  for seed in 0..25 {
+    site = sample_station(seed, 4, 3)
+    (lost, stops, _) = best_of_all_orders(site)
+    full = outcome_of(site)
+    expect (seed, full.lost, full.stops, full.is_best) == (seed, lost, stops, true)
+    for budget in [Budget { looks: 0 }, Budget { looks: 30_000 }, Budget { steps: 0 }] {
+      hurried = outcome_of(site, budget: budget)
+      expect hurried.lost == lost or not hurried.is_best
+      expect hurried.lost > 0 or hurried.is_best
+      if hurried.lost > lost { worse_count += 1 }
+    }
+  }
+
+  expect worse_count >= 10
+}
+
+test "with time for only one forecast, all the flows that hold a valve shut are stopped" {
+  var site = pumps.ring_main()
+  site.flows = ["a", "b", "c"].map(name => Flow { ..site.flows[0], name })
+  found = outcome_of(site, 6, Budget { steps: 0 })
+  expect found.stops == 3 and found.lost == 0 and found.is_best
 }
