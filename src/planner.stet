@@ -146,7 +146,7 @@ fn search(take to_beat: Round, width: Int) -> Search {
 }
 
 // For each job, the earliest cutoff of the runs that it saves.
-fn due_minutes(round: Round) -> List<Int> {
+pub fn due_minutes(round: Round) -> List<Int> {
   var dues = List.filled(round.jobs.size, Int.max_value())
   for run, found in round.saved_by {
     at = found else continue

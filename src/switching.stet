@@ -207,6 +207,58 @@ fn Search.explore(edit self, edit forecaster: Forecaster, root: Draft, width: In
   is_wide_enough
 }
 
+// The round without each job that saves no run at risk, and then with its drainings sorted.
+fn simpler_orders(round: Round) -> List<List<Task>> {
+  tasks = Proposal.of(round).tasks
+  var orders = List<List<Task>>(), is_needed = List.filled(tasks.size, false)
+  for run, found in round.saved_by {
+    if found is some(at) and round.survey.is_at_risk[run] { is_needed[at] = true }
+  }
+
+  for at in 0..tasks.size {
+    if not is_needed[at] { orders.push(tasks[..at] + tasks[at + 1..]) }
+  }
+
+  (drainings, dues) = (round.drainings(), planner.due_minutes(round))
+  var sorted = copy tasks
+  for place, at in drainings.sorted_by(job => dues[job]) { sorted[drainings[place]] = tasks[at] }
+  if sorted != tasks { orders.push(sorted) }
+  orders
+}
+
+// Takes these tasks if they rank lower, or as low with fewer jobs. Their stops' times depend on the
+// survey, and it on them, so they're worked out again until the two agree.
+fn Search.adopt(edit self, edit forecaster: Forecaster, tasks: [Task]) -> Bool {
+  var stops = @best.stops
+  for _ in 0..=@best.stops.size + 1 {
+    survey = @survey(edit forecaster, stops) else return false
+    round = Round.of(survey, tasks)
+    if round.stops() != stops {
+      stops = round.stops()
+      continue
+    }
+
+    rank = rank_of(round, @left_on) else return false
+    if (rank, round.jobs.size) >= (@rank, @best.tasks.size) { return false }
+    @best = Proposal.of(round)
+    @rank = rank
+    return true
+  }
+
+  false
+}
+
+// A search that's cut short may have passed over a simpler round that does as well. Returns whether
+// it found one.
+fn Search.simplify(edit self, edit forecaster: Forecaster) -> Bool {
+  survey = survey_with(edit forecaster, @best.stops)
+  for tasks in simpler_orders(Round.of(survey, @best.tasks)) {
+    if @adopt(edit forecaster, tasks) { return true }
+  }
+
+  false
+}
+
 pub data Choice {
   proposal: Proposal,
   is_best: Bool,  // false if there were too many orders to try
@@ -229,7 +281,17 @@ pub fn choose(edit forecaster: Forecaster, plain: Plan, budget: Budget = Budget 
     else return Choice { proposal: search.best, is_best: plain.is_best }
   var width = 1
   while not search.explore(edit forecaster, root, width) { width *= 4 }
+  is_complete = plain.is_best and not search.has_skipped
 
-  is_best = (plain.is_best and not search.has_skipped) or search.rank.lost == root.hope.lost
-  Choice { proposal: search.best, is_best }
+  // Simplifying has a budget of its own, since it matters most when the first has run out.
+  if edit search.budget is some(more) {
+    more = Budget { looks: search.looks + budget.looks, steps: 2 * budget.steps }
+  }
+
+  while search.rank.stops > 0 and search.simplify(edit forecaster) {}
+  if search.rank.stops == 0 {
+    return Choice { proposal: Proposal.of(plain.round), is_best: is_complete }
+  }
+
+  Choice { proposal: search.best, is_best: is_complete or search.rank.lost == root.hope.lost }
 }

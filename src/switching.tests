@@ -241,3 +241,31 @@ test "with time for only one forecast, all the flows that hold a valve shut are 
   found = outcome_of(site, 6, Budget { steps: 0 })
   expect found.stops == 3 and found.lost == 0 and found.is_best
 }
+
+// What's left of a round once it's been simplified.
+fn simplified(site: Station, tasks: [Task], stops: [Stop]) -> List<Task> {
+  var forecaster = Forecaster(site, 6)
+  left_on = survey_with(edit forecaster, [])
+  best = Proposal { tasks: copy tasks, stops: copy stops }
+  moved = survey_with(edit forecaster, best.stops)
+  rank = rank_of(Round.of(moved, tasks), left_on) else panic("the round is allowed")
+  var search = Search { left_on, best, rank, budget: none }
+  while search.simplify(edit forecaster) {}
+  search.best.tasks
+}
+
+test "a needless stop or draining is dropped, and the rest are put in deadline order" {
+  var site = pumps.ring_main()
+  pumps.add_point(edit site, "tank", 4)
+  pumps.add_drain(edit site, "hydrant", 1)
+  site.runs.push(pumps.pipe("fire main", "tank", "hydrant", 5, 100.0, 100.0))
+  site.flows.push(pumps.pump("fire pump", ["fire main"], 6.0))
+  stops = [Stop { flow: 1, minute: 12 }, Stop { flow: 0, minute: 29 }]
+  expect simplified(site, [:stop(1), :drain(1), :stop(0), :drain(0)], stops)
+    == [Task.stop(0), :drain(0)]
+
+  site.flows.truncate(1)
+  site.runs[4].bore_mm = 25.0
+  expect simplified(site, [:stop(0), :drain(1), :drain(0)], [Stop { flow: 0, minute: 12 }])
+    == [Task.stop(0), :drain(0), :drain(1)]
+}
