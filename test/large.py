@@ -156,10 +156,20 @@ def draining_minutes(station, valve, saved):
 def check_round(station, deadline, text):
     """Works out every figure of the printed round, given its valves. Returns the saved runs."""
     valves = {valve["name"]: valve for valve in station["valves"]}
-    saved, warnings, here, free_at = [], [], "p0", 10
-    for job in re.split(r"\n +\d+  (?=v)", text)[1:]:
+    switches = {flow["name"]: flow["switch"] for flow in station["flows"] if "switch" in flow}
+    saved, warnings, dues, here, free_at = [], [], [], "p0", 10
+    for job in re.split(r"\n +\d+  (?:stop |(?=v))", text)[1:]:
         name, *times = job.split()[:4]
-        valve, (walk, start, finish) = valves[name], map(minutes, times)
+        walk, start, finish = map(minutes, times)
+        if name not in valves:
+            switch = switches.pop(name)
+            assert walk == shortest_walk(station, here, switch["at"]), job
+            assert (start, finish) == (free_at + walk, start + switch["work_minutes"]), job
+            seen["a stop after a draining"] += bool(saved)
+            here, free_at = switch["at"], finish
+            continue
+
+        valve = valves[name]
         spare = {run: minutes(time) for run, time in re.findall(r"\b(r\d+) +(\S+)", job)}
         open_from = still_from(station, deadline, connected_runs(station, valve))
         assert walk == shortest_walk(station, here, valve["at"]), job
@@ -176,19 +186,27 @@ def check_round(station, deadline, text):
         seen["a wait for pipe that isn't saved"] += (
             start > max(free_at + walk, still_from(station, deadline, set(spare))))
         seen["a wait for a blockage"] += open_from not in (0, 30, 45, 120)
+        dues.append(finish + min(spare.values()))
         if open_from:
             warnings.append((name, open_from))
         saved, here, free_at = saved + re.findall(r"\br\d+", job), valve["at"], finish
 
     printed = re.findall(r"Keep (\S+) shut until its pipes stop flowing, at (\S+)\.", text)
     assert [(name, minutes(time)) for name, time in printed] == warnings, text
+    assert re.findall(r"Leave (\S+) switched on\.", text) == list(switches), text
+    assert ("isn't deadline order" in text) == (dues != sorted(dues)), text
     return saved
 
 
-def check(station):
+def run_program(station):
     done = subprocess.run([os.environ["PROGRAM"], "-"], input=json.dumps(station),
                           capture_output=True, text=True, timeout=60)
     assert not done.stderr, done.stderr
+    return done
+
+
+def check_report(station, done):
+    """Returns the saved runs. The station's flows have to stop when the round stops them."""
     times, jobs, unsaved, summary = done.stdout.split("\n\n")
     blocks = dict(re.findall(r"^  (r\d+) +(\S+)", times, re.M))
     deadline = {run: LAST_MINUTE if at == "-" else minutes(at) for run, at in blocks.items()}
@@ -204,7 +222,11 @@ def check(station):
     assert done.returncode == bool(lost)
     seen["a flow through three runs"] += any(len(flow["through"]) > 2 for flow in station["flows"])
     seen["a closed loop"] += any("supply_c" not in flow for flow in station["flows"])
-    return len(saved)
+    return saved
+
+
+def check(station):
+    return len(check_report(station, run_program(station)))
 
 
 if __name__ == "__main__":

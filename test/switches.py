@@ -1,0 +1,84 @@
+#!/usr/bin/env python3
+"""Checks reports as large.py does, for stations whose flows have switches. Each gets a minute."""
+import random
+import re
+import sys
+
+sys.dont_write_bytecode = True
+from large import check_report, make_station, minutes, run_program, seen
+
+
+def make_ring_station(rng):
+    """30 runs, 12 valves and 3 flows. The first four runs are a ring main and its spur."""
+    ends = [(0, 1), (1, 2), (2, 0), (1, 3)] + [(15 + n, 4 + n % 11) for n in range(26)]
+    lows = [1, *range(4, 15)]
+    flow = {"litres_per_minute": 30, "stops_after_minutes": 9999}
+    return {
+        "weather": [{"from_hour": 0, "air_c": -35, "wind_m_per_s": 10}],
+        "points": [{"name": f"p{n}", "height_m": 0 if n in lows else 4} for n in range(41)],
+        "runs": [{"name": f"r{n}", "from": f"p{start}", "to": f"p{end}", "length_m": 60,
+                  "bore_mm": 40 if n < 3 else 25, "wall_mm": 3, "material": "polyethylene",
+                  "insulation_mm": rng.randrange(20, 90), "water_c": rng.choice([6, 20, 30])}
+                 for n, (start, end) in enumerate(ends)],
+        "flows": [flow | {"name": "fr0", "through": ["r0", "r1", "r2"]}]
+                 + [flow | {"name": f"fr{n}", "through": [f"r{n}"], "supply_c": 6} for n in (4, 5)],
+        "valves": [{"name": f"vp{n}", "at": f"p{n}", "work_minutes": rng.randrange(2, 20),
+                    "litres_per_minute": 20} for n in lows],
+        "walks": [{"from": "p0", "to": f"p{n}", "minutes": rng.randrange(1, 8)}
+                  for n in range(1, 41)],
+        "technician": {"at": "p0", "ready_after_minutes": 10},
+    }
+
+
+def with_switches(rng, station):
+    return station | {"flows": [
+        flow | {"switch": {"at": rng.choice(station["points"])["name"],
+                           "work_minutes": rng.randrange(4)}} for flow in station["flows"]]}
+
+
+def check_stops(station, report):
+    """Compares the report with the program's own for no switches, and for the stops written in."""
+    stops = {name: minutes(at) for name, at in re.findall(r"  stop (\S+) .* (\S+)\n", report)}
+    plain = [{key: flow[key] for key in flow if key != "switch"} for flow in station["flows"]]
+
+    def stopped(flows):
+        return station | {"flows": [flow | {"stops_after_minutes": stops[flow["name"]]}
+                                    if flow["name"] in stops else flow for flow in flows]}
+
+    def rows(text):
+        return [re.split("  +", line.strip()) for line in text.split("\n\n")[0].split("\n")[2:]]
+
+    def lost(text):
+        return re.findall(r"(r\d+): blocks at", text)
+
+    left_on = run_program(station | {"flows": plain}).stdout
+    if stops:
+        blocks = {run: at for run, at, _ in rows(left_on)}
+        assert rows(report) == [[run, at, blocks[run], worst]
+                                for run, at, worst in rows(run_program(stopped(plain)).stdout)]
+        assert len(lost(report)) < len(lost(left_on)), report
+        assert all(blocks[run] != "-" for run in lost(report)), report
+    else:
+        assert [line for line in report.split("\n") if not re.match("  (Leave|There were)", line)] \
+            == [line for line in left_on.split("\n") if not line.startswith("  There were")]
+    seen["no stop that helps"] += not stops
+    seen["several stops"] += len(stops) > 1
+    return stopped(station["flows"])
+
+
+def check(station):
+    done = run_program(station)
+    check_report(check_stops(station, done.stdout), done)
+    return done.stdout
+
+
+if __name__ == "__main__":
+    rng = random.Random(1)
+    for _ in range(100):
+        check(with_switches(rng, make_station(rng, rng.randrange(3, 13))))
+
+    # No order leaves time for all 30.
+    report = check(with_switches(rng, make_ring_station(rng)))
+    assert "stop fr0" in report and "Saved 29 of the 30" in report, report
+    for case in ["a stop after a draining", "no stop that helps", "several stops"]:
+        assert seen[case] >= 5, seen
