@@ -265,10 +265,18 @@ pub fn Forecaster.new(site: Station, hours: Int) -> Forecaster {
 }
 
 pub fn Forecaster.outlook(edit self, stops: [Stop]) -> Outlook {
-  claim identical(result, forecast(@site, @hours, stops))
+  claim if forecast(@site, @hours, stops) returns fresh { identical(result, fresh) }
+  claim identical(@site, old @site) and @hours == old @hours
 
   var forecasts = List<PartForecast>()
   for at, part in @parts {
+    invariant forecasts.size == at and every done in 0..at {
+      identical(
+        forecasts[done],
+        forecast_part(@parts[done], @hours, stop_minutes(@site, @parts[done], stops)),
+      )
+    }
+
     minutes = stop_minutes(@site, part, stops)
     if not @known[at].has(minutes) {
       @known[at][minutes] = forecast_part(part, @hours, minutes)

@@ -8,6 +8,7 @@ import system
 import ./drainage { Network }
 import ./freezing { Forecaster, Outlook }
 import ./planner { Plan }
+import ./proposal
 import ./report
 import ./round { Job, Round }
 import ./station { Station }
@@ -34,6 +35,14 @@ spec fn saves_all_that_block(round: Round, outlook: Outlook) -> Bool {
   }
 }
 
+spec fn spares_open_runs(round: Round, outlook: Outlook, left_on: Outlook) -> Bool {
+  every run, fate in outlook.fates {
+    fate is :stays_open(_, _)
+      or round.saved_by.get(run) is some(some(_))
+      or left_on.fates.get(run) is some(:blocks(_, _))
+  }
+}
+
 // The job ends before the run blocks, and while its water can still run down to the job's valve.
 spec fn drains_in_time(round: Round, job: Job, run: Size, site: Station, outlook: Outlook) -> Bool {
   :drain(at) = job.task else return false
@@ -50,15 +59,18 @@ spec fn drains_in_time(round: Round, job: Job, run: Size, site: Station, outlook
 
 fn main() -> u8 {
   // What's printed is the report of a round for the station that was read, with its own forecast
-  // for the hours that were asked for.
+  // for the hours that were asked for and the stops that the round makes.
   claim before io.write_stdout(printed) {
-    any report.text(site, outlook, plan, _) returned text {
+    any report.text(site, outlook, plan, left_on) returned text {
       printed == text.bytes
         and (any station.parse(_) returned read { identical(read, site) })
-        and (any freezing.forecast(given, hours) returned made {
-          identical(given, site)
-            and identical(made, outlook)
-            and any cli.read<Options>(_) returned options { hours == options.hours }
+        and (any cli.read<Options>(_) returned options {
+          (if freezing.forecast(site, options.hours, plan.round.stops()) returns fresh {
+            identical(outlook, fresh)
+          })
+            and if freezing.forecast(site, options.hours, []) returns fresh {
+              identical(left_on, fresh)
+            }
         })
         and survey.is_survey_of(plan.round.survey, site, outlook)
         and (every run, found in plan.round.saved_by {
@@ -67,6 +79,15 @@ fn main() -> u8 {
           }
         })
         and report.names_every_unsaved_run(printed, site, plan.round)
+    }
+  }
+
+  // The round loses no run that would have stayed open, and no more than the planner's own does
+  // with no switch touched.
+  claim before report.text(site, outlook, plan, left_on) {
+    spares_open_runs(plan.round, outlook, left_on) and any planner.plan(_, _) returned plain {
+      survey.is_survey_of(plain.round.survey, site, left_on)
+        and proposal.is_no_worse(plan.round, plain.round)
     }
   }
 
@@ -94,10 +115,15 @@ fn main() -> u8 {
   untouched = Survey(site, left_on)
   plain = planner.plan(untouched)
 
-  Choice { proposal, is_best } = switching.choose(edit forecaster, plain)
-  outlook = forecaster.outlook(proposal.stops)
-  surveyed = if proposal.stops.is_empty() { copy untouched } else { Survey(site, outlook) }
-  round = proposal.checked_round(surveyed, plain.round)
+  Choice { proposal: chosen, is_best } = switching.choose(edit forecaster, plain)
+  (outlook, surveyed) = if chosen.stops.is_empty() {
+    (copy left_on, copy untouched)
+  } else {
+    moved = forecaster.outlook(chosen.stops)
+    (moved, Survey(site, moved))
+  }
+
+  round = chosen.checked_round(surveyed, plain.round)
   plan = Plan { is_in_deadline_order: planner.is_in_deadline_order(round), round, is_best }
   text = report.text(site, outlook, plan, left_on)
   io.write_stdout(text) catch e { return complain(3, "the report is incomplete: {e}") }

@@ -162,9 +162,18 @@ pub fn Round.add(edit self, valve: Size) {
   }
 
   job = @next_job(valve) else panic("there's a way to the valve")
+  spec outlet = @survey.outlets[valve]
+  spec left = @millilitres_left(outlet)
   @saved_by = List.filled_by(@saved_by.size, run => {
     if @cutoff_met(job, run) is none { @saved_by[run] } else { @jobs.size }
   })
+
+  prove millilitres_before(outlet, @saved_by, @jobs.size) == left
+  prove every at in 0..@jobs.size {
+    every other in @survey.outlets {
+      millilitres_before(other, @saved_by, at) == millilitres_before(other, old @saved_by, at)
+    }
+  }
 
   @jobs.push(job)
 }
@@ -245,9 +254,19 @@ pub fn Round.score(self) -> Int {
   score
 }
 
+pub spec fn is_lost(round: Round, run: Int) -> Bool {
+  round.saved_by.get(run) is some(none) and round.survey.is_at_risk.get(run) == true
+}
+
+pub spec fn lost_runs(round: Round) -> Int {
+  range_list(0, round.saved_by.size).count(run => is_lost(round, run))
+}
+
 pub fn Round.loses(self, run: Size) -> Bool { @saved_by[run] is none and @survey.is_at_risk[run] }
 
 pub fn Round.lost_count(self) -> Int {
+  claim result == lost_runs(self)
+
   var count = 0
   for run in 0..@saved_by.size {
     if @loses(run) { count += 1 }

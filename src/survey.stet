@@ -27,11 +27,11 @@ pub data Shutoff {
 pub data Survey {
   start_point: Size,
   ready_at: Int,
-  deadlines: List<Int>,             // for each run
-  is_at_risk: List<Bool>,           // for each run, whether it blocks within the look-ahead
-  outlets: List<Outlet>,            // for each valve
-  shutoffs: List<Shutoff?> = [],    // for each flow
-  flowing_runs: Set<Size> = Set(),  // those that any flow goes through
+  deadlines: List<Int>,           // for each run
+  is_at_risk: List<Bool>,         // for each run, whether it blocks within the look-ahead
+  outlets: List<Outlet>,          // for each valve
+  shutoffs: List<Shutoff?> = [],  // for each flow
+  flowing_runs: List<Size> = [],  // those that any flow goes through
 }
   where is_at_risk.size == deadlines.size,
     every outlet in outlets {
@@ -176,8 +176,8 @@ fn last_stop(site: Station, outlook: Outlook, run: Size) -> Int {
   last
 }
 
-fn flowing_runs(site: Station) -> Set<Size> {
-  Set.of(site.flows.flat_map(flow => flow.through.map(name => site.run_index(name))))
+fn flowing_runs(site: Station) -> List<Size> {
+  site.flows.flat_map(flow => flow.through.map(name => site.run_index(name)))
 }
 
 fn footpaths(site: Station) -> graph.Network {
