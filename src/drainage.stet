@@ -153,6 +153,7 @@ fn Network.spill_levels(self, valve: Size) -> List<Height?> {
   var levels: List<Height?> = List.filled(@heights.size, none), has_changed = true
   levels[valve] = @heights[valve]
   while has_changed {
+    // A pass that changes nothing has reached every point that it can.
     invariant has_changed or is_closed(self, valve, levels)
 
     has_changed = false
