@@ -15,6 +15,9 @@ expect_exit() {
 expect_exit 1 "$PROGRAM" --hours 24 - < "$examples/station.json"
 diff "$examples/station.txt" out
 
+expect_exit 0 "$PROGRAM" --hours 24 - < "$examples/ring.json"
+diff "$examples/ring.txt" out
+
 expect_exit 2 "$PROGRAM" missing
 grep -q 'no such file or folder' err
 
