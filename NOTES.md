@@ -1,19 +1,17 @@
 # Notes
 
 ## Open questions
-- **May the technician wait before stopping a flow?** Taken as no, since a stop starts on arrival.
-  But a later stop is sometimes better, as when a warm supply is still heating its pipe. The round
-  then puts another job first if there is one, even one that's only there to pass the time: draining
-  a run that won't block, or stopping another flow. It never uses a valve that saves nothing.
-- **Can a flow be stopped once it has stopped by itself, or been blocked?** Taken as no. So a stop
-  never makes a flow last longer than its `stops_after_minutes`.
+- **Should the card name the runs that aren't saved?** The ticket's layout has no line for them, but
+  SPEC.md and rule 4 say that every one is named. Taken as yes: if there are any, one line such as
+  `Not saved: lab feed, fire main.` comes just before the summary. It has the report's names in the
+  report's order, without reasons, so it includes runs that are left full because they won't block.
 
 ## Rules that must always hold
 1. A run is called saved only if its draining finishes before its worst segment reaches the ice
    limit, with this round's stops made at their printed times.
 2. I'm never asked to do two jobs at once, or to be at a valve or a switch before I can walk there.
 3. A valve drains only connected pipe uphill of it, and never through pipe that has blocked.
-4. Every run that isn't saved is named.
+4. Every run that isn't saved is named, in the report and on the card.
 5. Heat is neither made nor lost: what the air takes comes from cooling water, from the heat that
    freezing releases, or from water that flows in.
 6. Rounding to whole minutes never gives me time that I don't have.
@@ -21,6 +19,8 @@
 8. Stopping flows never loses a run that would have stayed open through the look-ahead had I done
    nothing, and never loses more runs than the round with no switches. That's so even when there
    were too many orders to try.
+9. The card has the report's own round and exit code, and each of its times is the report's added to
+   the fault's.
 
 ## Other rules
 - Water doesn't mix as it flows along a pipe, and deadlines have no hidden margin.
@@ -36,6 +36,10 @@
   nearest second.
 - When a run blocks, every flow through it stops, and the run stays blocked even in a thaw.
 - A flow that has stopped is taken to be shut off from its supply, so it doesn't refill the pipes.
+- The technician doesn't wait at a switch. Where a later stop is better, another job may come first
+  just to pass the time: draining a run that won't block, or stopping another flow. The round never
+  uses a valve that saves nothing.
+- A flow that has stopped or been blocked can't be stopped, so a stop never makes a flow last longer.
 - A run that's still open at the end of the look-ahead doesn't affect the exit code. It only gets a
   job of its own to get its water out of another job's way, or to put off a stop. If it's left full,
   it's named as not saved.
@@ -44,7 +48,7 @@
 - Every run counts the same in choosing a round. The fewest lost runs come first, then the fewest
   stops, and then deadline order. If no stop helps, the round is the one with no switches.
 - With more than about a dozen valves there may be too many orders to try. Where there are switches,
-  that can be so with over four valves or over two switches. The report then says so, and the round
-  still loses no more runs than deadline order would with no stops.
+  that can be so with over four valves or over two switches. The report then says so, though the
+  card doesn't, and the round still loses no more runs than deadline order would with no stops.
 - An unknown field is refused, and so is a number far outside what a station could have, such as a
   flow of over 20 m/s. The message gives the range. Lengths and heights are in whole millimetres.
