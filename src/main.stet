@@ -1,10 +1,11 @@
-// pipefreeze [--hours N] STATION
+// pipefreeze [--hours N] [--card HH:MM] STATION
 //
 // Exits with 0 if the round saves every run that would block, 1 if it doesn't, 2 if the input is
 // wrong and 3 if the report couldn't be written.
 import cli
 import io
 import system
+import ./card
 import ./drainage { Network }
 import ./freezing { Forecaster, Outlook }
 import ./planner { Plan }
@@ -14,6 +15,7 @@ import ./round { Job, Round }
 import ./station { Station }
 import ./survey { Survey }
 import ./switching { Choice }
+import ./watch { TimeOfDay }
 
 type Hours = Int where 1 <= it <= 8760
 
@@ -21,9 +23,10 @@ type Hours = Int where 1 <= it <= 8760
 data Options {
   file: cli.FileOrDash,  // the station, as JSON, or - for standard input
   hours: Hours = 72,     // how far to look ahead
+  card: TimeOfDay?,      // print a pocket card instead, for a fault at this time of day
 }
 
-Options is cli.Cli { file as "STATION" }
+Options is cli.Cli { file as "STATION", card as "--card HH:MM" }
 
 fn complain(exit_code: u8, message: Str) -> u8 {
   io.report(exit_code, "pipefreeze: {system.unquoted_line(message)}")
@@ -57,17 +60,30 @@ spec fn drains_in_time(round: Round, job: Job, run: Size, site: Station, outlook
   }
 }
 
+// The card if the fault's time of day was given, and otherwise the report.
+fn printout(
+  site: Station,
+  outlook: Outlook,
+  plan: Plan,
+  left_on: Outlook,
+  fault: TimeOfDay?,
+) -> Text {
+  if fault is some(time) { return card.text(site, outlook, plan.round, time) }
+  report.text(site, outlook, plan, left_on)
+}
+
 fn main() -> u8 {
-  // What's printed is the report of a round for the station that was read, with its own forecast
-  // for the hours that were asked for and the stops that the round makes.
+  // What's printed is the report or card of a round for the station that was read, with its own
+  // forecast for the hours that were asked for and the stops that the round makes.
   claim before io.write_stdout(printed) {
-    any report.text(site, outlook, plan, left_on) returned text {
+    any printout(site, outlook, plan, left_on, fault) returned text {
       printed == text.bytes
         and (any station.parse(_) returned read { identical(read, site) })
         and (any cli.read<Options>(_) returned options {
-          (if freezing.forecast(site, options.hours, plan.round.stops()) returns fresh {
-            identical(outlook, fresh)
-          })
+          fault == options.card
+            and (if freezing.forecast(site, options.hours, plan.round.stops()) returns fresh {
+              identical(outlook, fresh)
+            })
             and if freezing.forecast(site, options.hours, []) returns fresh {
               identical(left_on, fresh)
             }
@@ -78,13 +94,17 @@ fn main() -> u8 {
             drains_in_time(plan.round, plan.round.jobs[at], run, site, outlook)
           }
         })
-        and report.names_every_unsaved_run(printed, site, plan.round)
+        and if fault is none {
+          report.names_every_unsaved_run(printed, site, plan.round)
+        } else {
+          card.names_every_unsaved_run(printed, site, plan.round)
+        }
     }
   }
 
   // The round loses no run that would have stayed open, and no more than the planner's own does
   // with no switch touched.
-  claim before report.text(site, outlook, plan, left_on) {
+  claim before printout(site, outlook, plan, left_on, _) {
     spares_open_runs(plan.round, outlook, left_on) and any planner.plan(_, _) returned plain {
       survey.is_survey_of(plain.round.survey, site, left_on)
         and proposal.is_no_worse(plan.round, plain.round)
@@ -93,14 +113,14 @@ fn main() -> u8 {
 
   // Apart from --help, 0 means that the printed round saves every run that would block.
   claim if result == 0 and cli.report never called {
-    io.write_stdout returned _ and any report.text(_, outlook, plan, _) returned _ {
+    io.write_stdout returned _ and any printout(_, outlook, plan, _, _) returned _ {
       saves_all_that_block(plan.round, outlook)
     }
   }
 
   // And 1 means that it doesn't.
   claim if result == 1 and cli.report never called {
-    io.write_stdout returned _ and any report.text(_, outlook, plan, _) returned _ {
+    io.write_stdout returned _ and any printout(_, outlook, plan, _, _) returned _ {
       not saves_all_that_block(plan.round, outlook)
     }
   }
@@ -125,7 +145,7 @@ fn main() -> u8 {
 
   round = chosen.checked_round(surveyed, plain.round)
   plan = Plan { is_in_deadline_order: planner.is_in_deadline_order(round), round, is_best }
-  text = report.text(site, outlook, plan, left_on)
+  text = printout(site, outlook, plan, left_on, options.card)
   io.write_stdout(text) catch e { return complain(3, "the report is incomplete: {e}") }
 
   if plan.round.loses_a_run() { 1 } else { 0 }

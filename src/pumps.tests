@@ -1,4 +1,4 @@
-// Stations whose flows have switches, for other modules' tests.
+// Whole stations, most with pumps that have switches, for other modules' tests.
 import ./station {
   Fitting, Flow, Height, Length, Name, Point, Run, Station, Switch, Technician, Valve, Walk,
   Weather,
@@ -117,4 +117,46 @@ pub fn two_pumps() -> Station {
     Walk { from: "melter", to: "dip", minutes: 9 },
   ]
   site
+}
+
+// Two still lines, each with its own drain.
+pub fn hut_lines() -> Station {
+  Station {
+    weather: [Weather { from_hour: 0.0, air_c: -35.0, wind_m_per_s: 10.0 }],
+    points: [
+      Point { name: "hut", height_m: 5 },
+      Point { name: "gully", height_m: 0 },
+      Point { name: "tank", height_m: 4 },
+      Point { name: "road", height_m: 0 },
+    ],
+    runs: [
+      pipe("galley feed", "hut", "gully", 40, 25.0, 25.0),
+      pipe("melter line", "tank", "road", 120, 40.0, 50.0),
+    ],
+    valves: [
+      Valve { name: "gully drain", at: "gully", work_minutes: 10, litres_per_minute: 20 },
+      Valve { name: "road drain", at: "road", work_minutes: 15, litres_per_minute: 20 },
+    ],
+    walks: ["gully", "tank", "road"].map(to => Walk { from: "hut", to, minutes: 6 }),
+    technician: Technician { at: "hut", ready_after_minutes: 10 },
+  }
+}
+
+// One line, whose pump has no switch and runs for 25 hours.
+pub fn day_long_flow() -> Station {
+  Station {
+    ..hut_lines(),
+    points: [Point { name: "hut", height_m: 5 }, Point { name: "road", height_m: 0 }],
+    runs: [pipe("melter line", "hut", "road", 60, 40.0, 50.0)],
+    flows: [
+      Flow {
+        ..pump("pump", ["melter line"], 8.0),
+        litres_per_minute: 20,
+        stops_after_minutes: 1500,
+        switch: none,
+      },
+    ],
+    valves: [Valve { name: "road drain", at: "road", work_minutes: 10, litres_per_minute: 20 }],
+    walks: [Walk { from: "hut", to: "road", minutes: 6 }],
+  }
 }

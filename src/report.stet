@@ -32,7 +32,7 @@ pub fn text(site: Station, outlook: Outlook, plan: Plan, left_on: Outlook) -> Te
   times = blockage_times(site, outlook, left_on, has_stop: not round.stops().is_empty())
   above = times + "\n" + draining_round(site, round) + unused_switches(site, round) + remarks(plan)
   list = "\n" + not_saved(site, round)
-  below = "\n" + summary(round, outlook)
+  below = "\n" + summary(round, horizon: clock(outlook.last_minute))
   proof contains_middle(above, list, below)
   above + list + below
 }
@@ -90,7 +90,7 @@ fn blockage_times(site: Station, outlook: Outlook, left_on: Outlook, has_stop: B
     + indented_table(rows, [:left, :right, if has_stop { :right } else { :left }])
 }
 
-fn task_name(site: Station, task: Task) -> Text {
+pub fn task_name(site: Station, task: Task) -> Text {
   match task {
     :drain(valve) => site.valves[valve].name
     :stop(flow) => "stop {site.flows[flow].name}"
@@ -122,22 +122,28 @@ fn draining_round(site: Station, round: Round) -> Text {
 
   "Draining round, leaving {site.technician.at} at {clock(round.survey.ready_at)}\n"
     + indented_table(rows, [:right, :left, :right, :right, :right, :left, :right])
-    + round.jobs.filter_map(job => flow_warning(site, round, job)).join("")
+    + kept_shut(round).map(((valve, open_from)) => flow_warning(site, valve, open_from)).join("")
 }
 
-// Opening a valve early would take the flow from other runs, and bring their deadlines forward.
-fn flow_warning(site: Station, round: Round, job: Job) -> Text? {
-  :drain(valve) = job.task else return none
-  open_from = round.survey.outlets[valve].open_from
-  if open_from == 0 { return none }
+// Each of the round's valves that a flow keeps shut, and until when. Opening one early would take
+// the flow from other runs, and bring their deadlines forward.
+pub fn kept_shut(round: Round) -> List<(Size, Int)> {
+  round.jobs.filter_map(job => {
+    :drain(valve) = job.task else return none
+    open_from = round.survey.outlets[valve].open_from
+    if open_from == 0 { none } else { (valve, open_from) }
+  })
+}
+
+fn flow_warning(site: Station, valve: Size, open_from: Int) -> Text {
   "  Keep {site.valves[valve].name} shut until its pipes stop flowing, at {clock(open_from)}.\n"
 }
 
-fn unused_switches(site: Station, round: Round) -> Text {
+pub fn unused_switches(site: Station, round: Round, indent: Str = "  ") -> Text {
   var lines = ""
   for at, flow in site.flows {
     if flow.switch is none or round.jobs.any(job => job.task == :stop(at)) { continue }
-    lines.add("  Leave {flow.name} switched on.\n")
+    lines.add("{indent}Leave {flow.name} switched on.\n")
   }
 
   lines
@@ -165,8 +171,12 @@ fn unsaved_lines(site: Station, round: Round) -> List<Text> {
   require round.saved_by.size == site.runs.size
   claim has_unsaved_names(result, site, round)
 
-  unsaved = verdict.unsaved_runs(round).sorted_by(each => round.survey.deadlines[each.run])
+  unsaved = unsaved_by_deadline(round)
   unsaved.map(each => label(site, each.run) + explanation(site, round, each) + "\n")
+}
+
+pub fn unsaved_by_deadline(round: Round) -> List<Unsaved> {
+  verdict.unsaved_runs(round).sorted_by(each => round.survey.deadlines[each.run])
 }
 
 fn label(site: Station, run: Int) -> Text { "  {site.runs[run].name}: " }
@@ -191,9 +201,8 @@ fn cut_off(cutoff: Int, deadline: Int) -> Text {
   if cutoff < deadline { " (its way to the valve at {clock(cutoff)})" } else { "" }
 }
 
-fn summary(round: Round, outlook: Outlook) -> Text {
+pub fn summary(round: Round, horizon: Str) -> Text {
   at_risk = round.survey.count_at_risk()
-  horizon = clock(outlook.last_minute)
   if at_risk == 0 { return "No run blocks before {horizon}.\n" }
   "Saved {round.score()} of the {at_risk.with_noun("run", "runs")} that would block before {horizon}.\n"
 }
