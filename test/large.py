@@ -1,9 +1,11 @@
 #!/usr/bin/env python3
 """Runs the built program on made-up stations, and checks each report against its station file.
 
-The check reads only the printed report, and shares no code with the program.
+Each card is checked against its report. The checks read only what's printed, and share no code with
+the program.
 """
 import collections
+import datetime
 import json
 import math
 import os
@@ -13,6 +15,7 @@ import subprocess
 
 LAST_MINUTE = 72 * 60
 seen = collections.Counter()  # How often the stations reached each case that's worth checking.
+fault_times = random.Random(2)
 
 
 def make_flow(rng, runs, first):
@@ -198,8 +201,8 @@ def check_round(station, deadline, text):
     return saved
 
 
-def run_program(station):
-    done = subprocess.run([os.environ["PROGRAM"], "-"], input=json.dumps(station),
+def run_program(station, *options):
+    done = subprocess.run([os.environ["PROGRAM"], "-", *options], input=json.dumps(station),
                           capture_output=True, text=True, timeout=60)
     assert not done.stderr, done.stderr
     return done
@@ -225,8 +228,41 @@ def check_report(station, done):
     return saved
 
 
+def check_card(station, done):
+    """Works out the whole card from the printed report, for a fault at a random time of day."""
+    fault = datetime.datetime(2027, 6, 21, fault_times.randrange(24), fault_times.randrange(60))
+
+    def watch(clock):
+        time = fault + datetime.timedelta(minutes=minutes(clock))
+        days = (time.date() - fault.date()).days
+        return f"{time:%H:%M}" + (f"+{days}" if days else "")
+
+    def find(pattern):
+        return re.findall(pattern, done.stdout, re.M)
+
+    set_out = [f"Set out from {place} at {watch(at)}."
+               for place, at in find(r"leaving (\S+) at (\S+)")]
+    lines = [f"Fault at {watch('0:00')}. " + (set_out[0] if set_out else "No jobs.")]
+    lines += [f"{number}. {watch(start)} to {watch(finish)} {name}" for number, name, start, finish
+              in find(r"^ +(\d+)  ((?:stop )?\S+) +\S+ +(\S+) +(\S+)")]
+    lines += [f"Keep {name} shut until {watch(at)}."
+              for name, at in find(r"Keep (\S+) .* at (\S+)\.")]
+    lines += find(r"Leave .*")
+    if unsaved := find(r"^  (r\d+):"):
+        lines.append(f"Not saved: {', '.join(unsaved)}.")
+    lines.append(re.sub(r"\d+:\d+", lambda at: watch(at[0]), done.stdout.splitlines()[-1]))
+
+    card = run_program(station, "--card", watch("0:00"))
+    assert (card.stdout, card.returncode) == ("\n".join(lines) + "\n", done.returncode), card
+    seen["a card with every run saved"] += not unsaved
+    seen["a card with no jobs"] += not set_out
+    seen["a job after midnight"] += "+1 to " in card.stdout
+
+
 def check(station):
-    return len(check_report(station, run_program(station)))
+    done = run_program(station)
+    check_card(station, done)
+    return len(check_report(station, done))
 
 
 if __name__ == "__main__":

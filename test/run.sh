@@ -25,4 +25,5 @@ grep -q 'no such file or folder' err
 if [ -w /dev/full ]; then
   expect_exit 3 sh -c '"$PROGRAM" - > /dev/full' < "$examples/station.json"
   grep -q 'the report is incomplete' err
+  expect_exit 3 sh -c '"$PROGRAM" - --card 23:49 > /dev/full' < "$examples/ring.json"
 fi

@@ -1,11 +1,11 @@
 #!/usr/bin/env python3
-"""Checks reports as large.py does, for stations whose flows have switches. Each gets a minute."""
+"""Checks reports and cards as large.py does, for stations with switches. Each gets a minute."""
 import random
 import re
 import sys
 
 sys.dont_write_bytecode = True
-from large import check_report, make_station, minutes, run_program, seen
+from large import check_card, check_report, make_station, minutes, run_program, seen
 
 
 def make_ring_station(rng):
@@ -69,16 +69,17 @@ def check_stops(station, report):
 def check(station):
     done = run_program(station)
     check_report(check_stops(station, done.stdout), done)
-    return done.stdout
+    return done
 
 
 if __name__ == "__main__":
     rng = random.Random(1)
     for _ in range(100):
-        check(with_switches(rng, make_station(rng, rng.randrange(3, 13))))
+        station = with_switches(rng, make_station(rng, rng.randrange(3, 13)))
+        check_card(station, check(station))
 
     # No order leaves time for all 30.
-    report = check(with_switches(rng, make_ring_station(rng)))
+    report = check(with_switches(rng, make_ring_station(rng))).stdout
     assert "stop fr0" in report and "Saved 29 of the 30" in report, report
     for case in ["a stop after a draining", "no stop that helps", "several stops"]:
         assert seen[case] >= 5, seen
