@@ -39,7 +39,7 @@
 - The technician doesn't wait at a switch. Where a later stop is better, another job may come first
   just to pass the time: draining a run that won't block, or stopping another flow. The round never
   uses a valve that saves nothing.
-- A flow that has stopped or been blocked can't be stopped, so a stop never makes a flow last longer.
+- A flow that has stopped or been blocked can't be stopped, so a stop never lengthens a flow.
 - A run that's still open at the end of the look-ahead doesn't affect the exit code. It only gets a
   job of its own to get its water out of another job's way, or to put off a stop. If it's left full,
   it's named as not saved.
