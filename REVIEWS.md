@@ -80,3 +80,84 @@ README.md or NOTES.md allows each of these, but each could cost a pipe.
   `--card`, a card that spans a year, and output that's full or closed.
 - Speed, with four running at once: 80 ring mains of 30 runs, 12 valves and 3 switches took up to
   39 s. Two pumps on a kilometre of pipe with four valves took 82 s, as README warns.
+
+## 2027-01-08, a second review, of commit 96c6d9c
+One more bug was found. The code hasn't changed since the review above, so that one's is still open.
+
+### Bug: a run is called saved though the round's own draining chills it and blocks it first
+**Input.** Two stations with no flows, in which a cold `main` empties through a warm `tail`.
+- `down` has one valve, below both runs. The main's 200 litres at 1 °C run out through the tail.
+- `dip` has the tail rising out of a dip. The first job drains a spur at the tail's top. That also
+  spills 88 litres of the main's 2 °C water through the tail, which holds 3 and is left full of it.
+
+```python
+import json, sys
+def run(name, a, b, metres, bore, insulation, celsius, *fittings):
+  return {"name": name, "from": a, "to": b, "length_m": metres, "bore_mm": bore, "wall_mm": 3,
+          "material": "polyethylene", "insulation_mm": insulation, "water_c": celsius,
+          "fittings": fittings}
+def valve(at, work, rate):
+  return {"name": f"{at} drain", "at": at, "work_minutes": work, "litres_per_minute": rate}
+if sys.argv[1] == "down":
+  union = {"name": "union", "at_m": 2, "length_m": 0.2, "insulation_mm": 10}
+  heights, valves, minutes = dict(tank=5, mid=1, end=0), [valve("end", 0, 3)], 67
+  runs = [run("main", "tank", "mid", 40, 80, 60, 1), run("tail", "mid", "end", 5, 20, 25, 40, union)]
+else:
+  heights, minutes = dict(tank=4, mid=0, end=3, lab=5), 25
+  valves = [valve("end", 15, 10), valve("mid", 90, 20)]
+  runs = [run("main", "tank", "mid", 180, 50, 60, 2), run("tail", "mid", "end", 10, 20, 50, 25),
+          run("spur", "end", "lab", 10, 20, 20, 5)]
+flow = {"name": "draining", "through": ["main", "tail"], "supply_c": runs[0]["water_c"],
+        "litres_per_minute": valves[0]["litres_per_minute"], "stops_after_minutes": minutes}
+print(json.dumps({
+  "weather": [{"from_hour": 0, "air_c": -35, "wind_m_per_s": 10}],
+  "points": [{"name": name, "height_m": height} for name, height in heights.items()],
+  "runs": runs, "valves": valves, "flows": [flow] if "flow" in sys.argv else [],
+  "walks": [{"from": "end", "to": "mid", "minutes": 10}],
+  "technician": {"at": "end", "ready_after_minutes": 0}}))
+```
+
+    python3 moved.py down | tmp/main -
+    python3 moved.py dip | tmp/main -
+
+**The right answer.** The tail blocks before its draining finishes, so by SPEC.md and NOTES.md's
+rule 1 it isn't saved, and the exit code is 1. In `down` the main is lost too, by rule 3. The right
+deadlines below are the program's own when the same moving water is written as a flow (`moved.py
+down flow`), and a separate model agrees. The jobs' times already count that water as passing
+through the tail, and neither README.md nor NOTES.md says that the deadlines leave it out.
+
+**What the program did.** It gave the tail the deadline of its first, warm water. It printed "Not
+saved: none", and exited with 0.
+
+| Station | Tail blocks at | Its draining finishes at | Printed deadline | Printed "Saved" | Right |
+|-|-|-|-|-|-|
+| `down` | 0:48 | 1:08 | **1:35** | **2 of the 2** | 0 |
+| `dip` | 1:53 | 2:23 | **3:17** | **3 of the 3** | 2, in that round |
+
+### For the owner to decide
+1. **Waiting twice for a lost run's water gives up a run that's easy to save.** NOTES.md allows it.
+   Take a 500-litre main and a spur above one valve, with a 3-litre tail from there down to a second
+   valve, of 5 litres a minute. The jobs finish at 0:41 and 0:52, and the tail blocks at 1:33. Now
+   put a bare flange at the main's top, so that it's lost. The first job still waits until 0:41 for
+   the main's water, but the second is dropped, since it would wait for the same 500 litres again.
+   The tail is left to freeze. Should water that one job has let out count again at the next?
+2. **A long `--hours`, which README advises after a stop, is slow with a flow that never blocks.**
+   With four running at once, a year took 131 s for two pumps on 240 m with four valves (1 s for 72
+   hours), and 175 s for a kilometre's loop with no switch.
+
+### Tried, and found right
+- Deadlines, against a separately written model with the same heat laws and 10 cm parcels of water.
+  The 1,200 stations had lines, loops, joining flows, fittings, thaws and ice limits of 5 to 90%. Of
+  3,597 runs, 7 were over two minutes late. Three were by 4 at most. The other four, by 11 to 115,
+  were in unevenly warm loops, as in item 2 of the first review. 50 were over three minutes early,
+  the worst by four hours, where a trickle had moved less water than that model can follow.
+- 20,000 small stations with no flows, against brute force. The round always saved the most runs,
+  and "This isn't deadline order, which would save fewer runs" was true all 86 times.
+- Searches that are cut short, against the known best where walks take no time. With 20 or 30 valves
+  they still found it. They were up to 2 runs short with 60 or 100, and 7 with 300, and said that
+  another order may save more.
+- Size: 2,000 runs in a line, 1,500 valves, a loop of 200 runs listed backwards, and a year of
+  ten-minute weather each took at most 3.1 s and 161 MB.
+- 20 stations with a switch and five valves saved as many runs at 72, 720 and 8,760 hours.
+- A station through a link or a slow pipe, or with a byte-order mark or an exponent. A folder, two
+  files, the report piped back in, a null and too many decimals were all refused.
