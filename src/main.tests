@@ -403,3 +403,32 @@ test "a wrong or missing time of day ends with 2, and the message names --card" 
     expect outcome.stderr.lines()[0].contains("--card")
   })
 }
+
+test "a blocked line's valve stays shut if its supply can't be switched off" with scenarios {
+  expected = """
+    Fault at 00:00. No jobs.
+    Leave pump switched on.
+    Not saved: lab spur, up, out, back.
+    Saved 0 of the 4 runs that would block before 00:00+1.
+    """
+  expect_card(pumps.fed_ring(), "--hours 24 --card 00:00", 1, expected)
+}
+
+test "a blocked line's supply is switched off before its valve is opened" with scenarios {
+  expected = """
+    Fault at 00:00. Set out from plant at 00:30.
+    1. 00:30 to 00:32 stop pump
+    2. 00:38 to 00:49 dip drain
+    Keep dip drain shut until 00:32.
+    Not saved: feed.
+    Saved 1 of the 2 runs that would block before 00:00+1.
+    """
+  expect_card(pumps.blocked_feed(), "--hours 24 --card 00:00", 1, expected)
+}
+
+test "a reason gives the time that a blocked line's supply stops" with scenarios {
+  with_tool(() => {
+    outcome = run_command("- --hours 24", input: json.encode(pumps.fed_ring()))
+    expect_line(outcome, "  up: blocks at 3:30, and a flow keeps dip drain shut until 166:39")
+  })
+}

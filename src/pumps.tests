@@ -160,3 +160,22 @@ pub fn day_long_flow() -> Station {
     walks: [Walk { from: "hut", to: "road", minutes: 6 }],
   }
 }
+
+// The ring main, with a trickle of cold water that blocks it, and its switch out of reach.
+pub fn fed_ring() -> Station {
+  var site = ring_main()
+  site.flows[0].litres_per_minute = 1
+  site.flows[0].supply_c = 1.0
+  site.flows[0].switch = Switch { at: "lab", work_minutes: 2 }
+  site.walks.retain(walk => walk.to != "lab")
+  site
+}
+
+// A trickle blocks at a bare union long before the technician sets out.
+pub fn blocked_feed() -> Station {
+  union = Fitting { name: "bare union", at_m: 12, length_m: 0.25 }
+  feed = Run { ..pipe("feed", "plant", "dip", 20, 20.0, 25.0, [union]), water_c: 1.0 }
+  var site = with_spur([feed], Flow { ..pump("pump", ["feed"], 1.0), litres_per_minute: 0.3 })
+  site.technician.ready_after_minutes = 30
+  site
+}
