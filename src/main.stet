@@ -60,6 +60,32 @@ spec fn drains_in_time(round: Round, job: Job, run: Size, site: Station, outlook
   }
 }
 
+// The flow has stopped by itself by this minute, or one of the round's jobs has stopped it.
+spec fn is_switched_off(round: Round, site: Station, flow: Size, minute: Int) -> Bool {
+  (site.flows.get(flow) is some(found) and found.stops_after_minutes <= minute)
+    or any job in round.jobs { job.task == :stop(flow) and job.finishes_at <= minute }
+}
+
+// Each supply to the pipe that's connected to a draining's valve is off before the job starts. This
+// goes by the station and the jobs, and not by the forecast.
+spec fn opens_on_no_supply(round: Round, job: Job, site: Station) -> Bool {
+  :drain(at) = job.task else return true
+  valve = site.valves.get(at) else return false
+  any network: Network, point: Size {
+    survey.is_network_of(network, site, round.survey.deadlines)
+      and survey.is_point(site, point, valve.at)
+      and every run, pipe in network.pipes {
+        every index, flow in site.flows {
+          if flow.supply_c is not none
+              and flow.through.has(site.runs[run].name)
+              and drainage.is_connected(network, point, pipe.from) {
+            is_switched_off(round, site, index, job.starts_at)
+          }
+        }
+      }
+  }
+}
+
 // The card if the fault's time of day was given, and otherwise the report.
 fn printout(
   site: Station,
@@ -100,6 +126,11 @@ fn main() -> u8 {
           card.names_every_unsaved_run(printed, site, plan.round)
         }
     }
+  }
+
+  // No valve is opened while a supply to its pipe is on.
+  claim before printout(site, _, plan, _, _) {
+    every job in plan.round.jobs { opens_on_no_supply(plan.round, job, site) }
   }
 
   // The round loses no run that would have stayed open, and no more than the planner's own does
