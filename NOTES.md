@@ -15,7 +15,8 @@
 5. Heat is neither made nor lost: what the air takes comes from cooling water, from the heat that
    freezing releases, or from water that flows in.
 6. Rounding to whole minutes never gives me time that I don't have.
-7. No valve is opened while water flows in any pipe that's connected to it.
+7. No valve is opened while water flows in any pipe that's connected to it, or while a supply to that
+   pipe is on.
 8. Stopping flows never loses a run that would have stayed open through the look-ahead had I done
    nothing, and never loses more runs than the round with no switches. That's so even when there
    were too many orders to try.
@@ -34,12 +35,13 @@
   passes water on. Nothing is siphoned over a hump, and pipe beyond a dip isn't uphill.
 - A change of weather takes effect at the first step that begins at or after its hour, taken to the
   nearest second.
-- When a run blocks, every flow through it stops, and the run stays blocked even in a thaw.
-- A flow that has stopped is taken to be shut off from its supply, so it doesn't refill the pipes.
+- When a run blocks, the water of every flow through it halts, and the run stays blocked even in a
+  thaw.
 - The technician doesn't wait at a switch. Where a later stop is better, another job may come first
   just to pass the time: draining a run that won't block, or stopping another flow. The round never
   uses a valve that saves nothing.
-- A flow that has stopped or been blocked can't be stopped, so a stop never lengthens a flow.
+- A flow that has stopped, or a closed loop that has blocked, can't be stopped, so a stop never
+  lengthens a flow.
 - A run that's still open at the end of the look-ahead doesn't affect the exit code. It only gets a
   job of its own to get its water out of another job's way, or to put off a stop. If it's left full,
   it's named as not saved.

@@ -18,9 +18,12 @@ pub type Fate =
   | stays_open(worst: Water, span: Span)  // its worst segment when the look-ahead ends
 
 pub data Outlook {
-  last_minute: Int,       // of the look-ahead
-  fates: List<Fate>,      // for each of the station's runs
-  still_from: List<Int>,  // for each of its flows, the first whole minute at which it has stopped
+  last_minute: Int,   // of the look-ahead
+  fates: List<Fate>,  // for each of the station's runs
+
+  // For each of its flows, the first whole minute at which it has stopped. A blockage stops a
+  // closed loop, but not a supply.
+  still_from: List<Int>,
 }
 
 // The minute before which a run has to be drained. Nothing is known past the look-ahead.
@@ -193,13 +196,16 @@ fn separate_parts(site: Station) -> List<Station> {
 // The technician has switched this flow off by this minute.
 pub data Stop { flow: Size, minute: Int }
 
+// When a flow stops by itself, or is switched off.
+fn off_minute(site: Station, flow: Size, stops: [Stop]) -> Int {
+  own = site.flows[flow].stops_after_minutes
+  stop = stops.first_where(each => each.flow == flow) else return own
+  min(stop.minute, own)
+}
+
 // When each of a part's flows stops, unless it's blocked first.
 fn stop_minutes(site: Station, part: Station, stops: [Stop]) -> List<Int> {
-  part.flows.map(flow => {
-    stop = stops.first_where(each => site.flows[each.flow].name == flow.name)
-      else return Int(flow.stops_after_minutes)
-    min(stop.minute, flow.stops_after_minutes)
-  })
+  part.flows.map(flow => off_minute(site, site.flow_index(flow.name), stops))
 }
 
 // `effort` is how many steps it took, counted once for each segment.
@@ -218,7 +224,24 @@ fn forecast_part(part: Station, hours: Int, minutes: [Int]) -> PartForecast {
   PartForecast { fates, stop_seconds: simulation.stop_seconds, effort }
 }
 
-fn combined(site: Station, hours: Int, parts: [Station], forecasts: [PartForecast]) -> Outlook {
+// A blockage halts a supply's water, but the supply would still refill a pipe that was drained.
+pub spec fn keeps_supplies_on(outlook: Outlook, site: Station, stops: [Stop]) -> Bool {
+  outlook.still_from.size == site.flows.size and every at, flow in site.flows {
+    flow.supply_c is none
+      or flow.stops_after_minutes <= outlook.still_from[at]
+      or any stop in stops { stop.flow == at and stop.minute <= outlook.still_from[at] }
+  }
+}
+
+fn combined(
+  site: Station,
+  hours: Int,
+  stops: [Stop],
+  parts: [Station],
+  forecasts: [PartForecast],
+) -> Outlook {
+  claim keeps_supplies_on(result, site, stops)
+
   var fates = Map<Text, Fate>(), stop_seconds = Map<Text, Int>()
   for index, part in parts {
     for at, run in part.runs { fates[run.name] = forecasts[index].fates[at] }
@@ -228,14 +251,21 @@ fn combined(site: Station, hours: Int, parts: [Station], forecasts: [PartForecas
   Outlook {
     last_minute: hours * 60,
     fates: site.runs.map(run => fates[run.name]),
-    still_from: site.flows.map(flow => stop_seconds[flow.name].ceil_div(60)),
+    still_from: List.filled_by(site.flows.size, at => {
+      flow = site.flows[at]
+      if flow.supply_c is none {
+        stop_seconds[flow.name].ceil_div(60)
+      } else {
+        off_minute(site, at, stops)
+      }
+    }),
   }
 }
 
 pub fn forecast(site: Station, hours: Int, stops: [Stop] = []) -> Outlook {
   parts = separate_parts(site)
   forecasts = parts.map(part => forecast_part(part, hours, stop_minutes(site, part, stops)))
-  combined(site, hours, parts, forecasts)
+  combined(site, hours, stops, parts, forecasts)
 }
 
 // Forecasts one station with many choices of stops, and only steps the parts that a choice changes.
@@ -266,6 +296,7 @@ pub fn Forecaster.new(site: Station, hours: Int) -> Forecaster {
 
 pub fn Forecaster.outlook(edit self, stops: [Stop]) -> Outlook {
   claim if forecast(@site, @hours, stops) returns fresh { identical(result, fresh) }
+  claim keeps_supplies_on(result, @site, stops)
   claim identical(@site, old @site) and @hours == old @hours
 
   var forecasts = List<PartForecast>()
@@ -286,7 +317,7 @@ pub fn Forecaster.outlook(edit self, stops: [Stop]) -> Outlook {
     forecasts.push(@known[at][minutes])
   }
 
-  combined(@site, @hours, @parts, forecasts)
+  combined(@site, @hours, stops, @parts, forecasts)
 }
 
 // Whether each part that these stops change has some of its share of `effort` left. Each switch has

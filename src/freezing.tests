@@ -211,13 +211,23 @@ test "a flow that stops at the fault changes nothing" {
   expect blocking_minute(site) == blocking_minute(one_run())
 }
 
-test "a blockage stops its flow, so the runs upstream freeze too" {
+test "a blockage halts the water, so the runs upstream freeze too, but the supply stays on" {
   var site =
     station_of([plain_run("a", "p", "q"), Run { ..plain_run("b", "q", "r"), insulation_mm: 0.0 }])
   site.flows = [flow(["a", "b"], 2, 10.0)]
   first = blocking_minute(site, 1)
-  expect forecast(site, 48).still_from == [first + 1]
   expect first < blocking_minute(site, 0) <= first + 1 + blocking_minute(one_run())
+  expect forecast(site, 48).still_from == [100_000]
+
+  stopped = forecast(site, 48, [Stop { flow: 0, minute: first + 30 }])
+  expect stopped.still_from == [first + 30] and stopped.fates == forecast(site, 48).fates
+}
+
+test "a blockage stops a closed loop" {
+  var site =
+    station_of([plain_run("a", "p", "q"), Run { ..plain_run("b", "q", "p"), insulation_mm: 0.0 }])
+  site.flows = [flow(["a", "b"], 2, none)]
+  expect forecast(site, 48).still_from == [blocking_minute(site, 1) + 1]
 }
 
 // Two supplies join at j and part at k, and a closed loop shares the run between those points. The

@@ -7,7 +7,7 @@ import io
 import system
 import ./card
 import ./drainage { Network }
-import ./freezing { Forecaster, Outlook }
+import ./freezing { Forecaster, Outlook, Stop }
 import ./planner { Plan }
 import ./proposal
 import ./report
@@ -83,6 +83,23 @@ spec fn opens_on_no_supply(round: Round, job: Job, site: Station) -> Bool {
           }
         }
       }
+  }
+}
+
+// A valve waits for the forecast's flows, and those only stop by themselves or by these stops.
+proof fn waits_for_supplies(round: Round, site: Station, outlook: Outlook, stops: [Stop]) {
+  require survey.is_survey_of(round.survey, site, outlook)
+  require freezing.keeps_supplies_on(outlook, site, stops)
+  require every stop in stops {
+    any job in round.jobs {
+      job.task == :stop(stop.flow) and job.finishes_at == stop.minute
+    }
+  }
+
+  claim every job in round.jobs { opens_on_no_supply(round, job, site) }
+
+  prove every job in round.jobs {
+    if job.task is :drain(at) { round.survey.outlets[at].open_from <= job.starts_at }
   }
 }
 
@@ -175,6 +192,7 @@ fn main() -> u8 {
   }
 
   round = chosen.checked_round(surveyed, plain.round)
+  proof waits_for_supplies(round, site, outlook, chosen.stops)
   plan = Plan { is_in_deadline_order: planner.is_in_deadline_order(round), round, is_best }
   text = printout(site, outlook, plan, left_on, options.card)
   io.write_stdout(text) catch e { return complain(3, "the report is incomplete: {e}") }

@@ -141,6 +141,10 @@ pub fn Station.run_index(self, name: Str) -> Size {
   @runs.find_where(run => run.name == name) else panic("a station names only its own runs")
 }
 
+pub fn Station.flow_index(self, name: Str) -> Size {
+  @flows.find_where(flow => flow.name == name) else panic("a station names only its own flows")
+}
+
 pub fn Station.height(self, point: Str) -> Height { @points[@point_index(point)].height_m }
 
 pub fn Station.switch_count(self) -> Int { @flows.count(flow => flow.switch is not none) }

@@ -135,9 +135,10 @@ def connected_runs(station, valve, ceiling=math.inf):
 
 
 def still_from(station, deadline, among):
-    """When the last flow in these runs stops: at its own time, or the minute after it's blocked."""
+    """When the last flow in these runs stops: at its own time, or the minute after a loop blocks."""
     return max((min([flow["stops_after_minutes"]]
-                    + [deadline[run] + 1 for run in flow["through"] if deadline[run] < LAST_MINUTE])
+                    + [deadline[run] + 1 for run in flow["through"]
+                       if deadline[run] < LAST_MINUTE and "supply_c" not in flow])
                 for flow in station["flows"] if among & set(flow["through"])), default=0)
 
 
