@@ -432,3 +432,32 @@ test "a reason gives the time that a blocked line's supply stops" with scenarios
     expect_line(outcome, "  up: blocks at 3:30, and a flow keeps dip drain shut until 166:39")
   })
 }
+
+test "a card warns of a run that's left full after its pump is stopped" with scenarios {
+  expected = """
+    Fault at 00:00. Set out from plant at 00:10.
+    1. 00:10 to 00:12 stop pump
+    2. 00:18 to 00:29 dip drain
+    Keep dip drain shut until 00:12.
+    main is left full after stopping pump, and may block later.
+    Not saved: main.
+    Saved 1 of the 1 run that would block before 00:00+3.
+    """
+  expect_card(pumps.main_below_spur(), "--card 00:00", 0, expected)
+}
+
+test "a report warns of a run that's left full, just after the switches to leave on"
+    with scenarios {
+  var site = pumps.main_below_spur()
+  site.flows.push(station.Flow { ..site.flows[0], name: "booster", stops_after_minutes: 5 })
+  expected = """
+      Leave booster switched on.
+      main is left full after stopping pump, and may block later.
+
+    Not saved
+    """
+  with_tool(() => {
+    outcome = run_command("- --hours 24", input: json.encode(site))
+    expect outcome.exit_code == 0 and outcome.stdout.contains(expected)
+  })
+}

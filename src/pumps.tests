@@ -179,3 +179,13 @@ pub fn blocked_feed() -> Station {
   site.technician.ready_after_minutes = 30
   site
 }
+
+// A pump keeps a wide main open for good, and keeps the valve of the spur above it shut.
+pub fn main_below_spur() -> Station {
+  main = Run { ..pipe("main", "dip", "sump", 60, 150.0, 150.0), water_c: 10.0 }
+  var site =
+    with_spur([main], Flow { ..pump("pump", ["main"], 10.0), stops_after_minutes: 1_000_000 })
+  add_point(edit site, "sump", -2)
+  site.valves.push(Valve { ..site.valves[0], name: "sump drain", at: "sump" })
+  site
+}
