@@ -161,12 +161,15 @@ def check_round(station, deadline, text):
     """Works out every figure of the printed round, given its valves. Returns the saved runs."""
     valves = {valve["name"]: valve for valve in station["valves"]}
     switches = {flow["name"]: flow["switch"] for flow in station["flows"] if "switch" in flow}
-    saved, warnings, dues, here, free_at = [], [], [], "p0", 10
+    through = {flow["name"]: flow["through"] for flow in station["flows"]}
+    saved, stopped, warnings, dues, here, free_at = [], [], [], [], "p0", 10
+    text, *remarks = re.split(r"\n  (?=Keep|Leave|This|There|r\d+ is)", text)
     for job in re.split(r"\n +\d+  (?:stop |(?=v))", text)[1:]:
         name, *times = job.split()[:4]
         walk, start, finish = map(minutes, times)
         if name not in valves:
             switch = switches.pop(name)
+            stopped.append(name)
             assert walk == shortest_walk(station, here, switch["at"]), job
             assert (start, finish) == (free_at + walk, start + switch["work_minutes"]), job
             seen["a stop after a draining"] += bool(saved)
@@ -192,13 +195,17 @@ def check_round(station, deadline, text):
         seen["a wait for a blockage"] += open_from not in (0, 30, 45, 120)
         dues.append(finish + min(spare.values()))
         if open_from:
-            warnings.append((name, open_from))
+            warnings.append(f"Keep {name} shut until its pipes stop flowing, "
+                            f"at {open_from // 60}:{open_from % 60:02}.")
         saved, here, free_at = saved + re.findall(r"\br\d+", job), valve["at"], finish
 
-    printed = re.findall(r"Keep (\S+) shut until its pipes stop flowing, at (\S+)\.", text)
-    assert [(name, minutes(time)) for name, time in printed] == warnings, text
-    assert re.findall(r"Leave (\S+) switched on\.", text) == list(switches), text
-    assert ("isn't deadline order" in text) == (dues != sorted(dues)), text
+    warnings += [f"Leave {name} switched on." for name in switches]
+    warnings += [f"{run} is left full after stopping {name}, and may block later."
+                 for name in stopped for run in through[name]
+                 if run not in saved and deadline[run] == LAST_MINUTE]
+    if dues != sorted(dues):
+        warnings.append("This isn't deadline order, which would save fewer runs.")
+    assert [line for line in remarks if not line.startswith("There were")] == warnings, remarks
     return saved
 
 
@@ -248,7 +255,7 @@ def check_card(station, done):
               in find(r"^ +(\d+)  ((?:stop )?\S+) +\S+ +(\S+) +(\S+)")]
     lines += [f"Keep {name} shut until {watch(at)}."
               for name, at in find(r"Keep (\S+) .* at (\S+)\.")]
-    lines += find(r"Leave .*")
+    lines += find(r"Leave .*|r\d+ is left full .*")
     if unsaved := find(r"^  (r\d+):"):
         lines.append(f"Not saved: {', '.join(unsaved)}.")
     lines.append(re.sub(r"\d+:\d+", lambda at: watch(at[0]), done.stdout.splitlines()[-1]))

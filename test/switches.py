@@ -30,6 +30,29 @@ def make_ring_station(rng):
     }
 
 
+def make_mains_station(rng):
+    """Pumps feed a line of mains from below two spurs. Some mains outlast the look-ahead."""
+    def run(n, start, end, bore, insulation):
+        return {"name": f"r{n}", "from": f"p{start}", "to": f"p{end}", "length_m": 3, "bore_mm": bore,
+                "wall_mm": 3, "material": "polyethylene", "insulation_mm": insulation, "water_c": 10}
+
+    mains = [run(n, n, n + 1, 150, rng.choice([100, 200, 200])) for n in range(3)]
+    spurs = [run(3 + n, 4 + n, rng.randrange(2), 20, 40) for n in range(2)]
+    paths = [["r0", "r1", "r2"][rng.randrange(2):rng.randrange(2, 4)] for _ in range(2)]
+    return {
+        "weather": [{"from_hour": 0, "air_c": -35, "wind_m_per_s": 10}],
+        "points": [{"name": f"p{n}", "height_m": height}
+                   for n, height in enumerate([3, 2, 1, 0, 4, 4])],
+        "runs": rng.sample(mains + spurs, 5),
+        "flows": [{"name": f"f{n}", "through": path, "litres_per_minute": 30, "supply_c": 10,
+                   "stops_after_minutes": rng.choice([5, 9999, 9999])} for n, path in enumerate(paths)],
+        "valves": [{"name": f"vp{n}", "at": f"p{n}", "work_minutes": 5, "litres_per_minute": 20}
+                   for n in (1, rng.choice([0, 3]))],
+        "walks": [{"from": "p0", "to": f"p{n}", "minutes": rng.randrange(1, 8)} for n in range(1, 6)],
+        "technician": {"at": "p0", "ready_after_minutes": 10},
+    }
+
+
 def with_switches(rng, station):
     return station | {"flows": [
         flow | {"switch": {"at": rng.choice(station["points"])["name"],
@@ -63,6 +86,7 @@ def check_stops(station, report):
             == [line for line in left_on.split("\n") if not line.startswith("  There were")]
     seen["no stop that helps"] += not stops
     seen["several stops"] += len(stops) > 1
+    seen["several runs left full by stops"] += report.count("may block later") > 1
     return stopped(station["flows"])
 
 
@@ -78,8 +102,14 @@ if __name__ == "__main__":
         station = with_switches(rng, make_station(rng, rng.randrange(3, 13)))
         check_card(station, check(station))
 
+    mains_rng = random.Random(2)
+    for _ in range(30):
+        station = with_switches(mains_rng, make_mains_station(mains_rng))
+        check_card(station, check(station))
+
     # No order leaves time for all 30.
     report = check(with_switches(rng, make_ring_station(rng))).stdout
     assert "stop fr0" in report and "Saved 29 of the 30" in report, report
-    for case in ["a stop after a draining", "no stop that helps", "several stops"]:
+    for case in ["a stop after a draining", "no stop that helps", "several stops",
+                 "several runs left full by stops"]:
         assert seen[case] >= 5, seen
