@@ -1,10 +1,7 @@
 # Notes
 
 ## Open questions
-- **Should the card name the runs that aren't saved?** The ticket's layout has no line for them, but
-  SPEC.md and rule 4 say that every one is named. Taken as yes: if there are any, one line such as
-  `Not saved: lab feed, fire main.` comes just before the summary. It has the report's names in the
-  report's order, without reasons, so it includes runs that are left full because they won't block.
+None.
 
 ## Rules that must always hold
 1. A run is called saved only if its draining finishes before its worst segment reaches the ice
@@ -47,6 +44,8 @@
   it's named as not saved.
 - A draining job's deadline is the earliest among the runs that it saves and the pipes on their way
   down. A stop has none.
+- The warnings of runs that a stop leaves full are in the order of the stops, and then of each flow's
+  `through`. A run that two stopped flows share gets one for each.
 - Every run counts the same in choosing a round. The fewest lost runs come first, then the fewest
   stops, and then deadline order. If no stop helps, the round is the one with no switches.
 - With more than about a dozen valves there may be too many orders to try. Where there are switches,

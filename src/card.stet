@@ -23,7 +23,7 @@ pub fn text(site: Station, outlook: Outlook, round: Round, fault: TimeOfDay) -> 
   require round.saved_by.size == site.runs.size
   claim names_every_unsaved_run(result, site, round)
 
-  above = timetable(site, round, fault) + report.unused_switches(site, round, indent: "")
+  above = timetable(site, round, fault) + report.switch_remarks(site, round, indent: "")
   list = not_saved(site, round)
   below = report.summary(round, horizon: fault.text_after(outlook.last_minute))
   above + list + below

@@ -30,7 +30,7 @@ pub fn text(site: Station, outlook: Outlook, plan: Plan, left_on: Outlook) -> Te
 
   round = plan.round
   times = blockage_times(site, outlook, left_on, has_stop: not round.stops().is_empty())
-  above = times + "\n" + draining_round(site, round) + unused_switches(site, round) + remarks(plan)
+  above = times + "\n" + draining_round(site, round) + switch_remarks(site, round) + remarks(plan)
   list = "\n" + not_saved(site, round)
   below = "\n" + summary(round, horizon: clock(outlook.last_minute))
   proof contains_middle(above, list, below)
@@ -139,11 +139,30 @@ fn flow_warning(site: Station, valve: Size, open_from: Int) -> Text {
   "  Keep {site.valves[valve].name} shut until its pipes stop flowing, at {clock(open_from)}.\n"
 }
 
-pub fn unused_switches(site: Station, round: Round, indent: Str = "  ") -> Text {
+pub fn switch_remarks(site: Station, round: Round, indent: Str = "  ") -> Text {
+  unused_switches(site, round, indent) + runs_left_full(site, round, indent)
+}
+
+fn unused_switches(site: Station, round: Round, indent: Str = "  ") -> Text {
   var lines = ""
   for at, flow in site.flows {
     if flow.switch is none or round.jobs.any(job => job.task == :stop(at)) { continue }
     lines.add("{indent}Leave {flow.name} switched on.\n")
+  }
+
+  lines
+}
+
+// Nothing is known past the look-ahead, and a stopped flow may be all that kept these runs open.
+fn runs_left_full(site: Station, round: Round, indent: Str) -> Text {
+  var lines = ""
+  for stop in round.stops() {
+    flow = site.flows[stop.flow]
+    for name in flow.through {
+      run = site.run_index(name)
+      if round.saved_by[run] is not none or round.loses(run) { continue }
+      lines.add("{indent}{name} is left full after stopping {flow.name}, and may block later.\n")
+    }
   }
 
   lines
