@@ -461,3 +461,13 @@ test "a report warns of a run that's left full, just after the switches to leave
     expect outcome.exit_code == 0 and outcome.stdout.contains(expected)
   })
 }
+
+test "hot bare pipe in a dead calm is cooled by its own draught" with scenarios {
+  expected = """
+    Fault at 00:00. No jobs.
+    Not saved: bare.
+    Saved 0 of the 1 run that would block before 00:00+1.
+    """
+  expect_card(pumps.hot_bare_pipe(), "--hours 24 --card 00:00", 1, expected)
+  expect freezing.forecast(pumps.hot_bare_pipe(), 24).deadline(0) == 3 * 60 + 52
+}

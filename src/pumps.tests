@@ -189,3 +189,22 @@ pub fn main_below_spur() -> Station {
   site.valves.push(Valve { ..site.valves[0], name: "sump drain", at: "sump" })
   site
 }
+
+// Hot water stands in bare copper, in a dead calm.
+pub fn hot_bare_pipe() -> Station {
+  bare = Run {
+    ..pipe("bare", "a", "b", 10, 50.0, 0.0),
+    wall_mm: 1.0,
+    material: :copper,
+    water_c: 60.0,
+  }
+
+  Station {
+    weather: [Weather { from_hour: 0.0, air_c: -20.0, wind_m_per_s: 0.0 }],
+    points: [Point { name: "a", height_m: 1 }, Point { name: "b", height_m: 0 }],
+    runs: [bare],
+    valves: [Valve { name: "b drain", at: "b", work_minutes: 5, litres_per_minute: 20 }],
+    walks: [Walk { from: "a", to: "b", minutes: 6 }],
+    technician: Technician { at: "a", ready_after_minutes: 225 },
+  }
+}
