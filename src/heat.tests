@@ -1,3 +1,4 @@
+import random
 import ./samples { gale, plain_run }
 
 fn sample_section() -> Section { Section.of_run(plain_run("a", "p", "q")) }
@@ -94,4 +95,39 @@ test "the air takes the heat of cooling, freezing and inflow, and no other" (
   ring = -(1.0 - before.ice).ln() / (4.0 * pi * 2.2)
   to_air = 10.0 * (wall_c - exposure.air_c) / (exposure.resistance + ring)
   expect (from_water - melting).is_near(to_air, 0.001)
+}
+
+// The surface's temperature follows from the heat that gets through the film and the cover.
+test "the air takes at least what the draught from the pipe's own surface would" (seed: u64) {
+  var rng = random.new(seed)
+  for _ in 0..20 {
+    run = Run { ..plain_run("a", "p", "q"), bore_mm: F64(rng.between(10, 200)) }
+    section = Section.of_fitting(run, Fitting {
+      name: "tee",
+      at_m: 0,
+      length_m: 1,
+      insulation_mm: [0.0, 0.0, 2.0, 30.0][rng.below(4)],
+      surface_ratio: F64(rng.between(1, 3)),
+    })
+
+    air_c = F64(rng.between(-50, 10))
+    weather = Weather { ..gale, air_c, wind_m_per_s: [0.0, 0.1, 0.5, 5.0][rng.below(4)] }
+    stirring = Inflow {
+      cubic_metres_per_second: F64(rng.below(2)) * 1e-3,
+      celsius: 0.0,
+      length: F64.infinity(),
+    }
+
+    before = Water { celsius: F64(rng.between(15, 100)) }
+    after = section.step(before, section.exposure(weather), 0.01, stirring)
+    if after.ice > 0.0 { continue }  // The surface is then below 0 °C.
+
+    watts = (before.celsius - after.celsius) * section.heat_capacity / 0.01
+    inside = 1.0 / section.film(0.0, stirring) + section.cover_resistance / section.surface_ratio
+    excess = after.celsius - watts * inside - air_c
+    found = watts / (section.surface_ratio * pi * section.outer_diameter * excess)
+    draught = 1.32 * (excess / section.outer_diameter).pow(0.25) + radiation
+    expected = max(draught, surface_coefficient(section.outer_diameter, weather))
+    expect 0.999 * expected <= found <= 1.15 * expected
+  }
 }
