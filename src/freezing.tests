@@ -346,9 +346,15 @@ fn supplied_heat(before: Simulation, after: Simulation) -> F64 {
   joules
 }
 
-fn mean_ice(chain: Chain, from: Int, to: Int) -> F64 {
-  chain.segments.sum(each => each.water.ice * F64(max(min(each.to, to) - max(each.from, from), 0)))
-    / F64(to - from)
+fn mean_water(chain: Chain, from: Int, to: Int) -> Water {
+  var mean = Water { celsius: 0.0 }
+  for each in chain.segments {
+    share = F64(max(min(each.to, to) - max(each.from, from), 0)) / F64(to - from)
+    mean.celsius += share * each.water.celsius
+    mean.ice += share * each.water.ice
+  }
+
+  mean
 }
 
 // The joules that the air took during a step, from the temperature of each segment's wall. A run
@@ -366,9 +372,15 @@ fn heat_to_air(before: Simulation, after: Simulation) -> F64 {
     chain = after.runs[index].chain
     for segment in chain.segments {
       section = chain.pieces[segment.piece].section
-      ice = mean_ice(before.runs[index].chain, segment.from, segment.to)
-      resistance = section.exposure(weather).resistance - (1.0 - ice).ln() / (4.0 * pi * 2.2)
+      water = mean_water(before.runs[index].chain, segment.from, segment.to)
+      (ice, exposure) = (water.ice, section.exposure(weather))
       film = section.film(ice, inflow)
+      resistance = if ice == 0.0 {
+        section.resistance(water, exposure, film)
+      } else {
+        exposure.resistance - (1.0 - ice).ln() / (4.0 * pi * 2.2)
+      }
+
       melting_watts = ice * run.bore_area() * 917.0 * 334_000.0 / seconds
       wall_c = if segment.next.ice > 0.0 {
         0.0

@@ -16,6 +16,7 @@ const freezing_heat = 917.0 * 334_000.0  // J for each m³ of ice
 const air_conductivity = 0.0223  // W/(m K)
 const air_viscosity = 11.4e-6    // m²/s
 const radiation = 3.6            // W/(m² K), from a dull surface
+const draught_factor = 1.32      // W/(m^1.75 K^1.25), for laminar air round a level pipe
 
 // A cross-section of pipe. Its heats and resistances are for one metre.
 pub type Section {
@@ -54,6 +55,11 @@ fn ring_resistance(diameter_ratio: F64, conductivity: F64) -> F64 {
   diameter_ratio.ln() / (2.0 * pi * conductivity)
 }
 
+// In W/(m² K), from the draught that a surface makes by being this much warmer than the air.
+fn free_convection(diameter: F64, excess_c: F64) -> F64 {
+  draught_factor * (excess_c / diameter).sqrt().sqrt()
+}
+
 // In W/(m² K). The wind is taken to blow straight across the pipe, which is the worst case.
 fn surface_coefficient(diameter: F64, weather: Weather) -> F64 {
   // Churchill and Bernstein's correlation, with air's Prandtl number worked in.
@@ -61,17 +67,47 @@ fn surface_coefficient(diameter: F64, weather: Weather) -> F64 {
   nusselt = 0.3 + 0.488 * reynolds.sqrt() * (1.0 + (reynolds / 282_000.0).pow(0.625)).pow(0.8)
   in_wind = nusselt * air_conductivity / diameter
 
-  // Free convection from a surface at 0 °C, which overstates the loss from an insulated one.
-  in_calm = 1.32 * (weather.air_c.abs() / diameter).pow(0.25)
+  // The draught from a surface at 0 °C, which overstates the loss from an insulated one. A warmer
+  // surface is left to `Section.resistance`.
+  in_calm = free_convection(diameter, weather.air_c.abs())
   max(in_wind, in_calm) + radiation
 }
 
 // What a section's bore sees of the weather.
-pub data Exposure { air_c: F64, resistance: F64 }
+pub data Exposure {
+  air_c: F64,
+  resistance: F64,
+  draught_from_c: F64 = F64.infinity(),  // Only warmer water can lower that by its own draught.
+}
+
+fn Section.surface_resistance(self, coefficient: F64) -> F64 {
+  1.0 / (pi * @outer_diameter * coefficient)
+}
 
 pub fn Section.exposure(self, weather: Weather) -> Exposure {
-  surface = 1.0 / (pi * @outer_diameter * surface_coefficient(@outer_diameter, weather))
-  Exposure { air_c: weather.air_c, resistance: (@cover_resistance + surface) / @surface_ratio }
+  coefficient = surface_coefficient(@outer_diameter, weather)
+  surface = @surface_resistance(coefficient)
+
+  // A surface that's this much warmer than the air makes a draught that's as good as the weather's.
+  excess_c = @outer_diameter * ((coefficient - radiation) / draught_factor).powi(4)
+  Exposure {
+    air_c: weather.air_c,
+    resistance: (@cover_resistance + surface) / @surface_ratio,
+    draught_from_c: weather.air_c + excess_c * (@cover_resistance + surface) / surface,
+  }
+}
+
+// From the water's side of any ice to the air. The surface is taken to be as warm as it would be
+// without its own draught, which errs on the safe side.
+pub inline fn Section.resistance(self, water: Water, exposure: Exposure, film: F64) -> F64 {
+  if water.ice > 0.0 or water.celsius <= exposure.draught_from_c {
+    return exposure.resistance + ice_resistance(water.ice)
+  }
+
+  surface = exposure.resistance - @cover_resistance / @surface_ratio
+  excess_c = (water.celsius - exposure.air_c) * surface / (exposure.resistance + 1.0 / film)
+  draughty = @surface_resistance(free_convection(@outer_diameter, excess_c) + radiation)
+  min(exposure.resistance, (@cover_resistance + draughty) / @surface_ratio)
 }
 
 // `ice` is the share of the bore's cross-section that has frozen.
@@ -116,7 +152,7 @@ pub inline fn Section.step(
   stored = @heat_capacity / seconds
   carried = inflow.cubic_metres_per_second * water_heat_capacity / inflow.length
   film = @film(water.ice, inflow)
-  outward = 1.0 / (exposure.resistance + ice_resistance(water.ice))
+  outward = 1.0 / @resistance(water, exposure, film)
 
   // What the stored and the arriving water would give up in cooling to 0 °C.
   warmth_watts = stored * water.celsius + carried * inflow.celsius
