@@ -471,3 +471,12 @@ test "hot bare pipe in a dead calm is cooled by its own draught" with scenarios 
   expect_card(pumps.hot_bare_pipe(), "--hours 24 --card 00:00", 1, expected)
   expect freezing.forecast(pumps.hot_bare_pipe(), 24).deadline(0) == 3 * 60 + 52
 }
+
+test "a cold plug that has passed through twelve runs isn't called saved" with scenarios {
+  expected = """
+    Fault at 00:00. No jobs.
+    Not saved: r123, r0, r3, r13, r23, r33, r43, r53, r63, r73, r83, r93, r103, r113.
+    Saved 0 of the 1 run that would block before 03:00.
+    """
+  expect_card(pumps.cold_plug(12), "--hours 3 --card 00:00", 1, expected)
+}

@@ -208,3 +208,25 @@ pub fn hot_bare_pipe() -> Station {
     technician: Technician { at: "a", ready_after_minutes: 225 },
   }
 }
+
+// A pump pushes 3 m of cold water through 120 m of hot pipe, which is written as this many runs,
+// and leaves it in the last 100 m.
+pub fn cold_plug(run_count: Int) -> Station {
+  cuts = [0] + List.filled_by(run_count + 1, at => 3 + 120 * at / run_count) + [223]
+  runs = List.filled_by(cuts.size - 1, at => {
+    (from, to) = (cuts[at], cuts[at + 1])
+    run = pipe("r{from}", "p{from}", "p{to}", Length(to - from), 20.0, 50.0)
+    Run { ..run, water_c: if from == 0 { 5.0 } else { 60.0 } }
+  })
+
+  flow = pump("pump", runs.map(run => run.name), 60.0)
+  Station {
+    ..hut_lines(),
+    points: cuts.map(at => Point { name: "p{at}", height_m: Height.units(10 * (223 - at)) }),
+    runs,
+    flows: [Flow { ..flow, litres_per_minute: 18, stops_after_minutes: 4, switch: none }],
+    valves: [Valve { name: "p223 drain", at: "p223", work_minutes: 10, litres_per_minute: 5 }],
+    walks: [],
+    technician: Technician { at: "p223", ready_after_minutes: 105 },
+  }
+}

@@ -1,5 +1,6 @@
 import random
 import ./freezing
+import ./pumps
 import ./samples { plain_run, station_of }
 import ./station { Fitting, Flow, LitresPerMinute, Rate }
 
@@ -173,6 +174,11 @@ test "cutting a pipe into runs matters no more than a minute does" (seed: u64) {
     .map(more => first_blockage(Feeding { ..feeding, minutes: feeding.minutes + more }, [whole]))
     .sorted()
   expect uncut[0] - 1 <= first_blockage(feeding, lengths) <= uncut[2] + 1
+}
+
+test "a cold plug keeps its deadline, however many runs it passes through" {
+  count = each(1, 6, 12, 24, 120)
+  expect freezing.forecast(pumps.cold_plug(count), 4).deadline(count + 1) == 60 + 51
 }
 
 // If the air is as warm as the supply, all the water behind the front is alike. In a gale it isn't,
