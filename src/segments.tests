@@ -2,7 +2,7 @@ import random
 import ./freezing
 import ./pumps
 import ./samples { plain_run, station_of }
-import ./station { Fitting, Flow, LitresPerMinute, Rate }
+import ./station { Fitting, Flow, LitresPerMinute, Name, Rate, Station }
 
 test "the stretches cover a run with no gap" {
   fittings = [
@@ -179,6 +179,57 @@ test "cutting a pipe into runs matters no more than a minute does" (seed: u64) {
 test "a cold plug keeps its deadline, however many runs it passes through" {
   count = each(1, 6, 12, 24, 120)
   expect freezing.forecast(pumps.cold_plug(count), 4).deadline(count + 1) == 60 + 51
+}
+
+// The same station, with each run written as up to `most` runs of any lengths.
+fn cut_up(site: Station, most: Int, edit rng: random.Rng) -> Station {
+  var runs = List<Run>(), names = Map<Text, List<Name>>()
+  for run in site.runs {
+    var cuts = List.filled_by(rng.below(most), _ => rng.below(run.length_m.units / 10) * 10)
+    cuts = (cuts + [0, run.length_m.units]).sorted()
+    cuts.dedup()
+    for at in 1..cuts.size {
+      name = Name("{run.name} {at}")
+      runs.push(Run { ..run, name, length_m: Metres.units(cuts[at] - cuts[at - 1]) })
+      names.get_or_insert(run.name, []).push(name)
+    }
+  }
+
+  flows =
+    site.flows.map(flow => Flow { ..flow, through: flow.through.flat_map(name => names[name]) })
+  Station { ..site, runs, flows }
+}
+
+// The plug may be much shorter than a step's flow, or much longer. The pipe may be a closed loop,
+// and a second flow may join it.
+test "writing a pipe as more runs doesn't move a cold plug's deadline" (seed: u64) {
+  var rng = random.new(seed)
+  hot = Run { ..pumps.pipe("hot", "q", "r", 1, 20.0, 50.0), water_c: F64(rng.between(15, 60)) }
+  litres_per_minute = Rate.units(rng.between(300, 600) << rng.below(8))
+  metres_per_minute = F64(litres_per_minute) * 2.5
+  minutes = rng.between(2, 4)
+  length_m = Metres.from_float(metres_per_minute * F64(rng.between(5, 15)) / 10.0, :down)
+    else panic("it's short")
+  var site = station_of([
+    Run { ..hot, name: "plug", length_m: Metres.units(rng.between(200, 5000)), water_c: 5.0 },
+    Run { ..hot, length_m },
+    Run { ..hot, name: "wide", length_m: length_m * 4, bore_mm: 25.0 },
+  ])
+
+  flow =
+    pumps.pump("pump", ["plug", "hot", "wide"], if rng.chance(0.3) { none } else { hot.water_c })
+  site.flows = [Flow { ..flow, litres_per_minute, stops_after_minutes: minutes }]
+  if rng.chance(0.3) {
+    side = pumps.pump("side", ["wide"], hot.water_c)
+    site.flows.insert(0, Flow { ..side, litres_per_minute: 0.1, stops_after_minutes: minutes })
+  }
+
+  deadlines = [site, cut_up(site, 20, edit rng)].map(each => {
+    outlook = freezing.forecast(each, 6)
+    List.filled_by(each.runs.size, run => outlook.deadline(run)).min() else panic("there's a run")
+  })
+
+  expect (deadlines[1] - deadlines[0]).abs() <= 2
 }
 
 // If the air is as warm as the supply, all the water behind the front is alike. In a gale it isn't,
