@@ -1,7 +1,7 @@
 // Steps every run through the weather, as if nobody drained it, and finds when each one blocks.
 import graph
 import ./heat { Water }
-import ./segments { Chain, Span }
+import ./segments { Chain, Discharge, Span }
 import ./station { Run, Station }
 
 // All the water that leaves a run within one step is mixed, which would hide a pocket of cold water
@@ -37,6 +37,28 @@ pub fn Outlook.deadline(self, run: Int) -> Int {
 // One flow's way into a run.
 data Feed { flow: Size, source: Source, cubic_metres_per_second: F64 }
 type Source = supply(celsius: F64) | run(Size)
+
+// The runs that a flow goes through, in order.
+data Course { flow: Size, runs: List<Size> }
+
+// One flow that brings no colder water into evenly warm pipe has no cold water to wear away.
+fn has_cold_front(site: Station) -> Bool {
+  [flow] = site.flows else return site.flows.size > 1
+  celsius = site.runs[0].water_c
+  site.runs.any(run => run.water_c != celsius) or (flow.supply_c is some(fed) and fed < celsius)
+}
+
+// The flows along which slugs need to be lined up, the largest first.
+fn courses_of(site: Station) -> List<Course> {
+  if not has_cold_front(site) { return [] }
+
+  courses = List.filled_by(site.flows.size, flow => Course {
+    flow,
+    runs: site.flows[flow].through.map(name => site.run_index(name)),
+  })
+
+  courses.sorted_by(course => -site.flows[course.flow].litres_per_minute)
+}
 
 data RunState { chain: Chain, feeds: List<Feed>, blocked_at: Int? = none }
 
@@ -77,41 +99,68 @@ fn flow_rate(feeds: [Feed], is_flowing: [Bool]) -> F64 {
   feeds.sum(feed => if is_flowing[feed.flow] { feed.cubic_metres_per_second } else { 0.0 })
 }
 
-// The temperature of all that's flowing into a run.
-fn inlet_celsius(runs: [RunState], feeds: [Feed], is_flowing: [Bool]) -> F64 {
-  var rate = 0.0, warmth = 0.0
-  for feed in feeds {
+// The temperature of all that's flowing into a run, and how much warmer the part is that stays in
+// its first slug.
+fn inlet_of(runs: [RunState], run: RunState, is_flowing: [Bool]) -> (F64, F64) {
+  var rate = 0.0, warmth = 0.0, excess = 0.0
+  for feed in run.feeds {
     if not is_flowing[feed.flow] { continue }
+    arriving = match feed.source {
+      :supply(celsius) => Discharge { celsius }
+      :run(upstream) => runs[upstream].chain.outlet
+    }
+
     rate += feed.cubic_metres_per_second
-    warmth += feed.cubic_metres_per_second * match feed.source {
-      :supply(celsius) => celsius
-      :run(upstream) => runs[upstream].chain.outlet_celsius
+    warmth += feed.cubic_metres_per_second * arriving.celsius
+    excess += feed.cubic_metres_per_second
+      * (arriving.last_celsius(run.chain.head_share) - arriving.celsius)
+  }
+
+  if rate == 0.0 { (0.0, 0.0) } else { (warmth / rate, excess / rate) }
+}
+
+// Lines up each run's slugs with those of the run before it, on the first of `courses` that it's
+// on. So water is only mixed where flows join, and where a loop closes.
+fn begin_steps(edit runs: List<RunState>, courses: [Course], is_flowing: [Bool], seconds: F64) {
+  var has_begun = runs.map(run => run.blocked_at is not none)
+  for course in courses {
+    if not is_flowing[course.flow] { continue }
+    var lag_share = 0.0
+    for at in course.runs {
+      edit run = runs[at]
+      if not has_begun[at] {
+        run.chain.begin_step(flow_rate(run.feeds, is_flowing), seconds, lag_share)
+      }
+
+      has_begun[at] = true
+      lag_share = run.chain.lag_at_end()
     }
   }
 
-  if rate == 0.0 { 0.0 } else { warmth / rate }
+  for at, edit run in runs {
+    if not has_begun[at] {
+      run.chain.begin_step(flow_rate(run.feeds, is_flowing), seconds)
+    }
+  }
 }
 
 // A run's inlet is another's outlet at the end of the same step, and in a loop it depends on its
 // own. So runs are tried again until no inlet changes, which has to happen because each run passes
 // on only a part of any change. The last step's outlets wouldn't do: a loop would then act as if it
 // held an extra step's worth of warm water, and its deadline would be late.
-fn try_runs(edit runs: List<RunState>, open: [Size], is_flowing: [Bool], seconds: F64) {
-  for at in open {
-    runs[at].chain.begin_step(flow_rate(runs[at].feeds, is_flowing), seconds)
-  }
-
-  var tried_inlets: List<F64?> = List.filled(open.size, none), is_settled = false
+fn try_runs(edit runs: List<RunState>, open: [Size], is_flowing: [Bool]) {
+  var tried_inlets: List<(F64, F64)?> = List.filled(open.size, none), is_settled = false
   while not is_settled {
     is_settled = true
     for index, at in open {
-      inlet = inlet_celsius(runs, runs[at].feeds, is_flowing)
-      if tried_inlets[index] is some(tried) and (tried - inlet).abs() <= settled_celsius {
+      (inlet, excess) = inlet_of(runs, runs[at], is_flowing)
+      if tried_inlets[index] is some((tried, tried_excess))
+          and max((tried - inlet).abs(), (tried_excess - excess).abs()) <= settled_celsius {
         continue
       }
 
-      runs[at].chain.try_step(inlet)
-      tried_inlets[index] = inlet
+      runs[at].chain.try_step(inlet, excess)
+      tried_inlets[index] = (inlet, excess)
       is_settled = false
     }
   }
@@ -121,6 +170,7 @@ fn try_runs(edit runs: List<RunState>, open: [Size], is_flowing: [Bool], seconds
 type Simulation {
   site: read Station,
   runs: List<RunState>,
+  courses: List<Course>,
   open: List<Size>,         // the runs that haven't blocked
   stop_seconds: List<Int>,  // for each flow
   second: Int = 0,
@@ -132,6 +182,7 @@ fn Simulation.new(site: Station) -> Simulation {
   Simulation {
     site,
     runs: site.runs.map(run => RunState.new(site, run)),
+    courses: courses_of(site),
     open: List.filled_by(site.runs.size, at => Size(at)),
     stop_seconds: site.flows.map(flow => flow.stops_after_minutes * 60),
   }
@@ -157,7 +208,9 @@ fn Simulation.step(edit self) {
     @next_weather += 1
   }
 
-  try_runs(edit @runs, @open, @stop_seconds.map(stop => start < stop), F64(seconds))
+  is_flowing = @stop_seconds.map(stop => start < stop)
+  begin_steps(edit @runs, @courses, is_flowing, F64(seconds))
+  try_runs(edit @runs, @open, is_flowing)
   @had_fast_front = @open.any(at => @runs[at].chain.has_fast_front())
   for at in @open { @runs[at].chain.finish_step() }
 

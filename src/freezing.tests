@@ -340,7 +340,7 @@ fn supplied_heat(before: Simulation, after: Simulation) -> F64 {
   for each in running_flows(before) {
     supply_c = each.supply_c else continue
     last = after.runs[after.site.run_index(each.through[each.through.size - 1])]
-    joules += seconds * 70.0 * F64(each.litres_per_minute) * (supply_c - last.chain.outlet_celsius)
+    joules += seconds * 70.0 * F64(each.litres_per_minute) * (supply_c - last.chain.outlet.celsius)
   }
 
   joules

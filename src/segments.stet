@@ -3,7 +3,8 @@
 // A segment mixes the water that enters it with its own. That's only safe if the two are nearly as
 // warm as each other: a metre of cold water would be lost in ten metres of warm, and the deadline
 // would be late. So at a front between two waters, segments are cut into slugs. A slug holds one
-// step's flow, and its water is pushed out by the water behind it, without mixing.
+// step's flow, and its water is pushed out by the water behind it, without mixing. A slug may lie
+// across the joint of two runs, since cutting it there would mix a little at every joint.
 import ./heat { Exposure, Inflow, Section, Water }
 import ./station { Metres, Run, Weather }
 
@@ -39,14 +40,30 @@ pub data Segment {
 
 pub fn Segment.length(self) -> F64 { F64(@to - @from) * 1e-9 }
 
+// The water that passes a run's end in one step. The last of it may be the head of another slug.
+pub data Discharge { celsius: F64, head_share: F64 = 0.0, head_celsius: F64 = 0.0 }
+
+// The temperature of this share of the water, counted from the last to pass.
+pub fn Discharge.last_celsius(self, share: F64) -> F64 {
+  if share <= @head_share { return @head_celsius }
+  weight = @head_share * (1.0 - share) / (share * (1.0 - @head_share))
+  @celsius + weight * (@head_celsius - @celsius)
+}
+
 // A run's segments, from its start to its end.
 pub type Chain {
   pub readonly pieces: List<Piece>,
   pub readonly segments: List<Segment>,
-  pub readonly outlet_celsius: F64,  // of the water that left the run in the latest try
+  pub readonly outlet: Discharge,  // in the latest try
   cubic_metres_per_second: F64 = 0.0,
   seconds: F64 = 0.0,        // of the step that's under way
   needs_recut: Bool = true,  // even if the flow and the step stay the same
+
+  // The first slug begins `lag` before the run does, so the run has only its head. The latest try
+  // leaves that warmer than the water that passed through it by `head_excess`.
+  lag: Nanometres = 0,
+  pub readonly head_share: F64 = 1.0,
+  head_excess: F64 = 0.0,
 }
 
 // Cuts a run into its fittings and the plain pipe between them, from its start to its end.
@@ -94,7 +111,7 @@ pub fn Chain.new(run: Run, weather: Weather, has_flow: Bool) -> Chain {
     }
   }
 
-  Chain { pieces, segments, outlet_celsius: run.water_c }
+  Chain { pieces, segments, outlet: Discharge { celsius: run.water_c } }
 }
 
 pub fn Chain.expose(edit self, weather: Weather) {
@@ -135,9 +152,14 @@ fn Segment.join(edit self, next: Segment) {
 }
 
 // Cuts slugs as far as `first_reach`, and wherever a front may get to in the next step. Joins up
-// what was cut for fronts that have gone. Slugs end at multiples of `travel`, so a front that
-// leaves one slug fills the next exactly.
-fn recut(segments: [Segment], travel: Nanometres, first_reach: Nanometres) -> List<Segment> {
+// what was cut for fronts that have gone. Slugs end `lag` short of the multiples of `travel`, so a
+// front that leaves one slug fills the next exactly.
+fn recut(
+  segments: [Segment],
+  travel: Nanometres,
+  first_reach: Nanometres,
+  lag: Nanometres = 0,
+) -> List<Segment> {
   require travel > 0
 
   run_end = segments[segments.size - 1].to
@@ -147,11 +169,11 @@ fn recut(segments: [Segment], travel: Nanometres, first_reach: Nanometres) -> Li
   for whole in segments {
     var rest = Segment { ..whole, is_mid_slug: false }
     if cut.last() is some(last) and is_front(last, rest, leeway) {
-      reach = max(reach, (rest.from + travel).round_up(travel))
+      reach = max(reach, (rest.from + travel + lag).round_up(travel) - lag)
     }
 
     while rest.from < reach {
-      edge = (rest.from + 1).round_up(travel)
+      edge = (rest.from + 1 + lag).round_up(travel) - lag
       if rest.to <= edge {
         rest.is_mid_slug = rest.to < min(edge, run_end)
         break
@@ -178,6 +200,16 @@ fn Chain.travel(self) -> F64 {
   @pieces[0].section.travel(@cubic_metres_per_second, @seconds)
 }
 
+fn Chain.whole_travel(self) -> Nanometres {
+  max(@travel() * 1e9, 1.0).floor().to_int() else panic("a flow's speed is bounded")
+}
+
+// The share of a slug that lies before the run's end, in the step that's under way.
+pub fn Chain.lag_at_end(self) -> F64 {
+  travel = @whole_travel()
+  F64((@segments[@segments.size - 1].to + @lag) % travel) / F64(travel)
+}
+
 // Fast water can go from clear to frozen over within one slug. The mean would hide the thickest
 // ice, so segments are halved where it rises steeply.
 fn Chain.halve_steep_ice(edit self, travel: Nanometres) {
@@ -193,17 +225,28 @@ fn Chain.halve_steep_ice(edit self, travel: Nanometres) {
 }
 
 // Cuts the run to suit the next step's flow. The inlet is always a slug, since any water may arrive
-// there. If the flow passes through every segment within a step, then they're all slugs.
-pub fn Chain.begin_step(edit self, cubic_metres_per_second: F64, seconds: F64) {
+// there, and `lag_share` of that slug lies in the run before. If the flow passes through every
+// segment within a step, then they're all slugs.
+pub fn Chain.begin_step(
+  edit self,
+  cubic_metres_per_second: F64,
+  seconds: F64,
+  lag_share: F64 = 0.0,
+) {
   is_same_step = cubic_metres_per_second == @cubic_metres_per_second and seconds == @seconds
   @cubic_metres_per_second = cubic_metres_per_second
   @seconds = seconds
   if @is_still() { return }
 
-  travel = max(@travel() * 1e9, 1.0).floor().to_int() else panic("a flow's speed is bounded")
-  if @needs_recut or not is_same_step {
+  travel = @whole_travel()
+  lag = (lag_share * F64(travel)).floor().to_int() else panic("a share is below 1")
+  if @needs_recut or not is_same_step or lag != @lag {
+    @lag = lag
+    @head_share = F64(travel - lag) / F64(travel)
     is_fast = @segments.all(segment => segment.to - segment.from < travel)
-    @segments = recut(@segments, travel, if is_fast { Int.max_value() } else { travel })
+    first_whole_slug_end = (travel + lag).round_up(travel) - lag
+    reach = if is_fast { Int.max_value() } else { first_whole_slug_end }
+    @segments = recut(@segments, travel, reach, lag)
     @needs_recut = not is_fast or @segments.any(segment => segment.water.ice > 0.0)
   }
 
@@ -211,7 +254,8 @@ pub fn Chain.begin_step(edit self, cubic_metres_per_second: F64, seconds: F64) {
 }
 
 // Works out each segment's next water from the one upstream of it, and keeps its present water.
-pub fn Chain.try_step(edit self, inlet_celsius: F64) {
+// The last `head_share` of the water to arrive is warmer than the whole by `head_excess`.
+pub fn Chain.try_step(edit self, inlet_celsius: F64, head_excess: F64 = 0.0) {
   seconds = @seconds
   if @is_still() {
     for edit segment in @segments {
@@ -224,6 +268,7 @@ pub fn Chain.try_step(edit self, inlet_celsius: F64) {
 
   (cubic_metres_per_second, travel) = (@cubic_metres_per_second, @travel())
   var celsius = inlet_celsius, slug_length = 0.0, slug_warmth = 0.0
+  var is_first_slug = true, room = 0.0, kept_celsius = 0.0
   for edit segment in @segments {
     piece = @pieces[segment.piece]
     inflow = Inflow { cubic_metres_per_second, celsius, length: segment.length() }
@@ -237,13 +282,25 @@ pub fn Chain.try_step(edit self, inlet_celsius: F64) {
     if not segment.is_mid_slug {
       // The old water leaves first, and then any new water that there isn't room for.
       if slug_length < travel { slug_warmth += (travel - slug_length) * celsius }
+      room = travel - slug_length
+      kept_celsius = celsius
+      if is_first_slug {
+        // It keeps the last to arrive. The excess shrinks with cooling, so no water is below 0 °C.
+        @head_excess = head_excess
+        if celsius < inlet_celsius { @head_excess *= celsius / inlet_celsius }
+        slug_warmth -= slug_length * @head_excess
+        kept_celsius += @head_excess
+        room = @head_share * travel - slug_length
+        is_first_slug = false
+      }
+
       celsius = slug_warmth * (1.0 / travel)
       slug_length = 0.0
       slug_warmth = 0.0
     }
   }
 
-  @outlet_celsius = celsius
+  @outlet = Discharge { celsius, head_share: room / travel, head_celsius: kept_celsius }
 }
 
 // Whether the flow is fast, and the latest try changes some segment's water abruptly.
@@ -262,5 +319,11 @@ pub fn Chain.finish_step(edit self) {
   for edit segment in reverse @segments {
     if is_still or not segment.is_mid_slug { celsius = segment.next.celsius }
     segment.water = Water { celsius, ice: segment.next.ice }
+  }
+
+  if is_still { return }
+  for edit segment in @segments {
+    segment.water.celsius += @head_excess
+    if not segment.is_mid_slug { break }
   }
 }

@@ -84,6 +84,13 @@ test "the coldest water isn't worn away on a long journey" {
   expect -1 <= first_blockage(feeding, [60.315, 119.972, 0.112]) - still_blockage(24.0) <= 0
 }
 
+test "the coldest water isn't worn away by many joints" {
+  feeding = Feeding { water_c: 60.0, supply_c: 24.0, litres_per_minute: 1, minutes: 60 }
+  expect -1
+    <= first_blockage(feeding, List.filled(200, Metres(0.37)) + [100]) - still_blockage(24.0)
+    <= 0
+}
+
 test "the coldest water isn't worn away in a pipe that cools slowly" {
   run = Run { ..plain_run("a", "p", "q"), length_m: 400, bore_mm: 50.0, insulation_mm: 80.0 }
   var site = station_of([Run { ..run, water_c: 24.0 }])
@@ -252,7 +259,7 @@ test "a front leaves no gap in its run, and the segments that it cut are joined 
     expect covered == nanometres(50) and chain.segments.size <= most_segments
   }
 
-  expect chain.outlet_celsius > 35.0
+  expect chain.outlet.celsius > 35.0
 }
 
 test "hot water that melts its way along a run leaves no more segments than there were" {
