@@ -480,3 +480,44 @@ test "a cold plug that has passed through twelve runs isn't called saved" with s
     """
   expect_card(pumps.cold_plug(12), "--hours 3 --card 00:00", 1, expected)
 }
+
+test "a tail that its main's water would block isn't saved, and nor is the main" with scenarios {
+  expected = """
+    Fault at 00:00. No jobs.
+    Not saved: tail, main.
+    Saved 0 of the 2 runs that would block before 00:00+1.
+    """
+  expect_card(pumps.main_and_tail(3), "--hours 24 --card 00:00", 1, expected)
+}
+
+test "a tail that's left full of its main's water blocks before the next job ends" with scenarios {
+  expected = """
+    Fault at 00:00. Set out from end at 00:00.
+    1. 00:00 to 00:25 end drain
+    2. 00:35 to 02:23 mid drain
+    Not saved: tail.
+    Saved 3 of the 4 runs that would block before 00:00+1.
+    """
+  expect_card(pumps.main_and_dip(), "--hours 24 --card 00:00", 1, expected)
+}
+
+test "a tail that outlasts its main's water keeps its printed times" with scenarios {
+  var site = pumps.main_and_tail(20)
+  site.technician.ready_after_minutes = 45
+  expected = """
+    Time to blockage (25% ice), in hours:minutes after the fault
+      Run   Blocks at  Worst segment
+      tail       1:35  union at 2 m
+      main      13:04  pipe from 0 to 40 m
+
+    Draining round, leaving end at 0:45
+      Job  Valve      Walk  Start  Finish  Saves  To spare
+        1  end drain  0:00   0:45    0:56  main       0:39
+                                           tail       0:39
+
+    Not saved: none
+
+    Saved 2 of the 2 runs that would block before 24:00.
+    """
+  expect_report(site, 0, expected)
+}

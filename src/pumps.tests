@@ -1,7 +1,7 @@
 // Whole stations, most with pumps that have switches, for other modules' tests.
 import ./station {
-  Fitting, Flow, Height, Length, Name, Point, Run, Station, Switch, Technician, Valve, Walk,
-  Weather,
+  Fitting, Flow, Height, Length, LitresPerMinute, Name, Point, Run, Station, Switch, Technician,
+  Valve, Walk, Weather,
 }
 
 pub fn pipe(
@@ -228,5 +228,46 @@ pub fn cold_plug(run_count: Int) -> Station {
     valves: [Valve { name: "p223 drain", at: "p223", work_minutes: 10, litres_per_minute: 5 }],
     walks: [],
     technician: Technician { at: "p223", ready_after_minutes: 105 },
+  }
+}
+
+// A cold main empties through a warm tail, at this rate.
+pub fn main_and_tail(litres_per_minute: LitresPerMinute) -> Station {
+  union = Fitting { name: "union", at_m: 2, length_m: 0.2, insulation_mm: 10.0 }
+  Station {
+    ..hut_lines(),
+    points: [
+      Point { name: "end", height_m: 0 },
+      Point { name: "mid", height_m: 1 },
+      Point { name: "tank", height_m: 5 },
+    ],
+    runs: [
+      Run { ..pipe("main", "tank", "mid", 40, 80.0, 60.0), water_c: 1.0 },
+      Run { ..pipe("tail", "mid", "end", 5, 20.0, 25.0, [union]), water_c: 40.0 },
+    ],
+    valves: [Valve { name: "end drain", at: "end", work_minutes: 0, litres_per_minute }],
+    walks: ["mid", "tank"].map(to => Walk { from: "end", to, minutes: 6 }),
+    technician: Technician { at: "end", ready_after_minutes: 0 },
+  }
+}
+
+// Draining two spurs spills a cold main through a warm tail, which rises out of a dip.
+pub fn main_and_dip() -> Station {
+  heights: List<(Name, Height)> = [("end", 3), ("mid", 0), ("tank", 4), ("lab", 5), ("shed", 5)]
+  Station {
+    ..hut_lines(),
+    points: heights.map(((name, height_m)) => Point { name, height_m }),
+    runs: [
+      Run { ..pipe("main", "tank", "mid", 180, 50.0, 60.0), water_c: 2.0 },
+      Run { ..pipe("tail", "mid", "end", 10, 20.0, 50.0), water_c: 25.0 },
+      Run { ..pipe("spur", "end", "lab", 10, 20.0, 20.0), water_c: 5.0 },
+      Run { ..pipe("shed spur", "end", "shed", 10, 20.0, 20.0), water_c: 5.0 },
+    ],
+    valves: [
+      Valve { name: "end drain", at: "end", work_minutes: 15, litres_per_minute: 10 },
+      Valve { name: "mid drain", at: "mid", work_minutes: 90, litres_per_minute: 20 },
+    ],
+    walks: [Walk { from: "end", to: "mid", minutes: 10 }],
+    technician: Technician { at: "end", ready_after_minutes: 0 },
   }
 }
