@@ -1,4 +1,6 @@
 import random
+import ./freezing
+import ./plain_draining { Progress }
 import ./samples { Errand, hub_survey }
 import ./survey { Outlet }
 
@@ -197,5 +199,29 @@ test "a round leaves deadline order only to save more, and says so just when it 
 
     expect is_in_deadline_order == dues.is_sorted()
     expect is_in_deadline_order or sorted.score() < round.score()
+  }
+}
+
+test "a round saves just the runs that its own water leaves open" (seed: u16) {
+  site = plain_draining.sample_tree(seed)
+  survey = Survey(site, freezing.forecast(site, plain_draining.hours))
+  round = plan(survey).round
+  var model = Progress(site, survey)
+  for at, job in round.jobs {
+    model = model.after_job(site, survey, job.valve()) else panic("every job saves a run")
+    expect model.now == job.finishes_at
+    expect model.spare_minutes.map(spare => spare is not none)
+      == round.saved_by.map(found => found is some(saver) and saver <= at)
+  }
+}
+
+test "with its own water counted, the plan loses as few runs as the best of all orders" {
+  set_time_limit(120s)
+  for seed in 0..300 {
+    site = plain_draining.sample_tree(seed)
+    survey = Survey(site, freezing.forecast(site, plain_draining.hours))
+    found = plan(survey)
+    expect (seed, found.round.lost_count(), found.is_best)
+      == (seed, Progress(site, survey).fewest_lost(site, survey), true)
   }
 }
