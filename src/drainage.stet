@@ -1,4 +1,5 @@
-// Which pipes a valve drains, and until when.
+// Which pipes a valve drains, until when, and which others their water passes through.
+import graph { Graph }
 import ./station { Height }
 
 // `from` and `to` are points. The pipe may be blocked from the minute `deadline` on.
@@ -194,4 +195,68 @@ pub fn Network.spilled_shares(self, valve: Size) -> List<F64?> {
       0.0
     }
   })
+}
+
+// The ways that water takes to one valve.
+pub type Streams {
+  pipes: List<Size>,  // for each leg that water can take
+  onward: Graph,      // from each leg to those that its water goes on through
+}
+
+// Water takes every way on which the level that it can fall to never rises. So it only goes over a
+// hump if there's no lower way, and it goes both ways round a level ring.
+pub fn Network.streams(self, valve: Size) -> Streams {
+  levels = @spill_levels(valve)
+  var legs = List<Leg>()
+  for index, pipe in @pipes {
+    for (from, to) in [(pipe.from, pipe.to), (pipe.to, pipe.from)] {
+      if (levels[to] else continue) <= (levels[from] else continue) {
+        legs.push(Leg { pipe: index, from, to })
+      }
+    }
+  }
+
+  // A leg leads to a dead end if the only way on from it is back through its start.
+  backward = Graph.from_edges(@heights.size, legs.map(leg => (Int(leg.to), Int(leg.from))))
+    else panic("pipes join known points")
+  bottlenecks = backward.dominators(valve)
+  legs.retain(leg => not bottlenecks.dominates(leg.from, leg.to))
+
+  leaving = List.filled_by(legs.size, at => at).group_by(at => legs[at].from)
+  Streams {
+    pipes: legs.map(leg => leg.pipe),
+    onward: Graph.of(legs, (edit onward, leg) => {
+      for next in leaving.get(leg.to) else return {
+        if legs[next].pipe != leg.pipe { onward.add(next) }
+      }
+    }),
+  }
+}
+
+// Whether any pipe's water passes through another.
+pub fn Streams.has_passage(self) -> Bool { not @onward.targets.is_empty() }
+
+// The coldest water that passes through each pipe from others, if these ones spill. That includes
+// the water that they push ahead of them. `celsius` gives a pipe's coldest, or none if it's empty.
+pub fn Streams.coldest_inflows(
+  self,
+  is_spilling: fn(Size) -> Bool,
+  celsius: fn(Size) -> F64?,
+) -> Map<Size, F64> {
+  legs = List.filled_by(@pipes.size, leg => leg)
+  is_moving = @onward.reached(legs.filter(leg => is_spilling(@pipes[leg])))
+  sources = legs.filter_map(leg => {
+    if not is_moving[leg] or @onward.successors(leg).is_empty() { return none }
+    (try celsius(@pipes[leg]), leg)
+  })
+
+  var inflows = Map<Size, F64>(), is_reached = List.filled(legs.size, false)
+  for (coldest, source) in sources.sorted_by(((coldest, _)) => coldest) {
+    starts = @onward.successors(source).map(leg => Int(leg))
+    for leg in @onward.mark_reached(edit is_reached, starts, (_, _) => true) {
+      _ = inflows.get_or_insert(@pipes[leg], coldest)
+    }
+  }
+
+  inflows
 }

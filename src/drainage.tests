@@ -91,3 +91,47 @@ test "all the water of a drained pipe is counted" (
     if shares[index] is some(share) { expect 0.0 <= share <= 1.0 }
   }
 }
+
+// The coldest water that passes through each pipe to a valve at point 0, if the first is at 0 °C,
+// the next at 1 °C and so on.
+fn inflows(heights: [Height], ends: [(Size, Size)], empty: [Size] = []) -> List<F64?> {
+  network = Network {
+    heights: copy heights,
+    pipes: ends.map(((from, to)) => Pipe { from, to, deadline: 100 }),
+  }
+
+  shares = network.spilled_shares(0)
+  found = network.streams(0).coldest_inflows(
+    pipe => shares[pipe] is some(share) and share > 0.0 and not empty.has(pipe),
+    pipe => if empty.has(pipe) { none } else { F64(pipe) },
+  )
+  List.filled_by(ends.size, pipe => found.get(pipe))
+}
+
+test "water passes through the pipes below it, and not through a branch or a dead end" {
+  expect inflows([0, 1, 2, 3], [(3, 2), (2, 1), (1, 0)]) == [none, 0.0, 0.0]
+  expect inflows([0, 1, 2, 3], [(3, 2), (2, 1), (1, 0)], empty: [0]) == [none, none, 1.0]
+  expect inflows([0, 2, 3, 1, 2, 4], [(2, 1), (1, 3), (1, 4), (1, 5), (1, 0)])
+    == [none, none, none, none, 0.0]
+}
+
+test "water that spills over a hump pushes the water in the dip ahead of it" {
+  expect inflows([0, 2, 1, 5], [(2, 1), (3, 2), (1, 0)]) == [1.0, none, 0.0]
+  expect inflows([0, 2, 1, 5], [(2, 1), (3, 2), (1, 0)], empty: [1]) == [none, none, none]
+}
+
+test "water takes every way down, but doesn't climb where there's a lower way" {
+  expect inflows([0, 2, 3, 1], [(2, 1), (1, 0), (1, 3), (3, 0)]) == [none, 0.0, 0.0, 0.0]
+  expect inflows([0, 5, 4], [(1, 0), (2, 1), (0, 2)]) == [none, none, 1.0]
+}
+
+test "water goes both ways round a level ring, unless the ring is a dead end" {
+  ring: List<(Size, Size)> = [(1, 2), (2, 3), (3, 4), (4, 1), (1, 0)]
+  heights: List<Height> = [0, 1, 1, 1, 1, 2]
+  expect inflows(heights, [(5, 2)] + ring) == [none, 0.0, 0.0, 0.0, 0.0, 0.0]
+  expect inflows(heights, [(5, 1)] + ring).count(found => found == 0.0) == 1
+}
+
+test "a level pipe that drains at both ends doesn't pass its water to itself" {
+  expect inflows([0, 1, 1], [(1, 2), (1, 0), (2, 0)]) == [none, 0.0, 0.0]
+}
