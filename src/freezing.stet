@@ -2,12 +2,13 @@
 import graph
 import ./heat { Water }
 import ./segments { Chain, Discharge, Span }
+import ./standing { StillRun }
 import ./station { Run, Station }
 
 // All the water that leaves a run within one step is mixed, which would hide a pocket of cold water
 // in the warm around it. So steps are short while a front may be moving fast.
 const short_step_seconds = 1
-const long_step_seconds = 10
+pub const long_step_seconds = 10
 
 const settled_celsius = 1e-9
 
@@ -24,6 +25,10 @@ pub data Outlook {
   // For each of its flows, the first whole minute at which it has stopped. A blockage stops a
   // closed loop, but not a supply.
   still_from: List<Int>,
+
+  // Each run as it is once its water, and all that flows with it, has stopped. It's none if that's
+  // after it blocks, or after the look-ahead.
+  still_runs: List<Frozen<StillRun>?> = [],
 }
 
 // The minute before which a run has to be drained. Nothing is known past the look-ahead.
@@ -202,8 +207,7 @@ fn Simulation.next_step_seconds(self) -> Int {
 fn Simulation.step(edit self) {
   (start, seconds) = (@second, @next_step_seconds())
   @second += seconds
-  while @site.weather.get(@next_weather) is some(weather)
-      and (weather.from_hour * 3600.0).round() <= F64(start) {
+  while @site.weather.get(@next_weather) is some(weather) and weather.has_begun(start) {
     for edit run in @runs { run.chain.expose(weather) }
     @next_weather += 1
   }
@@ -262,19 +266,32 @@ fn stop_minutes(site: Station, part: Station, stops: [Stop]) -> List<Int> {
 }
 
 // `effort` is how many steps it took, counted once for each segment.
-data PartForecast { fates: List<Fate>, stop_seconds: List<Int>, effort: Int }
+data PartForecast {
+  fates: List<Fate>,
+  still_runs: List<Frozen<StillRun>?>,
+  stop_seconds: List<Int>,
+  effort: Int,
+}
 
 // Each part keeps its own time, so that one's short steps don't slow the others.
 fn forecast_part(part: Station, hours: Int, minutes: [Int]) -> PartForecast {
   var simulation = Simulation(part), effort = 0
   simulation.stop_seconds = minutes.map(minute => minute * 60)
+  var still_runs: List<Frozen<StillRun>?> = List.filled(part.runs.size, none), is_still = false
   while simulation.second < hours * 3600 and not simulation.open.is_empty() {
+    if not is_still and simulation.stop_seconds.all(stop => stop <= simulation.second) {
+      is_still = true
+      for at in simulation.open {
+        still_runs[at] = Frozen.of(StillRun(simulation.runs[at].chain, simulation.second))
+      }
+    }
+
     effort += simulation.open.sum(at => simulation.runs[at].chain.segments.size)
     simulation.step()
   }
 
   fates = simulation.runs.map(run => run.fate())
-  PartForecast { fates, stop_seconds: simulation.stop_seconds, effort }
+  PartForecast { fates, still_runs, stop_seconds: simulation.stop_seconds, effort }
 }
 
 // A blockage halts a supply's water, but the supply would still refill a pipe that was drained.
@@ -296,14 +313,20 @@ fn combined(
   claim keeps_supplies_on(result, site, stops)
 
   var fates = Map<Text, Fate>(), stop_seconds = Map<Text, Int>()
+  var still_runs = Map<Text, Frozen<StillRun>?>()
   for index, part in parts {
-    for at, run in part.runs { fates[run.name] = forecasts[index].fates[at] }
+    for at, run in part.runs {
+      fates[run.name] = forecasts[index].fates[at]
+      still_runs[run.name] = forecasts[index].still_runs[at]
+    }
+
     for at, flow in part.flows { stop_seconds[flow.name] = forecasts[index].stop_seconds[at] }
   }
 
   Outlook {
     last_minute: hours * 60,
     fates: site.runs.map(run => fates[run.name]),
+    still_runs: site.runs.map(run => still_runs[run.name]),
     still_from: List.filled_by(site.flows.size, at => {
       flow = site.flows[at]
       if flow.supply_c is none {

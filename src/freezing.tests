@@ -3,6 +3,7 @@ import random
 import ./heat { Inflow, Section }
 import ./plain_model
 import ./samples { gale, plain_run, station_of }
+import ./standing { Conditions }
 import ./station { Fitting, Flow, LitresPerMinute, Metres, Name, Rate, Weather }
 
 fn blocking_minute(site: Station, run: Int = 0) -> Int {
@@ -297,6 +298,25 @@ test "a stop is just like an earlier stops_after_minutes, whatever was forecast 
     stops.push(Stop { flow: at, minute })
     rewritten.flows[at].stops_after_minutes = min(minute, site.flows[at].stops_after_minutes)
     expect forecaster.outlook(stops) == forecast(rewritten, 1)
+  }
+}
+
+test "a run that's left alone once its flows stop meets its forecast fate" (seed: u64) {
+  site = tangled_station(seed)
+  outlook = forecast(site, 2)
+  conditions = Conditions { weather: site.weather, ice_limit_percent: 25, last_minute: 120 }
+  for run, found in outlook.still_runs {
+    stopped = found else {
+      expect outlook.still_from.any(minute => outlook.deadline(run) <= minute)
+      continue
+    }
+
+    var still = copy stopped.value
+    _ = still.wait_until(120, conditions)
+    match still.fate() {
+      :blocks(minute, _) => expect (minute - outlook.deadline(run)).abs() <= 1
+      :stays_open(_, _) => expect outlook.deadline(run) >= 119
+    }
   }
 }
 

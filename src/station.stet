@@ -100,6 +100,9 @@ pub data Technician { at: Name, ready_after_minutes: Minutes }
 // Holds from its hour until the next entry's, and the last entry holds for good.
 pub data Weather { from_hour: Hour, air_c: AirTemperature, wind_m_per_s: WindSpeed }
 
+// Its hour is taken to the nearest second.
+pub fn Weather.has_begun(self, second: Int) -> Bool { (@from_hour * 3600.0).round() <= F64(second) }
+
 pub data Station {
   ice_limit_percent: Percent = 25,
   weather: List<Weather>,

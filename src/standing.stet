@@ -1,0 +1,72 @@
+// A run whose flows have all stopped. It can be stepped on by itself, and chilled on the way.
+import ./freezing { Fate, long_step_seconds }
+import ./heat { Section, Water }
+import ./segments { Chain, Span }
+import ./station { Weather }
+
+// All that a still run's fate depends on, apart from itself.
+pub data Conditions { weather: List<Weather>, ice_limit_percent: Int, last_minute: Int }
+
+data Patch { span: Span, section: Section, water: Water }
+
+pub type StillRun { patches: List<Patch>, second: Int, blocked_at: Int? = none }
+
+// A segment is left out if one with the same cross-section is as cold and has as much ice, since it
+// can never be the colder or the first to block.
+pub fn StillRun.new(chain: Chain, second: Int) -> StillRun {
+  var patches = List<Patch>()
+  for segment in chain.segments.sorted_by(each => (each.water.celsius, -each.water.ice)) {
+    (piece, water) = (chain.pieces[segment.piece], segment.water)
+    if patches.any(patch => patch.water.ice >= water.ice and patch.section == piece.section) {
+      continue
+    }
+
+    patches.push(Patch { span: piece.span, section: piece.section, water })
+  }
+
+  StillRun { patches, second }
+}
+
+pub fn StillRun.coldest_celsius(self) -> F64 {
+  @patches.map(patch => patch.water.celsius).min() else panic("a run has a segment")
+}
+
+// Cools any water that's warmer than this, and keeps the ice. Returns whether there was any.
+pub fn StillRun.chill(edit self, celsius: F64) -> Bool {
+  was_warmer = @patches.any(patch => patch.water.celsius > celsius)
+  for edit patch in @patches { patch.water.celsius = min(patch.water.celsius, celsius) }
+  was_warmer
+}
+
+// Steps on until this minute, the end of the look-ahead or a blockage. Returns how many steps that
+// took, counted once for each segment.
+pub fn StillRun.wait_until(edit self, minute: Int, conditions: Conditions) -> Int {
+  (end, weather) = (min(minute, conditions.last_minute) * 60, conditions.weather)
+  ice_limit = F64(conditions.ice_limit_percent) / 100.0
+  var steps = 0
+  while @second < end and @blocked_at is none {
+    next = weather.partition_point(each => each.has_begun(@second))
+    exposures = @patches.map(patch => patch.section.exposure(weather[next - 1]))
+    while @second < end and @blocked_at is none {
+      if weather.get(next) is some(change) and change.has_begun(@second) { break }
+      seconds = long_step_seconds - @second % long_step_seconds
+      for at, edit patch in @patches {
+        patch.water = patch.section.step(patch.water, exposures[at], F64(seconds), heat.still)
+        if patch.water.ice >= ice_limit { @blocked_at = @second / 60 }
+      }
+
+      @second += seconds
+      steps += @patches.size
+    }
+  }
+
+  steps
+}
+
+// So far.
+pub fn StillRun.fate(self) -> Fate {
+  worst = @patches.max_by(patch => (patch.water.ice, -patch.water.celsius))
+    else panic("a run has a segment")
+  if @blocked_at is some(minute) { return :blocks(minute, worst.span) }
+  :stays_open(worst.water, worst.span)
+}
