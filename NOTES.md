@@ -1,11 +1,16 @@
 # Notes
 
 ## Open questions
-None.
+- **May a draining chill a run that would have stayed open, and leave it to block, if that saves
+  more?** Taken as no, as it is for a stop: such a round is ruled out however many others it saves.
+  So a short `--hours` can give up runs that a longer one saves.
+- **Should "To spare" count the job's own chill?** The ticket keeps a saved run's printed times, so
+  it doesn't, and it can show more time than there is. A late start chills the run later too.
 
 ## Rules that must always hold
 1. A run is called saved only if its draining finishes before its worst segment reaches the ice
-   limit, with this round's stops made at their printed times.
+   limit, with this round's stops made at their printed times. No run is called saved if the water
+   that my round moves would block it first.
 2. I'm never asked to do two jobs at once, or to be at a valve or a switch before I can walk there.
 3. A valve drains only connected pipe uphill of it, and never through pipe that has blocked.
 4. Every run that isn't saved is named, in the report and on the card.
@@ -28,6 +33,9 @@ None.
 - The technician stays at a valve until all its water is out, and nothing counts as drained before
   then. That includes water that spills over a hump, and water in runs that are already lost, but
   not runs that an earlier job saved. So a lost run's water is waited for at every valve.
+- A lost run's water also chills at every valve, and a run that has blocked counts as 0 °C.
+- Draining water takes every way down, and both ways round a level ring. It only goes over a hump
+  where there's no lower way. The water that it pushes out of a dip chills the runs beyond too.
 - Level pipe drains if it's above the valve. At the valve's own height it isn't uphill, so it only
   passes water on. Nothing is siphoned over a hump, and pipe beyond a dip isn't uphill.
 - A change of weather takes effect at the first step that begins at or after its hour, taken to the

@@ -244,6 +244,8 @@ pub fn Streams.coldest_inflows(
   celsius: fn(Size) -> F64?,
 ) -> Map<Size, F64> {
   legs = List.filled_by(@pipes.size, leg => leg)
+
+  // allow(slow-guard): checking the starts takes no longer than searching from them.
   is_moving = @onward.reached(legs.filter(leg => is_spilling(@pipes[leg])))
   sources = legs.filter_map(leg => {
     if not is_moving[leg] or @onward.successors(leg).is_empty() { return none }
@@ -253,6 +255,8 @@ pub fn Streams.coldest_inflows(
   var inflows = Map<Size, F64>(), is_reached = List.filled(legs.size, false)
   for (coldest, source) in sources.sorted_by(((coldest, _)) => coldest) {
     starts = @onward.successors(source).map(leg => Int(leg))
+
+    // allow(slow-guard): as above.
     for leg in @onward.mark_reached(edit is_reached, starts, (_, _) => true) {
       _ = inflows.get_or_insert(@pipes[leg], coldest)
     }

@@ -521,3 +521,32 @@ test "a tail that outlasts its main's water keeps its printed times" with scenar
     """
   expect_report(site, 0, expected)
 }
+
+test "the table has the earlier deadline of a run that a job chills and leaves full"
+    with scenarios {
+  with_tool(() => {
+    outcome = run_command("- --hours 24", input: json.encode(pumps.main_and_dip()))
+    expect_line(outcome, "  tail            1:46  pipe from 0 to 10 m")
+  })
+}
+
+test "no job is done that would chill a run that stays open, and leave it to block" with scenarios {
+  expected = """
+    Fault at 00:00. No jobs.
+    Not saved: spur, shed spur, main, tail.
+    Saved 0 of the 2 runs that would block before 03:00.
+    """
+  expect_card(pumps.main_and_dip(), "--hours 3 --card 00:00", 1, expected)
+}
+
+test "a run that only blocks once it's been chilled counts in the summary" with scenarios {
+  var site = pumps.main_and_dip()
+  site.valves[1].work_minutes = 45
+  expected = """
+    Fault at 00:00. Set out from end at 00:00.
+    1. 00:00 to 00:25 end drain
+    2. 00:35 to 01:38 mid drain
+    Saved 3 of the 3 runs that would block before 03:00.
+    """
+  expect_card(site, "--hours 3 --card 00:00", 0, expected)
+}

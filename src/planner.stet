@@ -1,15 +1,15 @@
 // Chooses the valves of the round, and their order.
-import ./round { Job, Round }
+import ./round { Job, Round, Task }
 import ./survey { Survey }
 
-// A job that would save some runs that are at risk, and the earliest cutoff among them.
+// A job that may save some runs that are at risk, and the earliest cutoff among them.
 data Candidate { job: Job, due_at: Int, saves: Int }
 
 fn candidate(round: Round, valve: Size) -> Candidate? {
   job = try round.next_job(valve)
   var due_at = Int.max_value(), saves = 0
-  for run, is_at_risk in round.survey.is_at_risk {
-    if is_at_risk and round.cutoff_met(job, run) is some(cutoff) {
+  for run in 0..round.saved_by.size {
+    if round.cutoff_met(job, run) is some(cutoff) and round.is_at_risk(run) {
       due_at = min(due_at, cutoff)
       saves += 1
     }
@@ -22,16 +22,24 @@ fn all_valves(survey: Survey) -> List<Size> {
   List.filled_by(survey.outlets.size, valve => Size(valve))
 }
 
-// Keeps taking the job that's due first, of those at these valves that can still save something.
+// Keeps taking the job that's due first, of those at these valves that can still save something. A
+// job that chilling rules out is only tried again after the rest, which may drain the cold water.
 fn by_deadline(take start: Round, valves: [Size]) -> Round {
   claim result.survey == (old start).survey
 
-  var round = start
+  var round = start, untried = copy valves, tried_at = start.jobs.size
   loop {
-    candidates = valves.filter_map(valve => candidate(round, valve))
-    next =
-      candidates.min_by(each => (each.due_at, -each.saves, each.job.finishes_at)) else return round
-    round.add(next.job.valve())
+    candidates = untried.filter_map(valve => candidate(round, valve))
+    next = candidates.min_by(each => (each.due_at, -each.saves, each.job.finishes_at)) else {
+      if untried.size == valves.size or round.jobs.size == tried_at { return round }
+      untried = copy valves
+      tried_at = round.jobs.size
+      continue
+    }
+
+    if not round.add_if_better(next.job.valve()) {
+      untried.retain(valve => valve != next.job.valve())
+    }
   }
 }
 
@@ -108,7 +116,7 @@ fn search(take to_beat: Round, width: Int) -> Search {
 
   survey = to_beat.survey
   is_worth_draining = runs_worth_draining(survey)
-  untouched = Round(survey)
+  untouched = Round(survey, to_beat.ignores_chilling)
   first_jobs = all_valves(survey).filter_map(valve => untouched.next_job(valve))
   last_starts = List.filled_by(survey.deadlines.size, run => last_start(survey, run, first_jobs))
 
@@ -149,10 +157,7 @@ fn search(take to_beat: Round, width: Int) -> Search {
 pub fn due_minutes(round: Round) -> List<Int> {
   var dues = List.filled(round.jobs.size, Int.max_value())
   for run, found in round.saved_by {
-    at = found else continue
-    cutoff = round.survey.outlets[round.jobs[at].valve()].cutoffs[run]
-      else panic("a saved run has a cutoff")
-    dues[at] = min(dues[at], cutoff)
+    if found is some(at) { dues[at] = min(dues[at], round.cutoff(run)) }
   }
 
   dues
@@ -166,6 +171,11 @@ pub fn draining_dues(round: Round) -> List<Int> {
 
 pub fn is_in_deadline_order(round: Round) -> Bool { draining_dues(round).is_sorted() }
 
+// A round that loses a run that would have stayed open is never good enough.
+fn is_as_good(round: Round, other: Round) -> Bool {
+  round.doomed_run() is none and round.lost_count() <= other.lost_count()
+}
+
 // Even a round that always took the most urgent job can be out of order, since one job's draining
 // can bring a more urgent run within reach. Sorting the jobs may change what each saves, and so
 // when it's due, which is why it's tried once for each job.
@@ -177,17 +187,55 @@ fn sorted_if_as_good(take given: Round) -> Round {
   for _ in 0..round.jobs.size {
     dues = due_minutes(round)
     if dues.is_sorted() { break }
-    var sorted = Round(round.survey)
+    var sorted = Round(round.survey, round.ignores_chilling)
     for at in List.filled_by(dues.size, at => at).sorted_by(at => dues[at]) {
       valve = round.jobs[at].valve()
-      if useful_saves(sorted, valve, is_worth_draining) is not none { sorted.add(valve) }
+      if useful_saves(sorted, valve, is_worth_draining) is not none {
+        _ = sorted.add_if_saving(valve)
+      }
     }
 
-    if sorted.score() < round.score() { break }
+    if not is_as_good(sorted, round) { break }
     round = sorted
   }
 
   round
+}
+
+fn valves_of(round: Round) -> List<Size> { round.jobs.map(job => job.valve()) }
+
+fn simplified(take round: Round) -> Round {
+  claim result.survey == (old round).survey
+
+  // It's often enough to give up on the same valves, and take the others in deadline order.
+  simpler = by_deadline(Round(round.survey, round.ignores_chilling), valves_of(round))
+  sorted_if_as_good(if is_as_good(simpler, round) { simpler } else { round })
+}
+
+// The best round if draining chilled nothing. No real round loses fewer runs.
+fn hoped_for(survey: Survey, effort: Int) -> Search {
+  plain = by_deadline(Round(survey, ignores_chilling: true), all_valves(survey))
+  most_jobs = runs_worth_draining(survey).count(is_worth_it => is_worth_it)
+  effort_per_width = survey.outlets.size * survey.deadlines.size * most_jobs
+  Search { best, is_complete } = search(plain, max(effort / max(effort_per_width, 1), 1))
+  Search { best: simplified(best), is_complete }
+}
+
+// The best of deadline order and what can be kept of the round that was hoped for.
+fn repaired(take replayed: Round, hoped_valves: [Size]) -> Round {
+  claim result.survey == (old replayed).survey
+
+  survey = replayed.survey
+  var kept = Round(survey)
+  for valve in hoped_valves { _ = kept.add_if_better(valve) }
+
+  var best = by_deadline(Round(survey), all_valves(survey))
+  for start in take [kept, replayed] {
+    round = by_deadline(start, all_valves(survey))
+    if round.doomed_run() is none and round.lost_count() < best.lost_count() { best = round }
+  }
+
+  best
 }
 
 pub data Plan {
@@ -201,13 +249,12 @@ pub data Plan {
 pub fn plan(survey: Survey, effort: Int = 300_000_000) -> Plan {
   claim result.round.survey == survey
 
-  plain = by_deadline(Round(survey), all_valves(survey))
-  most_jobs = runs_worth_draining(survey).count(is_worth_it => is_worth_it)
-  effort_per_width = survey.outlets.size * survey.deadlines.size * most_jobs
-  Search { best, is_complete } = search(plain, max(effort / max(effort_per_width, 1), 1))
+  Search { best: hoped, is_complete } = hoped_for(survey, effort)
+  var round = Round.of(survey, valves_of(hoped).map(valve => Task.drain(valve)))
+  if not is_as_good(round, hoped) or due_minutes(round) != due_minutes(hoped) {
+    round = simplified(repaired(round, valves_of(hoped)))
+  }
 
-  // It's often enough to give up on the same valves, and take the others in deadline order.
-  simpler = by_deadline(Round(survey), best.jobs.map(job => job.valve()))
-  round = sorted_if_as_good(if simpler.score() >= best.score() { simpler } else { best })
-  Plan { round, is_in_deadline_order: is_in_deadline_order(round), is_best: is_complete }
+  is_best = is_complete and round.lost_count() <= hoped.lost_count()
+  Plan { round, is_in_deadline_order: is_in_deadline_order(round), is_best }
 }

@@ -213,6 +213,14 @@ test "a round saves just the runs that its own water leaves open" (seed: u16) {
     expect model.spare_minutes.map(spare => spare is not none)
       == round.saved_by.map(found => found is some(saver) and saver <= at)
   }
+
+  expect round.deadlines == model.deadlines
+  outlook = round.chilled(freezing.forecast(site, plain_draining.hours))
+  for run, found in round.saved_by {
+    expect outlook.deadline(run) == model.deadlines[run]
+    expect found.map(at => round.cutoff(run) - round.jobs[at].finishes_at)
+      == model.spare_minutes[run]
+  }
 }
 
 test "with its own water counted, the plan loses as few runs as the best of all orders" {

@@ -29,7 +29,8 @@ pub fn text(site: Station, outlook: Outlook, plan: Plan, left_on: Outlook) -> Te
   claim names_every_unsaved_run(result, site, plan.round)
 
   round = plan.round
-  times = blockage_times(site, outlook, left_on, has_stop: not round.stops().is_empty())
+  times =
+    blockage_times(site, round.chilled(outlook), left_on, has_stop: not round.stops().is_empty())
   above = times + "\n" + draining_round(site, round) + switch_remarks(site, round) + remarks(plan)
   list = "\n" + not_saved(site, round)
   below = "\n" + summary(round, horizon: clock(outlook.last_minute))
@@ -114,8 +115,7 @@ fn draining_round(site: Station, round: Round) -> Text {
     if job.task is :stop(_) { rows.push(cells) }
     for run, saved_by in round.saved_by {
       if saved_by != at { continue }
-      cutoff = round.survey.outlets[job.valve()].cutoffs[run] else panic("a saved run has a cutoff")
-      rows.push(cells + [site.runs[run].name, clock(cutoff - job.finishes_at)])
+      rows.push(cells + [site.runs[run].name, clock(round.cutoff(run) - job.finishes_at)])
       cells = cells.map(_ => "")
     }
   }
@@ -195,13 +195,13 @@ fn unsaved_lines(site: Station, round: Round) -> List<Text> {
 }
 
 pub fn unsaved_by_deadline(round: Round) -> List<Unsaved> {
-  verdict.unsaved_runs(round).sorted_by(each => round.survey.deadlines[each.run])
+  verdict.unsaved_runs(round).sorted_by(each => round.deadlines[each.run])
 }
 
 fn label(site: Station, run: Int) -> Text { "  {site.runs[run].name}: " }
 
 fn explanation(site: Station, round: Round, unsaved: Unsaved) -> Text {
-  deadline = round.survey.deadlines[unsaved.run]
+  deadline = round.deadlines[unsaved.run]
   blocks = "blocks at {clock(deadline)}"
   match unsaved.reason {
     :outlasts_forecast => "left full, since it's still open at {clock(deadline)}"
@@ -221,7 +221,7 @@ fn cut_off(cutoff: Int, deadline: Int) -> Text {
 }
 
 pub fn summary(round: Round, horizon: Str) -> Text {
-  at_risk = round.survey.count_at_risk()
+  at_risk = round.count_at_risk()
   if at_risk == 0 { return "No run blocks before {horizon}.\n" }
   "Saved {round.score()} of the {at_risk.with_noun("run", "runs")} that would block before {horizon}.\n"
 }

@@ -1,7 +1,8 @@
 // All that planning needs to know of a station, in whole minutes and millilitres.
 import graph
-import ./drainage { Network, Pipe }
+import ./drainage { Network, Pipe, Streams }
 import ./freezing { Outlook }
+import ./standing { Conditions, StillRun }
 import ./station { Flow, Station, Valve }
 
 // What one valve can do.
@@ -24,6 +25,14 @@ pub data Shutoff {
   is_connected: List<Bool>,  // for each run, whether pipe joins it to the flow
 }
 
+// What it takes to follow the water that a draining moves.
+pub data Plumbing {
+  network: Network,
+  streams: List<Streams>,               // for each valve
+  still_runs: List<Frozen<StillRun>?>,  // as in the outlook
+  conditions: Conditions,
+}
+
 pub data Survey {
   start_point: Size,
   ready_at: Int,
@@ -32,6 +41,7 @@ pub data Survey {
   outlets: List<Outlet>,          // for each valve
   shutoffs: List<Shutoff?> = [],  // for each flow
   flowing_runs: List<Size> = [],  // those that any flow goes through
+  plumbing: Plumbing? = none,
 }
   where is_at_risk.size == deadlines.size,
     every outlet in outlets {
@@ -141,6 +151,7 @@ pub fn Survey.new(site: Station, outlook: Outlook) -> Survey {
     is_at_risk: outlook.fates.map(fate => fate is :blocks(_, _)),
     outlets: site.valves.map(valve => outlet_of(site, still_from, network, paths, valve)),
     flowing_runs: flowing_runs(site),
+    plumbing: plumbing_of(site, outlook, network),
     shutoffs: List.filled_by(
       site.flows.size,
       at => shutoff_of(site, network, paths, site.flows[at], outlook.still_from[at]),
@@ -148,7 +159,33 @@ pub fn Survey.new(site: Station, outlook: Outlook) -> Survey {
   }
 }
 
-pub fn Survey.count_at_risk(self) -> Int { @is_at_risk.count(is_at_risk => is_at_risk) }
+// Whether any run's water passes through another on its way to this valve.
+pub fn Survey.can_chill(self, valve: Size) -> Bool {
+  @plumbing is some(plumbing) and plumbing.streams[valve].has_passage()
+}
+
+// A valve's cutoffs, if the runs had these deadlines.
+pub fn Survey.cutoffs_with(self, valve: Size, deadlines: [Int]) -> List<Int?> {
+  outlet = @outlets[valve]
+  if deadlines == @deadlines { return outlet.cutoffs }
+  network = @plumbing?.network else panic("only a chill moves a deadline")
+  pipes =
+    List.filled_by(deadlines.size, run => Pipe { ..network.pipes[run], deadline: deadlines[run] })
+  Network { ..network, pipes }.cutoffs(outlet.point)
+}
+
+fn plumbing_of(site: Station, outlook: Outlook, network: Network) -> Plumbing {
+  Plumbing {
+    network,
+    streams: site.valves.map(valve => network.streams(site.point_index(valve.at))),
+    still_runs: outlook.still_runs,
+    conditions: Conditions {
+      weather: site.weather,
+      ice_limit_percent: site.ice_limit_percent,
+      last_minute: outlook.last_minute,
+    },
+  }
+}
 
 fn network_of(site: Station, deadlines: [Int]) -> Network {
   require deadlines.size == site.runs.size

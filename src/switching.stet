@@ -176,9 +176,8 @@ fn Search.extensions(edit self, edit forecaster: Forecaster, draft: Draft) -> Li
   }
 
   for valve in 0..survey.outlets.size {
-    if not round.would_save(valve) { continue }
     var longer = copy round
-    longer.add(valve)
+    if not longer.add_if_saving(valve) { continue }
     if @draft(longer) is some(next) { drafts.push(next) }
   }
 
@@ -212,7 +211,7 @@ fn simpler_orders(round: Round) -> List<List<Task>> {
   tasks = Proposal.of(round).tasks
   var orders = List<List<Task>>(), is_needed = List.filled(tasks.size, false)
   for run, found in round.saved_by {
-    if found is some(at) and round.survey.is_at_risk[run] { is_needed[at] = true }
+    if found is some(at) and round.is_at_risk(run) { is_needed[at] = true }
   }
 
   for at in 0..tasks.size {

@@ -157,6 +157,17 @@ def draining_minutes(station, valve, saved):
     return math.ceil(millilitres / (1000 * valve["litres_per_minute"]))
 
 
+def printed_deadlines(report):
+    blocks = re.findall(r"^  (r\d+) +(\S+)", report.split("\n\n")[0], re.M)
+    return {run: LAST_MINUTE if at == "-" else minutes(at) for run, at in blocks}
+
+
+def undrained(station):
+    """The report if no valve or switch could be used, so that no job chills a run."""
+    flows = [{key: flow[key] for key in flow if key != "switch"} for flow in station["flows"]]
+    return run_program(station | {"flows": flows, "valves": []}).stdout
+
+
 def check_round(station, deadline, text):
     """Works out every figure of the printed round, given its valves. Returns the saved runs."""
     valves = {valve["name"]: valve for valve in station["valves"]}
@@ -183,12 +194,17 @@ def check_round(station, deadline, text):
         assert start == max(free_at + walk, open_from), job
         assert finish - start == valve["work_minutes"] + draining_minutes(station, valve, saved), job
 
-        def drained_at(minute):
+        def drained_at(minute, deadline=deadline):
             return uphill_runs(station, valve, lambda run: minute < deadline[run])
 
         assert spare and set(spare) == drained_at(finish) - set(saved), job
         for run, time in spare.items():
-            assert run in drained_at(finish + time - 1) - drained_at(finish + time), job
+            assert run not in drained_at(finish + time), job
+            if run not in drained_at(finish + time - 1):
+                # Pipe on its way was left full, and only chilled by this job or a later one.
+                before = printed_deadlines(undrained(station))
+                before |= {each: deadline[each] for each in [*saved, *spare]}
+                assert run in drained_at(finish + time - 1, before), job
             seen["a way down that blocks first"] += finish + time < deadline[run]
         seen["a wait for pipe that isn't saved"] += (
             start > max(free_at + walk, still_from(station, deadline, set(spare))))
@@ -220,8 +236,7 @@ def check_report(station, done):
     """Returns the saved runs. The station's flows have to stop when the round stops them."""
     times, jobs, unsaved, summary = done.stdout.split("\n\n")
     blocks = dict(re.findall(r"^  (r\d+) +(\S+)", times, re.M))
-    deadline = {run: LAST_MINUTE if at == "-" else minutes(at) for run, at in blocks.items()}
-    saved = check_round(station, deadline, jobs)
+    saved = check_round(station, printed_deadlines(times), jobs)
 
     named = re.findall(r"^  (r\d+):", unsaved, re.M)
     assert sorted(saved + named) == sorted(run["name"] for run in station["runs"]) == sorted(blocks)

@@ -5,7 +5,8 @@ import re
 import sys
 
 sys.dont_write_bytecode = True
-from large import check_card, check_report, make_station, minutes, run_program, seen
+from large import (check_card, check_report, connected_runs, make_station, minutes,
+                   printed_deadlines, run_program, seen, undrained)
 
 
 def make_ring_station(rng):
@@ -76,9 +77,23 @@ def check_stops(station, report):
 
     left_on = run_program(station | {"flows": plain}).stdout
     if stops:
-        blocks = {run: at for run, at, _ in rows(left_on)}
-        assert rows(report) == [[run, at, blocks[run], worst]
-                                for run, at, worst in rows(run_program(stopped(plain)).stdout)]
+        blocks = {run: at for run, at, _ in rows(undrained(station))}
+        unchilled = undrained(stopped(plain))
+        expected = [[run, at, blocks[run], worst] for run, at, worst in rows(unchilled)]
+        chilled = {row[0] for row in rows(report) if row not in expected}
+        assert [row for row in rows(report) if row[0] not in chilled] \
+            == [row for row in expected if row[0] not in chilled]
+        for run, _, if_left_on, _ in rows(report):
+            assert if_left_on == blocks[run], report
+            assert printed_deadlines(report)[run] <= printed_deadlines(unchilled)[run], report
+
+        # A run is only chilled by a job in its own pipe that leaves it full.
+        may_chill = set()
+        for job in re.split(r"\n +\d+  (?=v)", report.split("\n\n")[1])[:0:-1]:
+            valve = next(valve for valve in station["valves"] if valve["name"] == job.split()[0])
+            may_chill -= set(re.findall(r"  (r\d+) +\d", job))
+            may_chill |= connected_runs(station, valve) - set(re.findall(r"  (r\d+) +\d", job))
+        assert chilled <= may_chill, report
         assert len(lost(report)) < len(lost(left_on)), report
         assert all(blocks[run] != "-" for run in lost(report)), report
     else:
