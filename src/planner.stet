@@ -1,6 +1,11 @@
 // Chooses the valves of the round, and their order.
-import ./round { Job, Round, Task }
+import ./chilling
+import ./round { Job, Round }
 import ./survey { Survey }
+
+// Roughly what each takes, in looks at one run for one job.
+const looks_per_job = 1000
+pub const looks_per_step = 4  // of one segment of a chilled run
 
 // A job that may save some runs that are at risk, and the earliest cutoff among them.
 data Candidate { job: Job, due_at: Int, saves: Int }
@@ -59,21 +64,33 @@ fn last_start(survey: Survey, run: Size, first_jobs: [Job]) -> Int? {
   starts.max()
 }
 
-// No round that begins with this one can save more of the runs that are at risk.
-fn best_hope(round: Round, last_starts: [Int?]) -> Int {
+// A round that loses a run that would have stayed open is never good enough.
+fn is_as_good(round: Round, other: Round) -> Bool {
+  round.doomed_run() is none and round.lost_count() <= other.lost_count()
+}
+
+fn is_better(round: Round, other: Round) -> Bool {
+  is_as_good(round, other) and round.lost_count() < other.lost_count()
+}
+
+// No round that begins with this one can lose fewer runs.
+fn fewest_lost(round: Round, last_starts: [Int?]) -> Int {
   free_at = round.free_at()
-  var hope = 0
-  for run, is_at_risk in round.survey.is_at_risk {
-    is_possible =
-      round.saved_by[run] is not none or (last_starts[run] is some(last) and free_at <= last)
-    if is_at_risk and is_possible { hope += 1 }
+  var lost = 0
+  for run, last_start in last_starts {
+    is_possible = last_start is some(last) and free_at <= min(last, round.deadlines[run])
+    if round.loses(run) and not is_possible { lost += 1 }
   }
 
-  hope
+  lost
 }
 
 // For each run, whether it's at risk, or its water would hold up a job that drains one that is.
-fn runs_worth_draining(survey: Survey) -> List<Bool> {
+// Where chilling counts, any run may be: a job can put it at risk, or be better for being put off.
+fn runs_worth_draining(round: Round) -> List<Bool> {
+  survey = round.survey
+  if not round.ignores_chilling { return List.filled(survey.deadlines.size, true) }
+
   runs = List.filled_by(survey.deadlines.size, run => run)
   urgent = survey.outlets.filter(outlet => {
     runs.any(run => survey.is_at_risk[run] and outlet.cutoffs[run] is not none)
@@ -82,55 +99,67 @@ fn runs_worth_draining(survey: Survey) -> List<Bool> {
   runs.map(run => survey.is_at_risk[run] or urgent.any(outlet => outlet.millilitres[run] > 0))
 }
 
-// How many runs a job at this valve would save next, or none unless one of them is worth draining.
-fn useful_saves(round: Round, valve: Size, is_worth_draining: [Bool]) -> Int? {
-  job = try round.next_job(valve)
-  var saves = 0, is_useful = false
+// Whether a job at this valve may save a run that's worth draining, if it's done next.
+fn is_useful(round: Round, valve: Size, is_worth_draining: [Bool]) -> Bool {
+  job = round.next_job(valve) else return false
   for run, is_worth_it in is_worth_draining {
-    if round.cutoff_met(job, run) is none { continue }
-    saves += 1
-    is_useful = is_useful or is_worth_it
+    if is_worth_it and round.cutoff_met(job, run) is not none { return true }
   }
 
-  if is_useful { saves } else { none }
+  false
 }
 
-// All that a round's future depends on, apart from the time: where it is, and what it has saved.
-fn situation(round: Round) -> (Size, List<Bool>) {
-  (round.point(), round.saved_by.map(job => job is not none))
+// All that a round's future depends on. The time is left out if earlier is always better, which it
+// isn't where chilling counts, since the weather may ease.
+data Situation { point: Size, is_saved: List<Bool>, free_at: Int?, chills: List<chilling.Cause> }
+
+fn situation(round: Round) -> Situation {
+  Situation {
+    point: round.point(),
+    is_saved: round.saved_by.map(job => job is not none),
+    free_at: if round.ignores_chilling { none } else { round.free_at() },
+    chills: chilling.causes(round),
+  }
 }
 
-spec fn are_rounds_of(by_count: [Map<(Size, List<Bool>), Round>], survey: Survey) -> Bool {
+spec fn are_rounds_of(by_count: [Map<Situation, Round>], survey: Survey) -> Bool {
   every rivals in by_count {
     every _, round in rivals { round.survey == survey }
   }
 }
 
-data Search { best: Round, is_complete: Bool }
+// `looks` is the effort that it took.
+data Search { best: Round, is_complete: Bool, looks: Int = 0 }
 
-// Looks for a round that saves more than `to_beat`. Each job saves something, so rounds are built
-// up in order of how many runs they drain, and of those in the same situation only the earliest is
-// kept. If there are more than `width` with one count, only the most hopeful are carried on.
-fn search(take to_beat: Round, width: Int) -> Search {
+// Looks for a round that loses fewer runs than `to_beat`. Each job saves something, so rounds are
+// built up in order of how many runs they drain, and of those in the same situation only the
+// earliest is kept. If there are more than `width` with one count, only the most hopeful are
+// carried on.
+fn search(take to_beat: Round, width: Int, effort: Int = Int.max_value()) -> Search {
   claim result.best.survey == (old to_beat).survey
 
   survey = to_beat.survey
-  is_worth_draining = runs_worth_draining(survey)
   untouched = Round(survey, to_beat.ignores_chilling)
+  is_worth_draining = runs_worth_draining(untouched)
   first_jobs = all_valves(survey).filter_map(valve => untouched.next_job(valve))
   last_starts = List.filled_by(survey.deadlines.size, run => last_start(survey, run, first_jobs))
 
-  var best = to_beat, is_complete = true
-  var by_count = List.filled(survey.deadlines.size + 1, Map<(Size, List<Bool>), Round>())
+  var best = to_beat, is_complete = true, looks = 0
+  var by_count = List.filled(survey.deadlines.size + 1, Map<Situation, Round>())
   by_count[0][situation(untouched)] = untouched
   for count in 0..by_count.size {
     var rounds = replace(edit by_count[count], Map()).values()
-    leader = rounds.min_by(round => (-round.score(), round.free_at())) else continue
-    if leader.score() > best.score() { best = leader }
+    leader = rounds.min_by(
+      round => (round.doomed_run() is not none, round.lost_count(), round.free_at())
+    ) else continue
+    if is_better(leader, best) { best = leader }
 
-    rounds.retain(round => best_hope(round, last_starts) > best.score())
+    to_lose = best.lost_count()
+    rounds.retain(round => fewest_lost(round, last_starts) < to_lose)
     if rounds.size > width {
-      rounds.sort_by(round => (-best_hope(round, last_starts), -round.score(), round.free_at()))
+      rounds.sort_by(
+        round => (fewest_lost(round, last_starts), round.lost_count(), round.free_at())
+      )
       rounds.truncate(width)
       is_complete = false
     }
@@ -139,18 +168,23 @@ fn search(take to_beat: Round, width: Int) -> Search {
       invariant are_rounds_of(by_count, survey)
 
       for valve in 0..survey.outlets.size {
-        saves = useful_saves(round, valve, is_worth_draining) else continue
+        if looks > effort { return Search { best, is_complete: false, looks } }
+        looks += survey.deadlines.size
+        if not is_useful(round, valve, is_worth_draining) { continue }
         var longer = copy round
-        longer.add(valve)
-        edit rivals = by_count[count + saves]
+        is_added = longer.add_if_saving(valve)
+        looks += looks_per_job + looks_per_step * (longer.steps - round.steps)
+        if not is_added { continue }
+
         key = situation(longer)
+        edit rivals = by_count[key.is_saved.count(is_saved => is_saved)]
         if rivals.get(key) is some(rival) and rival.free_at() <= longer.free_at() { continue }
         rivals[key] = longer
       }
     }
   }
 
-  Search { best, is_complete }
+  Search { best, is_complete, looks }
 }
 
 // For each job, the earliest cutoff of the runs that it saves.
@@ -171,11 +205,6 @@ pub fn draining_dues(round: Round) -> List<Int> {
 
 pub fn is_in_deadline_order(round: Round) -> Bool { draining_dues(round).is_sorted() }
 
-// A round that loses a run that would have stayed open is never good enough.
-fn is_as_good(round: Round, other: Round) -> Bool {
-  round.doomed_run() is none and round.lost_count() <= other.lost_count()
-}
-
 // Even a round that always took the most urgent job can be out of order, since one job's draining
 // can bring a more urgent run within reach. Sorting the jobs may change what each saves, and so
 // when it's due, which is why it's tried once for each job.
@@ -183,16 +212,14 @@ fn sorted_if_as_good(take given: Round) -> Round {
   claim result.survey == (old given).survey
 
   var round = given
-  is_worth_draining = runs_worth_draining(round.survey)
+  is_worth_draining = runs_worth_draining(round)
   for _ in 0..round.jobs.size {
     dues = due_minutes(round)
     if dues.is_sorted() { break }
     var sorted = Round(round.survey, round.ignores_chilling)
     for at in List.filled_by(dues.size, at => at).sorted_by(at => dues[at]) {
       valve = round.jobs[at].valve()
-      if useful_saves(sorted, valve, is_worth_draining) is not none {
-        _ = sorted.add_if_saving(valve)
-      }
+      if is_useful(sorted, valve, is_worth_draining) { _ = sorted.add_if_saving(valve) }
     }
 
     if not is_as_good(sorted, round) { break }
@@ -215,9 +242,9 @@ fn simplified(take round: Round) -> Round {
 // The best round if draining chilled nothing. No real round loses fewer runs.
 fn hoped_for(survey: Survey, effort: Int) -> Search {
   plain = by_deadline(Round(survey, ignores_chilling: true), all_valves(survey))
-  most_jobs = runs_worth_draining(survey).count(is_worth_it => is_worth_it)
+  most_jobs = runs_worth_draining(plain).count(is_worth_it => is_worth_it)
   effort_per_width = survey.outlets.size * survey.deadlines.size * most_jobs
-  Search { best, is_complete } = search(plain, max(effort / max(effort_per_width, 1), 1))
+  Search { best, is_complete, .. } = search(plain, max(effort / max(effort_per_width, 1), 1))
   Search { best: simplified(best), is_complete }
 }
 
@@ -232,10 +259,44 @@ fn repaired(take replayed: Round, hoped_valves: [Size]) -> Round {
   var best = by_deadline(Round(survey), all_valves(survey))
   for start in take [kept, replayed] {
     round = by_deadline(start, all_valves(survey))
-    if round.doomed_run() is none and round.lost_count() < best.lost_count() { best = round }
+    if is_better(round, best) { best = round }
   }
 
   best
+}
+
+// Searches more and more widely, with chilling counted, until the round loses no more runs than
+// were hoped for. A station of up to four valves is searched in full, whatever that takes.
+fn improved(take start: Round, hoped: Search, effort: Int) -> Search {
+  from start
+  claim result.best.survey == (old start).survey
+
+  var left = if start.survey.outlets.size <= 4 { Int.max_value() } else { effort }
+  var best = start, width = 1
+  while best.lost_count() > hoped.best.lost_count() {
+    found = search(best, width, left)
+    left -= found.looks
+    if found.is_complete or left < 0 { return found }
+    best = found.best
+    width *= 4
+  }
+
+  Search { best, is_complete: hoped.is_complete }
+}
+
+// Leaves out each job that saves no run at risk, unless the round then loses more.
+fn without_needless_jobs(take given: Round) -> Round {
+  claim result.survey == (old given).survey
+
+  var round = given
+  for at in reverse 0..round.jobs.size {
+    if at >= round.jobs.size or round.saves_a_run_at_risk(at) { continue }
+    tasks = round.tasks()
+    shorter = Round.of(round.survey, tasks[..at] + tasks[at + 1..])
+    if is_as_good(shorter, round) { round = shorter }
+  }
+
+  round
 }
 
 pub data Plan {
@@ -249,12 +310,13 @@ pub data Plan {
 pub fn plan(survey: Survey, effort: Int = 300_000_000) -> Plan {
   claim result.round.survey == survey
 
-  Search { best: hoped, is_complete } = hoped_for(survey, effort)
-  var round = Round.of(survey, valves_of(hoped).map(valve => Task.drain(valve)))
-  if not is_as_good(round, hoped) or due_minutes(round) != due_minutes(hoped) {
-    round = simplified(repaired(round, valves_of(hoped)))
+  hoped = hoped_for(survey, effort)
+  var round = Round.of(survey, hoped.best.tasks()), is_best = hoped.is_complete
+  if not is_as_good(round, hoped.best) or due_minutes(round) != due_minutes(hoped.best) {
+    found = improved(repaired(round, valves_of(hoped.best)), hoped, effort)
+    round = simplified(without_needless_jobs(found.best))
+    is_best = found.is_complete
   }
 
-  is_best = is_complete and round.lost_count() <= hoped.lost_count()
   Plan { round, is_in_deadline_order: is_in_deadline_order(round), is_best }
 }

@@ -225,11 +225,34 @@ test "a round saves just the runs that its own water leaves open" (seed: u16) {
 
 test "with its own water counted, the plan loses as few runs as the best of all orders" {
   set_time_limit(120s)
-  for seed in 0..300 {
+  var chilled_count = 0
+  for seed in 0..600 {
     site = plain_draining.sample_tree(seed)
     survey = Survey(site, freezing.forecast(site, plain_draining.hours))
     found = plan(survey)
     expect (seed, found.round.lost_count(), found.is_best)
       == (seed, Progress(site, survey).fewest_lost(site, survey), true)
+    if found.round.lost_count() > hoped_for(survey, 1_000_000).best.lost_count() {
+      chilled_count += 1
+    }
   }
+
+  expect chilled_count >= 30
+}
+
+test "a larger search that chilling cuts short loses no open run, and owns up if it may lose more" {
+  set_time_limit(120s)
+  var worse_count = 0
+  for seed in 0..200 {
+    site = plain_draining.sample_tree(seed, run_count: 9, valve_count: 6)
+    survey = Survey(site, freezing.forecast(site, plain_draining.hours))
+    fewest = Progress(site, survey).fewest_lost(site, survey)
+    (full, hurried) = (plan(survey), plan(survey, effort: 5000))
+    expect (seed, full.round.lost_count(), full.is_best) == (seed, fewest, true)
+    expect hurried.round.doomed_run() is none
+    expect hurried.round.lost_count() == fewest or not hurried.is_best
+    if hurried.round.lost_count() > fewest { worse_count += 1 }
+  }
+
+  expect worse_count >= 3
 }

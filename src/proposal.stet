@@ -7,7 +7,7 @@ import ./survey { Survey }
 pub data Proposal { tasks: List<Task>, stops: List<Stop> }
 
 pub fn Proposal.of(round: Round) -> Proposal {
-  Proposal { tasks: round.jobs.map(job => job.task), stops: round.stops() }
+  Proposal { tasks: round.tasks(), stops: round.stops() }
 }
 
 // It loses no more runs than `plain`, and none that wasn't at risk there.

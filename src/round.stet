@@ -315,6 +315,8 @@ pub fn Round.of(survey: Survey, tasks: [Task]) -> Round {
   round
 }
 
+pub fn Round.tasks(self) -> List<Task> { @jobs.map(job => job.task) }
+
 // The positions of the jobs that aren't stops.
 pub fn Round.drainings(self) -> List<Int> {
   List.filled_by(@jobs.size, at => at).filter(at => @jobs[at].task is :drain(_))
@@ -341,6 +343,14 @@ pub fn Round.stops(self) -> List<Stop> {
 // Whether the run would block within the look-ahead, by itself or once a job has chilled it.
 pub fn Round.is_at_risk(self, run: Size) -> Bool {
   @survey.is_at_risk[run] or @deadlines[run] < @survey.deadlines[run]
+}
+
+pub fn Round.saves_a_run_at_risk(self, job: Size) -> Bool {
+  for run, found in @saved_by {
+    if found == job and @is_at_risk(run) { return true }
+  }
+
+  false
 }
 
 pub fn Round.count_at_risk(self) -> Int {

@@ -4,6 +4,7 @@
 // change a job that came before it, since that job's valve waited for all the flows in its pipe. So
 // rounds can be built up from their start. But the earlier of two needn't be the better, as it is
 // in the planner, since a flow that runs for longer may leave its pipe warmer.
+import ./chilling
 import ./freezing { Forecaster, Stop }
 import ./planner { Plan }
 import ./proposal { Proposal }
@@ -65,7 +66,7 @@ fn is_past_saving(round: Round, run: Size, flows: [Size]) -> Bool {
     arrival = round.free_at() + (outlet.walk_minutes[round.point()] else return false)
     minutes = outlet.work_minutes + outlet.millilitres[run].ceil_div(outlet.millilitres_per_minute)
     if may_move { return arrival + minutes < survey.deadlines[run] }
-    max(arrival, outlet.open_from) + minutes < cutoff
+    max(arrival, outlet.open_from) + minutes < min(cutoff, round.deadlines[run])
   })
 }
 
@@ -89,7 +90,14 @@ fn stop_choices(round: Round) -> List<List<Size>> {
 }
 
 // All that a round's future depends on. `due_at` is its last draining's, while those are in order.
-data Situation { point: Size, free_at: Int, is_saved: List<Bool>, stops: List<Stop>, due_at: Int? }
+data Situation {
+  point: Size,
+  free_at: Int,
+  is_saved: List<Bool>,
+  stops: List<Stop>,
+  chills: List<chilling.Cause>,
+  due_at: Int?,
+}
 
 fn situation(round: Round) -> Situation {
   dues = planner.draining_dues(round)
@@ -98,6 +106,7 @@ fn situation(round: Round) -> Situation {
     free_at: round.free_at(),
     is_saved: round.saved_by.map(job => job is not none),
     stops: round.stops(),
+    chills: chilling.causes(round),
     due_at: if dues.is_sorted() { dues.max() } else { none },
   }
 }
@@ -126,6 +135,8 @@ fn Search.spend(edit self, passes: Int) {
   @looks += passes * (@left_on.outlets.size + @left_on.shutoffs.size) * @left_on.deadlines.size
 }
 
+fn Search.spend_steps(edit self, steps: Int) { @looks += planner.looks_per_step * steps }
+
 // It's none if that's over the budget.
 fn Search.survey(edit self, edit forecaster: Forecaster, stops: [Stop]) -> Survey? {
   if @budget is some(budget)
@@ -153,6 +164,7 @@ fn Search.draft(edit self, round: Round) -> Draft? {
 
   finished = planner.finished_by_deadline(round)
   @spend(finished.jobs.size - round.jobs.size)
+  @spend_steps(finished.steps - round.steps)
   @offer(finished)
   Draft {
     start: Proposal.of(round),
@@ -165,6 +177,7 @@ fn Search.draft(edit self, round: Round) -> Draft? {
 fn Search.extensions(edit self, edit forecaster: Forecaster, draft: Draft) -> List<Draft> {
   survey = @survey(edit forecaster, draft.start.stops) else return []
   round = Round.of(survey, draft.start.tasks)
+  @spend_steps(round.steps)
   var drafts = List<Draft>()
   for flows in stop_choices(round) {
     var longer = copy round
@@ -172,13 +185,16 @@ fn Search.extensions(edit self, edit forecaster: Forecaster, draft: Draft) -> Li
     Proposal { tasks, stops } = Proposal.of(longer)
     if (Rank { ..draft.hope, stops: stops.size }) >= @rank { continue }
     moved = @survey(edit forecaster, stops) else continue
-    if @draft(Round.of(moved, tasks)) is some(next) { drafts.push(next) }
+    stopped = Round.of(moved, tasks)
+    @spend_steps(stopped.steps)
+    if @draft(stopped) is some(next) { drafts.push(next) }
   }
 
   for valve in 0..survey.outlets.size {
     var longer = copy round
-    if not longer.add_if_saving(valve) { continue }
-    if @draft(longer) is some(next) { drafts.push(next) }
+    is_added = longer.add_if_saving(valve)
+    @spend_steps(longer.steps - round.steps)
+    if is_added and @draft(longer) is some(next) { drafts.push(next) }
   }
 
   drafts
@@ -208,14 +224,10 @@ fn Search.explore(edit self, edit forecaster: Forecaster, root: Draft, width: In
 
 // The round without each job that saves no run at risk, and then with its drainings sorted.
 fn simpler_orders(round: Round) -> List<List<Task>> {
-  tasks = Proposal.of(round).tasks
-  var orders = List<List<Task>>(), is_needed = List.filled(tasks.size, false)
-  for run, found in round.saved_by {
-    if found is some(at) and round.is_at_risk(run) { is_needed[at] = true }
-  }
-
+  tasks = round.tasks()
+  var orders = List<List<Task>>()
   for at in 0..tasks.size {
-    if not is_needed[at] { orders.push(tasks[..at] + tasks[at + 1..]) }
+    if not round.saves_a_run_at_risk(at) { orders.push(tasks[..at] + tasks[at + 1..]) }
   }
 
   (drainings, dues) = (round.drainings(), planner.due_minutes(round))
@@ -232,6 +244,7 @@ fn Search.adopt(edit self, edit forecaster: Forecaster, tasks: [Task]) -> Bool {
   for _ in 0..=@best.stops.size + 1 {
     survey = @survey(edit forecaster, stops) else return false
     round = Round.of(survey, tasks)
+    @spend_steps(round.steps)
     if round.stops() != stops {
       stops = round.stops()
       continue

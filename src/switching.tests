@@ -1,4 +1,5 @@
 import random
+import ./plain_draining
 import ./pumps
 import ./station {
   Fitting, Flow, Height, Length, Point, Rate, Station, Switch, Technician, Valve, Walk, Weather,
@@ -167,6 +168,61 @@ test "with four valves and two switches, the round is the best of all, whatever 
   }
 
   expect by_stops.all(count => count >= 10) and late_stops >= 10
+}
+
+// A tree whose drainings chill its pipes, with a pump in each of two runs.
+fn pumped_tree(seed: Int) -> Station {
+  var site = plain_draining.sample_tree(seed), rng = random.new(u64(seed))
+  site.flows = List.filled_by(2, at => Flow {
+    ..pumps.pump("f{at}", [site.runs[rng.below(6)].name], [0.0, 6.0, 60.0][rng.below(3)]),
+    litres_per_minute: 2,
+    stops_after_minutes: if rng.chance(0.4) { rng.below(60) } else { 9999 },
+    switch: Switch { at: site.points[rng.below(7)].name, work_minutes: rng.below(4) },
+  })
+
+  site
+}
+
+// The fewest lost runs and stops of every round that begins with these tasks. What each draining
+// saves is the round's own answer, which planner.tests compares with a plain model's.
+fn least_chilled_loss(
+  edit forecaster: Forecaster,
+  would_block: [Bool],
+  start: Proposal,
+) -> (Int, Int) {
+  survey = survey_with(edit forecaster, start.stops)
+  round = Round.of(survey, start.tasks)
+  lost = List.filled_by(would_block.size, run => run).filter(run => round.loses(run))
+  var least = (if lost.all(run => would_block[run]) { lost.size } else { 99 }, start.stops.size)
+  for task in [Task.drain(0), :drain(1), :drain(2), :drain(3), :stop(0), :stop(1)] {
+    longer = Round.of(survey, start.tasks + [task])
+    if longer.jobs.size == round.jobs.size { continue }
+    if task is :stop(flow)
+        and survey.shutoffs[flow] is some(shutoff)
+        and longer.free_at() >= shutoff.still_from {
+      continue
+    }
+
+    least = min(least, least_chilled_loss(edit forecaster, would_block, Proposal.of(longer)))
+  }
+
+  least
+}
+
+test "with stops and chilling together, the round is still the best of all" {
+  set_time_limit(120s)
+  var stopped_count = 0
+  for seed in 0..100 {
+    site = pumped_tree(seed)
+    found = outcome_of(site)
+    var forecaster = Forecaster(site, sample_hours)
+    would_block = survey_with(edit forecaster, []).is_at_risk
+    least = least_chilled_loss(edit forecaster, would_block, Proposal { tasks: [], stops: [] })
+    expect (seed, (found.lost, found.stops), found.is_best) == (seed, least, true)
+    if found.stops > 0 { stopped_count += 1 }
+  }
+
+  expect stopped_count >= 15
 }
 
 test "a flow that only chills its pipe is stopped, though there's no valve" {
