@@ -550,3 +550,36 @@ test "a run that only blocks once it's been chilled counts in the summary" with 
     """
   expect_card(site, "--hours 3 --card 00:00", 0, expected)
 }
+
+fn expect_unsaved(site: Station, options: Str, lines: [Str]) {
+  with_tool(() => {
+    outcome = run_command("- {options}", input: json.encode(site))
+    for line in lines { expect_line(outcome, "  {line}") }
+  })
+}
+
+test "a job that chilling rules out is given as the reason" with scenarios {
+  too_soon = "and block it before end drain finishes at 1:08"
+  expect_unsaved(pumps.main_and_tail(3), "--hours 24", [
+    "tail: blocks at 1:35, and draining would chill it, {too_soon}",
+    "main: blocks at 13:04, and draining would chill its way down, {too_soon}",
+  ])
+}
+
+test "so is an earlier job's chill" with scenarios {
+  expect_unsaved(pumps.main_and_dip(), "--hours 24", [
+    "tail: blocks at 1:46, and draining would chill it, and block it before mid drain finishes at 2:23",
+  ])
+}
+
+test "a run that's given up for one that stays open names it" with scenarios {
+  expect_unsaved(pumps.main_and_dip(), "--hours 3", [
+    "spur: blocks at 1:07, and draining would chill tail, which stays open if left alone",
+  ])
+}
+
+test "chilling isn't blamed for a job that's too slow anyway" with scenarios {
+  expect_unsaved(pumps.main_and_tail(2), "--hours 24", [
+    "tail: blocks at 1:35, and going first to end drain would finish at 1:42",
+  ])
+}

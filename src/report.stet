@@ -213,7 +213,15 @@ fn explanation(site: Station, round: Round, unsaved: Unsaved) -> Text {
       + "{site.valves[valve].name} shut until {clock(round.survey.outlets[valve].open_from)}"
     :too_slow(job, cutoff) => "{blocks}{cut_off(cutoff, deadline)}, and going first to "
       + "{site.valves[job.valve()].name} would finish at {clock(job.finishes_at)}"
+    :chilled(job) => "{blocks}, and draining would chill it, {too_soon(site, job)}"
+    :way_chilled(job) => "{blocks}, and draining would chill its way down, {too_soon(site, job)}"
+    :would_chill(other) =>
+      "{blocks}, and draining would chill {site.runs[other].name}, which stays open if left alone"
   }
+}
+
+fn too_soon(site: Station, job: Job) -> Text {
+  "and block it before {site.valves[job.valve()].name} finishes at {clock(job.finishes_at)}"
 }
 
 fn cut_off(cutoff: Int, deadline: Int) -> Text {
