@@ -32,15 +32,21 @@ fn complain(exit_code: u8, message: Str) -> u8 {
   io.report(exit_code, "pipefreeze: {system.unquoted_line(message)}")
 }
 
+// The run is forecast to stay open, and no job chills it so that it blocks.
+spec fn stays_open(round: Round, outlook: Outlook, run: Int) -> Bool {
+  outlook.fates.get(run) is some(:stays_open(_, _))
+    and round.deadlines.get(run) == outlook.last_minute
+}
+
 spec fn saves_all_that_block(round: Round, outlook: Outlook) -> Bool {
-  every run, fate in outlook.fates {
-    fate is :stays_open(_, _) or round.saved_by.get(run) is some(some(_))
+  every run in 0..outlook.fates.size {
+    stays_open(round, outlook, run) or round.saved_by.get(run) is some(some(_))
   }
 }
 
 spec fn spares_open_runs(round: Round, outlook: Outlook, left_on: Outlook) -> Bool {
-  every run, fate in outlook.fates {
-    fate is :stays_open(_, _)
+  every run in 0..outlook.fates.size {
+    stays_open(round, outlook, run)
       or round.saved_by.get(run) is some(some(_))
       or left_on.fates.get(run) is some(:blocks(_, _))
   }
@@ -52,6 +58,8 @@ spec fn drains_in_time(round: Round, job: Job, run: Size, site: Station, outlook
   valve = site.valves.get(at) else return false
   fate = outlook.fates.get(run) else return false
   if fate is :blocks(minute, _) and minute <= job.finishes_at { return false }
+  chilled_deadline = round.deadlines.get(run) else return false
+  if chilled_deadline <= job.finishes_at { return false }
   any network: Network, point: Size, until: Int {
     survey.is_network_of(network, site, round.survey.deadlines)
       and survey.is_point(site, point, valve.at)
@@ -132,6 +140,7 @@ fn main() -> u8 {
             }
         })
         and survey.is_survey_of(plan.round.survey, site, outlook)
+        and not plan.round.ignores_chilling
         and (every run, found in plan.round.saved_by {
           if found is some(at) {
             drains_in_time(plan.round, plan.round.jobs[at], run, site, outlook)

@@ -30,7 +30,7 @@ fn all_valves(survey: Survey) -> List<Size> {
 // Keeps taking the job that's due first, of those at these valves that can still save something. A
 // job that chilling rules out is only tried again after the rest, which may drain the cold water.
 fn by_deadline(take start: Round, valves: [Size]) -> Round {
-  claim result.survey == (old start).survey
+  claim identical(result.survey, (old start).survey)
 
   var round = start, untried = copy valves, tried_at = start.jobs.size
   loop {
@@ -124,7 +124,7 @@ fn situation(round: Round) -> Situation {
 
 spec fn are_rounds_of(by_count: [Map<Situation, Round>], survey: Survey) -> Bool {
   every rivals in by_count {
-    every _, round in rivals { round.survey == survey }
+    every _, round in rivals { identical(round.survey, survey) }
   }
 }
 
@@ -136,7 +136,7 @@ data Search { best: Round, is_complete: Bool, looks: Int = 0 }
 // earliest is kept. If there are more than `width` with one count, only the most hopeful are
 // carried on.
 fn search(take to_beat: Round, width: Int, effort: Int = Int.max_value()) -> Search {
-  claim result.best.survey == (old to_beat).survey
+  claim identical(result.best.survey, (old to_beat).survey)
 
   survey = to_beat.survey
   untouched = Round(survey, to_beat.ignores_chilling)
@@ -209,7 +209,7 @@ pub fn is_in_deadline_order(round: Round) -> Bool { draining_dues(round).is_sort
 // can bring a more urgent run within reach. Sorting the jobs may change what each saves, and so
 // when it's due, which is why it's tried once for each job.
 fn sorted_if_as_good(take given: Round) -> Round {
-  claim result.survey == (old given).survey
+  claim identical(result.survey, (old given).survey)
 
   var round = given
   is_worth_draining = runs_worth_draining(round)
@@ -232,7 +232,7 @@ fn sorted_if_as_good(take given: Round) -> Round {
 fn valves_of(round: Round) -> List<Size> { round.jobs.map(job => job.valve()) }
 
 fn simplified(take round: Round) -> Round {
-  claim result.survey == (old round).survey
+  claim identical(result.survey, (old round).survey)
 
   // It's often enough to give up on the same valves, and take the others in deadline order.
   simpler = by_deadline(Round(round.survey, round.ignores_chilling), valves_of(round))
@@ -250,7 +250,7 @@ fn hoped_for(survey: Survey, effort: Int) -> Search {
 
 // The best of deadline order and what can be kept of the round that was hoped for.
 fn repaired(take replayed: Round, hoped_valves: [Size]) -> Round {
-  claim result.survey == (old replayed).survey
+  claim identical(result.survey, (old replayed).survey)
 
   survey = replayed.survey
   var kept = Round(survey)
@@ -269,7 +269,7 @@ fn repaired(take replayed: Round, hoped_valves: [Size]) -> Round {
 // were hoped for. A station of up to four valves is searched in full, whatever that takes.
 fn improved(take start: Round, hoped: Search, effort: Int) -> Search {
   from start
-  claim result.best.survey == (old start).survey
+  claim identical(result.best.survey, (old start).survey)
 
   var left = if start.survey.outlets.size <= 4 { Int.max_value() } else { effort }
   var best = start, width = 1
@@ -286,7 +286,7 @@ fn improved(take start: Round, hoped: Search, effort: Int) -> Search {
 
 // Leaves out each job that saves no run at risk, unless the round then loses more.
 fn without_needless_jobs(take given: Round) -> Round {
-  claim result.survey == (old given).survey
+  claim identical(result.survey, (old given).survey)
 
   var round = given
   for at in reverse 0..round.jobs.size {
@@ -308,7 +308,7 @@ pub data Plan {
 // Deadline order is easy to follow and to trust, so it's only left in order to save more runs.
 // `effort` bounds the search, in looks at one run for one job.
 pub fn plan(survey: Survey, effort: Int = 300_000_000) -> Plan {
-  claim result.round.survey == survey
+  claim identical(result.round.survey, survey)
 
   hoped = hoped_for(survey, effort)
   var round = Round.of(survey, hoped.best.tasks()), is_best = hoped.is_complete

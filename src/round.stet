@@ -302,7 +302,7 @@ fn Round.could_save(self, job: Job, outcome: Outcome? = none) -> Bool {
 // Does these tasks in order, but leaves out any draining that would save nothing.
 pub fn Round.of(survey: Survey, tasks: [Task]) -> Round {
   from survey
-  claim result.survey == survey and not result.ignores_chilling
+  claim identical(result.survey, survey) and not result.ignores_chilling
 
   var round = Round(survey)
   for task in tasks {
