@@ -1,7 +1,9 @@
 import random
 import ./freezing
 import ./plain_draining { Progress }
+import ./pumps
 import ./samples { Errand, hub_survey }
+import ./station { Flow, Length, Rate }
 import ./survey { Outlet }
 
 fn order(survey: Survey) -> List<Size> { plan(survey).round.jobs.map(job => job.valve()) }
@@ -255,4 +257,38 @@ test "a larger search that chilling cuts short loses no open run, and owns up if
   }
 
   expect worse_count >= 3
+}
+
+// This doesn't use the rule for chilling. The main's water is written as a flow, for as long as the
+// job lasts, and the forecast says whether that blocks the tail.
+test "no tail is called saved if its main's water, running through it, would block it first" {
+  set_time_limit(120s)
+  var saved_count = 0, blocked_count = 0
+  for seed in 0..400 {
+    var rng = random.new(u64(seed))
+    var site = pumps.main_and_tail(Rate(rng.between(2, 12)))
+    site.runs[0].water_c = F64(rng.below(8))
+    site.runs[1].water_c = F64(rng.between(8, 60))
+    site.runs[1].length_m = Length(rng.between(3, 20))
+    site.runs[1].fittings[0].insulation_mm = F64(rng.between(3, 20))
+    survey = Survey(site, freezing.forecast(site, 3))
+    job = Round(survey).next_job(0) else panic("the technician is at the valve")
+
+    site.flows = [
+      Flow {
+        name: "draining",
+        through: ["main", "tail"],
+        litres_per_minute: site.valves[0].litres_per_minute,
+        supply_c: site.runs[0].water_c,
+        stops_after_minutes: job.finishes_at,
+      },
+    ]
+    is_saved = plan(survey).round.saved_by[1] is not none
+    would_block = freezing.forecast(site, 3).deadline(1) <= job.finishes_at
+    expect not (is_saved and would_block)
+    if is_saved { saved_count += 1 }
+    if would_block and job.finishes_at < survey.deadlines[1] { blocked_count += 1 }
+  }
+
+  expect saved_count >= 50 and blocked_count >= 10
 }

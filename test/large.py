@@ -90,6 +90,27 @@ def make_fan(count):
     }
 
 
+def make_tails(rng, count):
+    """Cold mains, each of which empties through a warm tail to a valve of its own."""
+    def run(n, bore, insulation, water_c):
+        return {"name": f"r{n}", "from": f"p{n + n // 2 + 1}", "to": f"p{n + n // 2 + 2}",
+                "length_m": 60, "bore_mm": bore, "wall_mm": 3, "material": "polyethylene",
+                "insulation_mm": insulation, "water_c": water_c}
+
+    ends = [f"p{3 * n + 3}" for n in range(count)]
+    return {
+        "weather": [{"from_hour": 0, "air_c": -35, "wind_m_per_s": 10}],
+        "points": [{"name": f"p{n}", "height_m": -n % 3} for n in range(3 * count + 1)],
+        "runs": [each for n in range(count) for each in
+                 [run(2 * n, 50, 60, 2), run(2 * n + 1, 20, rng.choice([25, 50, 80]), 60)]],
+        "flows": [],
+        "valves": [{"name": f"v{end}", "at": end, "work_minutes": rng.randrange(2, 12),
+                    "litres_per_minute": rng.choice([2, 10, 20])} for end in ends],
+        "walks": [{"from": "p0", "to": end, "minutes": rng.randrange(1, 6)} for end in ends],
+        "technician": {"at": "p0", "ready_after_minutes": 10},
+    }
+
+
 def minutes(clock):
     hours, rest = clock.split(":")
     return int(hours) * 60 + int(rest)
@@ -135,7 +156,7 @@ def connected_runs(station, valve, ceiling=math.inf):
 
 
 def still_from(station, deadline, among):
-    """When the last flow in these runs stops: at its own time, or the minute after a loop blocks."""
+    """When the last flow in these runs stops: at its own time, or just after a loop blocks."""
     return max((min([flow["stops_after_minutes"]]
                     + [deadline[run] + 1 for run in flow["through"]
                        if deadline[run] < LAST_MINUTE and "supply_c" not in flow])
@@ -247,6 +268,7 @@ def check_report(station, done):
         f"Saved {len(at_risk - lost)} of the {len(at_risk)} " if at_risk else "No run blocks")
     assert done.returncode == bool(lost)
     seen["a flow through three runs"] += any(len(flow["through"]) > 2 for flow in station["flows"])
+    seen["a job that chilling rules out"] += "would chill" in unsaved
     seen["a closed loop"] += any("supply_c" not in flow for flow in station["flows"])
     return saved
 
@@ -293,4 +315,5 @@ if __name__ == "__main__":
     assert sum(check(make_station(rng, rng.randrange(1, 16))) for _ in range(300)) > 300
     assert check(make_station(rng, 200)) > 20
     assert check(make_fan(30)) == 0
+    assert all(check(make_tails(rng, count)) >= 6 for count in [*range(6, 14), 100])
     assert min(seen.values()) >= 5, seen
