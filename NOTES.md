@@ -4,6 +4,9 @@
 - **May a draining chill a run that would have stayed open, and leave it to block, if that saves
   more?** Taken as no, as it is for a stop: such a round is ruled out however many others it saves.
   So a short `--hours` can give up runs that a longer one saves.
+- **Should a chill count water that goes on cooling after the valve opens?** The ticket's rule takes
+  the coldest water as it opens, and is followed. Where a thinly lagged main spills into a well
+  lagged dip, the dip's deadline is then late, which could break rule 1. README.md has figures.
 - **Should "To spare" count the job's own chill?** The ticket keeps a saved run's printed times, so
   it doesn't, and it can show more time than there is. A late start chills the run later too.
 
@@ -17,8 +20,8 @@
 5. Heat is neither made nor lost: what the air takes comes from cooling water, from the heat that
    freezing releases, or from water that flows in.
 6. Rounding to whole minutes never gives me time that I don't have.
-7. No valve is opened while water flows in any pipe that's connected to it, or while a supply to that
-   pipe is on.
+7. No valve is opened while water flows in any pipe that's connected to it, or while a supply to
+   that pipe is on.
 8. Stopping flows never loses a run that would have stayed open through the look-ahead had I done
    nothing, and never loses more runs than the round with no switches. That's so even when there
    were too many orders to try.
@@ -36,28 +39,30 @@
 - A lost run's water also chills at every valve, and a run that has blocked counts as 0 °C.
 - Draining water takes every way down, and both ways round a level ring. It only goes over a hump
   where there's no lower way. The water that it pushes out of a dip chills the runs beyond too.
+- "If left on" is the deadline if nothing is done, so it has no chill.
 - Level pipe drains if it's above the valve. At the valve's own height it isn't uphill, so it only
   passes water on. Nothing is siphoned over a hump, and pipe beyond a dip isn't uphill.
 - A change of weather takes effect at the first step that begins at or after its hour, taken to the
   nearest second.
 - When a run blocks, the water of every flow through it halts, and the run stays blocked even in a
   thaw.
-- The technician doesn't wait at a switch. Where a later stop is better, another job may come first
-  just to pass the time: draining a run that won't block, or stopping another flow. The round never
-  uses a valve that saves nothing.
+- The technician doesn't wait at a switch, or for a chill to do less harm. Where later is better,
+  another job may come first just to pass the time: draining a run that won't block, or stopping
+  another flow. The round never uses a valve that saves nothing.
 - A flow that has stopped, or a closed loop that has blocked, can't be stopped, so a stop never
   lengthens a flow.
 - A run that's still open at the end of the look-ahead doesn't affect the exit code. It only gets a
-  job of its own to get its water out of another job's way, or to put off a stop. If it's left full,
-  it's named as not saved.
+  job of its own to get its water out of another job's way, to put off a stop or a chill, or because
+  another job would chill it. If it's left full, it's named as not saved.
 - A draining job's deadline is the earliest among the runs that it saves and the pipes on their way
   down. A stop has none.
-- The warnings of runs that a stop leaves full are in the order of the stops, and then of each flow's
-  `through`. A run that two stopped flows share gets one for each.
+- The warnings of runs that a stop leaves full are in the order of the stops, and then of each
+  flow's `through`. A run that two stopped flows share gets one for each.
 - Every run counts the same in choosing a round. The fewest lost runs come first, then the fewest
   stops, and then deadline order. If no stop helps, the round is the one with no switches.
-- With more than about a dozen valves there may be too many orders to try. Where there are switches,
-  that can be so with over four valves or over two switches. The report then says so, though the
-  card doesn't, and the round still loses no more runs than deadline order would with no stops.
+- With more than about a dozen valves there may be too many orders to try. Where there are switches
+  or chills, that can be so with over four valves or over two switches. The report then says so,
+  though the card doesn't, and the round still loses no more runs than deadline order would with no
+  stops.
 - An unknown field is refused, and so is a number far outside what a station could have, such as a
   flow of over 20 m/s. The message gives the range. Lengths and heights are in whole millimetres.
