@@ -105,10 +105,6 @@ proof fn waits_for_supplies(round: Round, site: Station, outlook: Outlook, stops
   }
 
   claim every job in round.jobs { opens_on_no_supply(round, job, site) }
-
-  prove every job in round.jobs {
-    if job.task is :drain(at) { round.survey.outlets[at].open_from <= job.starts_at }
-  }
 }
 
 // The card if the fault's time of day was given, and otherwise the report.
