@@ -193,6 +193,12 @@ fn Round.saving_cutoff(self, job: Job, outcome: Outcome?, run: Size) -> Int? {
 
 // Adds the job at a valve that the technician can walk to.
 pub fn Round.add(edit self, valve: Size) {
+  require valve < @survey.outlets.size
+  claim (old self).next_job(valve) is some(job) and @jobs == old @jobs + [job]
+
+  // What was saved stays so. `add_with` says what else is.
+  claim every run, before in old @saved_by { before is none or @saved_by[run] == before }
+
   outcome = @outcome(@next_job(valve) else panic("there's a way to the valve"))
   @add_with(valve, outcome)
 }
