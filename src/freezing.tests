@@ -454,21 +454,29 @@ test "each run's deadline is that of a plain model that never mixes, to within a
 
 // Here a front is often just at a run's end as the flows stop, and rounding the lengths to
 // millimetres can leave a sliver of its water on the other side. That may only cost time.
-test "where flows join and loop through short runs, no deadline is past the plain model's" (
-  seed: u64,
-) {
+fn expect_junction_deadlines(seed: u64) {
   site = plain_model.sample_junction(seed)
-  answers = [0, -1, 1].map(ticks => {
-    shift = ticks * plain_model.tick_seconds
-    plain_model.blocking_seconds(
-      site,
-      site.flows.map(each => each.stops_after_minutes * 60 + shift),
-    )
+  answers = [[0, 0], [-1, -1], [1, 1], [-1, 0], [0, -1]].map(ticks => {
+    stops = List.filled_by(2, at => {
+      site.flows[at].stops_after_minutes * 60 + ticks[at] * plain_model.tick_seconds
+    })
+
+    plain_model.blocking_seconds(site, stops)
   })
 
   outlook = forecast(site, 8)
   for run, seconds in answers[0] {
-    earliest = min(seconds, min(answers[1][run], answers[2][run]))
-    expect earliest - 90 <= outlook.deadline(run) * 60 <= seconds + 60
+    earliest = answers.min_by(answer => answer[run]) else panic("there's an answer")
+    expect earliest[run] - 90 <= outlook.deadline(run) * 60 <= seconds + 60
   }
+}
+
+test "where flows join and loop through short runs, no deadline is past the plain model's" (
+  seed: u64,
+) {
+  expect_junction_deadlines(seed)
+}
+
+test "a sliver may be left by just the flow that stops last" {
+  expect_junction_deadlines(8133515653027617083)
 }
