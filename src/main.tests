@@ -99,13 +99,6 @@ test "a station that can't be read ends with 2, and no plan" with scenarios {
   })
 }
 
-fn expect_report(site: Station, exit_code: u8, lines: Str) {
-  with_tool(() => {
-    expect run_command("- --hours 24", input: json.encode(site))
-      == CommandResult { exit_code, stdout: lines + "\n" }
-  })
-}
-
 test "a ring main's pump is stopped, and all four runs are drained" with scenarios {
   site = pumps.ring_main()
   expected = """
@@ -129,7 +122,7 @@ test "a ring main's pump is stopped, and all four runs are drained" with scenari
 
     Saved 4 of the 4 runs that would block before 24:00.
     """
-  expect_report(site, 0, expected)
+  expect_output(site, "--hours 24", 0, expected)
 }
 
 test "a stop waits for a more urgent job" with scenarios {
@@ -153,7 +146,7 @@ test "a stop waits for a more urgent job" with scenarios {
 
     Saved 3 of the 3 runs that would block before 24:00.
     """
-  expect_report(site, 0, expected)
+  expect_output(site, "--hours 24", 0, expected)
 }
 
 test "a pump that keeps a bare union open is left on, though that loses two runs" with scenarios {
@@ -175,7 +168,7 @@ test "a pump that keeps a bare union open is left on, though that loses two runs
 
     Saved 0 of the 2 runs that would block before 24:00.
     """
-  expect_report(site, 1, expected)
+  expect_output(site, "--hours 24", 1, expected)
 }
 
 test "a run that would block anyway may be given up sooner" with scenarios {
@@ -200,7 +193,7 @@ test "a run that would block anyway may be given up sooner" with scenarios {
 
     Saved 2 of the 3 runs that would block before 24:00.
     """
-  expect_report(site, 1, expected)
+  expect_output(site, "--hours 24", 1, expected)
 }
 
 test "a pump that stops soon enough by itself is left on" with scenarios {
@@ -227,7 +220,7 @@ test "a pump that stops soon enough by itself is left on" with scenarios {
 
     Saved 4 of the 4 runs that would block before 24:00.
     """
-  expect_report(site, 0, expected)
+  expect_output(site, "--hours 24", 0, expected)
 }
 
 test "each flow needs its own stop" with scenarios {
@@ -252,7 +245,7 @@ test "each flow needs its own stop" with scenarios {
 
     Saved 3 of the 3 runs that would block before 24:00.
     """
-  expect_report(site, 0, expected)
+  expect_output(site, "--hours 24", 0, expected)
 }
 
 test "a switch that no walk leads to isn't used" with scenarios {
@@ -278,7 +271,7 @@ test "a switch that no walk leads to isn't used" with scenarios {
 
     Saved 1 of the 2 runs that would block before 24:00.
     """
-  expect_report(site, 1, expected)
+  expect_output(site, "--hours 24", 1, expected)
 }
 
 test "a switch at an unknown point ends with 2" with scenarios {
@@ -290,7 +283,7 @@ test "a switch at an unknown point ends with 2" with scenarios {
   })
 }
 
-fn expect_card(site: Station, options: Str, exit_code: u8, lines: Str) {
+fn expect_output(site: Station, options: Str, exit_code: u8, lines: Str) {
   with_tool(() => {
     expect run_command("- {options}", input: json.encode(site))
       == CommandResult { exit_code, stdout: lines + "\n" }
@@ -305,7 +298,7 @@ test "a card gives the round in times of day" with scenarios {
     Keep dip drain shut until 14:17.
     Saved 4 of the 4 runs that would block before 14:05+1.
     """
-  expect_card(pumps.ring_main(), "--hours 24 --card 14:05", 0, expected)
+  expect_output(pumps.ring_main(), "--hours 24 --card 14:05", 0, expected)
 }
 
 test "a card's job may cross midnight" with scenarios {
@@ -316,7 +309,7 @@ test "a card's job may cross midnight" with scenarios {
     Keep dip drain shut until 00:01+1.
     Saved 4 of the 4 runs that would block before 23:49+1.
     """
-  expect_card(pumps.ring_main(), "--hours 24 --card 23:49", 0, expected)
+  expect_output(pumps.ring_main(), "--hours 24 --card 23:49", 0, expected)
 }
 
 test "a card only says to keep a valve shut if it has a flow" with scenarios {
@@ -328,7 +321,7 @@ test "a card only says to keep a valve shut if it has a flow" with scenarios {
     Keep dip drain shut until 10:40.
     Saved 3 of the 3 runs that would block before 09:55+1.
     """
-  expect_card(pumps.main_and_garage(), "--hours 24 --card 09:55", 0, expected)
+  expect_output(pumps.main_and_garage(), "--hours 24 --card 09:55", 0, expected)
 }
 
 test "a card says which switches to leave on" with scenarios {
@@ -341,7 +334,7 @@ test "a card says which switches to leave on" with scenarios {
     Leave pump switched on.
     Saved 4 of the 4 runs that would block before 00:00+1.
     """
-  expect_card(site, "--hours 24 --card 00:00", 0, expected)
+  expect_output(site, "--hours 24 --card 00:00", 0, expected)
 }
 
 test "a card for still pipes has just the jobs and the summary" with scenarios {
@@ -351,7 +344,7 @@ test "a card for still pipes has just the jobs and the summary" with scenarios {
     2. 03:46 to 04:09 road drain
     Saved 2 of the 2 runs that would block before 15:07.
     """
-  expect_card(pumps.hut_lines(), "--hours 12 --card 03:07", 0, expected)
+  expect_output(pumps.hut_lines(), "--hours 12 --card 03:07", 0, expected)
 }
 
 test "a card's times may be several days on" with scenarios {
@@ -361,7 +354,7 @@ test "a card's times may be several days on" with scenarios {
     Keep road drain shut until 23:55+1.
     Saved 1 of the 1 run that would block before 22:55+3.
     """
-  expect_card(pumps.day_long_flow(), "--card 22:55", 0, expected)
+  expect_output(pumps.day_long_flow(), "--card 22:55", 0, expected)
 }
 
 test "a card names the runs that aren't saved, and ends with the report's 1" with scenarios {
@@ -373,7 +366,7 @@ test "a card names the runs that aren't saved, and ends with the report's 1" wit
     Not saved: lab feed, fire main.
     Saved 4 of the 5 runs that would block before 23:00+1.
     """
-  expect_card(station.parse(example), "--hours 24 --card 23:00", 1, expected)
+  expect_output(station.parse(example), "--hours 24 --card 23:00", 1, expected)
 }
 
 test "a card with no jobs still has its switches and its unsaved runs" with scenarios {
@@ -383,7 +376,7 @@ test "a card with no jobs still has its switches and its unsaved runs" with scen
     Not saved: lab spur, sauna spur, main.
     Saved 0 of the 2 runs that would block before 23:49+1.
     """
-  expect_card(pumps.bare_union(), "--hours 24 --card 23:49", 1, expected)
+  expect_output(pumps.bare_union(), "--hours 24 --card 23:49", 1, expected)
 }
 
 test "if no run blocks, a card says until when, and names those left full" with scenarios {
@@ -392,7 +385,7 @@ test "if no run blocks, a card says until when, and names those left full" with 
     Not saved: galley feed, melter line.
     No run blocks before 00:00+1.
     """
-  expect_card(pumps.hut_lines(), "--hours 1 --card 23:00", 0, expected)
+  expect_output(pumps.hut_lines(), "--hours 1 --card 23:00", 0, expected)
 }
 
 test "a wrong or missing time of day ends with 2, and the message names --card" with scenarios {
@@ -411,7 +404,7 @@ test "a blocked line's valve stays shut if its supply can't be switched off" wit
     Not saved: lab spur, up, out, back.
     Saved 0 of the 4 runs that would block before 00:00+1.
     """
-  expect_card(pumps.fed_ring(), "--hours 24 --card 00:00", 1, expected)
+  expect_output(pumps.fed_ring(), "--hours 24 --card 00:00", 1, expected)
 }
 
 test "a blocked line's supply is switched off before its valve is opened" with scenarios {
@@ -423,7 +416,7 @@ test "a blocked line's supply is switched off before its valve is opened" with s
     Not saved: feed.
     Saved 1 of the 2 runs that would block before 00:00+1.
     """
-  expect_card(pumps.blocked_feed(), "--hours 24 --card 00:00", 1, expected)
+  expect_output(pumps.blocked_feed(), "--hours 24 --card 00:00", 1, expected)
 }
 
 test "a reason gives the time that a blocked line's supply stops" with scenarios {
@@ -443,7 +436,7 @@ test "a card warns of a run that's left full after its pump is stopped" with sce
     Not saved: main.
     Saved 1 of the 1 run that would block before 00:00+3.
     """
-  expect_card(pumps.main_below_spur(), "--card 00:00", 0, expected)
+  expect_output(pumps.main_below_spur(), "--card 00:00", 0, expected)
 }
 
 test "a report warns of a run that's left full, just after the switches to leave on"
@@ -468,7 +461,7 @@ test "hot bare pipe in a dead calm is cooled by its own draught" with scenarios 
     Not saved: bare.
     Saved 0 of the 1 run that would block before 00:00+1.
     """
-  expect_card(pumps.hot_bare_pipe(), "--hours 24 --card 00:00", 1, expected)
+  expect_output(pumps.hot_bare_pipe(), "--hours 24 --card 00:00", 1, expected)
   expect freezing.forecast(pumps.hot_bare_pipe(), 24).deadline(0) == 3 * 60 + 52
 }
 
@@ -478,7 +471,7 @@ test "a cold plug that has passed through twelve runs isn't called saved" with s
     Not saved: r123, r0, r3, r13, r23, r33, r43, r53, r63, r73, r83, r93, r103, r113.
     Saved 0 of the 1 run that would block before 03:00.
     """
-  expect_card(pumps.cold_plug(12), "--hours 3 --card 00:00", 1, expected)
+  expect_output(pumps.cold_plug(12), "--hours 3 --card 00:00", 1, expected)
 }
 
 test "a tail that its main's water would block isn't saved, and nor is the main" with scenarios {
@@ -487,7 +480,7 @@ test "a tail that its main's water would block isn't saved, and nor is the main"
     Not saved: tail, main.
     Saved 0 of the 2 runs that would block before 00:00+1.
     """
-  expect_card(pumps.main_and_tail(3), "--hours 24 --card 00:00", 1, expected)
+  expect_output(pumps.main_and_tail(3), "--hours 24 --card 00:00", 1, expected)
 }
 
 test "a tail that's left full of its main's water blocks before the next job ends" with scenarios {
@@ -498,7 +491,7 @@ test "a tail that's left full of its main's water blocks before the next job end
     Not saved: tail.
     Saved 3 of the 4 runs that would block before 00:00+1.
     """
-  expect_card(pumps.main_and_dip(), "--hours 24 --card 00:00", 1, expected)
+  expect_output(pumps.main_and_dip(), "--hours 24 --card 00:00", 1, expected)
 }
 
 test "a tail that outlasts its main's water keeps its printed times" with scenarios {
@@ -519,7 +512,7 @@ test "a tail that outlasts its main's water keeps its printed times" with scenar
 
     Saved 2 of the 2 runs that would block before 24:00.
     """
-  expect_report(site, 0, expected)
+  expect_output(site, "--hours 24", 0, expected)
 }
 
 test "the table has the earlier deadline of a run that a job chills and leaves full"
@@ -536,7 +529,7 @@ test "no job is done that would chill a run that stays open, and leave it to blo
     Not saved: spur, shed spur, main, tail.
     Saved 0 of the 2 runs that would block before 03:00.
     """
-  expect_card(pumps.main_and_dip(), "--hours 3 --card 00:00", 1, expected)
+  expect_output(pumps.main_and_dip(), "--hours 3 --card 00:00", 1, expected)
 }
 
 test "a run that only blocks once it's been chilled counts in the summary" with scenarios {
@@ -548,7 +541,7 @@ test "a run that only blocks once it's been chilled counts in the summary" with 
     2. 00:35 to 01:38 mid drain
     Saved 3 of the 3 runs that would block before 03:00.
     """
-  expect_card(site, "--hours 3 --card 00:00", 0, expected)
+  expect_output(site, "--hours 3 --card 00:00", 0, expected)
 }
 
 fn expect_unsaved(site: Station, options: Str, lines: [Str]) {
@@ -582,4 +575,166 @@ test "chilling isn't blamed for a job that's too slow anyway" with scenarios {
   expect_unsaved(pumps.main_and_tail(2), "--hours 24", [
     "tail: blocks at 1:35, and going first to end drain would finish at 1:42",
   ])
+}
+
+test "each lost run has its own reason, in the order of their deadlines" with scenarios {
+  site = pumps.lost_causes()
+  expected = """
+    Time to blockage (40% ice), in hours:minutes after the fault
+      Run        Blocks at  Worst segment
+      lower           0:05  bare union at 4 m
+      tank line       2:09  pipe from 0 to 30 m
+      yard line       2:44  pipe from 0 to 20 m
+      upper           5:52  pipe from 0 to 40 m
+
+    Draining round: no jobs
+
+    Not saved
+      lower: blocks at 0:05, and going first to foot drain would finish at 0:29
+      tank line: blocks at 2:09, and no walk leads to pit drain
+      yard line: blocks at 2:44, and no valve drains it
+      upper: blocks at 5:52 (its way to the valve at 0:05), and going first to foot drain would finish at 0:29
+
+    Saved 0 of the 4 runs that would block before 12:00.
+    """
+  expect_output(site, "--hours 12", 1, expected)
+}
+
+test "a run is given up for two that share a valve, and the other job is blamed" with scenarios {
+  site = pumps.feed_and_stubs()
+  expected = """
+    Time to blockage (25% ice), in hours:minutes after the fault
+      Run          Blocks at  Worst segment
+      galley feed       1:00  pipe from 0 to 100 m
+      shed stub         1:00  pipe from 0 to 5 m
+      lab stub          1:09  pipe from 0 to 5 m
+
+    Draining round, leaving hut at 0:10
+      Job  Valve       Walk  Start  Finish  Saves      To spare
+        1  road drain  0:06   0:16    0:47  shed stub      0:13
+                                            lab stub       0:22
+
+    Not saved
+      galley feed: blocks at 1:00, and the other jobs leave no time for gully drain
+
+    Saved 2 of the 3 runs that would block before 12:00.
+    """
+  expect_output(site, "--hours 12", 1, expected)
+}
+
+test "a less urgent job fills the wait for a flow, and the report says so" with scenarios {
+  site = pumps.fed_and_still_lines()
+  expected = """
+    Time to blockage (25% ice), in hours:minutes after the fault
+      Run         Blocks at  Worst segment
+      fed line         2:04  pipe from 16 to 17 m
+      still line       2:16  pipe from 0 to 20 m
+
+    Draining round, leaving hut at 0:10
+      Job  Valve        Walk  Start  Finish  Saves       To spare
+        1  road drain   0:06   0:16    1:07  still line      1:09
+        2  gully drain  0:12   1:20    1:26  fed line        0:38
+      Keep gully drain shut until its pipes stop flowing, at 1:20.
+      This isn't deadline order, which would save fewer runs.
+
+    Not saved: none
+
+    Saved 2 of the 2 runs that would block before 12:00.
+    """
+  expect_output(site, "--hours 12", 0, expected)
+}
+
+test "a job that chilling rules out leaves the table's deadlines as they were" with scenarios {
+  site = pumps.main_and_tail(3)
+  expected = """
+    Time to blockage (25% ice), in hours:minutes after the fault
+      Run   Blocks at  Worst segment
+      tail       1:35  union at 2 m
+      main      13:04  pipe from 0 to 40 m
+
+    Draining round: no jobs
+
+    Not saved
+      tail: blocks at 1:35, and draining would chill it, and block it before end drain finishes at 1:08
+      main: blocks at 13:04, and draining would chill its way down, and block it before end drain finishes at 1:08
+
+    Saved 0 of the 2 runs that would block before 24:00.
+    """
+  expect_output(site, "--hours 24", 1, expected)
+}
+
+test "a spur is given up if draining it would doom a tail that stays open" with scenarios {
+  var site = pumps.main_and_dip()
+  site.runs.retain(run => run.name != "shed spur")
+  expected = """
+    Time to blockage (25% ice), in hours:minutes after the fault
+      Run   Blocks at  Worst segment
+      spur       1:07  pipe from 0 to 10 m
+      main          -  pipe from 0 to 180 m: 9% ice at 3:00
+      tail          -  pipe from 0 to 10 m: 20% ice at 3:00
+
+    Draining round: no jobs
+
+    Not saved
+      spur: blocks at 1:07, and draining would chill tail, which stays open if left alone
+      main: left full, since it's still open at 3:00
+      tail: left full, since it's still open at 3:00
+
+    Saved 0 of the 1 run that would block before 3:00.
+    """
+  expect_output(site, "--hours 3", 1, expected)
+}
+
+test "a report warns of a main that's left full after its pump is stopped" with scenarios {
+  site = pumps.main_below_spur()
+  expected = """
+    Time to blockage (25% ice), in hours:minutes after the fault
+      Run       Blocks at  If left on  Worst segment
+      lab spur       1:21        1:21  pipe from 0 to 30 m
+      main              -           -  pipe from 20 to 21 m: 1% ice at 24:00
+
+    Draining round, leaving plant at 0:10
+      Job  Valve      Walk  Start  Finish  Saves     To spare
+        1  stop pump  0:00   0:10    0:12
+        2  dip drain  0:06   0:18    0:29  lab spur      0:52
+      Keep dip drain shut until its pipes stop flowing, at 0:12.
+      main is left full after stopping pump, and may block later.
+
+    Not saved
+      main: left full, since it's still open at 24:00
+
+    Saved 1 of the 1 run that would block before 24:00.
+    """
+  expect_output(site, "--hours 24", 0, expected)
+}
+
+test "above freezing, the table gives the coldest water at the end of the look-ahead"
+    with scenarios {
+  var site = pumps.galley_feed()
+  site.weather[0].air_c = 2.0
+  expected = """
+    Time to blockage (25% ice), in hours:minutes after the fault
+      Run          Blocks at  Worst segment
+      galley feed          -  pipe from 0 to 60 m: water at 4.1 C at 6:00
+
+    Draining round: no jobs
+
+    Not saved
+      galley feed: left full, since it's still open at 6:00
+
+    No run blocks before 6:00.
+    """
+  expect_output(site, "--hours 6", 0, expected)
+}
+
+test "a flow that's neither supplied nor a loop ends with 2" with scenarios {
+  var site = pumps.galley_feed()
+  flow = pumps.pump("pump", ["galley feed"], none)
+  site.flows = [
+    station.Flow { ..flow, litres_per_minute: 10, stops_after_minutes: 30, switch: none },
+  ]
+  with_tool(() => {
+    outcome = run_command("- --hours 6", input: json.encode(site))
+    expect outcome.exit_code == 2 and outcome.stdout == "" and outcome.stderr.contains("supply_c")
+  })
 }

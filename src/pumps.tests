@@ -4,6 +4,12 @@ import ./station {
   Valve, Walk, Weather,
 }
 
+pub const breeze = Weather { from_hour: 0.0, air_c: -35.0, wind_m_per_s: 10.0 }
+
+pub fn drain(at: Str, work_minutes: Int, litres_per_minute: LitresPerMinute = 20) -> Valve {
+  Valve { name: "{at} drain", at, work_minutes, litres_per_minute }
+}
+
 pub fn pipe(
   name: Str,
   from: Str,
@@ -269,5 +275,76 @@ pub fn main_and_dip() -> Station {
     ],
     walks: [Walk { from: "end", to: "mid", minutes: 10 }],
     technician: Technician { at: "end", ready_after_minutes: 0 },
+  }
+}
+
+// Four runs that are each lost for a different reason, in weather that worsens.
+pub fn lost_causes() -> Station {
+  heights: List<(Name, Height)> = [
+    ("hut", 6),
+    ("mid", 3),
+    ("foot", 0),
+    ("tank", 4),
+    ("pit", 1),
+    ("shed", 2),
+    ("yard", 2),
+  ]
+  union = Fitting { name: "bare union", at_m: 4, length_m: 0.25 }
+  Station {
+    ice_limit_percent: 40,
+    weather: [breeze, Weather { from_hour: 1.0, air_c: -50.0, wind_m_per_s: 20.0 }],
+    points: heights.map(((name, height_m)) => Point { name, height_m }),
+    runs: [
+      pipe("upper", "hut", "mid", 40, 40.0, 50.0),
+      pipe("lower", "mid", "foot", 10, 20.0, 25.0, [union]),
+      pipe("tank line", "tank", "pit", 30, 25.0, 25.0),
+      pipe("yard line", "shed", "yard", 20, 25.0, 40.0),
+    ],
+    valves: [drain("foot", 10), drain("pit", 5)],
+    walks: [Walk { from: "hut", to: "foot", minutes: 6 }],
+    technician: Technician { at: "hut", ready_after_minutes: 10 },
+  }
+}
+
+// There's time for the feed's valve or for the one below both stubs, but not for the two.
+pub fn feed_and_stubs() -> Station {
+  heights: List<(Name, Height)> = [("hut", 5), ("gully", 0), ("shed", 3), ("lab", 3), ("road", 0)]
+  Station {
+    weather: [breeze],
+    points: heights.map(((name, height_m)) => Point { name, height_m }),
+    runs: [
+      pipe("galley feed", "hut", "gully", 100, 25.0, 10.0),
+      pipe("shed stub", "shed", "road", 5, 25.0, 10.0),
+      pipe("lab stub", "lab", "road", 5, 25.0, 12.0),
+    ],
+    valves: [drain("gully", 30), drain("road", 30)],
+    walks: ["gully", "shed", "lab", "road"].map(to => Walk { from: "hut", to, minutes: 6 }),
+    technician: Technician { at: "hut", ready_after_minutes: 10 },
+  }
+}
+
+// The hut's lines, with a pump that keeps the more urgent one's valve shut until 1:20.
+pub fn fed_and_still_lines() -> Station {
+  flow = pump("pump", ["fed line"], 6.0)
+  Station {
+    ..hut_lines(),
+    runs: [
+      pipe("fed line", "hut", "gully", 20, 20.0, 10.0),
+      pipe("still line", "tank", "road", 20, 25.0, 35.0),
+    ],
+    flows: [Flow { ..flow, litres_per_minute: 10, stops_after_minutes: 80, switch: none }],
+    valves: [drain("gully", 5), drain("road", 50)],
+  }
+}
+
+// One still line, with a drain at its foot.
+pub fn galley_feed() -> Station {
+  Station {
+    weather: [breeze],
+    points: [Point { name: "hut", height_m: 5 }, Point { name: "gully", height_m: 0 }],
+    runs: [pipe("galley feed", "hut", "gully", 60, 40.0, 50.0)],
+    valves: [drain("gully", 5)],
+    walks: [Walk { from: "hut", to: "gully", minutes: 6 }],
+    technician: Technician { at: "hut", ready_after_minutes: 10 },
   }
 }
