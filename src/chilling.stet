@@ -28,23 +28,20 @@ pub fn causes(round: Round) -> List<Cause> {
   })
 }
 
-pub data Outcome {
-  cutoffs: List<Int?>,  // for each run that the job saves, its cutoff before the job
-  chills: List<Chill>,
-  steps: Int,  // that it took to work this out, counted once for each segment
-}
-
-pub fn Outcome.puts_a_run_at_risk(self, round: Round) -> Bool {
-  @chills.any(chill => chill.fate is :blocks(_, _) and not round.is_at_risk(chill.run))
-}
-
 // The runs as they are when a valve opens. Each is only stepped if it's needed.
-type Opening {
+pub type Opening {
   round: read Round,
   plumbing: read Plumbing,
+  valve: Size,
   minute: Int,
   waters: Map<Size, StillRun> = Map(),
-  steps: Int = 0,
+  pub readonly steps: Int = 0,  // so far, counted once for each segment
+}
+
+pub fn Opening.new(round: Round, job: Job) -> Opening {
+  plumbing = round.survey.plumbing else panic("the job's valve can chill")
+  minute = job.starts_at + round.survey.outlets[job.valve()].work_minutes
+  Opening { round, plumbing, valve: job.valve(), minute }
 }
 
 // It's none if the run has blocked, or has been drained.
@@ -66,42 +63,34 @@ fn Opening.coldest_celsius(edit self, run: Size) -> F64? {
   @water(run).map(water => water.coldest_celsius()) else 0.0
 }
 
-// It's none if no run's water passes through another on its way to the job's valve.
-pub fn outcome(round: Round, job: Job) -> Outcome? {
-  (survey, valve) = (round.survey, job.valve())
-  if not survey.can_chill(valve) { return none }
-  plumbing = try survey.plumbing
-  outlet = survey.outlets[valve]
-  var opening = Opening { round, plumbing, minute: job.starts_at + outlet.work_minutes }
-  inflows = plumbing.streams[valve].coldest_inflows(
+fn Opening.fate_at(edit self, minute: Int, take water: StillRun) -> Fate {
+  @steps += water.wait_until(minute, @plumbing.conditions)
+  water.fate()
+}
+
+// At the end of the look-ahead.
+pub fn Opening.final_fate(edit self, water: Frozen<StillRun>) -> Fate {
+  @fate_at(@plumbing.conditions.last_minute, water.value)
+}
+
+// The runs that the valve's water cools, each with its fate as far as this minute.
+pub fn Opening.chills(edit self, followed_until: Int) -> List<Chill> {
+  (round, plumbing) = (@round, @plumbing)
+  outlet = round.survey.outlets[@valve]
+  streams = plumbing.streams[@valve]
+  inflows = streams.coldest_inflows(
     run => round.saved_by[run] is none and outlet.millilitres[run] > 0,
-    run => opening.coldest_celsius(run),
+    run => @coldest_celsius(run),
   )
 
-  // A run that the job saves only has to be followed through the job's last minute.
-  var chills = List<Chill>(), deadlines = copy round.deadlines
+  var chills = List<Chill>()
   for run, celsius in inflows {
-    var water = opening.water(run) else continue
+    var water = @water(run) else continue
     if not water.chill(celsius) { continue }
     chilled = Frozen.of(water)
-    opening.steps += water.wait_until(job.finishes_at + 1, plumbing.conditions)
-    fate = water.fate()
-    if fate is :blocks(minute, _) { deadlines[run] = min(deadlines[run], minute) }
-    chills.push(Chill { run, minute: opening.minute, celsius, water: chilled, fate })
+    fate = @fate_at(followed_until, water)
+    chills.push(Chill { run, minute: @minute, celsius, water: chilled, fate })
   }
 
-  before = survey.cutoffs_with(valve, round.deadlines)
-  after = survey.cutoffs_with(valve, deadlines)
-  cutoffs = List.filled_by(after.size, run => {
-    if after[run] is some(cutoff) and job.finishes_at < cutoff { before[run] } else { none }
-  })
-
-  chills.retain(chill => cutoffs[chill.run] is none)
-  for edit chill in chills {
-    var water = copy chill.water.value
-    opening.steps += water.wait_until(plumbing.conditions.last_minute, plumbing.conditions)
-    chill.fate = water.fate()
-  }
-
-  Outcome { cutoffs, chills, steps: opening.steps }
+  chills
 }

@@ -1,5 +1,6 @@
 // Chooses the valves of the round, and their order.
 import ./chilling
+import ./draining { Draining }
 import ./round { Job, Round }
 import ./survey { Survey }
 
@@ -42,7 +43,10 @@ fn by_deadline(take start: Round, valves: [Size]) -> Round {
       continue
     }
 
-    if not round.add_if_better(next.job.valve()) {
+    draining = round.work_out(next.job)
+    if draining.is_clear_gain(round) {
+      round.add(draining)
+    } else {
       untried.retain(valve => valve != next.job.valve())
     }
   }
@@ -99,14 +103,14 @@ fn runs_worth_draining(round: Round) -> List<Bool> {
   runs.map(run => survey.is_at_risk[run] or urgent.any(outlet => outlet.millilitres[run] > 0))
 }
 
-// Whether a job at this valve may save a run that's worth draining, if it's done next.
-fn is_useful(round: Round, valve: Size, is_worth_draining: [Bool]) -> Bool {
-  job = round.next_job(valve) else return false
+// The job at this valve if it's done next, so long as it may save a run that's worth draining.
+fn useful_job(round: Round, valve: Size, is_worth_draining: [Bool]) -> Job? {
+  job = try round.next_job(valve)
   for run, is_worth_it in is_worth_draining {
-    if is_worth_it and round.cutoff_met(job, run) is not none { return true }
+    if is_worth_it and round.cutoff_met(job, run) is not none { return job }
   }
 
-  false
+  none
 }
 
 // All that a round's future depends on. The time is left out if earlier is always better, which it
@@ -170,12 +174,13 @@ fn search(take to_beat: Round, width: Int, effort: Int = Int.max_value()) -> Sea
       for valve in 0..survey.outlets.size {
         if looks > effort { return Search { best, is_complete: false, looks } }
         looks += survey.deadlines.size
-        if not is_useful(round, valve, is_worth_draining) { continue }
-        var longer = copy round
-        is_added = longer.add_if_saving(valve)
-        looks += looks_per_job + looks_per_step * (longer.steps - round.steps)
-        if not is_added { continue }
+        job = useful_job(round, valve, is_worth_draining) else continue
+        draining = Draining(round, job)
+        looks += looks_per_job + looks_per_step * draining.steps
+        if not draining.saves_a_run() { continue }
 
+        var longer = copy round
+        longer.add(draining)
         key = situation(longer)
         edit rivals = by_count[key.is_saved.count(is_saved => is_saved)]
         if rivals.get(key) is some(rival) and rival.free_at() <= longer.free_at() { continue }
@@ -191,7 +196,9 @@ fn search(take to_beat: Round, width: Int, effort: Int = Int.max_value()) -> Sea
 pub fn due_minutes(round: Round) -> List<Int> {
   var dues = List.filled(round.jobs.size, Int.max_value())
   for run, found in round.saved_by {
-    if found is some(at) { dues[at] = min(dues[at], round.cutoff(run)) }
+    if found is some(at) {
+      dues[at] = min(dues[at], round.jobs[at].finishes_at + round.spare_minutes[run])
+    }
   }
 
   dues
@@ -218,8 +225,9 @@ fn sorted_if_as_good(take given: Round) -> Round {
     if dues.is_sorted() { break }
     var sorted = Round(round.survey, round.ignores_chilling)
     for at in List.filled_by(dues.size, at => at).sorted_by(at => dues[at]) {
-      valve = round.jobs[at].valve()
-      if is_useful(sorted, valve, is_worth_draining) { _ = sorted.add_if_saving(valve) }
+      job = useful_job(sorted, round.jobs[at].valve(), is_worth_draining) else continue
+      draining = sorted.work_out(job)
+      if draining.saves_a_run() { sorted.add(draining) }
     }
 
     if not is_as_good(sorted, round) { break }
@@ -254,7 +262,10 @@ fn repaired(take replayed: Round, hoped_valves: [Size]) -> Round {
 
   survey = replayed.survey
   var kept = Round(survey)
-  for valve in hoped_valves { _ = kept.add_if_better(valve) }
+  for valve in hoped_valves {
+    draining = kept.next_draining(valve) else continue
+    if draining.is_clear_gain(kept) { kept.add(draining) }
+  }
 
   var best = by_deadline(Round(survey), all_valves(survey))
   for start in take [kept, replayed] {

@@ -115,7 +115,7 @@ fn draining_round(site: Station, round: Round) -> Text {
     if job.task is :stop(_) { rows.push(cells) }
     for run, saved_by in round.saved_by {
       if saved_by != at { continue }
-      rows.push(cells + [site.runs[run].name, clock(round.cutoff(run) - job.finishes_at)])
+      rows.push(cells + [site.runs[run].name, clock(round.spare_minutes[run])])
       cells = cells.map(_ => "")
     }
   }

@@ -1,6 +1,7 @@
 // A draining round. The planner only chooses the tasks: the times and what's saved are worked out
 // here, so the rules below hold for any round that it makes.
-import ./chilling { Chill, Outcome }
+import ./chilling { Chill }
+import ./draining { Draining }
 import ./freezing { Fate, Outlook, Stop }
 import ./survey { Outlet, Survey }
 
@@ -17,13 +18,13 @@ pub fn Job.valve(self) -> Size {
 pub type Round {
   pub readonly survey: read Survey,
   pub readonly jobs: List<Job>,
-  pub readonly saved_by: List<Size?>,  // for each run, the job that saves it
+  pub readonly saved_by: List<Size?>,     // for each run, the job that saves it
+  pub readonly spare_minutes: List<Int>,  // for each run, as in the draining that saves it
 
   // A job that chills a run and leaves it full may bring its deadline forward from the survey's.
   pub readonly deadlines: List<Int>,
   pub readonly chills: List<Chill> = [],
-  earlier_cutoffs: Map<Size, Int> = Map(),  // of the saved runs whose cutoffs aren't the survey's
-  pub readonly steps: Int = 0,              // that its chills took to work out
+  pub readonly steps: Int = 0,  // of every draining that it has worked out
 
   // Such a round is quick to work out, and saves all that the real one does, but may save more.
   pub readonly ignores_chilling: Bool,
@@ -101,6 +102,7 @@ pub fn Round.new(survey: Survey, ignores_chilling: Bool = false) -> Round {
     survey,
     jobs: [],
     saved_by: List.filled(survey.deadlines.size, none),
+    spare_minutes: List.filled(survey.deadlines.size, 0),
     deadlines: survey.deadlines,
     ignores_chilling,
   }
@@ -164,88 +166,57 @@ pub fn Round.next_job(self, valve: Size) -> Job? {
   }
 }
 
-// The run's cutoff, if no earlier job has saved it, and this one would unless it or its way down is
-// chilled.
+// A run's cutoff is the minute at which it or its way down to the valve blocks. This gives it if
+// the run is still full and the job finishes before then. It's a quick test, which chilling may
+// overrule.
 pub fn Round.cutoff_met(self, job: Job, run: Size) -> Int? {
   :drain(valve) = job.task else return none
   cutoff = min(try @survey.outlets[valve].cutoffs[run], @deadlines[run])
   if @saved_by[run] is none and job.finishes_at < cutoff { cutoff } else { none }
 }
 
-// The minute that a saved run's job has to finish before.
-pub fn Round.cutoff(self, run: Size) -> Int {
-  at = @saved_by[run] else panic("the run is saved")
-  cutoff = @earlier_cutoffs.get(run) else @survey.outlets[@jobs[at].valve()].cutoffs[run]
-  cutoff else panic("a saved run has a cutoff")
+// What this job, from `next_job`, would do.
+pub fn Round.work_out(edit self, job: Job) -> Draining {
+  draining = Draining(self, job)
+  @steps += draining.steps
+  draining
 }
 
-fn Round.outcome(edit self, job: Job) -> Outcome? {
-  if @ignores_chilling { return none }
-  outcome = try chilling.outcome(self, job)
-  @steps += outcome.steps
-  outcome
+// The draining at this valve if it's done next, or none if it wouldn't save a run.
+pub fn Round.next_draining(edit self, valve: Size) -> Draining? {
+  job = try @next_job(valve)
+  if not @meets_a_cutoff(job) { return none }
+  draining = @work_out(job)
+  if draining.saves_a_run() { draining } else { none }
 }
 
-fn Round.saving_cutoff(self, job: Job, outcome: Outcome?, run: Size) -> Int? {
-  cutoff = try @cutoff_met(job, run)
-  if outcome is some(found) { found.cutoffs[run] } else { cutoff }
-}
-
-// Adds the job at a valve that the technician can walk to.
-pub fn Round.add(edit self, valve: Size) {
-  require valve < @survey.outlets.size
-  claim (old self).next_job(valve) is some(job) and @jobs == old @jobs + [job]
-
-  // What was saved stays so. `add_with` says what else is.
-  claim every run, before in old @saved_by { before is none or @saved_by[run] == before }
-
-  outcome = @outcome(@next_job(valve) else panic("there's a way to the valve"))
-  @add_with(valve, outcome)
-}
-
-// Adds the job at this valve if it would save a run, and returns whether it did.
-pub fn Round.add_if_saving(edit self, valve: Size) -> Bool {
-  job = @next_job(valve) else return false
-  if not @could_save(job) { return false }
-  outcome = @outcome(job)
-  if outcome is not none and not @could_save(job, outcome) { return false }
-  @add_with(valve, outcome)
-  true
-}
-
-// Adds the job at this valve if it would save a run that's at risk, and put no other at risk.
-// Returns whether it did.
-pub fn Round.add_if_better(edit self, valve: Size) -> Bool {
-  job = @next_job(valve) else return false
-  outcome = @outcome(job)
-  if outcome is some(found) and found.puts_a_run_at_risk(self) { return false }
+fn Round.meets_a_cutoff(self, job: Job) -> Bool {
   for run in 0..@saved_by.size {
-    if @saving_cutoff(job, outcome, run) is none or not @is_at_risk(run) { continue }
-    @add_with(valve, outcome)
-    return true
+    if @cutoff_met(job, run) is not none { return true }
   }
 
   false
 }
 
-fn Round.add_with(edit self, valve: Size, outcome: Outcome?) {
-  require valve < @survey.outlets.size
-  claim (old self).next_job(valve) is some(job) and @jobs == old @jobs + [job]
+pub fn Round.add(edit self, draining: Draining) {
+  require @next_job(draining.job.valve()) == draining.job
+  claim @jobs == old @jobs + [draining.job]
 
   // What was saved stays so, and the job saves every other run that it drains in time and that
   // chilling doesn't rule out.
   claim every run, before in old @saved_by {
-    is_in_time = @survey.outlets[valve].cutoffs[run] is some(cutoff)
+    is_in_time = @survey.outlets[draining.job.valve()].cutoffs[run] is some(cutoff)
       and @free_at() < min(cutoff, (old @deadlines)[run])
-      and (outcome is none or outcome?.cutoffs.get(run) is some(some(_)))
+      and draining.saves(run)
     @saved_by[run] == if before is none and is_in_time { (old @jobs).size } else { before }
   }
 
-  job = @next_job(valve) else panic("there's a way to the valve")
-  spec outlet = @survey.outlets[valve]
+  job = draining.job
+  spec outlet = @survey.outlets[job.valve()]
   spec left = @millilitres_left(outlet)
   @saved_by = List.filled_by(@saved_by.size, run => {
-    if @saving_cutoff(job, outcome, run) is none { @saved_by[run] } else { @jobs.size }
+    is_saved = draining.saves(run) and @cutoff_met(job, run) is not none
+    if is_saved { @jobs.size } else { @saved_by[run] }
   })
 
   prove millilitres_before(outlet, @saved_by, @jobs.size) == left
@@ -256,27 +227,16 @@ fn Round.add_with(edit self, valve: Size, outcome: Outcome?) {
   }
 
   @jobs.push(job)
-  if outcome is some(found) { @keep(found, valve) }
+  for run, minutes in draining.spare_minutes {
+    if draining.saves(run) { @spare_minutes[run] = minutes }
+  }
+
+  for chill in draining.chills { @record_chill(chill) }
 }
 
-// Keeps what the last job did to the runs, apart from saving them.
-fn Round.keep(edit self, outcome: Outcome, valve: Size) {
-  for run, found in outcome.cutoffs {
-    if found is some(cutoff)
-        and @saved_by[run] == @jobs.size - 1
-        and found != @survey.outlets[valve].cutoffs[run] {
-      @earlier_cutoffs[run] = cutoff
-    }
-  }
-
-  for chill in outcome.chills {
-    if @saved_by[chill.run] is not none { continue }
-    if chill.fate is :blocks(minute, _) {
-      @deadlines[chill.run] = min(@deadlines[chill.run], minute)
-    }
-
-    @chills.push(chill)
-  }
+fn Round.record_chill(edit self, chill: Chill) {
+  if chill.fate is :blocks(minute, _) { @deadlines[chill.run] = min(@deadlines[chill.run], minute) }
+  @chills.push(chill)
 }
 
 // The stop of this flow if it's done next, or none if there's no switch that a walk leads to.
@@ -297,14 +257,6 @@ pub fn Round.add_stop(edit self, flow: Size) {
   @jobs.push(job)
 }
 
-fn Round.could_save(self, job: Job, outcome: Outcome? = none) -> Bool {
-  for run in 0..@saved_by.size {
-    if @saving_cutoff(job, outcome, run) is not none { return true }
-  }
-
-  false
-}
-
 // Does these tasks in order, but leaves out any draining that would save nothing.
 pub fn Round.of(survey: Survey, tasks: [Task]) -> Round {
   from survey
@@ -313,7 +265,7 @@ pub fn Round.of(survey: Survey, tasks: [Task]) -> Round {
   var round = Round(survey)
   for task in tasks {
     match task {
-      :drain(valve) => _ = round.add_if_saving(valve)
+      :drain(valve) => if round.next_draining(valve) is some(draining) { round.add(draining) }
       :stop(flow) => round.add_stop(flow)
     }
   }

@@ -1,4 +1,5 @@
 // Small stations for other modules' tests.
+import ./round { Round }
 import ./station { Point, Run, Station, Technician, Weather }
 import ./survey { Outlet, Survey }
 
@@ -57,4 +58,10 @@ pub fn hub_survey(errands: [Errand]) -> Survey {
     is_at_risk: List.filled(count, true),
     outlets,
   }
+}
+
+// Adds the job at this valve, whether or not it saves a run.
+pub fn add_job(edit round: Round, valve: Size) {
+  draining = round.work_out(round.next_job(valve) else panic("there's a way to the valve"))
+  round.add(draining)
 }

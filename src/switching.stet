@@ -192,9 +192,10 @@ fn Search.extensions(edit self, edit forecaster: Forecaster, draft: Draft) -> Li
 
   for valve in 0..survey.outlets.size {
     var longer = copy round
-    is_added = longer.add_if_saving(valve)
+    draining = longer.next_draining(valve)
     @spend_steps(longer.steps - round.steps)
-    if is_added and @draft(longer) is some(next) { drafts.push(next) }
+    longer.add(draining else continue)
+    if @draft(longer) is some(next) { drafts.push(next) }
   }
 
   drafts

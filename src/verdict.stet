@@ -1,4 +1,5 @@
 // Why each run that a round doesn't save was left.
+import ./draining { Draining }
 import ./round { Job, Round }
 import ./survey { Survey }
 
@@ -52,7 +53,7 @@ fn Trials.jobs_for(self, run: Size) -> List<(Job, Int)> {
 fn Trials.obstacle(edit self, job: Job, run: Size) -> Reason? {
   if not @by_valve.has(job.valve()) {
     var longer = copy @start
-    longer.add(job.valve())
+    longer.add(Draining(@start, job))
     trial = Trial {
       saved_by: longer.saved_by,
       deadlines: longer.deadlines,
