@@ -17,14 +17,11 @@ pub fn Draining.new(round: Round, job: Job) -> Draining {
   claim result.job == job
 
   // Where nothing can be chilled, it saves every run that it drains in time.
-  claim (round.survey.can_chill(job.valve()) and not round.ignores_chilling)
-    or every run in 0..round.saved_by.size {
-      result.saves(run) == (round.cutoff_met(job, run) is not none)
-    }
-
-  if round.survey.can_chill(job.valve()) and not round.ignores_chilling {
-    return with_chilling(round, job)
+  claim round.survey.can_chill(job.valve()) or every run in 0..round.saved_by.size {
+    result.saves(run) == (round.cutoff_met(job, run) is not none)
   }
+
+  if round.survey.can_chill(job.valve()) { return with_chilling(round, job) }
 
   Draining {
     job,

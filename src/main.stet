@@ -136,7 +136,7 @@ fn main() -> u8 {
             }
         })
         and survey.is_survey_of(plan.round.survey, site, outlook)
-        and not plan.round.ignores_chilling
+        and plan.round.survey.has_chilling()
         and (every run, found in plan.round.saved_by {
           if found is some(at) {
             drains_in_time(plan.round, plan.round.jobs[at], run, site, outlook)

@@ -1,7 +1,7 @@
 // Chooses the valves of the round, and their order.
 import ./chilling
 import ./draining { Draining }
-import ./round { Job, Round }
+import ./round { Job, Round, Task }
 import ./survey { Survey }
 
 // Roughly what each takes, in looks at one run for one job.
@@ -91,9 +91,8 @@ fn fewest_lost(round: Round, last_starts: [Int?]) -> Int {
 
 // For each run, whether it's at risk, or its water would hold up a job that drains one that is.
 // Where chilling counts, any run may be: a job can put it at risk, or be better for being put off.
-fn runs_worth_draining(round: Round) -> List<Bool> {
-  survey = round.survey
-  if not round.ignores_chilling { return List.filled(survey.deadlines.size, true) }
+fn runs_worth_draining(survey: Survey) -> List<Bool> {
+  if survey.has_chilling() { return List.filled(survey.deadlines.size, true) }
 
   runs = List.filled_by(survey.deadlines.size, run => run)
   urgent = survey.outlets.filter(outlet => {
@@ -121,7 +120,7 @@ fn situation(round: Round) -> Situation {
   Situation {
     point: round.point(),
     is_saved: round.saved_by.map(job => job is not none),
-    free_at: if round.ignores_chilling { none } else { round.free_at() },
+    free_at: if round.survey.has_chilling() { round.free_at() } else { none },
     chills: chilling.causes(round),
   }
 }
@@ -143,8 +142,8 @@ fn search(take to_beat: Round, width: Int, effort: Int = Int.max_value()) -> Sea
   claim identical(result.best.survey, (old to_beat).survey)
 
   survey = to_beat.survey
-  untouched = Round(survey, to_beat.ignores_chilling)
-  is_worth_draining = runs_worth_draining(untouched)
+  untouched = Round(survey)
+  is_worth_draining = runs_worth_draining(survey)
   first_jobs = all_valves(survey).filter_map(valve => untouched.next_job(valve))
   last_starts = List.filled_by(survey.deadlines.size, run => last_start(survey, run, first_jobs))
 
@@ -219,11 +218,11 @@ fn sorted_if_as_good(take given: Round) -> Round {
   claim identical(result.survey, (old given).survey)
 
   var round = given
-  is_worth_draining = runs_worth_draining(round)
+  is_worth_draining = runs_worth_draining(round.survey)
   for _ in 0..round.jobs.size {
     dues = due_minutes(round)
     if dues.is_sorted() { break }
-    var sorted = Round(round.survey, round.ignores_chilling)
+    var sorted = Round(round.survey)
     for at in List.filled_by(dues.size, at => at).sorted_by(at => dues[at]) {
       job = useful_job(sorted, round.jobs[at].valve(), is_worth_draining) else continue
       draining = sorted.work_out(job)
@@ -243,17 +242,32 @@ fn simplified(take round: Round) -> Round {
   claim identical(result.survey, (old round).survey)
 
   // It's often enough to give up on the same valves, and take the others in deadline order.
-  simpler = by_deadline(Round(round.survey, round.ignores_chilling), valves_of(round))
+  simpler = by_deadline(Round(round.survey), valves_of(round))
   sorted_if_as_good(if is_as_good(simpler, round) { simpler } else { round })
 }
 
 // The best round if draining chilled nothing. No real round loses fewer runs.
-fn hoped_for(survey: Survey, effort: Int) -> Search {
-  plain = by_deadline(Round(survey, ignores_chilling: true), all_valves(survey))
-  most_jobs = runs_worth_draining(plain).count(is_worth_it => is_worth_it)
+data Hope { valves: List<Size>, due_minutes: List<Int>, lost_count: Int, is_complete: Bool }
+
+fn hoped_for(real: Survey, effort: Int) -> Hope {
+  survey = real.without_chilling()
+  plain = by_deadline(Round(survey), all_valves(survey))
+  most_jobs = runs_worth_draining(survey).count(is_worth_it => is_worth_it)
   effort_per_width = survey.outlets.size * survey.deadlines.size * most_jobs
-  Search { best, is_complete, .. } = search(plain, max(effort / max(effort_per_width, 1), 1))
-  Search { best: simplified(best), is_complete }
+  found = search(plain, max(effort / max(effort_per_width, 1), 1))
+  round = simplified(found.best)
+  Hope {
+    valves: valves_of(round),
+    due_minutes: due_minutes(round),
+    lost_count: round.lost_count(),
+    is_complete: found.is_complete,
+  }
+}
+
+fn Hope.is_met_by(self, round: Round) -> Bool {
+  round.doomed_run() is none
+    and round.lost_count() <= @lost_count
+    and due_minutes(round) == @due_minutes
 }
 
 // The best of deadline order and what can be kept of the round that was hoped for.
@@ -278,13 +292,13 @@ fn repaired(take replayed: Round, hoped_valves: [Size]) -> Round {
 
 // Searches more and more widely, with chilling counted, until the round loses no more runs than
 // were hoped for. A station of up to four valves is searched in full, whatever that takes.
-fn improved(take start: Round, hoped: Search, effort: Int) -> Search {
+fn improved(take start: Round, hoped: Hope, effort: Int) -> Search {
   from start
   claim identical(result.best.survey, (old start).survey)
 
   var left = if start.survey.outlets.size <= 4 { Int.max_value() } else { effort }
   var best = start, width = 1
-  while best.lost_count() > hoped.best.lost_count() {
+  while best.lost_count() > hoped.lost_count {
     found = search(best, width, left)
     left -= found.looks
     if found.is_complete or left < 0 { return found }
@@ -322,9 +336,10 @@ pub fn plan(survey: Survey, effort: Int = 300_000_000) -> Plan {
   claim identical(result.round.survey, survey)
 
   hoped = hoped_for(survey, effort)
-  var round = Round.of(survey, hoped.best.tasks()), is_best = hoped.is_complete
-  if not is_as_good(round, hoped.best) or due_minutes(round) != due_minutes(hoped.best) {
-    found = improved(repaired(round, valves_of(hoped.best)), hoped, effort)
+  var round = Round.of(survey, hoped.valves.map(valve => Task.drain(valve)))
+  var is_best = hoped.is_complete
+  if not hoped.is_met_by(round) {
+    found = improved(repaired(round, hoped.valves), hoped, effort)
     round = simplified(without_needless_jobs(found.best))
     is_best = found.is_complete
   }

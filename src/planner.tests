@@ -233,9 +233,7 @@ test "with its own water counted, the plan loses as few runs as the best of all 
     found = plan(survey)
     expect (seed, found.round.lost_count(), found.is_best)
       == (seed, Progress(site, survey).fewest_lost(site, survey), true)
-    if found.round.lost_count() > hoped_for(survey, 1_000_000).best.lost_count() {
-      chilled_count += 1
-    }
+    if found.round.lost_count() > hoped_for(survey, 1_000_000).lost_count { chilled_count += 1 }
   }
 
   expect chilled_count >= 30

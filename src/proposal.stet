@@ -37,7 +37,6 @@ fn objection(round: Round, forecast_stops: [Stop], plain: Round) -> Objection? {
 pub fn Proposal.checked_round(self, survey: Survey, plain: Round) -> Round {
   from survey
   claim identical(result.survey, survey) and result.stops() == @stops and is_no_worse(result, plain)
-  claim not result.ignores_chilling
 
   round = Round.of(survey, @tasks)
   if objection(round, @stops, plain) is not none { panic("the search only proposes safe rounds") }

@@ -25,9 +25,6 @@ pub type Round {
   pub readonly deadlines: List<Int>,
   pub readonly chills: List<Chill> = [],
   pub readonly steps: Int = 0,  // of every draining that it has worked out
-
-  // Such a round is quick to work out, and saves all that the real one does, but may save more.
-  pub readonly ignores_chilling: Bool,
 }
   claim @saved_by.size == @survey.deadlines.size and @deadlines.size == @survey.deadlines.size
   claim every run, deadline in @deadlines { deadline <= @survey.deadlines[run] }
@@ -97,14 +94,13 @@ spec fn can_reach(survey: Survey, point: Size, free_at: Int, job: Job) -> Bool {
   }
 }
 
-pub fn Round.new(survey: Survey, ignores_chilling: Bool = false) -> Round {
+pub fn Round.new(survey: Survey) -> Round {
   Round {
     survey,
     jobs: [],
     saved_by: List.filled(survey.deadlines.size, none),
     spare_minutes: List.filled(survey.deadlines.size, 0),
     deadlines: survey.deadlines,
-    ignores_chilling,
   }
 }
 
@@ -260,7 +256,7 @@ pub fn Round.add_stop(edit self, flow: Size) {
 // Does these tasks in order, but leaves out any draining that would save nothing.
 pub fn Round.of(survey: Survey, tasks: [Task]) -> Round {
   from survey
-  claim identical(result.survey, survey) and not result.ignores_chilling
+  claim identical(result.survey, survey)
 
   var round = Round(survey)
   for task in tasks {

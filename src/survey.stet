@@ -41,7 +41,7 @@ pub data Survey {
   outlets: List<Outlet>,          // for each valve
   shutoffs: List<Shutoff?> = [],  // for each flow
   flowing_runs: List<Size> = [],  // those that any flow goes through
-  plumbing: Plumbing? = none,
+  plumbing: Plumbing? = none,     // Without it, no draining chills a run.
 }
   where is_at_risk.size == deadlines.size,
     every outlet in outlets {
@@ -158,6 +158,11 @@ pub fn Survey.new(site: Station, outlook: Outlook) -> Survey {
     ),
   }
 }
+
+pub fn Survey.has_chilling(self) -> Bool { @plumbing is not none }
+
+// The station as it would be if draining chilled nothing.
+pub fn Survey.without_chilling(self) -> Survey { Survey { ..self, plumbing: none } }
 
 // Whether any run's water passes through another on its way to this valve.
 pub fn Survey.can_chill(self, valve: Size) -> Bool {
