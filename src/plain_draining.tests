@@ -191,7 +191,7 @@ pub fn Progress.after_job(self, site: Station, survey: Survey, valve: Size) -> P
 // Of every round that goes on from here, and loses no run that would have stayed open.
 pub fn Progress.fewest_lost(self, site: Station, survey: Survey) -> Int {
   lost = @full_runs().filter(run => @deadlines[run] < hours * 60)
-  var fewest = if lost.all(run => survey.is_at_risk[run]) { lost.size } else { 99 }
+  var fewest = if lost.all(run => survey.is_forecast_to_block[run]) { lost.size } else { 99 }
   for valve in 0..site.valves.size {
     next = @after_job(site, survey, valve) else continue
     fewest = min(fewest, next.fewest_lost(site, survey))

@@ -96,10 +96,12 @@ fn runs_worth_draining(survey: Survey) -> List<Bool> {
 
   runs = List.filled_by(survey.deadlines.size, run => run)
   urgent = survey.outlets.filter(outlet => {
-    runs.any(run => survey.is_at_risk[run] and outlet.cutoffs[run] is not none)
+    runs.any(run => survey.is_forecast_to_block[run] and outlet.cutoffs[run] is not none)
   })
 
-  runs.map(run => survey.is_at_risk[run] or urgent.any(outlet => outlet.millilitres[run] > 0))
+  runs.map(
+    run => survey.is_forecast_to_block[run] or urgent.any(outlet => outlet.millilitres[run] > 0)
+  )
 }
 
 // The job at this valve if it's done next, so long as it may save a run that's worth draining.

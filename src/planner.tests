@@ -17,7 +17,7 @@ test "jobs are in the order of their deadlines" {
 test "no time is spent on a run that's past saving, or on one that won't block" {
   survey = hub_survey([due(90), due(5), due(60)])
   expect order(survey) == [2, 0]
-  expect order(Survey { ..survey, is_at_risk: [false, true, true] }) == [2]
+  expect order(Survey { ..survey, is_forecast_to_block: [false, true, true] }) == [2]
 }
 
 test "of two valves for the most urgent run, the one that saves more is chosen" {
@@ -52,7 +52,7 @@ fn main_and_spur() -> Survey {
 }
 
 test "a main that won't block is drained first, if that saves the spur below it" {
-  expect order(Survey { ..main_and_spur(), is_at_risk: [false, true] }) == [0, 1]
+  expect order(Survey { ..main_and_spur(), is_forecast_to_block: [false, true] }) == [0, 1]
 }
 
 test "a round that has to begin with its least urgent job isn't called deadline order" {
@@ -72,13 +72,13 @@ test "two jobs with the same deadline are in deadline order, whichever has to go
 test "a search that's cut short says so, and is no worse than deadline order" {
   survey = hub_survey(List.filled(6, due(20)))
   hurried = plan(survey, effort: 1)
-  expect not hurried.is_best and hurried.round.score() == 3
+  expect not hurried.is_best and hurried.round.saved_at_risk_count() == 3
   expect plan(survey).is_best
 }
 
 test "a run that's past saving doesn't cast doubt on a round that saves all the rest" {
   found = plan(hub_survey(List.filled(20, due(900)) + [Errand { ..due(900), open_from: 900 }]))
-  expect found.round.score() == 20 and found.is_best
+  expect found.round.saved_at_risk_count() == 20 and found.is_best
 }
 
 type Obstacle = no_valve | no_way | long_walk | long_flow | long_work | much_water
@@ -101,7 +101,7 @@ test "no search is spent on runs that are past saving, whatever the reason" (
   }
 
   hurried = plan(Survey { ..hub, outlets }, effort: 1)
-  expect hurried.round.score() == 3 and hurried.is_best
+  expect hurried.round.saved_at_risk_count() == 3 and hurried.is_best
 }
 
 type Few = Int where 0 <= it <= 6
@@ -122,7 +122,7 @@ fn sample_survey(runs: [SampleRun], valves: [SampleValve]) -> Survey {
     start_point: 3,
     ready_at: 0,
     deadlines: runs.map(run => Int(run.deadline)),
-    is_at_risk: runs.map(run => not run.is_safe),
+    is_forecast_to_block: runs.map(run => not run.is_safe),
     outlets: valves.map(valve => Outlet {
       point: valve.place,
       walk_minutes: List.filled_by(7, from => Size((from - valve.place).abs())),
@@ -179,7 +179,7 @@ test "the plan saves as many runs as the best of all orders" (seed: u64) {
     (runs, valves) = sample(edit rng)
     survey = sample_survey(runs, valves)
     expect plan(survey).is_best
-    expect plan(survey).round.score() == most_saved(runs, valves, 3, 0, [])
+    expect plan(survey).round.saved_at_risk_count() == most_saved(runs, valves, 3, 0, [])
   }
 }
 
@@ -200,7 +200,7 @@ test "a round leaves deadline order only to save more, and says so just when it 
     }
 
     expect is_in_deadline_order == dues.is_sorted()
-    expect is_in_deadline_order or sorted.score() < round.score()
+    expect is_in_deadline_order or sorted.saved_at_risk_count() < round.saved_at_risk_count()
   }
 }
 
@@ -217,7 +217,7 @@ test "a round saves just the runs that its own water leaves open" (seed: u16) {
   }
 
   expect round.deadlines == model.deadlines
-  outlook = round.chilled(freezing.forecast(site, plain_draining.hours))
+  outlook = round.chilled_outlook(freezing.forecast(site, plain_draining.hours))
   for run, found in round.saved_by {
     expect outlook.deadline(run) == model.deadlines[run]
     expect found.map(_ => round.spare_minutes[run]) == model.spare_minutes[run]

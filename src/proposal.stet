@@ -13,7 +13,7 @@ pub fn Proposal.of(round: Round) -> Proposal {
 // It loses no more runs than `plain`, and none that wasn't at risk there.
 pub spec fn is_no_worse(round: Round, plain: Round) -> Bool {
   lost_runs(round) <= lost_runs(plain) and every run in 0..round.saved_by.size {
-    if is_lost(round, run) { plain.survey.is_at_risk.get(run) == true }
+    if is_lost(round, run) { plain.survey.is_forecast_to_block.get(run) == true }
   }
 }
 
@@ -28,7 +28,7 @@ fn objection(round: Round, forecast_stops: [Stop], plain: Round) -> Objection? {
   if round.stops() != forecast_stops { return :other_stops }
   if round.lost_count() > plain.lost_count() { return :loses_more }
   for run in 0..round.saved_by.size {
-    if round.loses(run) and not plain.survey.is_at_risk[run] { return :loses_an_open_run }
+    if round.loses(run) and not plain.survey.is_forecast_to_block[run] { return :loses_an_open_run }
   }
 
   none

@@ -29,8 +29,12 @@ pub fn text(site: Station, outlook: Outlook, plan: Plan, left_on: Outlook) -> Te
   claim names_every_unsaved_run(result, site, plan.round)
 
   round = plan.round
-  times =
-    blockage_times(site, round.chilled(outlook), left_on, has_stop: not round.stops().is_empty())
+  times = blockage_times(
+    site,
+    round.chilled_outlook(outlook),
+    left_on,
+    has_stop: not round.stops().is_empty(),
+  )
   above = times + "\n" + draining_round(site, round) + switch_remarks(site, round) + remarks(plan)
   list = "\n" + not_saved(site, round)
   below = "\n" + summary(round, horizon: clock(outlook.last_minute))
@@ -229,7 +233,7 @@ fn cut_off(cutoff: Int, deadline: Int) -> Text {
 }
 
 pub fn summary(round: Round, horizon: Str) -> Text {
-  at_risk = round.count_at_risk()
+  at_risk = round.at_risk_count()
   if at_risk == 0 { return "No run blocks before {horizon}.\n" }
-  "Saved {round.score()} of the {at_risk.with_noun("run", "runs")} that would block before {horizon}.\n"
+  "Saved {round.saved_at_risk_count()} of the {at_risk.with_noun("run", "runs")} that would block before {horizon}.\n"
 }

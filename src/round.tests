@@ -23,7 +23,7 @@ test "jobs follow each other, with walks and waits between" {
 test "a job that finishes just at the deadline saves nothing" {
   deadline = each(7, 8, 9)
   survey = hub_survey([Errand { walk: 3, work: 4, deadline }])
-  expect round_of(survey, [0]).score() == if deadline == 9 { 1 } else { 0 }
+  expect round_of(survey, [0]).saved_at_risk_count() == if deadline == 9 { 1 } else { 0 }
 }
 
 test "a part of a minute's draining takes the whole minute, and saved runs take none" {

@@ -55,7 +55,7 @@ pub fn hub_survey(errands: [Errand]) -> Survey {
     start_point: count,
     ready_at: 0,
     deadlines: errands.map(errand => errand.deadline),
-    is_at_risk: List.filled(count, true),
+    is_forecast_to_block: List.filled(count, true),
     outlets,
   }
 }

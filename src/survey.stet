@@ -36,14 +36,14 @@ pub data Plumbing {
 pub data Survey {
   start_point: Size,
   ready_at: Int,
-  deadlines: List<Int>,           // for each run
-  is_at_risk: List<Bool>,         // for each run, whether it blocks within the look-ahead
-  outlets: List<Outlet>,          // for each valve
-  shutoffs: List<Shutoff?> = [],  // for each flow
-  flowing_runs: List<Size> = [],  // those that any flow goes through
-  plumbing: Plumbing? = none,     // Without it, no draining chills a run.
+  deadlines: List<Int>,              // for each run
+  is_forecast_to_block: List<Bool>,  // for each run, within the look-ahead and with no chill
+  outlets: List<Outlet>,             // for each valve
+  shutoffs: List<Shutoff?> = [],     // for each flow
+  flowing_runs: List<Size> = [],     // those that any flow goes through
+  plumbing: Plumbing? = none,        // Without it, no draining chills a run.
 }
-  where is_at_risk.size == deadlines.size,
+  where is_forecast_to_block.size == deadlines.size,
     every outlet in outlets {
       outlet.cutoffs.size == deadlines.size and outlet.millilitres.size == deadlines.size
     },
@@ -57,9 +57,9 @@ pub data Survey {
 pub spec fn has_deadlines(survey: Survey, outlook: Outlook) -> Bool {
   survey.deadlines.size == outlook.fates.size and every run, fate in outlook.fates {
     match fate {
-      :blocks(minute, _) => survey.is_at_risk[run] and survey.deadlines[run] == minute
+      :blocks(minute, _) => survey.is_forecast_to_block[run] and survey.deadlines[run] == minute
       :stays_open(_, _) =>
-        not survey.is_at_risk[run] and survey.deadlines[run] == outlook.last_minute
+        not survey.is_forecast_to_block[run] and survey.deadlines[run] == outlook.last_minute
     }
   }
 }
@@ -148,7 +148,7 @@ pub fn Survey.new(site: Station, outlook: Outlook) -> Survey {
     start_point: site.point_index(site.technician.at),
     ready_at: site.technician.ready_after_minutes,
     deadlines,
-    is_at_risk: outlook.fates.map(fate => fate is :blocks(_, _)),
+    is_forecast_to_block: outlook.fates.map(fate => fate is :blocks(_, _)),
     outlets: site.valves.map(valve => outlet_of(site, still_from, network, paths, valve)),
     flowing_runs: flowing_runs(site),
     plumbing: plumbing_of(site, outlook, network),

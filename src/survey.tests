@@ -22,7 +22,7 @@ test "an outlet has the deadlines and the volumes, rounded up, of its own runs" 
   site.runs[0].insulation_mm = 500.0
   site.runs[0].water_c = 60.0
   survey = survey_of(site)
-  expect survey.is_at_risk == [false, true, true] and survey.deadlines[0] == 360
+  expect survey.is_forecast_to_block == [false, true, true] and survey.deadlines[0] == 360
   expect survey.outlets[0].cutoffs == [survey.deadlines[1], survey.deadlines[1], none]
   expect survey.outlets[0].millilitres == [24_544, 24_544, 0]
   expect survey.outlets[0].millilitres_per_minute == 2500

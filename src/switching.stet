@@ -26,7 +26,7 @@ fn rank_by(round: Round, left_on: Survey, is_lost: fn(Size) -> Bool) -> Rank? {
   if stops.any(stop => round.survey.shutoffs[stop.flow]?.still_from != stop.minute) { return none }
 
   var lost = 0
-  for run, was_at_risk in left_on.is_at_risk {
+  for run, was_at_risk in left_on.is_forecast_to_block {
     if not is_lost(run) { continue }
     if not was_at_risk { return none }
     lost += 1

@@ -82,7 +82,7 @@ fn least_loss(
   so_far: Progress,
 ) -> (Int, Int, Bool) {
   full = List.filled_by(site.runs.size, run => run).filter(run => not so_far.saved.has(run))
-  lost = full.filter(run => survey.is_at_risk[run])
+  lost = full.filter(run => survey.is_forecast_to_block[run])
   var least = (
     if lost.all(run => would_block[run]) { lost.size } else { 99 },
     so_far.stops,
@@ -121,7 +121,7 @@ fn least_loss(
 
 fn best_of_all_orders(site: Station) -> (Int, Int, Bool) {
   survey = Survey(site, freezing.forecast(site, sample_hours))
-  least_loss(site, survey, survey.is_at_risk, Progress {
+  least_loss(site, survey, survey.is_forecast_to_block, Progress {
     point: survey.start_point,
     now: survey.ready_at,
   })
@@ -216,7 +216,7 @@ test "with stops and chilling together, the round is still the best of all" {
     site = pumped_tree(seed)
     found = outcome_of(site)
     var forecaster = Forecaster(site, sample_hours)
-    would_block = survey_with(edit forecaster, []).is_at_risk
+    would_block = survey_with(edit forecaster, []).is_forecast_to_block
     least = least_chilled_loss(edit forecaster, would_block, Proposal { tasks: [], stops: [] })
     expect (seed, (found.lost, found.stops), found.is_best) == (seed, least, true)
     if found.stops > 0 { stopped_count += 1 }

@@ -17,7 +17,7 @@ test "a saved run isn't listed, and one that there's no time left for is" {
 test "each run that couldn't be saved anyway has its own reason" {
   hub = hub_survey([errand])
   outlet = hub.outlets[0]
-  expect reasons(Survey { ..hub, is_at_risk: [false] }) == [Reason.outlasts_forecast]
+  expect reasons(Survey { ..hub, is_forecast_to_block: [false] }) == [Reason.outlasts_forecast]
   expect reasons(Survey { ..hub, outlets: [] }) == [Reason.no_valve]
   expect reasons(Survey { ..hub, outlets: [Outlet { ..outlet, walk_minutes: [0, none] }] })
     == [Reason.no_way_to(0)]
