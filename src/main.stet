@@ -198,7 +198,7 @@ fn main() -> u8 {
 
   round = chosen.checked_round(surveyed, plain.round)
   proof waits_for_supplies(round, site, outlook, chosen.stops)
-  plan = Plan { is_in_deadline_order: planner.is_in_deadline_order(round), round, is_best }
+  plan = Plan { round, is_best }
   text = printout(site, outlook, plan, left_on, options.card)
   io.write_stdout(text) catch e { return complain(3, "the report is incomplete: {e}") }
 

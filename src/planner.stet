@@ -1,5 +1,6 @@
 // Chooses the valves of the round, and their order.
 import ./chilling
+import ./ordering
 import ./draining { Draining }
 import ./round { Job, Round, Task }
 import ./survey { Survey }
@@ -7,52 +8,6 @@ import ./survey { Survey }
 // Roughly what each takes, in looks at one run for one job.
 const looks_per_job = 1000
 pub const looks_per_step = 4  // of one segment of a chilled run
-
-// A job that may save some runs that are at risk, and the earliest cutoff among them.
-data Candidate { job: Job, due_at: Int, saves: Int }
-
-fn candidate(round: Round, valve: Size) -> Candidate? {
-  job = try round.next_job(valve)
-  var due_at = Int.max_value(), saves = 0
-  for run in 0..round.saved_by.size {
-    if round.cutoff_met(job, run) is some(cutoff) and round.is_at_risk(run) {
-      due_at = min(due_at, cutoff)
-      saves += 1
-    }
-  }
-
-  if saves > 0 { Candidate { job, due_at, saves } } else { none }
-}
-
-fn all_valves(survey: Survey) -> List<Size> {
-  List.filled_by(survey.outlets.size, valve => Size(valve))
-}
-
-// Keeps taking the job that's due first, of those at these valves that can still save something. A
-// job that chilling rules out is only tried again after the rest, which may drain the cold water.
-fn by_deadline(take start: Round, valves: [Size]) -> Round {
-  claim identical(result.survey, (old start).survey)
-
-  var round = start, untried = copy valves, tried_at = start.jobs.size
-  loop {
-    candidates = untried.filter_map(valve => candidate(round, valve))
-    next = candidates.min_by(each => (each.due_at, -each.saves, each.job.finishes_at)) else {
-      if untried.size == valves.size or round.jobs.size == tried_at { return round }
-      untried = copy valves
-      tried_at = round.jobs.size
-      continue
-    }
-
-    draining = round.work_out(next.job)
-    if draining.is_clear_gain(round) {
-      round.add(draining)
-    } else {
-      untried.retain(valve => valve != next.job.valve())
-    }
-  }
-}
-
-pub fn finished_by_deadline(start: Round) -> Round { by_deadline(start, all_valves(start.survey)) }
 
 // The last minute at which a job could start and still save the run, even if no other water had to
 // come out. It's none if the technician couldn't start by then, even by going there first.
@@ -146,7 +101,7 @@ fn search(take to_beat: Round, width: Int, effort: Int = Int.max_value()) -> Sea
   survey = to_beat.survey
   untouched = Round(survey)
   is_worth_draining = runs_worth_draining(survey)
-  first_jobs = all_valves(survey).filter_map(valve => untouched.next_job(valve))
+  first_jobs = survey.valves().filter_map(valve => untouched.next_job(valve))
   last_starts = List.filled_by(survey.deadlines.size, run => last_start(survey, run, first_jobs))
 
   var best = to_beat, is_complete = true, looks = 0
@@ -193,26 +148,6 @@ fn search(take to_beat: Round, width: Int, effort: Int = Int.max_value()) -> Sea
   Search { best, is_complete, looks }
 }
 
-// For each job, the earliest cutoff of the runs that it saves.
-pub fn due_minutes(round: Round) -> List<Int> {
-  var dues = List.filled(round.jobs.size, Int.max_value())
-  for run, found in round.saved_by {
-    if found is some(at) {
-      dues[at] = min(dues[at], round.jobs[at].finishes_at + round.spare_minutes[run])
-    }
-  }
-
-  dues
-}
-
-// A stop has no deadline, so it's left out.
-pub fn draining_dues(round: Round) -> List<Int> {
-  dues = due_minutes(round)
-  round.drainings().map(at => dues[at])
-}
-
-pub fn is_in_deadline_order(round: Round) -> Bool { draining_dues(round).is_sorted() }
-
 // Even a round that always took the most urgent job can be out of order, since one job's draining
 // can bring a more urgent run within reach. Sorting the jobs may change what each saves, and so
 // when it's due, which is why it's tried once for each job.
@@ -222,11 +157,10 @@ fn sorted_if_as_good(take given: Round) -> Round {
   var round = given
   is_worth_draining = runs_worth_draining(round.survey)
   for _ in 0..round.jobs.size {
-    dues = due_minutes(round)
-    if dues.is_sorted() { break }
+    tasks = ordering.sorted_tasks(round) else break
     var sorted = Round(round.survey)
-    for at in List.filled_by(dues.size, at => at).sorted_by(at => dues[at]) {
-      job = useful_job(sorted, round.jobs[at].valve(), is_worth_draining) else continue
+    for task in tasks {
+      job = useful_job(sorted, task.valve(), is_worth_draining) else continue
       draining = sorted.work_out(job)
       if draining.saves_a_run() { sorted.add(draining) }
     }
@@ -244,7 +178,7 @@ fn simplified(take round: Round) -> Round {
   claim identical(result.survey, (old round).survey)
 
   // It's often enough to give up on the same valves, and take the others in deadline order.
-  simpler = by_deadline(Round(round.survey), valves_of(round))
+  simpler = ordering.finished_using(Round(round.survey), valves_of(round))
   sorted_if_as_good(if is_as_good(simpler, round) { simpler } else { round })
 }
 
@@ -253,14 +187,14 @@ data Hope { valves: List<Size>, due_minutes: List<Int>, lost_count: Int, is_comp
 
 fn hoped_for(real: Survey, effort: Int) -> Hope {
   survey = real.without_chilling()
-  plain = by_deadline(Round(survey), all_valves(survey))
+  plain = ordering.finished(Round(survey))
   most_jobs = runs_worth_draining(survey).count(is_worth_it => is_worth_it)
   effort_per_width = survey.outlets.size * survey.deadlines.size * most_jobs
   found = search(plain, max(effort / max(effort_per_width, 1), 1))
   round = simplified(found.best)
   Hope {
     valves: valves_of(round),
-    due_minutes: due_minutes(round),
+    due_minutes: ordering.due_minutes(round),
     lost_count: round.lost_count(),
     is_complete: found.is_complete,
   }
@@ -269,7 +203,7 @@ fn hoped_for(real: Survey, effort: Int) -> Hope {
 fn Hope.is_met_by(self, round: Round) -> Bool {
   round.doomed_run() is none
     and round.lost_count() <= @lost_count
-    and due_minutes(round) == @due_minutes
+    and ordering.due_minutes(round) == @due_minutes
 }
 
 // The best of deadline order and what can be kept of the round that was hoped for.
@@ -283,9 +217,9 @@ fn repaired(take replayed: Round, hoped_valves: [Size]) -> Round {
     if draining.is_clear_gain(kept) { kept.add(draining) }
   }
 
-  var best = by_deadline(Round(survey), all_valves(survey))
+  var best = ordering.finished(Round(survey))
   for start in take [kept, replayed] {
-    round = by_deadline(start, all_valves(survey))
+    round = ordering.finished(start)
     if is_better(round, best) { best = round }
   }
 
@@ -317,9 +251,8 @@ fn without_needless_jobs(take given: Round) -> Round {
 
   var round = given
   for at in reverse 0..round.jobs.size {
-    if at >= round.jobs.size or round.saves_a_run_at_risk(at) { continue }
-    tasks = round.tasks()
-    shorter = Round.of(round.survey, tasks[..at] + tasks[at + 1..])
+    if at >= round.jobs.size { continue }
+    shorter = Round.of(round.survey, ordering.tasks_without(round, at) else continue)
     if is_as_good(shorter, round) { round = shorter }
   }
 
@@ -328,7 +261,6 @@ fn without_needless_jobs(take given: Round) -> Round {
 
 pub data Plan {
   round: Round,
-  is_in_deadline_order: Bool,
   is_best: Bool,  // false if there were too many orders to try
 }
 
@@ -346,5 +278,5 @@ pub fn plan(survey: Survey, effort: Int = 300_000_000) -> Plan {
     is_best = found.is_complete
   }
 
-  Plan { round, is_in_deadline_order: is_in_deadline_order(round), is_best }
+  Plan { round, is_best }
 }

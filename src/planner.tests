@@ -29,13 +29,13 @@ test "of two valves for the most urgent run, the one that saves more is chosen" 
 test "one long job is given up to save two short ones, which stay in deadline order" {
   survey = hub_survey([Errand { walk: 1, work: 20, deadline: 23 }, due(25), due(24)])
   expect order(survey) == [2, 1]
-  expect plan(survey).is_in_deadline_order and plan(survey).is_best
+  expect ordering.is_in_deadline_order(plan(survey).round) and plan(survey).is_best
 }
 
 test "a later deadline goes first if the wait for a flow would lose it" {
   survey = hub_survey([Errand { ..due(50), open_from: 45 }, due(52)])
   expect order(survey) == [1, 0]
-  expect not plan(survey).is_in_deadline_order
+  expect not ordering.is_in_deadline_order(plan(survey).round)
 }
 
 // A main that's above a spur. The spur's own valve would take 100 minutes to let out the main too.
@@ -57,7 +57,7 @@ test "a main that won't block is drained first, if that saves the spur below it"
 
 test "a round that has to begin with its least urgent job isn't called deadline order" {
   expect order(main_and_spur()) == [0, 1]
-  expect not plan(main_and_spur()).is_in_deadline_order
+  expect not ordering.is_in_deadline_order(plan(main_and_spur()).round)
 }
 
 test "two jobs with the same deadline are in deadline order, whichever has to go first" {
@@ -66,7 +66,7 @@ test "two jobs with the same deadline are in deadline order, whichever has to go
     Errand { walk: 1, work: 9, deadline: 20 },
   ])
   expect order(survey) == [1, 0]
-  expect plan(survey).is_in_deadline_order
+  expect ordering.is_in_deadline_order(plan(survey).round)
 }
 
 test "a search that's cut short says so, and is no worse than deadline order" {
@@ -188,7 +188,8 @@ test "a round leaves deadline order only to save more, and says so just when it 
   for _ in 0..100 {
     (runs, valves) = sample(edit rng)
     survey = sample_survey(runs, valves)
-    Plan { round, is_in_deadline_order, .. } = plan(survey)
+    round = plan(survey).round
+    is_in_deadline_order = ordering.is_in_deadline_order(round)
     dues = List.filled_by(round.jobs.size, job => {
       saved = [0, 1, 2, 3, 4].filter(run => round.saved_by[run] == job)
       saved.map(run => runs[run].deadline).min() else panic("every job saves a run")

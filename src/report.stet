@@ -2,6 +2,7 @@
 import unicode
 import ./freezing { Fate, Outlook }
 import ./heat { Water }
+import ./ordering
 import ./planner { Plan }
 import ./round { Job, Round, Task }
 import ./segments { Span }
@@ -174,7 +175,7 @@ fn runs_left_full(site: Station, round: Round, indent: Str) -> Text {
 
 fn remarks(plan: Plan) -> Text {
   var lines = ""
-  if not plan.is_in_deadline_order {
+  if not ordering.is_in_deadline_order(plan.round) {
     lines.add("  This isn't deadline order, which would save fewer runs.\n")
   }
 

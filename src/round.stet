@@ -12,13 +12,15 @@ import ./survey { Outlet, Survey }
 
 pub type Task = drain(valve: Size) | stop(flow: Size)
 
+pub fn Task.valve(self) -> Size {
+  :drain(valve) = self else panic("the task is a draining")
+  valve
+}
+
 // Times are minutes after the fault. The technician stays in place until the job finishes.
 pub data Job { task: Task, walk_minutes: Size, starts_at: Int, finishes_at: Int }
 
-pub fn Job.valve(self) -> Size {
-  :drain(valve) = @task else panic("the job is a draining")
-  valve
-}
+pub fn Job.valve(self) -> Size { @task.valve() }
 
 pub type Round {
   pub readonly survey: read Survey,

@@ -159,6 +159,8 @@ pub fn Survey.new(site: Station, outlook: Outlook) -> Survey {
   }
 }
 
+pub fn Survey.valves(self) -> List<Size> { List.filled_by(@outlets.size, valve => Size(valve)) }
+
 pub fn Survey.has_chilling(self) -> Bool { @plumbing is not none }
 
 // The station as it would be if draining chilled nothing.

@@ -6,6 +6,7 @@
 // in the planner, since a flow that runs for longer may leave its pipe warmer.
 import ./chilling
 import ./freezing { Forecaster, Stop }
+import ./ordering
 import ./planner { Plan }
 import ./proposal { Proposal }
 import ./round { Round, Task }
@@ -32,7 +33,7 @@ fn rank_by(round: Round, left_on: Survey, is_lost: fn(Size) -> Bool) -> Rank? {
     lost += 1
   }
 
-  Rank { lost, stops: stops.size, is_out_of_order: not planner.is_in_deadline_order(round) }
+  Rank { lost, stops: stops.size, is_out_of_order: not ordering.is_in_deadline_order(round) }
 }
 
 fn rank_of(round: Round, left_on: Survey) -> Rank? {
@@ -100,7 +101,7 @@ data Situation {
 }
 
 fn situation(round: Round) -> Situation {
-  dues = planner.draining_dues(round)
+  dues = ordering.draining_dues(round)
   Situation {
     point: round.point(),
     free_at: round.free_at(),
@@ -162,7 +163,7 @@ fn Search.draft(edit self, round: Round) -> Draft? {
   hope = try best_hope(round, @left_on)
   if hope >= @rank { return none }
 
-  finished = planner.finished_by_deadline(round)
+  finished = ordering.finished(round)
   @spend(finished.jobs.size - round.jobs.size)
   @spend_steps(finished.steps - round.steps)
   @offer(finished)
@@ -223,21 +224,6 @@ fn Search.explore(edit self, edit forecaster: Forecaster, root: Draft, width: In
   is_wide_enough
 }
 
-// The round without each job that saves no run at risk, and then with its drainings sorted.
-fn simpler_orders(round: Round) -> List<List<Task>> {
-  tasks = round.tasks()
-  var orders = List<List<Task>>()
-  for at in 0..tasks.size {
-    if not round.saves_a_run_at_risk(at) { orders.push(tasks[..at] + tasks[at + 1..]) }
-  }
-
-  (drainings, dues) = (round.drainings(), planner.due_minutes(round))
-  var sorted = copy tasks
-  for place, at in drainings.sorted_by(job => dues[job]) { sorted[drainings[place]] = tasks[at] }
-  if sorted != tasks { orders.push(sorted) }
-  orders
-}
-
 // Takes these tasks if they rank lower, or as low with fewer jobs. Their stops' times depend on the
 // survey, and it on them, so they're worked out again until the two agree.
 fn Search.adopt(edit self, edit forecaster: Forecaster, tasks: [Task]) -> Bool {
@@ -265,7 +251,7 @@ fn Search.adopt(edit self, edit forecaster: Forecaster, tasks: [Task]) -> Bool {
 // it found one.
 fn Search.simplify(edit self, edit forecaster: Forecaster) -> Bool {
   survey = survey_with(edit forecaster, @best.stops)
-  for tasks in simpler_orders(Round.of(survey, @best.tasks)) {
+  for tasks in ordering.simpler_orders(Round.of(survey, @best.tasks)) {
     if @adopt(edit forecaster, tasks) { return true }
   }
 

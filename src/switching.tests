@@ -148,7 +148,7 @@ fn outcome_of(site: Station, hours: Int = sample_hours, budget: Budget = Budget 
     plain_tasks: Proposal.of(plain.round).tasks,
     lost: round.lost_count(),
     stops: proposal.stops.size,
-    is_in_order: planner.is_in_deadline_order(round),
+    is_in_order: ordering.is_in_deadline_order(round),
     is_best,
   }
 }
