@@ -16,18 +16,6 @@ pub data Chill {
   fate: Fate,
 }
 
-// What a chill did, in a form that can be a key.
-pub data Cause { run: Size, minute: Int, celsius_bits: u64 }
-
-// Two rounds with the same causes have the same water in every run that's full.
-pub fn causes(round: Round) -> List<Cause> {
-  round.chills.filter(chill => round.saved_by[chill.run] is none).map(chill => Cause {
-    run: chill.run,
-    minute: chill.minute,
-    celsius_bits: chill.celsius.bits(),
-  })
-}
-
 // The runs as they are when a valve opens. Each is only stepped if it's needed.
 pub type Opening {
   round: read Round,

@@ -83,3 +83,12 @@ pub fn Round.doomed_run(self) -> Size? {
     chill => @loses(chill.run) and not @survey.is_forecast_to_block[chill.run]
   )?.run
 }
+
+// A round that loses a run that would have stayed open is never good enough.
+pub fn Round.is_as_good_as(self, other: Round) -> Bool {
+  @doomed_run() is none and @lost_count() <= other.lost_count()
+}
+
+pub fn Round.is_better_than(self, other: Round) -> Bool {
+  @doomed_run() is none and @lost_count() < other.lost_count()
+}

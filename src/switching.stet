@@ -3,14 +3,21 @@
 // A stop moves deadlines, so each choice of stops and times has a survey of its own. It can't
 // change a job that came before it, since that job's valve waited for all the flows in its pipe. So
 // rounds can be built up from their start. But the earlier of two needn't be the better, as it is
-// in the planner, since a flow that runs for longer may leave its pipe warmer.
-import ./chilling
+// in valve_search.stet, since a flow that runs for longer may leave its pipe warmer.
+//
+// `choose` starts with the planner's round as the best so far. It explores ever more widely until
+// it has tried everything or spent its budget, and then simplifies the best round that it found.
 import ./freezing { Forecaster, Stop }
 import ./ordering
 import ./planner { Plan }
 import ./proposal { Proposal }
 import ./round { Round, Task }
+import ./situation { Situation }
 import ./survey { Survey }
+import ./valve_search { looks_per_step }
+
+// A station that has few valves, and no more switches than this, is searched with no budget.
+const small_station_switches = 2
 
 // Roughly what each takes, in passes over every run for every job.
 const passes_per_survey = 100
@@ -90,35 +97,27 @@ fn stop_choices(round: Round) -> List<List<Size>> {
   groups.filter(group => group.size > 1) + groups.map(group => copy group[..1])
 }
 
-// All that a round's future depends on. `due_at` is its last draining's, while those are in order.
-data Situation {
-  point: Size,
-  free_at: Int,
-  is_saved: List<Bool>,
-  stops: List<Stop>,
-  chills: List<chilling.Cause>,
-  due_at: Int?,
-}
+// Two drafts with the same key lead to rounds of the same ranks. `due_at` is the last draining's,
+// while those are in order.
+data DraftKey { situation: Situation, free_at: Int, due_at: Int? }
 
-fn situation(round: Round) -> Situation {
+fn DraftKey.of(round: Round) -> DraftKey {
   dues = ordering.draining_dues(round)
-  Situation {
-    point: round.point(),
+  DraftKey {
+    situation: Situation.of(round),
     free_at: round.free_at(),
-    is_saved: round.saved_by.map(job => job is not none),
-    stops: round.stops(),
-    chills: chilling.causes(round),
     due_at: if dues.is_sorted() { dues.max() } else { none },
   }
 }
 
 // The beginning of a round. `likely_lost` is how many it loses if it's finished in deadline order.
-data Draft { start: Proposal, situation: Situation, hope: Rank, likely_lost: Int }
+data Draft { start: Proposal, key: DraftKey, hope: Rank, likely_lost: Int }
 
-// `looks` are at one run for one job, as in the planner. `steps` are of one segment in a forecast.
+// `looks` are at one run for one job, as in valve_search.stet. `steps` are of one segment in a
+// forecast.
 pub data Budget { looks: Int = 2_000_000_000, steps: Int = 200_000_000 }
 
-type Search {
+type StopSearch {
   left_on: read Survey,
   best: Proposal,
   rank: Rank,
@@ -132,14 +131,14 @@ fn survey_with(edit forecaster: Forecaster, stops: [Stop]) -> Survey {
   Survey(forecaster.site, outlook)
 }
 
-fn Search.spend(edit self, passes: Int) {
+fn StopSearch.spend(edit self, passes: Int) {
   @looks += passes * (@left_on.outlets.size + @left_on.shutoffs.size) * @left_on.deadlines.size
 }
 
-fn Search.spend_steps(edit self, steps: Int) { @looks += planner.looks_per_step * steps }
+fn StopSearch.spend_steps(edit self, steps: Int) { @looks += looks_per_step * steps }
 
 // It's none if that's over the budget.
-fn Search.survey(edit self, edit forecaster: Forecaster, stops: [Stop]) -> Survey? {
+fn StopSearch.survey(edit self, edit forecaster: Forecaster, stops: [Stop]) -> Survey? {
   if @budget is some(budget)
       and (@looks > budget.looks or not forecaster.can_afford(stops, budget.steps)) {
     @has_skipped = true
@@ -150,7 +149,7 @@ fn Search.survey(edit self, edit forecaster: Forecaster, stops: [Stop]) -> Surve
   survey_with(edit forecaster, stops)
 }
 
-fn Search.offer(edit self, round: Round) {
+fn StopSearch.offer(edit self, round: Round) {
   rank = rank_of(round, @left_on) else return
   if rank.stops == 0 or rank >= @rank { return }
   @best = Proposal.of(round)
@@ -158,7 +157,7 @@ fn Search.offer(edit self, round: Round) {
 }
 
 // Tries finishing the round in deadline order. It's none if the round can't lead to a better one.
-fn Search.draft(edit self, round: Round) -> Draft? {
+fn StopSearch.draft(edit self, round: Round) -> Draft? {
   @spend(passes_per_draft)
   hope = try best_hope(round, @left_on)
   if hope >= @rank { return none }
@@ -169,13 +168,13 @@ fn Search.draft(edit self, round: Round) -> Draft? {
   @offer(finished)
   Draft {
     start: Proposal.of(round),
-    situation: situation(round),
+    key: DraftKey.of(round),
     hope,
     likely_lost: finished.lost_count(),
   }
 }
 
-fn Search.extensions(edit self, edit forecaster: Forecaster, draft: Draft) -> List<Draft> {
+fn StopSearch.extensions(edit self, edit forecaster: Forecaster, draft: Draft) -> List<Draft> {
   survey = @survey(edit forecaster, draft.start.stops) else return []
   round = Round.of(survey, draft.start.tasks)
   @spend_steps(round.steps)
@@ -204,19 +203,19 @@ fn Search.extensions(edit self, edit forecaster: Forecaster, draft: Draft) -> Li
 
 // Lengthens rounds step by step, and carries on only the most promising `width` at each. Returns
 // whether that was all of them.
-fn Search.explore(edit self, edit forecaster: Forecaster, root: Draft, width: Int) -> Bool {
+fn StopSearch.explore(edit self, edit forecaster: Forecaster, root: Draft, width: Int) -> Bool {
   var drafts: List<Draft> = [root], is_wide_enough = true
   while not drafts.is_empty() {
-    var longer = Map<Situation, Draft>()
+    var longer = Map<DraftKey, Draft>()
     for draft in drafts {
       if draft.hope >= @rank { continue }
       for next in @extensions(edit forecaster, draft) {
-        if not longer.has(next.situation) { longer[next.situation] = next }
+        if not longer.has(next.key) { longer[next.key] = next }
       }
     }
 
     drafts = longer.values().filter(draft => draft.hope < @rank)
-    drafts.sort_by(draft => (draft.hope.lost + draft.likely_lost, draft.situation.free_at))
+    drafts.sort_by(draft => (draft.hope.lost + draft.likely_lost, draft.key.free_at))
     if drafts.size > width { is_wide_enough = false }
     drafts.truncate(width)
   }
@@ -226,7 +225,7 @@ fn Search.explore(edit self, edit forecaster: Forecaster, root: Draft, width: In
 
 // Takes these tasks if they rank lower, or as low with fewer jobs. Their stops' times depend on the
 // survey, and it on them, so they're worked out again until the two agree.
-fn Search.adopt(edit self, edit forecaster: Forecaster, tasks: [Task]) -> Bool {
+fn StopSearch.adopt(edit self, edit forecaster: Forecaster, tasks: [Task]) -> Bool {
   var stops = @best.stops
   for _ in 0..=@best.stops.size + 1 {
     survey = @survey(edit forecaster, stops) else return false
@@ -249,7 +248,7 @@ fn Search.adopt(edit self, edit forecaster: Forecaster, tasks: [Task]) -> Bool {
 
 // A search that's cut short may have passed over a simpler round that does as well. Returns whether
 // it found one.
-fn Search.simplify(edit self, edit forecaster: Forecaster) -> Bool {
+fn StopSearch.simplify(edit self, edit forecaster: Forecaster) -> Bool {
   survey = survey_with(edit forecaster, @best.stops)
   for tasks in ordering.simpler_orders(Round.of(survey, @best.tasks)) {
     if @adopt(edit forecaster, tasks) { return true }
@@ -268,8 +267,9 @@ pub fn choose(edit forecaster: Forecaster, plain: Plan, budget: Budget = Budget 
   from plain
 
   left_on = plain.round.survey
-  is_small = left_on.outlets.size <= 4 and forecaster.site.switch_count() <= 2
-  var search = Search {
+  is_small = left_on.outlets.size <= planner.small_station_valves
+    and forecaster.site.switch_count() <= small_station_switches
+  var search = StopSearch {
     left_on,
     best: Proposal.of(plain.round),
     rank: rank_of(plain.round, left_on) else panic("only a stop can put a run at risk"),

@@ -305,7 +305,7 @@ fn simplified(site: Station, tasks: [Task], stops: [Stop]) -> List<Task> {
   best = Proposal { tasks: copy tasks, stops: copy stops }
   moved = survey_with(edit forecaster, best.stops)
   rank = rank_of(Round.of(moved, tasks), left_on) else panic("the round is allowed")
-  var search = Search { left_on, best, rank, budget: none }
+  var search = StopSearch { left_on, best, rank, budget: none }
   while search.simplify(edit forecaster) {}
   search.best.tasks
 }
