@@ -1,7 +1,8 @@
 // Steps every run through the weather, as if nobody drained it, and finds when each one blocks.
 import graph
 import ./heat { Water }
-import ./segments { Chain, Discharge, Span }
+import ./joint { Inlet }
+import ./segments { Chain, Span }
 import ./standing { StillRun }
 import ./station { Run, Station }
 
@@ -104,24 +105,23 @@ fn flow_rate(feeds: [Feed], is_flowing: [Bool]) -> F64 {
   feeds.sum(feed => if is_flowing[feed.flow] { feed.cubic_metres_per_second } else { 0.0 })
 }
 
-// The temperature of all that's flowing into a run, and how much warmer the part is that stays in
-// its first slug.
-fn inlet_of(runs: [RunState], run: RunState, is_flowing: [Bool]) -> (F64, F64) {
+// All that's flowing into a run, mixed by the flows' rates.
+fn inlet_of(runs: [RunState], run: RunState, is_flowing: [Bool]) -> Inlet {
   var rate = 0.0, warmth = 0.0, excess = 0.0
   for feed in run.feeds {
     if not is_flowing[feed.flow] { continue }
     arriving = match feed.source {
-      :supply(celsius) => Discharge { celsius }
-      :run(upstream) => runs[upstream].chain.outlet
+      :supply(celsius) => Inlet { celsius }
+      :run(upstream) => runs[upstream].chain.outlet.inlet(run.chain.head)
     }
 
     rate += feed.cubic_metres_per_second
     warmth += feed.cubic_metres_per_second * arriving.celsius
-    excess += feed.cubic_metres_per_second
-      * (arriving.last_celsius(run.chain.head_share) - arriving.celsius)
+    excess += feed.cubic_metres_per_second * arriving.head_excess
   }
 
-  if rate == 0.0 { (0.0, 0.0) } else { (warmth / rate, excess / rate) }
+  if rate == 0.0 { return Inlet { celsius: 0.0 } }
+  Inlet { celsius: warmth / rate, head_excess: excess / rate }
 }
 
 // Lines up each run's slugs with those of the run before it, on the first of `courses` that it's
@@ -154,18 +154,14 @@ fn begin_steps(edit runs: List<RunState>, courses: [Course], is_flowing: [Bool],
 // on only a part of any change. The last step's outlets wouldn't do: a loop would then act as if it
 // held an extra step's worth of warm water, and its deadline would be late.
 fn try_runs(edit runs: List<RunState>, open: [Size], is_flowing: [Bool]) {
-  var tried_inlets: List<(F64, F64)?> = List.filled(open.size, none), is_settled = false
+  var tried_inlets: List<Inlet?> = List.filled(open.size, none), is_settled = false
   while not is_settled {
     is_settled = true
     for index, at in open {
-      (inlet, excess) = inlet_of(runs, runs[at], is_flowing)
-      if tried_inlets[index] is some((tried, tried_excess))
-          and max((tried - inlet).abs(), (tried_excess - excess).abs()) <= settled_celsius {
-        continue
-      }
-
-      runs[at].chain.try_step(inlet, excess)
-      tried_inlets[index] = (inlet, excess)
+      inlet = inlet_of(runs, runs[at], is_flowing)
+      if tried_inlets[index] is some(tried) and tried.is_within(settled_celsius, inlet) { continue }
+      runs[at].chain.try_step(inlet)
+      tried_inlets[index] = inlet
       is_settled = false
     }
   }

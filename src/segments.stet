@@ -4,17 +4,35 @@
 // warm as each other: a metre of cold water would be lost in ten metres of warm, and the deadline
 // would be late. So at a front between two waters, segments are cut into slugs. A slug holds one
 // step's flow, and its water is pushed out by the water behind it, without mixing. A slug may lie
-// across the joint of two runs, since cutting it there would mix a little at every joint.
+// across the joint of two runs, as joint.stet explains.
 import ./heat { Exposure, Inflow, Section, Water }
+import ./joint { Discharge, Head, Inlet }
 import ./station { Metres, Run, Weather }
 
 const max_segments_per_stretch = 100
-const many_segments = 1000.0
 const max_ice_difference = 0.0005  // between segments that are joined again
 const steep_ice = 0.005            // a rise from one segment to the next
 const finest_ice_metres = 0.1
 const fast_metres_per_second = 0.05
 const abrupt_celsius_per_second = 0.2  // well over what cutting and joining segments can cause
+
+// The next four figures aren't physics. They trade accuracy for speed, and were set by trial. After
+// changing one, see that no deadline comes out late in segments.tests and freezing.tests.
+
+// Two waters may be mixed if they differ by this share of the colder's temperature, which moves the
+// time that it takes to reach 0 °C by no more than that share.
+const mixing_share = 0.005
+
+// At 0 °C that share is nothing, so this much is allowed too. It's the heat of 0.003% ice.
+const mixing_floor_celsius = 0.002
+
+// A run may use all of that limit once it has this many segments, which is ten times what a stretch
+// begins with. When every run could, 83 of 711 made-up lines were over a minute late.
+const many_segments = 1000.0
+
+// Segments are only joined within this share of the limit. The water behind a front may be joined
+// at every step, so the little that each join mixes adds up.
+const joining_share = 1.0 / 8.0
 
 // Where a segment is on its run.
 pub data Span { from_m: Metres, to_m: Metres, fitting: Text? = none }
@@ -40,30 +58,15 @@ pub data Segment {
 
 pub fn Segment.length(self) -> F64 { F64(@to - @from) * 1e-9 }
 
-// The water that passes a run's end in one step. The last of it may be the head of another slug.
-pub data Discharge { celsius: F64, head_share: F64 = 0.0, head_celsius: F64 = 0.0 }
-
-// The temperature of this share of the water, counted from the last to pass.
-pub fn Discharge.last_celsius(self, share: F64) -> F64 {
-  if share <= @head_share { return @head_celsius }
-  weight = @head_share * (1.0 - share) / (share * (1.0 - @head_share))
-  @celsius + weight * (@head_celsius - @celsius)
-}
-
 // A run's segments, from its start to its end.
 pub type Chain {
   pub readonly pieces: List<Piece>,
   pub readonly segments: List<Segment>,
+  pub readonly head: Head = Head {},
   pub readonly outlet: Discharge,  // in the latest try
   cubic_metres_per_second: F64 = 0.0,
   seconds: F64 = 0.0,        // of the step that's under way
   needs_recut: Bool = true,  // even if the flow and the step stay the same
-
-  // The first slug begins `lag` before the run does, so the run has only its head. The latest try
-  // leaves that warmer than the water that passed through it by `head_excess`.
-  lag: Nanometres = 0,
-  pub readonly head_share: F64 = 1.0,
-  head_excess: F64 = 0.0,
 }
 
 // Cuts a run into its fittings and the plain pipe between them, from its start to its end.
@@ -120,7 +123,7 @@ pub fn Chain.expose(edit self, weather: Weather) {
 
 // How far apart two waters can be and still be mixed. Small differences matter most near freezing.
 fn mixing_limit(a: Segment, b: Segment) -> F64 {
-  0.002 + 0.005 * min(a.water.celsius, b.water.celsius)
+  mixing_floor_celsius + mixing_share * min(a.water.celsius, b.water.celsius)
 }
 
 // How much of that limit a run may use. Even slight mixing adds up over hours of flow, and all that
@@ -131,15 +134,14 @@ fn is_front(a: Segment, b: Segment, leeway: F64) -> Bool {
   (a.water.celsius - b.water.celsius).abs() > leeway * mixing_limit(a, b)
 }
 
-// A slug's halves are joined once their ice has melted. Outside slugs, the limit is much stricter
-// than for mixing, since the water behind a front may be joined at every step.
+// A slug's halves are joined once their ice has melted, and other segments once they're alike.
 fn can_join(a: Segment, b: Segment, slugs_end: Nanometres, leeway: F64) -> Bool {
   if a.piece != b.piece { return false }
   if b.from <= slugs_end {
     return a.is_mid_slug and a.water.ice == 0.0 and b.water.ice == 0.0
   }
 
-  (a.water.celsius - b.water.celsius).abs() <= leeway * mixing_limit(a, b) / 8.0
+  (a.water.celsius - b.water.celsius).abs() <= leeway * mixing_limit(a, b) * joining_share
     and (a.water.ice - b.water.ice).abs() <= max_ice_difference
 }
 
@@ -207,7 +209,7 @@ fn Chain.whole_travel(self) -> Nanometres {
 // The share of a slug that lies before the run's end, in the step that's under way.
 pub fn Chain.lag_at_end(self) -> F64 {
   travel = @whole_travel()
-  F64((@segments[@segments.size - 1].to + @lag) % travel) / F64(travel)
+  F64((@segments[@segments.size - 1].to + @head.lag_nanometres) % travel) / F64(travel)
 }
 
 // Fast water can go from clear to frozen over within one slug. The mean would hide the thickest
@@ -240,9 +242,8 @@ pub fn Chain.begin_step(
 
   travel = @whole_travel()
   lag = (lag_share * F64(travel)).floor().to_int() else panic("a share is below 1")
-  if @needs_recut or not is_same_step or lag != @lag {
-    @lag = lag
-    @head_share = F64(travel - lag) / F64(travel)
+  if @needs_recut or not is_same_step or lag != @head.lag_nanometres {
+    @head = Head { lag_nanometres: lag, share: F64(travel - lag) / F64(travel) }
     is_fast = @segments.all(segment => segment.to - segment.from < travel)
     first_whole_slug_end = (travel + lag).round_up(travel) - lag
     reach = if is_fast { Int.max_value() } else { first_whole_slug_end }
@@ -254,53 +255,77 @@ pub fn Chain.begin_step(
 }
 
 // Works out each segment's next water from the one upstream of it, and keeps its present water.
-// The last `head_share` of the water to arrive is warmer than the whole by `head_excess`.
-pub fn Chain.try_step(edit self, inlet_celsius: F64, head_excess: F64 = 0.0) {
+pub fn Chain.try_step(edit self, inlet: Inlet) {
+  if @is_still() { return @try_still_step() }
+
+  travel = @travel()
+  var slug = @try_slug(0, inlet.celsius, travel)
+  @head.excess = inlet.excess_at(slug.celsius)
+  slug.cut_to(@head)
+  while slug.end < @segments.size { slug = @try_slug(slug.end, slug.leaving_celsius(), travel) }
+  @outlet = slug.discharge()
+}
+
+fn Chain.try_still_step(edit self) {
   seconds = @seconds
-  if @is_still() {
-    for edit segment in @segments {
-      piece = @pieces[segment.piece]
-      segment.next = piece.section.step(segment.water, piece.exposure, seconds, heat.still)
-    }
-
-    return
-  }
-
-  (cubic_metres_per_second, travel) = (@cubic_metres_per_second, @travel())
-  var celsius = inlet_celsius, slug_length = 0.0, slug_warmth = 0.0
-  var is_first_slug = true, room = 0.0, kept_celsius = 0.0
   for edit segment in @segments {
     piece = @pieces[segment.piece]
-    inflow = Inflow { cubic_metres_per_second, celsius, length: segment.length() }
+    segment.next = piece.section.step(segment.water, piece.exposure, seconds, heat.still)
+  }
+}
+
+// What a step does to one slug. A segment that's longer than a slug counts as one, which passes on
+// only a step's flow of its water. Lengths are in metres.
+data Slug {
+  end: Size,                  // the first segment after it
+  travel: F64,                // the length of a step's flow
+  share: F64 = 1.0,           // of that, which lies past the run's start
+  length: F64 = 0.0,          // of the old water that leaves it
+  celsius: F64,               // of the water that it's left with
+  leaving_warmth: F64 = 0.0,  // of all that leaves it, as length times temperature
+}
+
+fn Slug.leaving_celsius(self) -> F64 { @leaving_warmth * (1.0 / @travel) }
+
+// A run has only the head of its first slug. That keeps the last water to arrive, so any warmth
+// that it keeps above the mean is missing from what leaves.
+fn Slug.cut_to(edit self, head: Head) {
+  @share = head.share
+  @celsius += head.excess
+  @leaving_warmth -= @length * head.excess
+}
+
+// For a run's last slug. The part of it that the run has no room for is a head in the next run.
+fn Slug.discharge(self) -> Discharge {
+  Discharge {
+    celsius: @leaving_celsius(),
+    head_share: (@share * @travel - @length) / @travel,
+    head_celsius: @celsius,
+  }
+}
+
+// Passes water through the slug that begins at this segment.
+inline fn Chain.try_slug(edit self, first: Size, arriving_celsius: F64, travel: F64) -> Slug {
+  (cubic_metres_per_second, seconds) = (@cubic_metres_per_second, @seconds)
+  var slug = Slug { end: first, travel, celsius: arriving_celsius }
+  loop {
+    edit segment = @segments[slug.end]
+    piece = @pieces[segment.piece]
+    inflow = Inflow { cubic_metres_per_second, celsius: slug.celsius, length: segment.length() }
     leaving = min(inflow.length, travel)
     section = piece.section.keeping(1.0 - leaving / inflow.length)
     segment.next = section.step(segment.water, piece.exposure, seconds, inflow)
-    celsius = segment.next.celsius
 
-    slug_length += leaving
-    slug_warmth += leaving * segment.water.celsius
-    if not segment.is_mid_slug {
-      // The old water leaves first, and then any new water that there isn't room for.
-      if slug_length < travel { slug_warmth += (travel - slug_length) * celsius }
-      room = travel - slug_length
-      kept_celsius = celsius
-      if is_first_slug {
-        // It keeps the last to arrive. The excess shrinks with cooling, so no water is below 0 °C.
-        @head_excess = head_excess
-        if celsius < inlet_celsius { @head_excess *= celsius / inlet_celsius }
-        slug_warmth -= slug_length * @head_excess
-        kept_celsius += @head_excess
-        room = @head_share * travel - slug_length
-        is_first_slug = false
-      }
-
-      celsius = slug_warmth * (1.0 / travel)
-      slug_length = 0.0
-      slug_warmth = 0.0
-    }
+    slug.end += 1
+    slug.length += leaving
+    slug.celsius = segment.next.celsius
+    slug.leaving_warmth += leaving * segment.water.celsius
+    if not segment.is_mid_slug { break }
   }
 
-  @outlet = Discharge { celsius, head_share: room / travel, head_celsius: kept_celsius }
+  // The old water leaves first, and then any new water that there isn't room for.
+  if slug.length < travel { slug.leaving_warmth += (travel - slug.length) * slug.celsius }
+  slug
 }
 
 // Whether the flow is fast, and the latest try changes some segment's water abruptly.
@@ -312,7 +337,8 @@ pub fn Chain.has_fast_front(self) -> Bool {
   })
 }
 
-// Keeps the latest try. A slug is left full of the water that reached its end.
+// Keeps the latest try. A slug is left full of the water that reached its end, and the head gets
+// its excess too.
 pub fn Chain.finish_step(edit self) {
   is_still = @is_still()
   var celsius = 0.0
@@ -323,7 +349,7 @@ pub fn Chain.finish_step(edit self) {
 
   if is_still { return }
   for edit segment in @segments {
-    segment.water.celsius += @head_excess
+    segment.water.celsius += @head.excess
     if not segment.is_mid_slug { break }
   }
 }

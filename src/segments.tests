@@ -247,7 +247,7 @@ test "a front leaves no gap in its run, and the segments that it cut are joined 
   var chain = Chain(run, Weather { ..samples.gale, air_c }, has_flow: true)
   for _ in 0..3000 {
     chain.begin_step(2e-6, 10.0)
-    chain.try_step(40.0)
+    chain.try_step(Inlet { celsius: 40.0 })
     chain.finish_step()
 
     var covered = 0
@@ -267,7 +267,7 @@ test "hot water that melts its way along a run leaves no more segments than ther
   var chain = Chain(run, samples.gale, has_flow: true), counts = List<Int>()
   for step in 0..600 {
     chain.begin_step(5e-4, 10.0)
-    chain.try_step(if step < 300 { 0.0 } else { 40.0 })
+    chain.try_step(Inlet { celsius: if step < 300 { 0.0 } else { 40.0 } })
     chain.finish_step()
     counts.push(chain.segments.size)
   }
@@ -280,7 +280,7 @@ test "a front isn't mixed into the water ahead of it when the flow changes" {
   var chain = Chain(run, Weather { ..samples.gale, air_c: 0.0 }, has_flow: true), travelled = 0.0
   for rate in [1.0e-5, 1.1e-5] {
     chain.begin_step(rate, 10.0)
-    chain.try_step(40.0)
+    chain.try_step(Inlet { celsius: 40.0 })
     chain.finish_step()
     travelled += chain.travel()
   }
