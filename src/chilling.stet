@@ -2,9 +2,9 @@
 //
 // The station can't say which water comes first. So when the valve opens, each of those runs is
 // cooled at once to the coldest water that will pass through it, and then counts as still.
-import ./freezing { Fate }
 import ./round { Job, Round }
 import ./standing { StillRun }
+import ./stepping { Fate }
 import ./survey { Plumbing }
 
 // A run that a job cooled and left full.

@@ -1,23 +1,16 @@
 // Steps every run through the weather, as if nobody drained it, and finds when each one blocks.
 import graph
-import ./heat { Water }
 import ./joint { Inlet }
-import ./segments { Chain, Span }
+import ./segments { Chain }
 import ./standing { StillRun }
 import ./station { Run, Station }
+import ./stepping { Conditions, Fate, long_step_seconds, severity }
 
 // All the water that leaves a run within one step is mixed, which would hide a pocket of cold water
 // in the warm around it. So steps are short while a front may be moving fast.
 const short_step_seconds = 1
-pub const long_step_seconds = 10
 
 const settled_celsius = 1e-9
-
-// Times count from the fault.
-pub type Fate =
-  // the last whole minute at which the run is below the ice limit
-  | blocks(minute: Int, span: Span)
-  | stays_open(worst: Water, span: Span)  // its worst segment when the look-ahead ends
 
 pub data Outlook {
   last_minute: Int,   // of the look-ahead
@@ -94,11 +87,9 @@ fn RunState.new(site: Station, run: Run) -> RunState {
 }
 
 fn RunState.fate(self) -> Fate {
-  worst = @chain.segments.max_by(segment => (segment.water.ice, -segment.water.celsius))
-    else panic("a run has a segment")
-  span = @chain.pieces[worst.piece].span
-  if @blocked_at is some(minute) { return :blocks(minute, span) }
-  :stays_open(worst.water, span)
+  worst =
+    @chain.segments.max_by(segment => severity(segment.water)) else panic("a run has a segment")
+  Fate.of(worst.water, @chain.pieces[worst.piece].span, @blocked_at)
 }
 
 fn flow_rate(feeds: [Feed], is_flowing: [Bool]) -> F64 {
@@ -169,25 +160,27 @@ fn try_runs(edit runs: List<RunState>, open: [Size], is_flowing: [Bool]) {
 
 // A station or a part of one, some seconds after the fault.
 type Simulation {
-  site: read Station,
+  conditions: Conditions,
   runs: List<RunState>,
   courses: List<Course>,
   open: List<Size>,         // the runs that haven't blocked
   stop_seconds: List<Int>,  // for each flow
   second: Int = 0,
-  next_weather: Int = 1,
+  weather: Size = 0,            // the entry that the runs are exposed to
   had_fast_front: Bool = true,  // in the last step
 }
 
-fn Simulation.new(site: Station) -> Simulation {
+fn Simulation.new(site: Station, hours: Int) -> Simulation {
   Simulation {
-    site,
+    conditions: Conditions(site, hours * 60),
     runs: site.runs.map(run => RunState.new(site, run)),
     courses: courses_of(site),
     open: List.filled_by(site.runs.size, at => Size(at)),
     stop_seconds: site.flows.map(flow => flow.stops_after_minutes * 60),
   }
 }
+
+fn Simulation.is_over(self) -> Bool { @second >= @conditions.last_minute * 60 or @open.is_empty() }
 
 // A flow that stops makes a front in any other that it was mixed with. Long steps keep in time with
 // the minutes, at which flows stop.
@@ -203,9 +196,9 @@ fn Simulation.next_step_seconds(self) -> Int {
 fn Simulation.step(edit self) {
   (start, seconds) = (@second, @next_step_seconds())
   @second += seconds
-  while @site.weather.get(@next_weather) is some(weather) and weather.has_begun(start) {
-    for edit run in @runs { run.chain.expose(weather) }
-    @next_weather += 1
+  if @conditions.is_weather_over(@weather, start) {
+    @weather = @conditions.weather_at(start)
+    for edit run in @runs { run.chain.expose(@conditions.weather[@weather]) }
   }
 
   is_flowing = @stop_seconds.map(stop => start < stop)
@@ -214,13 +207,10 @@ fn Simulation.step(edit self) {
   @had_fast_front = @open.any(at => @runs[at].chain.has_fast_front())
   for at in @open { @runs[at].chain.finish_step() }
 
-  ice_limit = F64(@site.ice_limit_percent) / 100.0
   for at in @open {
     edit run = @runs[at]
-    if run.chain.segments.all(segment => segment.water.ice < ice_limit) { continue }
-
-    // The limit was reached at some time in this step, so the step's start is the safe answer.
-    run.blocked_at = start / 60
+    if not run.chain.segments.any(segment => @conditions.is_blocked_by(segment.water)) { continue }
+    run.blocked_at = start
     for feed in run.feeds {
       @stop_seconds[feed.flow] = min(@stop_seconds[feed.flow], @second)
     }
@@ -271,10 +261,10 @@ data PartForecast {
 
 // Each part keeps its own time, so that one's short steps don't slow the others.
 fn forecast_part(part: Station, hours: Int, minutes: [Int]) -> PartForecast {
-  var simulation = Simulation(part), effort = 0
+  var simulation = Simulation(part, hours), effort = 0
   simulation.stop_seconds = minutes.map(minute => minute * 60)
   var still_runs: List<Frozen<StillRun>?> = List.filled(part.runs.size, none), is_still = false
-  while simulation.second < hours * 3600 and not simulation.open.is_empty() {
+  while not simulation.is_over() {
     if not is_still and simulation.stop_seconds.all(stop => stop <= simulation.second) {
       is_still = true
       for at in simulation.open {

@@ -1,9 +1,9 @@
 import math { pi }
 import random
-import ./heat { Inflow, Section }
+import ./heat { Inflow, Section, Water }
 import ./plain_model
 import ./samples { gale, plain_run, station_of }
-import ./standing { Conditions }
+import ./segments { Span }
 import ./station { Fitting, Flow, LitresPerMinute, Metres, Name, Rate, Weather }
 
 fn blocking_minute(site: Station, run: Int = 0) -> Int {
@@ -304,7 +304,7 @@ test "a stop is just like an earlier stops_after_minutes, whatever was forecast 
 test "a run that's left alone once its flows stop meets its forecast fate" (seed: u64) {
   site = tangled_station(seed)
   outlook = forecast(site, 2)
-  conditions = Conditions { weather: site.weather, ice_limit_percent: 25, last_minute: 120 }
+  conditions = Conditions { weather: site.weather, ice_limit: 0.25, last_minute: 120 }
   for run, found in outlook.still_runs {
     stopped = found else {
       expect outlook.still_from.any(minute => outlook.deadline(run) <= minute)
@@ -328,9 +328,9 @@ test "a stop never makes a flow last longer" {
 }
 
 // The joules in the whole station, counted from liquid water at 0 °C.
-fn stored_heat(simulation: Simulation) -> F64 {
+fn stored_heat(site: Station, simulation: Simulation) -> F64 {
   var joules = 0.0
-  for at, run in simulation.site.runs {
+  for at, run in site.runs {
     bore = pi * (run.bore_mm / 2000.0).powi(2)
     wall = pi * (run.bore_mm / 2000.0 + run.wall_mm / 1000.0).powi(2) - bore
     per_degree = bore * 4.2e6 + wall * run.material.heat_capacity
@@ -344,22 +344,20 @@ fn stored_heat(simulation: Simulation) -> F64 {
 }
 
 // The flows that run in the next step, going by the station file and by which runs have blocked.
-fn running_flows(simulation: Simulation) -> List<Flow> {
-  simulation.site.flows.filter(each => {
+fn running_flows(site: Station, simulation: Simulation) -> List<Flow> {
+  site.flows.filter(each => {
     simulation.second < each.stops_after_minutes * 60
-      and each.through.all(
-        name => simulation.runs[simulation.site.run_index(name)].blocked_at is none
-      )
+      and each.through.all(name => simulation.runs[site.run_index(name)].blocked_at is none)
   })
 }
 
 // The joules that the supplies brought in during a step, less those that left at their far ends.
-fn supplied_heat(before: Simulation, after: Simulation) -> F64 {
+fn supplied_heat(site: Station, before: Simulation, after: Simulation) -> F64 {
   seconds = F64(after.second - before.second)
   var joules = 0.0
-  for each in running_flows(before) {
+  for each in running_flows(site, before) {
     supply_c = each.supply_c else continue
-    last = after.runs[after.site.run_index(each.through[each.through.size - 1])]
+    last = after.runs[site.run_index(each.through[each.through.size - 1])]
     joules += seconds * 70.0 * F64(each.litres_per_minute) * (supply_c - last.chain.outlet.celsius)
   }
 
@@ -379,13 +377,13 @@ fn mean_water(chain: Chain, from: Int, to: Int) -> Water {
 
 // The joules that the air took during a step, from the temperature of each segment's wall. A run
 // that has blocked is no longer followed, so it has to keep the heat that it had.
-fn heat_to_air(before: Simulation, after: Simulation) -> F64 {
+fn heat_to_air(site: Station, before: Simulation, after: Simulation) -> F64 {
   seconds = F64(after.second - before.second)
-  weather = before.site.weather.last_where(each => each.from_hour * 3600.0 <= F64(before.second))
+  weather = site.weather.last_where(each => each.from_hour * 3600.0 <= F64(before.second))
     else panic("the weather begins at hour 0")
-  flows = running_flows(before)
+  flows = running_flows(site, before)
   var joules = 0.0
-  for index, run in before.site.runs {
+  for index, run in site.runs {
     if before.runs[index].blocked_at is not none { continue }
     rate = flows.filter(each => each.through.has(run.name)).sum(each => F64(each.litres_per_minute))
     inflow = Inflow { cubic_metres_per_second: rate / 60_000.0, celsius: 0.0, length: 1.0 }
@@ -418,13 +416,13 @@ fn heat_to_air(before: Simulation, after: Simulation) -> F64 {
 
 test "a whole station neither makes nor loses heat, as flows join, loop and stop" (seed: u64) {
   site = tangled_station(seed)
-  var simulation = Simulation(site)
-  var expected = stored_heat(simulation)
+  var simulation = Simulation(site, 48)
+  var expected = stored_heat(site, simulation)
   while simulation.second < 1800 {
     before = simulation
     simulation.step()
-    expected += supplied_heat(before, simulation) - heat_to_air(before, simulation)
-    expect stored_heat(simulation).is_near(expected, 0.01)
+    expected += supplied_heat(site, before, simulation) - heat_to_air(site, before, simulation)
+    expect stored_heat(site, simulation).is_near(expected, 0.01)
   }
 }
 
@@ -436,7 +434,7 @@ test "each run's deadline is that of a plain model that never mixes, to within a
   var late_count = 0
   for seed in 0..100 {
     site = plain_model.sample_line(u64(seed))
-    var simulation = Simulation(site)
+    var simulation = Simulation(site, 48)
     while simulation.runs.any(run => run.blocked_at is none) { simulation.step() }
 
     stop = simulation.stop_seconds[0]

@@ -1,12 +1,13 @@
 // The text that the technician reads.
 import unicode
-import ./freezing { Fate, Outlook }
+import ./freezing { Outlook }
 import ./heat { Water }
 import ./ordering
 import ./planner { Plan }
 import ./round { Job, Round, Task }
 import ./segments { Span }
 import ./station { Metres, Station }
+import ./stepping { Fate }
 import ./verdict { Unsaved }
 
 // Every run that isn't saved has a line that begins with its name.

@@ -7,7 +7,7 @@ part losses
 
 import ./chilling { Chill }
 import ./draining { Draining }
-import ./freezing { Fate, Outlook, Stop }
+import ./freezing { Outlook, Stop }
 import ./survey { Outlet, Survey }
 
 pub type Task = drain(valve: Size) | stop(flow: Size)

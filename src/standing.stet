@@ -1,11 +1,7 @@
 // A run whose flows have all stopped. It can be stepped on by itself, and chilled on the way.
-import ./freezing { Fate, long_step_seconds }
 import ./heat { Section, Water }
 import ./segments { Chain, Span }
-import ./station { Weather }
-
-// All that a still run's fate depends on, apart from itself.
-pub data Conditions { weather: List<Weather>, ice_limit_percent: Int, last_minute: Int }
+import ./stepping { Conditions, Fate, long_step_seconds, severity }
 
 data Patch { span: Span, section: Section, water: Water }
 
@@ -41,18 +37,18 @@ pub fn StillRun.chill(edit self, celsius: F64) -> Bool {
 // Steps on until this minute, the end of the look-ahead or a blockage. Returns how many steps that
 // took, counted once for each segment.
 pub fn StillRun.wait_until(edit self, minute: Int, conditions: Conditions) -> Int {
-  (end, weather) = (min(minute, conditions.last_minute) * 60, conditions.weather)
-  ice_limit = F64(conditions.ice_limit_percent) / 100.0
+  end = min(minute, conditions.last_minute) * 60
   var steps = 0
   while @second < end and @blocked_at is none {
-    next = weather.partition_point(each => each.has_begun(@second))
-    exposures = @patches.map(patch => patch.section.exposure(weather[next - 1]))
-    while @second < end and @blocked_at is none {
-      if weather.get(next) is some(change) and change.has_begun(@second) { break }
+    weather = conditions.weather_at(@second)
+    exposures = @patches.map(patch => patch.section.exposure(conditions.weather[weather]))
+    while @second < end
+        and @blocked_at is none
+        and not conditions.is_weather_over(weather, @second) {
       seconds = long_step_seconds - @second % long_step_seconds
       for at, edit patch in @patches {
         patch.water = patch.section.step(patch.water, exposures[at], F64(seconds), heat.still)
-        if patch.water.ice >= ice_limit { @blocked_at = @second / 60 }
+        if conditions.is_blocked_by(patch.water) { @blocked_at = @second }
       }
 
       @second += seconds
@@ -65,8 +61,6 @@ pub fn StillRun.wait_until(edit self, minute: Int, conditions: Conditions) -> In
 
 // So far.
 pub fn StillRun.fate(self) -> Fate {
-  worst = @patches.max_by(patch => (patch.water.ice, -patch.water.celsius))
-    else panic("a run has a segment")
-  if @blocked_at is some(minute) { return :blocks(minute, worst.span) }
-  :stays_open(worst.water, worst.span)
+  worst = @patches.max_by(patch => severity(patch.water)) else panic("a run has a segment")
+  Fate.of(worst.water, worst.span, @blocked_at)
 }

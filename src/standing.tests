@@ -2,7 +2,7 @@ import ./freezing
 import ./samples { gale, plain_run, station_of }
 import ./station { Fitting, Run }
 
-const conditions = Conditions { weather: [gale], ice_limit_percent: 25, last_minute: 600 }
+const conditions = Conditions { weather: [gale], ice_limit: 0.25, last_minute: 600 }
 
 fn at_fault(run: Run) -> StillRun { StillRun(Chain(run, gale, has_flow: true), 0) }
 

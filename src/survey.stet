@@ -2,8 +2,9 @@
 import graph
 import ./drainage { Network, Pipe, Streams }
 import ./freezing { Outlook }
-import ./standing { Conditions, StillRun }
+import ./standing { StillRun }
 import ./station { Flow, Station, Valve }
+import ./stepping { Conditions }
 
 // What one valve can do.
 pub data Outlet {
@@ -186,11 +187,7 @@ fn plumbing_of(site: Station, outlook: Outlook, network: Network) -> Plumbing {
     network,
     streams: site.valves.map(valve => network.streams(site.point_index(valve.at))),
     still_runs: outlook.still_runs,
-    conditions: Conditions {
-      weather: site.weather,
-      ice_limit_percent: site.ice_limit_percent,
-      last_minute: outlook.last_minute,
-    },
+    conditions: Conditions(site, outlook.last_minute),
   }
 }
 
