@@ -16,9 +16,9 @@ pub data Outlook {
   last_minute: Int,   // of the look-ahead
   fates: List<Fate>,  // for each of the station's runs
 
-  // For each of its flows, the first whole minute at which it has stopped. A blockage stops a
-  // closed loop, but not a supply.
-  still_from: List<Int>,
+  // For each of its flows, the first whole minute at which it's off. A closed loop is off once it
+  // blocks. A blocked supply stays on until it stops or is switched off, though its water is still.
+  off_from: List<Int>,
 
   // Each run as it is once its water, and all that flows with it, has stopped. It's none if that's
   // after it blocks, or after the look-ahead.
@@ -282,10 +282,10 @@ fn forecast_part(part: Station, hours: Int, minutes: [Int]) -> PartForecast {
 
 // A blockage halts a supply's water, but the supply would still refill a pipe that was drained.
 pub spec fn keeps_supplies_on(outlook: Outlook, site: Station, stops: [Stop]) -> Bool {
-  outlook.still_from.size == site.flows.size and every at, flow in site.flows {
+  outlook.off_from.size == site.flows.size and every at, flow in site.flows {
     flow.supply_c is none
-      or flow.stops_after_minutes <= outlook.still_from[at]
-      or any stop in stops { stop.flow == at and stop.minute <= outlook.still_from[at] }
+      or flow.stops_after_minutes <= outlook.off_from[at]
+      or any stop in stops { stop.flow == at and stop.minute <= outlook.off_from[at] }
   }
 }
 
@@ -313,7 +313,7 @@ fn combined(
     last_minute: hours * 60,
     fates: site.runs.map(run => fates[run.name]),
     still_runs: site.runs.map(run => still_runs[run.name]),
-    still_from: List.filled_by(site.flows.size, at => {
+    off_from: List.filled_by(site.flows.size, at => {
       flow = site.flows[at]
       if flow.supply_c is none {
         stop_seconds[flow.name].ceil_div(60)

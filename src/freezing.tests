@@ -203,7 +203,7 @@ test "a flow holds off the ice until it stops" {
   var site = one_run()
   site.flows = [Flow { ..flow(["a"], 200, 10.0), stops_after_minutes: 300 }]
   expect (blocking_minute(site) - 300 - blocking_minute(one_run())).abs() <= 1
-  expect forecast(site, 48).still_from == [300]
+  expect forecast(site, 48).off_from == [300]
 }
 
 test "a flow that stops at the fault changes nothing" {
@@ -218,17 +218,17 @@ test "a blockage halts the water, so the runs upstream freeze too, but the suppl
   site.flows = [flow(["a", "b"], 2, 10.0)]
   first = blocking_minute(site, 1)
   expect first < blocking_minute(site, 0) <= first + 1 + blocking_minute(one_run())
-  expect forecast(site, 48).still_from == [100_000]
+  expect forecast(site, 48).off_from == [100_000]
 
   stopped = forecast(site, 48, [Stop { flow: 0, minute: first + 30 }])
-  expect stopped.still_from == [first + 30] and stopped.fates == forecast(site, 48).fates
+  expect stopped.off_from == [first + 30] and stopped.fates == forecast(site, 48).fates
 }
 
 test "a blockage stops a closed loop" {
   var site =
     station_of([plain_run("a", "p", "q"), Run { ..plain_run("b", "q", "p"), insulation_mm: 0.0 }])
   site.flows = [flow(["a", "b"], 2, none)]
-  expect forecast(site, 48).still_from == [blocking_minute(site, 1) + 1]
+  expect forecast(site, 48).off_from == [blocking_minute(site, 1) + 1]
 }
 
 // Two supplies join at j and part at k, and a closed loop shares the run between those points. The
@@ -278,7 +278,7 @@ test "a run that shares no flow with the others has no bearing on them" (seed: u
   both = Station { ..site, runs: apart.runs + site.runs, flows: site.flows + apart.flows }
   (tangle, alone, together) = (forecast(site, 1), forecast(apart, 1), forecast(both, 1))
   expect together.fates == alone.fates + tangle.fates
-  expect together.still_from == tangle.still_from + alone.still_from
+  expect together.off_from == tangle.off_from + alone.off_from
 }
 
 test "a stop is just like an earlier stops_after_minutes, whatever was forecast before" (
@@ -307,7 +307,7 @@ test "a run that's left alone once its flows stop meets its forecast fate" (seed
   conditions = Conditions { weather: site.weather, ice_limit: 0.25, last_minute: 120 }
   for run, found in outlook.still_runs {
     stopped = found else {
-      expect outlook.still_from.any(minute => outlook.deadline(run) <= minute)
+      expect outlook.off_from.any(minute => outlook.deadline(run) <= minute)
       continue
     }
 
@@ -323,7 +323,7 @@ test "a run that's left alone once its flows stop meets its forecast fate" (seed
 test "a stop never makes a flow last longer" {
   var site = one_run()
   site.flows = [Flow { ..flow(["a"], 200, 10.0), stops_after_minutes: 30 }]
-  expect forecast(site, 6, [Stop { flow: 0, minute: 29 }]).still_from == [29]
+  expect forecast(site, 6, [Stop { flow: 0, minute: 29 }]).off_from == [29]
   expect forecast(site, 6, [Stop { flow: 0, minute: 31 }]) == forecast(site, 6)
 }
 

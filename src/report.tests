@@ -54,7 +54,7 @@ test "a stop has a short row, and each other switch is left on, in the file's or
     point: 2,
     walk_minutes: [1, 1, 0],
     work_minutes: 2,
-    still_from: 2,
+    off_from: 2,
     is_connected: [true, false],
   }
 
@@ -72,11 +72,7 @@ test "a stop has a short row, and each other switch is left on, in the file's or
 
 test "a round with a stop also gives each deadline with no switch touched" {
   span = Span { from_m: 0, to_m: 1, fitting: "tee" }
-  stopped = Outlook {
-    last_minute: 600,
-    fates: [:blocks(70, span), :blocks(9, span)],
-    still_from: [],
-  }
+  stopped = Outlook { last_minute: 600, fates: [:blocks(70, span), :blocks(9, span)], off_from: [] }
 
   left_on = Outlook {
     ..stopped,

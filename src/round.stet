@@ -38,7 +38,7 @@ pub type Round {
   claim every job in @jobs { place_of(@survey, job.task) is not none }
 
   // Each job leaves time to walk from the one before, and to do its work. A valve is only worked
-  // once the water is still.
+  // once its flows are off.
   claim every at, job in @jobs { can_follow(@survey, @jobs[..at], job) }
 
   // Each draining lasts until all its water is out, apart from the runs that earlier jobs saved.

@@ -51,7 +51,7 @@ test "a stop starts on arrival, and the next walk is from its switch" {
     point: 1,
     walk_minutes: [none, 0, 5],
     work_minutes: 2,
-    still_from: 7,
+    off_from: 7,
     is_connected: [true, false],
   }
 

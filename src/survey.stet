@@ -10,7 +10,7 @@ import ./stepping { Conditions }
 pub data Outlet {
   point: Size,
   walk_minutes: List<Size?>,  // from each point, if there's a way
-  open_from: Int,             // the minute by which all the water that's connected to it is still
+  open_from: Int,             // the minute by which every flow that's connected to it is off
   work_minutes: Size,
   millilitres_per_minute: Int,
   cutoffs: List<Int?>,      // for each run that it drains, the minute to finish before
@@ -22,7 +22,7 @@ pub data Shutoff {
   point: Size,
   walk_minutes: List<Size?>,  // from each point, if there's a way
   work_minutes: Size,
-  still_from: Int,           // the minute by which the forecast has the flow stopped
+  off_from: Int,             // the minute by which the forecast has the flow off
   is_connected: List<Bool>,  // for each run, whether pipe joins it to the flow
 }
 
@@ -108,15 +108,15 @@ pub spec fn waits_for_flows(
 ) -> Bool {
   every run, pipe in network.pipes {
     if drainage.is_connected(network, outlet.point, pipe.from) {
-      is_still(site, outlook, run, outlet.open_from)
+      are_flows_off(site, outlook, run, outlet.open_from)
     }
   }
 }
 
-pub spec fn is_still(site: Station, outlook: Outlook, run: Size, minute: Int) -> Bool {
+pub spec fn are_flows_off(site: Station, outlook: Outlook, run: Size, minute: Int) -> Bool {
   run < site.runs.size and every at, flow in site.flows {
     if flow.through.has(site.runs[run].name) {
-      outlook.still_from.get(at) is some(stop) and stop <= minute
+      outlook.off_from.get(at) is some(stop) and stop <= minute
     }
   }
 }
@@ -144,18 +144,18 @@ pub fn Survey.new(site: Station, outlook: Outlook) -> Survey {
   deadlines = List.filled_by(site.runs.size, run => outlook.deadline(run))
   network = network_of(site, deadlines)
   paths = footpaths(site)
-  still_from = List.filled_by(site.runs.size, run => last_stop(site, outlook, run))
+  off_from = List.filled_by(site.runs.size, run => flows_off_from(site, outlook, run))
   Survey {
     start_point: site.point_index(site.technician.at),
     ready_at: site.technician.ready_after_minutes,
     deadlines,
     is_forecast_to_block: outlook.fates.map(fate => fate is :blocks(_, _)),
-    outlets: site.valves.map(valve => outlet_of(site, still_from, network, paths, valve)),
+    outlets: site.valves.map(valve => outlet_of(site, off_from, network, paths, valve)),
     flowing_runs: flowing_runs(site),
     plumbing: plumbing_of(site, outlook, network),
     shutoffs: List.filled_by(
       site.flows.size,
-      at => shutoff_of(site, network, paths, site.flows[at], outlook.still_from[at]),
+      at => shutoff_of(site, network, paths, site.flows[at], outlook.off_from[at]),
     ),
   }
 }
@@ -205,13 +205,13 @@ fn network_of(site: Station, deadlines: [Int]) -> Network {
   }
 }
 
-fn last_stop(site: Station, outlook: Outlook, run: Size) -> Int {
+fn flows_off_from(site: Station, outlook: Outlook, run: Size) -> Int {
   require run < site.runs.size
-  claim is_still(site, outlook, run, result)
+  claim are_flows_off(site, outlook, run, result)
 
   var last = 0
   for at, flow in site.flows {
-    if flow.through.has(site.runs[run].name) { last = max(last, outlook.still_from[at]) }
+    if flow.through.has(site.runs[run].name) { last = max(last, outlook.off_from[at]) }
   }
 
   last
@@ -238,7 +238,7 @@ fn shutoff_of(
   network: Network,
   paths: graph.Network,
   flow: Flow,
-  still_from: Int,
+  off_from: Int,
 ) -> Shutoff? {
   claim if result is some(shutoff) { is_shutoff_of(shutoff, flow, site) }
 
@@ -249,24 +249,22 @@ fn shutoff_of(
     point,
     walk_minutes: walks_to(site, paths, point),
     work_minutes: switch.work_minutes,
-    still_from,
+    off_from,
     is_connected: network.spilled_shares(inlet).map(share => share is not none),
   }
 }
 
 fn outlet_of(
   site: Station,
-  still_from: [Int],  // for each run
+  off_from: [Int],  // for each run
   network: Network,
   paths: graph.Network,
   valve: Valve,
 ) -> Outlet {
-  require still_from.size == network.pipes.size
+  require off_from.size == network.pipes.size
   claim is_outlet_of(result, valve, site, network)
   claim every run, pipe in network.pipes {
-    if drainage.is_connected(network, result.point, pipe.from) {
-      still_from[run] <= result.open_from
-    }
+    if drainage.is_connected(network, result.point, pipe.from) { off_from[run] <= result.open_from }
   }
 
   point = site.point_index(valve.at)
@@ -274,7 +272,7 @@ fn outlet_of(
 
   var open_from = 0
   for run, share in shares {
-    if share is not none { open_from = max(open_from, still_from[run]) }
+    if share is not none { open_from = max(open_from, off_from[run]) }
   }
 
   Outlet {

@@ -88,7 +88,7 @@ test "a switch has its own walks, and its stop opens the valve sooner" {
       point: 3,
       walk_minutes: [4, none, none, 0, none],
       work_minutes: 2,
-      still_from: 6,
+      off_from: 6,
       is_connected: [true, true, false],
     },
   ]

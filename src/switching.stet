@@ -28,10 +28,10 @@ data Rank { lost: Int, stops: Int, is_out_of_order: Bool }
 
 Rank is Ordered
 
-// It's none if a run is lost that would have stayed open, or a stop finds its flow already still.
+// It's none if a run is lost that would have stayed open, or a stop finds its flow already off.
 fn rank_by(round: Round, left_on: Survey, is_lost: fn(Size) -> Bool) -> Rank? {
   stops = round.stops()
-  if stops.any(stop => round.survey.shutoffs[stop.flow]?.still_from != stop.minute) { return none }
+  if stops.any(stop => round.survey.shutoffs[stop.flow]?.off_from != stop.minute) { return none }
 
   var lost = 0
   for run, was_at_risk in left_on.is_forecast_to_block {
@@ -53,7 +53,7 @@ fn stoppable_flows(round: Round) -> List<Size> {
   for flow, found in round.survey.shutoffs {
     shutoff = found else continue
     job = round.next_stop(flow) else continue
-    if job.finishes_at < shutoff.still_from { flows.push(flow) }
+    if job.finishes_at < shutoff.off_from { flows.push(flow) }
   }
 
   flows

@@ -108,7 +108,7 @@ fn least_loss(
   for flow, found in survey.shutoffs {
     shutoff = found else continue
     now = so_far.now + (shutoff.walk_minutes[so_far.point] else continue) + shutoff.work_minutes
-    if now >= shutoff.still_from { continue }
+    if now >= shutoff.off_from { continue }
     var stopped = copy site
     stopped.flows[flow].stops_after_minutes = now
     moved = Survey(stopped, freezing.forecast(stopped, sample_hours))
@@ -199,7 +199,7 @@ fn least_chilled_loss(
     if longer.jobs.size == round.jobs.size { continue }
     if task is :stop(flow)
         and survey.shutoffs[flow] is some(shutoff)
-        and longer.free_at() >= shutoff.still_from {
+        and longer.free_at() >= shutoff.off_from {
       continue
     }
 
