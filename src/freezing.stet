@@ -59,7 +59,7 @@ fn courses_of(site: Station) -> List<Course> {
   courses.sorted_by(course => -site.flows[course.flow].litres_per_minute)
 }
 
-data RunState { chain: Chain, feeds: List<Feed>, blocked_at: Int? = none }
+data RunState { chain: Chain, feeds: List<Feed>, blocked_second: Int? = none }
 
 fn feeds_of(site: Station, run: Run) -> List<Feed> {
   var feeds = List<Feed>()
@@ -89,7 +89,7 @@ fn RunState.new(site: Station, run: Run) -> RunState {
 fn RunState.fate(self) -> Fate {
   worst =
     @chain.segments.max_by(segment => severity(segment.water)) else panic("a run has a segment")
-  Fate.of(worst.water, @chain.pieces[worst.piece].span, @blocked_at)
+  Fate.of(worst.water, @chain.pieces[worst.piece].span, @blocked_second)
 }
 
 fn flow_rate(feeds: [Feed], is_flowing: [Bool]) -> F64 {
@@ -118,7 +118,7 @@ fn inlet_of(runs: [RunState], run: RunState, is_flowing: [Bool]) -> Inlet {
 // Lines up each run's slugs with those of the run before it, on the first of `courses` that it's
 // on. So water is only mixed where flows join, and where a loop closes.
 fn begin_steps(edit runs: List<RunState>, courses: [Course], is_flowing: [Bool], seconds: F64) {
-  var has_begun = runs.map(run => run.blocked_at is not none)
+  var has_begun = runs.map(run => run.blocked_second is not none)
   for course in courses {
     if not is_flowing[course.flow] { continue }
     var lag_share = 0.0
@@ -210,13 +210,13 @@ fn Simulation.step(edit self) {
   for at in @open {
     edit run = @runs[at]
     if not run.chain.segments.any(segment => @conditions.is_blocked_by(segment.water)) { continue }
-    run.blocked_at = start
+    run.blocked_second = start
     for feed in run.feeds {
       @stop_seconds[feed.flow] = min(@stop_seconds[feed.flow], @second)
     }
   }
 
-  @open.retain(at => @runs[at].blocked_at is none)
+  @open.retain(at => @runs[at].blocked_second is none)
 }
 
 // The station's runs and flows, in parts that pass no water to each other.

@@ -347,7 +347,7 @@ fn stored_heat(site: Station, simulation: Simulation) -> F64 {
 fn running_flows(site: Station, simulation: Simulation) -> List<Flow> {
   site.flows.filter(each => {
     simulation.second < each.stops_after_minutes * 60
-      and each.through.all(name => simulation.runs[site.run_index(name)].blocked_at is none)
+      and each.through.all(name => simulation.runs[site.run_index(name)].blocked_second is none)
   })
 }
 
@@ -384,7 +384,7 @@ fn heat_to_air(site: Station, before: Simulation, after: Simulation) -> F64 {
   flows = running_flows(site, before)
   var joules = 0.0
   for index, run in site.runs {
-    if before.runs[index].blocked_at is not none { continue }
+    if before.runs[index].blocked_second is not none { continue }
     rate = flows.filter(each => each.through.has(run.name)).sum(each => F64(each.litres_per_minute))
     inflow = Inflow { cubic_metres_per_second: rate / 60_000.0, celsius: 0.0, length: 1.0 }
     chain = after.runs[index].chain
@@ -435,7 +435,7 @@ test "each run's deadline is that of a plain model that never mixes, to within a
   for seed in 0..100 {
     site = plain_model.sample_line(u64(seed))
     var simulation = Simulation(site, 48)
-    while simulation.runs.any(run => run.blocked_at is none) { simulation.step() }
+    while simulation.runs.any(run => run.blocked_second is none) { simulation.step() }
 
     stop = simulation.stop_seconds[0]
     answers = [-10, 0, 10].map(shift => plain_model.blocking_seconds(site, [stop + shift]))

@@ -5,7 +5,7 @@ import ./stepping { Conditions, Fate, long_step_seconds, severity }
 
 data Patch { span: Span, section: Section, water: Water }
 
-pub type StillRun { patches: List<Patch>, second: Int, blocked_at: Int? = none }
+pub type StillRun { patches: List<Patch>, second: Int, blocked_second: Int? = none }
 
 // A segment is left out if one with the same cross-section is as cold and has as much ice, since it
 // can never be the colder or the first to block.
@@ -39,16 +39,16 @@ pub fn StillRun.chill(edit self, celsius: F64) -> Bool {
 pub fn StillRun.wait_until(edit self, minute: Int, conditions: Conditions) -> Int {
   end = min(minute, conditions.last_minute) * 60
   var steps = 0
-  while @second < end and @blocked_at is none {
+  while @second < end and @blocked_second is none {
     weather = conditions.weather_at(@second)
     exposures = @patches.map(patch => patch.section.exposure(conditions.weather[weather]))
     while @second < end
-        and @blocked_at is none
+        and @blocked_second is none
         and not conditions.is_weather_over(weather, @second) {
       seconds = long_step_seconds - @second % long_step_seconds
       for at, edit patch in @patches {
         patch.water = patch.section.step(patch.water, exposures[at], F64(seconds), heat.still)
-        if conditions.is_blocked_by(patch.water) { @blocked_at = @second }
+        if conditions.is_blocked_by(patch.water) { @blocked_second = @second }
       }
 
       @second += seconds
@@ -62,5 +62,5 @@ pub fn StillRun.wait_until(edit self, minute: Int, conditions: Conditions) -> In
 // So far.
 pub fn StillRun.fate(self) -> Fate {
   worst = @patches.max_by(patch => severity(patch.water)) else panic("a run has a segment")
-  Fate.of(worst.water, worst.span, @blocked_at)
+  Fate.of(worst.water, worst.span, @blocked_second)
 }

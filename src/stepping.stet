@@ -34,8 +34,8 @@ pub type Fate =
   | blocks(minute: Int, span: Span)
   | stays_open(worst: Water, span: Span)  // its worst segment when the look-ahead ends
 
-// `blocked_at` is the second at which the step that blocked the run began. The limit was reached at
-// some time in that step, so its start is the safe answer.
-pub fn Fate.of(worst: Water, span: Span, blocked_at: Int?) -> Fate {
-  if blocked_at is some(second) { :blocks(second / 60, span) } else { :stays_open(worst, span) }
+// `blocked_second` is the second at which the step that blocked the run began. The limit was
+// reached at some time in that step, so its start is the safe answer.
+pub fn Fate.of(worst: Water, span: Span, blocked_second: Int?) -> Fate {
+  if blocked_second is some(second) { :blocks(second / 60, span) } else { :stays_open(worst, span) }
 }
