@@ -1,9 +1,9 @@
 // The pocket card, which gives the report's round in times of day.
 import ./freezing { Outlook }
-import ./report
 import ./round { Round }
 import ./station { Station }
 import ./watch { TimeOfDay }
+import ./wording
 
 pub spec fn has_unsaved_names(names: [Text], site: Station, round: Round) -> Bool {
   every at, run in site.runs {
@@ -23,9 +23,10 @@ pub fn text(site: Station, outlook: Outlook, round: Round, fault: TimeOfDay) -> 
   require round.saved_by.size == site.runs.size
   claim names_every_unsaved_run(result, site, round)
 
-  above = timetable(site, round, fault) + report.switch_remarks(site, round, indent: "")
+  switches = wording.switch_remarks(site, round).map(remark => "{remark}\n").join("")
+  above = timetable(site, round, fault) + switches
   list = not_saved(site, round)
-  below = report.summary(round, horizon: fault.text_after(outlook.last_minute))
+  below = wording.summary(round, horizon: fault.text_after(outlook.last_minute))
   above + list + below
 }
 
@@ -37,10 +38,10 @@ fn timetable(site: Station, round: Round, fault: TimeOfDay) -> Text {
   for at, job in round.jobs {
     start = fault.text_after(job.starts_at)
     finish = fault.text_after(job.finishes_at)
-    lines.add("{at + 1}. {start} to {finish} {report.task_name(site, job.task)}\n")
+    lines.add("{at + 1}. {start} to {finish} {wording.task_name(site, job.task)}\n")
   }
 
-  for (valve, open_from) in report.kept_shut(round) {
+  for (valve, open_from) in round.valves_kept_shut() {
     lines.add("Keep {site.valves[valve].name} shut until {fault.text_after(open_from)}.\n")
   }
 
@@ -57,5 +58,5 @@ fn unsaved_names(site: Station, round: Round) -> List<Text> {
   require round.saved_by.size == site.runs.size
   claim has_unsaved_names(result, site, round)
 
-  report.unsaved_by_deadline(round).map(each => site.runs[each.run].name)
+  round.unsaved_runs().map(run => site.runs[run].name)
 }

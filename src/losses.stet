@@ -77,6 +77,19 @@ pub fn Round.loses_a_run(self) -> Bool {
   false
 }
 
+// With the first to block at the top. That includes runs that are left full since they won't block.
+pub fn Round.unsaved_runs(self) -> List<Size> {
+  // Every run is either saved or listed, and never both.
+  claim every run, job in @saved_by { (job is none) == result.has(run) }
+
+  var runs = List<Size>()
+  for run, job in @saved_by {
+    if job is none { runs.push(run) }
+  }
+
+  runs.sorted_by(run => @deadlines[run])
+}
+
 // A run that would have stayed open, but that one of the jobs has chilled and left to block.
 pub fn Round.doomed_run(self) -> Size? {
   @chills.first_where(

@@ -4,11 +4,12 @@ import ./freezing { Outlook }
 import ./heat { Water }
 import ./ordering
 import ./planner { Plan }
-import ./round { Job, Round, Task }
+import ./round { Job, Round }
 import ./segments { Span }
 import ./station { Metres, Station }
 import ./stepping { Fate }
 import ./verdict { Unsaved }
+import ./wording
 
 // Every run that isn't saved has a line that begins with its name.
 pub spec fn has_unsaved_names(lines: [Text], site: Station, round: Round) -> Bool {
@@ -31,15 +32,12 @@ pub fn text(site: Station, outlook: Outlook, plan: Plan, left_on: Outlook) -> Te
   claim names_every_unsaved_run(result, site, plan.round)
 
   round = plan.round
-  times = blockage_times(
-    site,
-    round.chilled_outlook(outlook),
-    left_on,
-    has_stop: not round.stops().is_empty(),
-  )
-  above = times + "\n" + draining_round(site, round) + switch_remarks(site, round) + remarks(plan)
+  if_left_on = if round.stops().is_empty() { none } else { left_on.fates }
+  times = blockage_times(site, round.chilled_outlook(outlook), if_left_on)
+  switches = indented(wording.switch_remarks(site, round))
+  above = times + "\n" + draining_round(site, round) + switches + remarks(plan)
   list = "\n" + not_saved(site, round)
-  below = "\n" + summary(round, horizon: clock(outlook.last_minute))
+  below = "\n" + wording.summary(round, horizon: clock(outlook.last_minute))
   proof contains_middle(above, list, below)
   above + list + below
 }
@@ -63,8 +61,18 @@ fn condition(water: Water) -> Text {
   "{(water.ice * 100.0).ceil()}% ice"
 }
 
+fn indented(lines: [Text]) -> Text { lines.map(line => "  {line}\n").join("") }
+
 fn indented_table(rows: [List<Text>], alignments: [unicode.Align]) -> Text {
-  unicode.format_table(rows, alignments).lines().map(line => "  {line}\n").join("")
+  indented(unicode.format_table(rows, alignments).lines().map(line => "{line}"))
+}
+
+data Column { heading: Text, cells: List<Text>, alignment: unicode.Align = :left }
+
+fn table_of(columns: [Column]) -> Text {
+  headings = columns.map(column => column.heading)
+  rows = List.filled_by(columns[0].cells.size, row => columns.map(column => column.cells[row]))
+  indented_table([headings] + rows, columns.map(column => column.alignment))
 }
 
 fn blocks_at(fate: Fate) -> Text {
@@ -82,26 +90,22 @@ fn worst_segment(fate: Fate, last_minute: Int) -> Text {
 }
 
 // Lists the runs, with the first to block at the top.
-fn blockage_times(site: Station, outlook: Outlook, left_on: Outlook, has_stop: Bool) -> Text {
+fn blockage_times(site: Station, outlook: Outlook, if_left_on: List<Fate>?) -> Text {
   order = List.filled_by(site.runs.size, run => run).sorted_by(run => outlook.deadline(run))
-  var rows: List<List<Text>> = [["Run", "Blocks at", "Worst segment"]]
-  if has_stop { rows[0].insert(2, "If left on") }
-  for run in order {
-    var cells: List<Text> = [site.runs[run].name, blocks_at(outlook.fates[run])]
-    if has_stop { cells.push(blocks_at(left_on.fates[run])) }
-    cells.push(worst_segment(outlook.fates[run], outlook.last_minute))
-    rows.push(cells)
-  }
+  names = order.map(run => "{site.runs[run].name}")
+  worst = order.map(run => worst_segment(outlook.fates[run], outlook.last_minute))
+
+  var columns: List<Column> = [Column { heading: "Run", cells: names }]
+  columns.push(deadline_column("Blocks at", outlook.fates, order))
+  if if_left_on is some(fates) { columns.push(deadline_column("If left on", fates, order)) }
+  columns.push(Column { heading: "Worst segment", cells: worst })
 
   "Time to blockage ({site.ice_limit_percent}% ice), in hours:minutes after the fault\n"
-    + indented_table(rows, [:left, :right, if has_stop { :right } else { :left }])
+    + table_of(columns)
 }
 
-pub fn task_name(site: Station, task: Task) -> Text {
-  match task {
-    :drain(valve) => site.valves[valve].name
-    :stop(flow) => "stop {site.flows[flow].name}"
-  }
+fn deadline_column(heading: Str, fates: [Fate], runs: [Int]) -> Column {
+  Column { heading, cells: runs.map(run => blocks_at(fates[run])), alignment: :right }
 }
 
 // Has a row for each stop, and for each run that a job saves.
@@ -112,7 +116,7 @@ fn draining_round(site: Station, round: Round) -> Text {
   for at, job in round.jobs {
     var cells: List<Text> = [
       "{at + 1}",
-      task_name(site, job.task),
+      wording.task_name(site, job.task),
       clock(job.walk_minutes),
       clock(job.starts_at),
       clock(job.finishes_at),
@@ -128,50 +132,13 @@ fn draining_round(site: Station, round: Round) -> Text {
 
   "Draining round, leaving {site.technician.at} at {clock(round.survey.ready_at)}\n"
     + indented_table(rows, [:right, :left, :right, :right, :right, :left, :right])
-    + kept_shut(round).map(((valve, open_from)) => flow_warning(site, valve, open_from)).join("")
-}
-
-// Each of the round's valves that a flow keeps shut, and until when. Opening one early would take
-// the flow from other runs, and bring their deadlines forward.
-pub fn kept_shut(round: Round) -> List<(Size, Int)> {
-  round.jobs.filter_map(job => {
-    :drain(valve) = job.task else return none
-    open_from = round.survey.outlets[valve].open_from
-    if open_from == 0 { none } else { (valve, open_from) }
-  })
+    + round.valves_kept_shut()
+      .map(((valve, open_from)) => flow_warning(site, valve, open_from))
+      .join("")
 }
 
 fn flow_warning(site: Station, valve: Size, open_from: Int) -> Text {
   "  Keep {site.valves[valve].name} shut until its pipes stop flowing, at {clock(open_from)}.\n"
-}
-
-pub fn switch_remarks(site: Station, round: Round, indent: Str = "  ") -> Text {
-  unused_switches(site, round, indent) + runs_left_full(site, round, indent)
-}
-
-fn unused_switches(site: Station, round: Round, indent: Str = "  ") -> Text {
-  var lines = ""
-  for at, flow in site.flows {
-    if flow.switch is none or round.jobs.any(job => job.task == :stop(at)) { continue }
-    lines.add("{indent}Leave {flow.name} switched on.\n")
-  }
-
-  lines
-}
-
-// Nothing is known past the look-ahead, and a stopped flow may be all that kept these runs open.
-fn runs_left_full(site: Station, round: Round, indent: Str) -> Text {
-  var lines = ""
-  for stop in round.stops() {
-    flow = site.flows[stop.flow]
-    for name in flow.through {
-      run = site.run_index(name)
-      if round.saved_by[run] is not none or round.loses(run) { continue }
-      lines.add("{indent}{name} is left full after stopping {flow.name}, and may block later.\n")
-    }
-  }
-
-  lines
 }
 
 fn remarks(plan: Plan) -> Text {
@@ -196,12 +163,8 @@ fn unsaved_lines(site: Station, round: Round) -> List<Text> {
   require round.saved_by.size == site.runs.size
   claim has_unsaved_names(result, site, round)
 
-  unsaved = unsaved_by_deadline(round)
+  unsaved = verdict.explain_unsaved(round)
   unsaved.map(each => label(site, each.run) + explanation(site, round, each) + "\n")
-}
-
-pub fn unsaved_by_deadline(round: Round) -> List<Unsaved> {
-  verdict.unsaved_runs(round).sorted_by(each => round.deadlines[each.run])
 }
 
 fn label(site: Station, run: Int) -> Text { "  {site.runs[run].name}: " }
@@ -232,10 +195,4 @@ fn too_soon(site: Station, job: Job) -> Text {
 
 fn cut_off(cutoff: Int, deadline: Int) -> Text {
   if cutoff < deadline { " (its way to the valve at {clock(cutoff)})" } else { "" }
-}
-
-pub fn summary(round: Round, horizon: Str) -> Text {
-  at_risk = round.at_risk_count()
-  if at_risk == 0 { return "No run blocks before {horizon}.\n" }
-  "Saved {round.saved_at_risk_count()} of the {at_risk.with_noun("run", "runs")} that would block before {horizon}.\n"
 }

@@ -67,7 +67,8 @@ test "a stop has a short row, and each other switch is left on, in the file's or
     "    1  stop pump  0:00   0:00    0:02",
     "    2  A          0:01   0:03    0:07  a          0:01",
   ]
-  expect unused_switches(site, round) == "  Leave z switched on.\n  Leave y switched on.\n"
+  expect indented(wording.switch_remarks(site, round))
+    == "  Leave z switched on.\n  Leave y switched on.\n"
 }
 
 test "a round with a stop also gives each deadline with no switch touched" {
@@ -79,7 +80,7 @@ test "a round with a stop also gives each deadline with no switch touched" {
     fates: [:blocks(80, span), :stays_open(Water { celsius: 5.0 }, span)],
   }
 
-  expect blockage_times(two_runs(), stopped, left_on, has_stop: true).lines()[1..] == [
+  expect blockage_times(two_runs(), stopped, left_on.fates).lines()[1..] == [
     "  Run  Blocks at  If left on  Worst segment",
     "  b         0:09           -  tee at 0 m",
     "  a         1:10        1:20  tee at 0 m",

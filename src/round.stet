@@ -300,3 +300,13 @@ pub fn Round.stops(self) -> List<Stop> {
     Stop { flow, minute: job.finishes_at }
   })
 }
+
+// Each of the round's valves that a flow keeps shut, and until when. Opening one early would take
+// the flow from other runs, and bring their deadlines forward.
+pub fn Round.valves_kept_shut(self) -> List<(Size, Int)> {
+  @jobs.filter_map(job => {
+    :drain(valve) = job.task else return none
+    open_from = @survey.outlets[valve].open_from
+    if open_from == 0 { none } else { (valve, open_from) }
+  })
+}

@@ -16,19 +16,12 @@ pub type Reason =
 
 pub data Unsaved { run: Size, reason: Reason }
 
-pub fn unsaved_runs(round: Round) -> List<Unsaved> {
+pub fn explain_unsaved(round: Round) -> List<Unsaved> {
   // Every run is either saved or listed, and never both.
   claim every run, job in round.saved_by { (job is none) == result.any(each => each.run == run) }
 
   var before = Trials { start: Round(round.survey) }, after = Trials { start: round }
-  var unsaved = List<Unsaved>()
-  for run, job in round.saved_by {
-    if job is none {
-      unsaved.push(Unsaved { run, reason: reason_for(edit before, edit after, run) })
-    }
-  }
-
-  unsaved
+  round.unsaved_runs().map(run => Unsaved { run, reason: reason_for(edit before, edit after, run) })
 }
 
 data Trial { saved_by: List<Size?>, deadlines: List<Int>, doomed_run: Size? }

@@ -5,12 +5,12 @@ import ./survey { Outlet }
 const errand = Errand { walk: 1, work: 3, deadline: 8 }
 
 fn reasons(survey: Survey) -> List<Reason> {
-  unsaved_runs(planner.plan(survey).round).map(each => each.reason)
+  explain_unsaved(planner.plan(survey).round).map(each => each.reason)
 }
 
 test "a saved run isn't listed, and one that there's no time left for is" {
   expect reasons(hub_survey([errand])) == []
-  expect unsaved_runs(planner.plan(hub_survey([errand, errand])).round)
+  expect explain_unsaved(planner.plan(hub_survey([errand, errand])).round)
     == [Unsaved { run: 1, reason: :crowded_out(1) }]
 }
 
