@@ -9,11 +9,23 @@ import ./survey { Plumbing }
 
 // A run that a job cooled and left full.
 pub data Chill {
+  job: Size,  // its place in the round
   run: Size,
   minute: Int,
   celsius: F64,
   water: Frozen<StillRun>,  // just afterward
   fate: Fate,
+}
+
+// Its run's deadline, if that was this one before.
+pub fn Chill.deadline(self, before: Int) -> Int {
+  if @fate is :blocks(minute, _) { min(before, minute) } else { before }
+}
+
+pub fn deadlines_after(chills: [Chill], before: [Int]) -> List<Int> {
+  var deadlines = copy before
+  for chill in chills { deadlines[chill.run] = chill.deadline(deadlines[chill.run]) }
+  deadlines
 }
 
 // The runs as they are when a valve opens. Each is only stepped if it's needed.
@@ -77,7 +89,7 @@ pub fn Opening.chills(edit self, followed_until: Int) -> List<Chill> {
     if not water.chill(celsius) { continue }
     chilled = Frozen.of(water)
     fate = @fate_at(followed_until, water)
-    chills.push(Chill { run, minute: @minute, celsius, water: chilled, fate })
+    chills.push(Chill { job: round.jobs.size, run, minute: @minute, celsius, water: chilled, fate })
   }
 
   chills

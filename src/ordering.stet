@@ -1,25 +1,8 @@
 // Deadline order, and the simpler orders of a round's jobs. Both searches use these.
 import ./round { Job, Round, Task }
 
-// For each job, the earliest cutoff of the runs that it saves.
-pub fn due_minutes(round: Round) -> List<Int> {
-  var dues = List.filled(round.jobs.size, Int.max_value())
-  for run, found in round.saved_by {
-    if found is some(at) {
-      dues[at] = min(dues[at], round.jobs[at].finishes_at + round.spare_minutes[run])
-    }
-  }
-
-  dues
-}
-
-// A stop has no deadline, so it's left out.
-pub fn draining_dues(round: Round) -> List<Int> {
-  dues = due_minutes(round)
-  round.drainings().map(at => dues[at])
-}
-
-pub fn is_in_deadline_order(round: Round) -> Bool { draining_dues(round).is_sorted() }
+// A stop has no deadline, so it may come anywhere.
+pub fn is_in_deadline_order(round: Round) -> Bool { round.dues.is_sorted() }
 
 // A job that may save some runs that are at risk, and the earliest cutoff among them.
 data Candidate { job: Job, due_at: Int, saves: Int }
@@ -66,12 +49,12 @@ pub fn finished(take start: Round) -> Round { finished_using(start, start.survey
 // The round's tasks with its drainings in deadline order, or none if they already are. Each stop
 // keeps its place.
 pub fn sorted_tasks(round: Round) -> List<Task>? {
-  (drainings, dues) = (round.drainings(), due_minutes(round))
-  by_due = drainings.sorted_by(at => dues[at])
-  if by_due == drainings { return none }
+  if is_in_deadline_order(round) { return none }
 
+  places = round.drainings()
+  by_due = List.filled_by(places.size, at => at).sorted_by(at => round.dues[at])
   var tasks = round.tasks()
-  for place, at in by_due { tasks[drainings[place]] = round.jobs[at].task }
+  for to, from in by_due { tasks[places[to]] = round.jobs[places[from]].task }
   tasks
 }
 

@@ -35,7 +35,7 @@ pub fn plan(survey: Survey, effort: Int = 300_000_000) -> Plan {
 }
 
 // The best round if draining chilled nothing. No real round loses fewer runs.
-data Hope { valves: List<Size>, due_minutes: List<Int>, lost_count: Int, is_complete: Bool }
+data Hope { valves: List<Size>, dues: List<Int>, lost_count: Int, is_complete: Bool }
 
 fn hoped_for(real: Survey, effort: Int) -> Hope {
   survey = real.without_chilling()
@@ -46,16 +46,14 @@ fn hoped_for(real: Survey, effort: Int) -> Hope {
   round = simplified(found.best)
   Hope {
     valves: valves_of(round),
-    due_minutes: ordering.due_minutes(round),
+    dues: round.dues,
     lost_count: round.lost_count(),
     is_complete: found.is_complete,
   }
 }
 
 fn Hope.is_met_by(self, round: Round) -> Bool {
-  round.doomed_run() is none
-    and round.lost_count() <= @lost_count
-    and ordering.due_minutes(round) == @due_minutes
+  round.doomed_run() is none and round.lost_count() <= @lost_count and round.dues == @dues
 }
 
 // The best of deadline order and what can be kept of the round that was hoped for.

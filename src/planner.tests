@@ -213,6 +213,8 @@ test "a round saves just the runs that its own water leaves open" (seed: u16) {
   for at, job in round.jobs {
     model = model.after_job(site, survey, job.valve()) else panic("every job saves a run")
     expect model.now == job.finishes_at
+    expect round.spare_minutes(at).map(((_, spare)) => job.finishes_at + spare).min()
+      == round.dues[at]
     expect model.spare_minutes.map(spare => spare is not none)
       == round.saved_by.map(found => found is some(saver) and saver <= at)
   }
@@ -221,7 +223,7 @@ test "a round saves just the runs that its own water leaves open" (seed: u16) {
   outlook = round.chilled_outlook(freezing.forecast(site, plain_draining.hours))
   for run, found in round.saved_by {
     expect outlook.deadline(run) == model.deadlines[run]
-    expect found.map(_ => round.spare_minutes[run]) == model.spare_minutes[run]
+    expect found.map(at => Map.of_pairs(round.spare_minutes(at))[run]) == model.spare_minutes[run]
   }
 }
 

@@ -123,9 +123,8 @@ fn draining_round(site: Station, round: Round) -> Text {
     ]
 
     if job.task is :stop(_) { rows.push(cells) }
-    for run, saved_by in round.saved_by {
-      if saved_by != at { continue }
-      rows.push(cells + [site.runs[run].name, clock(round.spare_minutes[run])])
+    for (run, minutes) in round.spare_minutes(at) {
+      rows.push(cells + [site.runs[run].name, clock(minutes)])
       cells = cells.map(_ => "")
     }
   }

@@ -25,8 +25,8 @@ pub fn Job.valve(self) -> Size { @task.valve() }
 pub type Round {
   pub readonly survey: read Survey,
   pub readonly jobs: List<Job>,
-  pub readonly saved_by: List<Size?>,     // for each run, the job that saves it
-  pub readonly spare_minutes: List<Int>,  // for each run, as in the draining that saves it
+  pub readonly dues: List<Int> = [],   // for each of those that's a draining, its `due_at`
+  pub readonly saved_by: List<Size?>,  // for each run, the job that saves it
 
   // A job that chills a run and leaves it full may bring its deadline forward from the survey's.
   pub readonly deadlines: List<Int>,
@@ -106,7 +106,6 @@ pub fn Round.new(survey: Survey) -> Round {
     survey,
     jobs: [],
     saved_by: List.filled(survey.deadlines.size, none),
-    spare_minutes: List.filled(survey.deadlines.size, 0),
     deadlines: survey.deadlines,
   }
 }
@@ -203,6 +202,7 @@ fn Round.meets_a_cutoff(self, job: Job) -> Bool {
 
 pub fn Round.add(edit self, draining: Draining) {
   require @next_job(draining.job.valve()) == draining.job
+  require every run in draining.saved_runs { @cutoff_met(draining.job, run) is not none }
   claim @jobs == old @jobs + [draining.job]
 
   // What was saved stays so, and the job saves every other run that it drains in time and that
@@ -210,17 +210,14 @@ pub fn Round.add(edit self, draining: Draining) {
   claim every run, before in old @saved_by {
     is_in_time = @survey.outlets[draining.job.valve()].cutoffs[run] is some(cutoff)
       and @free_at() < min(cutoff, (old @deadlines)[run])
-      and draining.saves(run)
+      and draining.saved_runs.has(run)
     @saved_by[run] == if before is none and is_in_time { (old @jobs).size } else { before }
   }
 
   job = draining.job
   spec outlet = @survey.outlets[job.valve()]
   spec left = @millilitres_left(outlet)
-  @saved_by = List.filled_by(@saved_by.size, run => {
-    is_saved = draining.saves(run) and @cutoff_met(job, run) is not none
-    if is_saved { @jobs.size } else { @saved_by[run] }
-  })
+  for run in draining.saved_runs { @saved_by[run] = @jobs.size }
 
   prove millilitres_before(outlet, @saved_by, @jobs.size) == left
   prove every at in 0..@jobs.size {
@@ -230,16 +227,30 @@ pub fn Round.add(edit self, draining: Draining) {
   }
 
   @jobs.push(job)
-  for run, minutes in draining.spare_minutes {
-    if draining.saves(run) { @spare_minutes[run] = minutes }
+  @dues.push(draining.due_at)
+  for chill in draining.chills {
+    @deadlines[chill.run] = chill.deadline(@deadlines[chill.run])
+    @chills.push(chill)
   }
-
-  for chill in draining.chills { @record_chill(chill) }
 }
 
-fn Round.record_chill(edit self, chill: Chill) {
-  if chill.fate is :blocks(minute, _) { @deadlines[chill.run] = min(@deadlines[chill.run], minute) }
-  @chills.push(chill)
+// The runs that this job saves, each with the time from its finish to the run's cutoff. The chills
+// of earlier jobs count, but not its own.
+pub fn Round.spare_minutes(self, at: Size) -> List<(Size, Int)> {
+  job = @jobs[at]
+  :drain(valve) = job.task else return []
+  earlier = @chills[..@chills.partition_point(chill => chill.job < at)]
+  var spares = List<(Size, Int)>()
+  for run, found in @survey.cutoffs_with(
+    valve,
+    chilling.deadlines_after(earlier, @survey.deadlines),
+  ) {
+    if @saved_by[run] != at { continue }
+    cutoff = found else panic("a saved run has a cutoff")
+    spares.push((run, cutoff - job.finishes_at))
+  }
+
+  spares
 }
 
 // The stop of this flow if it's done next, or none if there's no switch that a walk leads to.

@@ -102,11 +102,10 @@ fn stop_choices(round: Round) -> List<List<Size>> {
 data DraftKey { situation: Situation, free_at: Int, due_at: Int? }
 
 fn DraftKey.of(round: Round) -> DraftKey {
-  dues = ordering.draining_dues(round)
   DraftKey {
     situation: Situation.of(round),
     free_at: round.free_at(),
-    due_at: if dues.is_sorted() { dues.max() } else { none },
+    due_at: if ordering.is_in_deadline_order(round) { round.dues.max() } else { none },
   }
 }
 
