@@ -196,8 +196,8 @@ fn Simulation.next_step_seconds(self) -> Int {
 fn Simulation.step(edit self) {
   (start, seconds) = (@second, @next_step_seconds())
   @second += seconds
-  if @conditions.is_weather_over(@weather, start) {
-    @weather = @conditions.weather_at(start)
+  while @conditions.is_weather_over(@weather, start) {
+    @weather += 1
     for edit run in @runs { run.chain.expose(@conditions.weather[@weather]) }
   }
 

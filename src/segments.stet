@@ -266,7 +266,7 @@ pub fn Chain.try_step(edit self, inlet: Inlet) {
   @outlet = slug.discharge()
 }
 
-fn Chain.try_still_step(edit self) {
+inline fn Chain.try_still_step(edit self) {
   seconds = @seconds
   for edit segment in @segments {
     piece = @pieces[segment.piece]
