@@ -217,7 +217,7 @@ pub fn Round.add(edit self, draining: Draining) {
   job = draining.job
   spec outlet = @survey.outlets[job.valve()]
   spec left = @millilitres_left(outlet)
-  for run in draining.saved_runs { @saved_by[run] = @jobs.size }
+  mark_saved(edit @saved_by, draining.saved_runs, @jobs.size)
 
   prove millilitres_before(outlet, @saved_by, @jobs.size) == left
   prove every at in 0..@jobs.size {
@@ -229,9 +229,18 @@ pub fn Round.add(edit self, draining: Draining) {
   @jobs.push(job)
   @dues.push(draining.due_at)
   for chill in draining.chills {
+    if @saved_by[chill.run] is not none { panic("a draining only lists the chills of full runs") }
     @deadlines[chill.run] = chill.deadline(@deadlines[chill.run])
     @chills.push(chill)
   }
+}
+
+fn mark_saved(edit saved_by: List<Size?>, runs: [Size], job: Size) {
+  claim saved_by.size == (old saved_by).size and every run, before in old saved_by {
+    saved_by[run] == if runs.has(run) { job } else { before }
+  }
+
+  for run in runs { saved_by[run] = job }
 }
 
 // The runs that this job saves, each with the time from its finish to the run's cutoff. The chills

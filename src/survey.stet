@@ -140,6 +140,7 @@ pub spec fn is_survey_of(survey: Survey, site: Station, outlook: Outlook) -> Boo
 
 pub fn Survey.new(site: Station, outlook: Outlook) -> Survey {
   claim is_survey_of(result, site, outlook)
+  claim result.has_chilling()
 
   deadlines = List.filled_by(site.runs.size, run => outlook.deadline(run))
   network = network_of(site, deadlines)
