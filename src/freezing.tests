@@ -1,8 +1,8 @@
 import math { pi }
 import random
 import ./heat { Inflow, Section, Water }
-import ./plain_model
-import ./samples { gale, plain_run, station_of }
+import ./flow_model
+import ./builders { gale, plain_run, station_of }
 import ./segments { Span }
 import ./station { Fitting, Flow, LitresPerMinute, Metres, Name, Rate, Weather }
 
@@ -433,12 +433,12 @@ test "each run's deadline is that of a plain model that never mixes, to within a
   set_time_limit(120s)
   var late_count = 0
   for seed in 0..100 {
-    site = plain_model.sample_line(u64(seed))
+    site = flow_model.sample_line(u64(seed))
     var simulation = Simulation(site, 48)
     while simulation.runs.any(run => run.blocked_second is none) { simulation.step() }
 
     stop = simulation.stop_seconds[0]
-    answers = [-10, 0, 10].map(shift => plain_model.blocking_seconds(site, [stop + shift]))
+    answers = [-10, 0, 10].map(shift => flow_model.blocking_seconds(site, [stop + shift]))
     for at, run in simulation.runs {
       seconds = answers.map(answer => answer[at]).sorted()
       :blocks(minute, _) = run.fate() else panic("it has blocked")
@@ -453,13 +453,13 @@ test "each run's deadline is that of a plain model that never mixes, to within a
 // Here a front is often just at a run's end as the flows stop, and rounding the lengths to
 // millimetres can leave a sliver of its water on the other side. That may only cost time.
 fn expect_junction_deadlines(seed: u64) {
-  site = plain_model.sample_junction(seed)
+  site = flow_model.sample_junction(seed)
   answers = [[0, 0], [-1, -1], [1, 1], [-1, 0], [0, -1]].map(ticks => {
     stops = List.filled_by(2, at => {
-      site.flows[at].stops_after_minutes * 60 + ticks[at] * plain_model.tick_seconds
+      site.flows[at].stops_after_minutes * 60 + ticks[at] * flow_model.tick_seconds
     })
 
-    plain_model.blocking_seconds(site, stops)
+    flow_model.blocking_seconds(site, stops)
   })
 
   outlook = forecast(site, 8)

@@ -1,5 +1,5 @@
 import random
-import ./samples { gale, plain_run }
+import ./builders { gale, plain_run }
 
 fn sample_section() -> Section { Section.of_run(plain_run("a", "p", "q")) }
 

@@ -1,7 +1,8 @@
 // These tests run the real main on a simulated machine.
 import json
 import server/scenarios { CommandResult, run_command }
-import ./pumps
+import ./builders
+import ./sites
 
 const example: [u8] = embed "../examples/station.json"
 const example_report: [u8] = embed "../examples/station.txt"
@@ -100,7 +101,7 @@ test "a station that can't be read ends with 2, and no plan" with scenarios {
 }
 
 test "a ring main's pump is stopped, and all four runs are drained" with scenarios {
-  site = pumps.ring_main()
+  site = sites.ring_main()
   expected = """
     Time to blockage (25% ice), in hours:minutes after the fault
       Run       Blocks at  If left on  Worst segment
@@ -126,7 +127,7 @@ test "a ring main's pump is stopped, and all four runs are drained" with scenari
 }
 
 test "a stop waits for a more urgent job" with scenarios {
-  site = pumps.main_and_garage()
+  site = sites.main_and_garage()
   expected = """
     Time to blockage (25% ice), in hours:minutes after the fault
       Run          Blocks at  If left on  Worst segment
@@ -150,7 +151,7 @@ test "a stop waits for a more urgent job" with scenarios {
 }
 
 test "a pump that keeps a bare union open is left on, though that loses two runs" with scenarios {
-  site = pumps.bare_union()
+  site = sites.bare_union()
   expected = """
     Time to blockage (25% ice), in hours:minutes after the fault
       Run         Blocks at  Worst segment
@@ -172,7 +173,7 @@ test "a pump that keeps a bare union open is left on, though that loses two runs
 }
 
 test "a run that would block anyway may be given up sooner" with scenarios {
-  var site = pumps.bare_union()
+  var site = sites.bare_union()
   site.flows[0].stops_after_minutes = 600
   expected = """
     Time to blockage (25% ice), in hours:minutes after the fault
@@ -197,7 +198,7 @@ test "a run that would block anyway may be given up sooner" with scenarios {
 }
 
 test "a pump that stops soon enough by itself is left on" with scenarios {
-  var site = pumps.ring_main()
+  var site = sites.ring_main()
   site.flows[0].stops_after_minutes = 45
   expected = """
     Time to blockage (25% ice), in hours:minutes after the fault
@@ -224,7 +225,7 @@ test "a pump that stops soon enough by itself is left on" with scenarios {
 }
 
 test "each flow needs its own stop" with scenarios {
-  site = pumps.two_pumps()
+  site = sites.two_pumps()
   expected = """
     Time to blockage (25% ice), in hours:minutes after the fault
       Run        Blocks at  If left on  Worst segment
@@ -249,7 +250,7 @@ test "each flow needs its own stop" with scenarios {
 }
 
 test "a switch that no walk leads to isn't used" with scenarios {
-  var site = pumps.main_and_garage()
+  var site = sites.main_and_garage()
   site.flows[0].switch = station.Switch { at: "lab", work_minutes: 2 }
   site.valves[1].work_minutes = 12
   site.walks.retain(walk => walk.to != "lab")
@@ -275,7 +276,7 @@ test "a switch that no walk leads to isn't used" with scenarios {
 }
 
 test "a switch at an unknown point ends with 2" with scenarios {
-  var site = pumps.ring_main()
+  var site = sites.ring_main()
   site.flows[0].switch = station.Switch { at: "boathouse", work_minutes: 2 }
   with_tool(() => {
     outcome = run_command("-", input: json.encode(site))
@@ -298,7 +299,7 @@ test "a card gives the round in times of day" with scenarios {
     Keep dip drain shut until 14:17.
     Saved 4 of the 4 runs that would block before 14:05+1.
     """
-  expect_output(pumps.ring_main(), "--hours 24 --card 14:05", 0, expected)
+  expect_output(sites.ring_main(), "--hours 24 --card 14:05", 0, expected)
 }
 
 test "a card's job may cross midnight" with scenarios {
@@ -309,7 +310,7 @@ test "a card's job may cross midnight" with scenarios {
     Keep dip drain shut until 00:01+1.
     Saved 4 of the 4 runs that would block before 23:49+1.
     """
-  expect_output(pumps.ring_main(), "--hours 24 --card 23:49", 0, expected)
+  expect_output(sites.ring_main(), "--hours 24 --card 23:49", 0, expected)
 }
 
 test "a card only says to keep a valve shut if it has a flow" with scenarios {
@@ -321,11 +322,11 @@ test "a card only says to keep a valve shut if it has a flow" with scenarios {
     Keep dip drain shut until 10:40.
     Saved 3 of the 3 runs that would block before 09:55+1.
     """
-  expect_output(pumps.main_and_garage(), "--hours 24 --card 09:55", 0, expected)
+  expect_output(sites.main_and_garage(), "--hours 24 --card 09:55", 0, expected)
 }
 
 test "a card says which switches to leave on" with scenarios {
-  var site = pumps.ring_main()
+  var site = sites.ring_main()
   site.flows[0].stops_after_minutes = 45
   expected = """
     Fault at 00:00. Set out from plant at 00:10.
@@ -344,7 +345,7 @@ test "a card for still pipes has just the jobs and the summary" with scenarios {
     2. 03:46 to 04:09 road drain
     Saved 2 of the 2 runs that would block before 15:07.
     """
-  expect_output(pumps.hut_lines(), "--hours 12 --card 03:07", 0, expected)
+  expect_output(sites.hut_lines(), "--hours 12 --card 03:07", 0, expected)
 }
 
 test "a card's times may be several days on" with scenarios {
@@ -354,7 +355,7 @@ test "a card's times may be several days on" with scenarios {
     Keep road drain shut until 23:55+1.
     Saved 1 of the 1 run that would block before 22:55+3.
     """
-  expect_output(pumps.day_long_flow(), "--card 22:55", 0, expected)
+  expect_output(sites.day_long_flow(), "--card 22:55", 0, expected)
 }
 
 test "a card names the runs that aren't saved, and ends with the report's 1" with scenarios {
@@ -376,7 +377,7 @@ test "a card with no jobs still has its switches and its unsaved runs" with scen
     Not saved: lab spur, sauna spur, main.
     Saved 0 of the 2 runs that would block before 23:49+1.
     """
-  expect_output(pumps.bare_union(), "--hours 24 --card 23:49", 1, expected)
+  expect_output(sites.bare_union(), "--hours 24 --card 23:49", 1, expected)
 }
 
 test "if no run blocks, a card says until when, and names those left full" with scenarios {
@@ -385,7 +386,7 @@ test "if no run blocks, a card says until when, and names those left full" with 
     Not saved: galley feed, melter line.
     No run blocks before 00:00+1.
     """
-  expect_output(pumps.hut_lines(), "--hours 1 --card 23:00", 0, expected)
+  expect_output(sites.hut_lines(), "--hours 1 --card 23:00", 0, expected)
 }
 
 test "a wrong or missing time of day ends with 2, and the message names --card" with scenarios {
@@ -404,7 +405,7 @@ test "a blocked line's valve stays shut if its supply can't be switched off" wit
     Not saved: lab spur, up, out, back.
     Saved 0 of the 4 runs that would block before 00:00+1.
     """
-  expect_output(pumps.fed_ring(), "--hours 24 --card 00:00", 1, expected)
+  expect_output(sites.fed_ring(), "--hours 24 --card 00:00", 1, expected)
 }
 
 test "a blocked line's supply is switched off before its valve is opened" with scenarios {
@@ -416,12 +417,12 @@ test "a blocked line's supply is switched off before its valve is opened" with s
     Not saved: feed.
     Saved 1 of the 2 runs that would block before 00:00+1.
     """
-  expect_output(pumps.blocked_feed(), "--hours 24 --card 00:00", 1, expected)
+  expect_output(sites.blocked_feed(), "--hours 24 --card 00:00", 1, expected)
 }
 
 test "a reason gives the time that a blocked line's supply stops" with scenarios {
   with_tool(() => {
-    outcome = run_command("- --hours 24", input: json.encode(pumps.fed_ring()))
+    outcome = run_command("- --hours 24", input: json.encode(sites.fed_ring()))
     expect_line(outcome, "  up: blocks at 3:30, and a flow keeps dip drain shut until 166:39")
   })
 }
@@ -436,12 +437,12 @@ test "a card warns of a run that's left full after its pump is stopped" with sce
     Not saved: main.
     Saved 1 of the 1 run that would block before 00:00+3.
     """
-  expect_output(pumps.main_below_spur(), "--card 00:00", 0, expected)
+  expect_output(sites.main_below_spur(), "--card 00:00", 0, expected)
 }
 
 test "a report warns of a run that's left full, just after the switches to leave on"
     with scenarios {
-  var site = pumps.main_below_spur()
+  var site = sites.main_below_spur()
   site.flows.push(station.Flow { ..site.flows[0], name: "booster", stops_after_minutes: 5 })
   expected = """
       Leave booster switched on.
@@ -461,8 +462,8 @@ test "hot bare pipe in a dead calm is cooled by its own draught" with scenarios 
     Not saved: bare.
     Saved 0 of the 1 run that would block before 00:00+1.
     """
-  expect_output(pumps.hot_bare_pipe(), "--hours 24 --card 00:00", 1, expected)
-  expect freezing.forecast(pumps.hot_bare_pipe(), 24).deadline(0) == 3 * 60 + 52
+  expect_output(sites.hot_bare_pipe(), "--hours 24 --card 00:00", 1, expected)
+  expect freezing.forecast(sites.hot_bare_pipe(), 24).deadline(0) == 3 * 60 + 52
 }
 
 test "a cold plug that has passed through twelve runs isn't called saved" with scenarios {
@@ -471,7 +472,7 @@ test "a cold plug that has passed through twelve runs isn't called saved" with s
     Not saved: r123, r0, r3, r13, r23, r33, r43, r53, r63, r73, r83, r93, r103, r113.
     Saved 0 of the 1 run that would block before 03:00.
     """
-  expect_output(pumps.cold_plug(12), "--hours 3 --card 00:00", 1, expected)
+  expect_output(sites.cold_plug(12), "--hours 3 --card 00:00", 1, expected)
 }
 
 test "a tail that its main's water would block isn't saved, and nor is the main" with scenarios {
@@ -480,7 +481,7 @@ test "a tail that its main's water would block isn't saved, and nor is the main"
     Not saved: tail, main.
     Saved 0 of the 2 runs that would block before 00:00+1.
     """
-  expect_output(pumps.main_and_tail(3), "--hours 24 --card 00:00", 1, expected)
+  expect_output(sites.main_and_tail(3), "--hours 24 --card 00:00", 1, expected)
 }
 
 test "a tail that's left full of its main's water blocks before the next job ends" with scenarios {
@@ -491,11 +492,11 @@ test "a tail that's left full of its main's water blocks before the next job end
     Not saved: tail.
     Saved 3 of the 4 runs that would block before 00:00+1.
     """
-  expect_output(pumps.main_and_dip(), "--hours 24 --card 00:00", 1, expected)
+  expect_output(sites.main_and_dip(), "--hours 24 --card 00:00", 1, expected)
 }
 
 test "a tail that outlasts its main's water keeps its printed times" with scenarios {
-  var site = pumps.main_and_tail(20)
+  var site = sites.main_and_tail(20)
   site.technician.ready_after_minutes = 45
   expected = """
     Time to blockage (25% ice), in hours:minutes after the fault
@@ -518,7 +519,7 @@ test "a tail that outlasts its main's water keeps its printed times" with scenar
 test "the table has the earlier deadline of a run that a job chills and leaves full"
     with scenarios {
   with_tool(() => {
-    outcome = run_command("- --hours 24", input: json.encode(pumps.main_and_dip()))
+    outcome = run_command("- --hours 24", input: json.encode(sites.main_and_dip()))
     expect_line(outcome, "  tail            1:46  pipe from 0 to 10 m")
   })
 }
@@ -529,11 +530,11 @@ test "no job is done that would chill a run that stays open, and leave it to blo
     Not saved: spur, shed spur, main, tail.
     Saved 0 of the 2 runs that would block before 03:00.
     """
-  expect_output(pumps.main_and_dip(), "--hours 3 --card 00:00", 1, expected)
+  expect_output(sites.main_and_dip(), "--hours 3 --card 00:00", 1, expected)
 }
 
 test "a run that only blocks once it's been chilled counts in the summary" with scenarios {
-  var site = pumps.main_and_dip()
+  var site = sites.main_and_dip()
   site.valves[1].work_minutes = 45
   expected = """
     Fault at 00:00. Set out from end at 00:00.
@@ -553,32 +554,32 @@ fn expect_unsaved(site: Station, options: Str, lines: [Str]) {
 
 test "a job that chilling rules out is given as the reason" with scenarios {
   too_soon = "and block it before end drain finishes at 1:08"
-  expect_unsaved(pumps.main_and_tail(3), "--hours 24", [
+  expect_unsaved(sites.main_and_tail(3), "--hours 24", [
     "tail: blocks at 1:35, and draining would chill it, {too_soon}",
     "main: blocks at 13:04, and draining would chill its way down, {too_soon}",
   ])
 }
 
 test "so is an earlier job's chill" with scenarios {
-  expect_unsaved(pumps.main_and_dip(), "--hours 24", [
+  expect_unsaved(sites.main_and_dip(), "--hours 24", [
     "tail: blocks at 1:46, and draining would chill it, and block it before mid drain finishes at 2:23",
   ])
 }
 
 test "a run that's given up for one that stays open names it" with scenarios {
-  expect_unsaved(pumps.main_and_dip(), "--hours 3", [
+  expect_unsaved(sites.main_and_dip(), "--hours 3", [
     "spur: blocks at 1:07, and draining would chill tail, which stays open if left alone",
   ])
 }
 
 test "chilling isn't blamed for a job that's too slow anyway" with scenarios {
-  expect_unsaved(pumps.main_and_tail(2), "--hours 24", [
+  expect_unsaved(sites.main_and_tail(2), "--hours 24", [
     "tail: blocks at 1:35, and going first to end drain would finish at 1:42",
   ])
 }
 
 test "each lost run has its own reason, in the order of their deadlines" with scenarios {
-  site = pumps.lost_causes()
+  site = sites.lost_causes()
   expected = """
     Time to blockage (40% ice), in hours:minutes after the fault
       Run        Blocks at  Worst segment
@@ -601,7 +602,7 @@ test "each lost run has its own reason, in the order of their deadlines" with sc
 }
 
 test "a run is given up for two that share a valve, and the other job is blamed" with scenarios {
-  site = pumps.feed_and_stubs()
+  site = sites.feed_and_stubs()
   expected = """
     Time to blockage (25% ice), in hours:minutes after the fault
       Run          Blocks at  Worst segment
@@ -623,7 +624,7 @@ test "a run is given up for two that share a valve, and the other job is blamed"
 }
 
 test "a less urgent job fills the wait for a flow, and the report says so" with scenarios {
-  site = pumps.fed_and_still_lines()
+  site = sites.fed_and_still_lines()
   expected = """
     Time to blockage (25% ice), in hours:minutes after the fault
       Run         Blocks at  Worst segment
@@ -645,7 +646,7 @@ test "a less urgent job fills the wait for a flow, and the report says so" with 
 }
 
 test "a job that chilling rules out leaves the table's deadlines as they were" with scenarios {
-  site = pumps.main_and_tail(3)
+  site = sites.main_and_tail(3)
   expected = """
     Time to blockage (25% ice), in hours:minutes after the fault
       Run   Blocks at  Worst segment
@@ -664,7 +665,7 @@ test "a job that chilling rules out leaves the table's deadlines as they were" w
 }
 
 test "a spur is given up if draining it would doom a tail that stays open" with scenarios {
-  var site = pumps.main_and_dip()
+  var site = sites.main_and_dip()
   site.runs.retain(run => run.name != "shed spur")
   expected = """
     Time to blockage (25% ice), in hours:minutes after the fault
@@ -686,7 +687,7 @@ test "a spur is given up if draining it would doom a tail that stays open" with 
 }
 
 test "a report warns of a main that's left full after its pump is stopped" with scenarios {
-  site = pumps.main_below_spur()
+  site = sites.main_below_spur()
   expected = """
     Time to blockage (25% ice), in hours:minutes after the fault
       Run       Blocks at  If left on  Worst segment
@@ -710,7 +711,7 @@ test "a report warns of a main that's left full after its pump is stopped" with 
 
 test "above freezing, the table gives the coldest water at the end of the look-ahead"
     with scenarios {
-  var site = pumps.galley_feed()
+  var site = sites.galley_feed()
   site.weather[0].air_c = 2.0
   expected = """
     Time to blockage (25% ice), in hours:minutes after the fault
@@ -728,8 +729,8 @@ test "above freezing, the table gives the coldest water at the end of the look-a
 }
 
 test "a flow that's neither supplied nor a loop ends with 2" with scenarios {
-  var site = pumps.galley_feed()
-  flow = pumps.pump("pump", ["galley feed"], none)
+  var site = sites.galley_feed()
+  flow = builders.pump("pump", ["galley feed"], none)
   site.flows = [
     station.Flow { ..flow, litres_per_minute: 10, stops_after_minutes: 30, switch: none },
   ]

@@ -1,8 +1,8 @@
 import random
 import ./freezing
-import ./plain_draining { Progress }
-import ./pumps
-import ./samples { Errand, hub_survey }
+import ./draining_model { Progress }
+import ./sites
+import ./builders { Errand, hub_survey }
 import ./station { Flow, Length, Rate }
 import ./survey { Outlet }
 
@@ -197,7 +197,7 @@ test "a round leaves deadline order only to save more, and says so just when it 
 
     var sorted = Round(survey)
     for job in List.filled_by(dues.size, job => job).sorted_by(job => dues[job]) {
-      samples.add_job(edit sorted, round.jobs[job].valve())
+      builders.add_job(edit sorted, round.jobs[job].valve())
     }
 
     expect is_in_deadline_order == dues.is_sorted()
@@ -206,8 +206,8 @@ test "a round leaves deadline order only to save more, and says so just when it 
 }
 
 test "a round saves just the runs that its own water leaves open" (seed: u16) {
-  site = plain_draining.sample_tree(seed)
-  survey = Survey(site, freezing.forecast(site, plain_draining.hours))
+  site = draining_model.sample_tree(seed)
+  survey = Survey(site, freezing.forecast(site, draining_model.hours))
   round = plan(survey).round
   var model = Progress(site, survey)
   for at, job in round.jobs {
@@ -220,7 +220,7 @@ test "a round saves just the runs that its own water leaves open" (seed: u16) {
   }
 
   expect round.deadlines == model.deadlines
-  outlook = round.chilled_outlook(freezing.forecast(site, plain_draining.hours))
+  outlook = round.chilled_outlook(freezing.forecast(site, draining_model.hours))
   for run, found in round.saved_by {
     expect outlook.deadline(run) == model.deadlines[run]
     expect found.map(at => Map.of_pairs(round.spare_minutes(at))[run]) == model.spare_minutes[run]
@@ -231,8 +231,8 @@ test "with its own water counted, the plan loses as few runs as the best of all 
   set_time_limit(120s)
   var chilled_count = 0
   for seed in 0..600 {
-    site = plain_draining.sample_tree(seed)
-    survey = Survey(site, freezing.forecast(site, plain_draining.hours))
+    site = draining_model.sample_tree(seed)
+    survey = Survey(site, freezing.forecast(site, draining_model.hours))
     found = plan(survey)
     expect (seed, found.round.lost_count(), found.is_best)
       == (seed, Progress(site, survey).fewest_lost(site, survey), true)
@@ -246,8 +246,8 @@ test "a larger search that chilling cuts short loses no open run, and owns up if
   set_time_limit(120s)
   var worse_count = 0
   for seed in 0..200 {
-    site = plain_draining.sample_tree(seed, run_count: 9, valve_count: 6)
-    survey = Survey(site, freezing.forecast(site, plain_draining.hours))
+    site = draining_model.sample_tree(seed, run_count: 9, valve_count: 6)
+    survey = Survey(site, freezing.forecast(site, draining_model.hours))
     fewest = Progress(site, survey).fewest_lost(site, survey)
     (full, hurried) = (plan(survey), plan(survey, effort: 5000))
     expect (seed, full.round.lost_count(), full.is_best) == (seed, fewest, true)
@@ -266,7 +266,7 @@ test "no tail is called saved if its main's water, running through it, would blo
   var saved_count = 0, blocked_count = 0
   for seed in 0..400 {
     var rng = random.new(u64(seed))
-    var site = pumps.main_and_tail(Rate(rng.between(2, 12)))
+    var site = sites.main_and_tail(Rate(rng.between(2, 12)))
     site.runs[0].water_c = F64(rng.below(8))
     site.runs[1].water_c = F64(rng.between(8, 60))
     site.runs[1].length_m = Length(rng.between(3, 20))

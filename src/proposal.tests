@@ -1,4 +1,4 @@
-import ./pumps
+import ./sites
 import ./station { Station }
 import ./planner
 
@@ -11,14 +11,14 @@ fn objection_to(site: Station, tasks: [Task], minute: Int) -> Objection? {
 }
 
 test "a round is refused if it was forecast with another time for its stop" {
-  expect objection_to(pumps.ring_main(), [:stop(0), :drain(0)], 12) is none
-  expect objection_to(pumps.ring_main(), [:stop(0), :drain(0)], each(11, 13)) == :other_stops
+  expect objection_to(sites.ring_main(), [:stop(0), :drain(0)], 12) is none
+  expect objection_to(sites.ring_main(), [:stop(0), :drain(0)], each(11, 13)) == :other_stops
 }
 
 test "a round is refused if it loses a run that would have stayed open" {
-  expect objection_to(pumps.bare_union(), [:stop(0), :drain(0)], 12) == :loses_an_open_run
+  expect objection_to(sites.bare_union(), [:stop(0), :drain(0)], 12) == :loses_an_open_run
 }
 
 test "a round is refused if it loses more runs than the one with no stops" {
-  expect objection_to(pumps.ring_main(), [:stop(0)], 12) == :loses_more
+  expect objection_to(sites.ring_main(), [:stop(0)], 12) == :loses_more
 }

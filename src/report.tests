@@ -1,4 +1,4 @@
-import ./samples { Errand, hub_survey, plain_run, station_of }
+import ./builders { Errand, hub_survey, plain_run, station_of }
 import ./station { Flow, Switch, Valve }
 import ./survey { Shutoff, Survey }
 
@@ -61,7 +61,7 @@ test "a stop has a short row, and each other switch is left on, in the file's or
   survey = Survey { ..hub_survey([errand, errand]), shutoffs: [none, shutoff, shutoff, shutoff] }
   var round = Round(survey)
   round.add_stop(2)
-  samples.add_job(edit round, 0)
+  builders.add_job(edit round, 0)
   expect draining_round(site, round).lines()[1..] == [
     "  Job  Valve      Walk  Start  Finish  Saves  To spare",
     "    1  stop pump  0:00   0:00    0:02",

@@ -1,9 +1,9 @@
-import ./samples { Errand, hub_survey }
+import ./builders { Errand, hub_survey }
 import ./survey { Shutoff }
 
 fn round_of(survey: Survey, valves: [Size]) -> Round {
   var round = Round(survey)
-  for valve in valves { samples.add_job(edit round, valve) }
+  for valve in valves { builders.add_job(edit round, valve) }
   round
 }
 
@@ -60,7 +60,7 @@ test "a stop starts on arrival, and the next walk is from its switch" {
   expect round.next_stop(0) is none
 
   round.add_stop(1)
-  samples.add_job(edit round, 0)
+  builders.add_job(edit round, 0)
   expect round.jobs == [
     Job { task: :stop(1), walk_minutes: 5, starts_at: 5, finishes_at: 7 },
     Job { task: :drain(0), walk_minutes: 8, starts_at: 15, finishes_at: 20 },

@@ -1,7 +1,7 @@
 import random
 import ./freezing
-import ./pumps
-import ./samples { plain_run, station_of }
+import ./sites
+import ./builders { plain_run, station_of }
 import ./station { Fitting, Flow, LitresPerMinute, Name, Rate, Station }
 
 test "the stretches cover a run with no gap" {
@@ -185,7 +185,7 @@ test "cutting a pipe into runs matters no more than a minute does" (seed: u64) {
 
 test "a cold plug keeps its deadline, however many runs it passes through" {
   count = each(1, 6, 12, 24, 120)
-  expect freezing.forecast(pumps.cold_plug(count), 4).deadline(count + 1) == 60 + 51
+  expect freezing.forecast(sites.cold_plug(count), 4).deadline(count + 1) == 60 + 51
 }
 
 // The same station, with each run written as up to `most` runs of any lengths.
@@ -211,7 +211,7 @@ fn cut_up(site: Station, most: Int, edit rng: random.Rng) -> Station {
 // and a second flow may join it.
 test "writing a pipe as more runs doesn't move a cold plug's deadline" (seed: u64) {
   var rng = random.new(seed)
-  hot = Run { ..pumps.pipe("hot", "q", "r", 1, 20.0, 50.0), water_c: F64(rng.between(15, 60)) }
+  hot = Run { ..builders.pipe("hot", "q", "r", 1, 20.0, 50.0), water_c: F64(rng.between(15, 60)) }
   litres_per_minute = Rate.units(rng.between(300, 600) << rng.below(8))
   metres_per_minute = F64(litres_per_minute) * 2.5
   minutes = rng.between(2, 4)
@@ -224,10 +224,10 @@ test "writing a pipe as more runs doesn't move a cold plug's deadline" (seed: u6
   ])
 
   flow =
-    pumps.pump("pump", ["plug", "hot", "wide"], if rng.chance(0.3) { none } else { hot.water_c })
+    builders.pump("pump", ["plug", "hot", "wide"], if rng.chance(0.3) { none } else { hot.water_c })
   site.flows = [Flow { ..flow, litres_per_minute, stops_after_minutes: minutes }]
   if rng.chance(0.3) {
-    side = pumps.pump("side", ["wide"], hot.water_c)
+    side = builders.pump("side", ["wide"], hot.water_c)
     site.flows.insert(0, Flow { ..side, litres_per_minute: 0.1, stops_after_minutes: minutes })
   }
 
@@ -244,7 +244,7 @@ test "writing a pipe as more runs doesn't move a cold plug's deadline" (seed: u6
 test "a front leaves no gap in its run, and the segments that it cut are joined again" {
   (air_c, most_segments) = each((40.0, 60), (-40.0, 500))
   run = Run { ..plain_run("a", "p", "q"), insulation_w_per_m_k: 0.001 }
-  var chain = Chain(run, Weather { ..samples.gale, air_c }, has_flow: true)
+  var chain = Chain(run, Weather { ..builders.gale, air_c }, has_flow: true)
   for _ in 0..3000 {
     chain.begin_step(2e-6, 10.0)
     chain.try_step(Inlet { celsius: 40.0 })
@@ -264,7 +264,7 @@ test "a front leaves no gap in its run, and the segments that it cut are joined 
 
 test "hot water that melts its way along a run leaves no more segments than there were" {
   run = Run { ..plain_run("a", "p", "q"), length_m: 500, water_c: 0.0 }
-  var chain = Chain(run, samples.gale, has_flow: true), counts = List<Int>()
+  var chain = Chain(run, builders.gale, has_flow: true), counts = List<Int>()
   for step in 0..600 {
     chain.begin_step(5e-4, 10.0)
     chain.try_step(Inlet { celsius: if step < 300 { 0.0 } else { 40.0 } })
@@ -277,7 +277,7 @@ test "hot water that melts its way along a run leaves no more segments than ther
 
 test "a front isn't mixed into the water ahead of it when the flow changes" {
   run = Run { ..plain_run("a", "p", "q"), water_c: 0.0 }
-  var chain = Chain(run, Weather { ..samples.gale, air_c: 0.0 }, has_flow: true), travelled = 0.0
+  var chain = Chain(run, Weather { ..builders.gale, air_c: 0.0 }, has_flow: true), travelled = 0.0
   for rate in [1.0e-5, 1.1e-5] {
     chain.begin_step(rate, 10.0)
     chain.try_step(Inlet { celsius: 40.0 })

@@ -1,5 +1,5 @@
 import ./freezing
-import ./samples { gale, plain_run, station_of }
+import ./builders { gale, plain_run, station_of }
 import ./station { Fitting, Run }
 
 const conditions = Conditions { weather: [gale], ice_limit: 0.25, last_minute: 600 }

@@ -1,5 +1,5 @@
 import ./freezing { Stop }
-import ./samples { plain_run, station_of }
+import ./builders { plain_run, station_of }
 import ./station { Flow, Switch, Walk }
 
 // Runs a and b slope down from p through q to r, and run c is apart from them.

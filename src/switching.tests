@@ -1,6 +1,7 @@
 import random
-import ./plain_draining
-import ./pumps
+import ./builders
+import ./draining_model
+import ./sites
 import ./station {
   Fitting, Flow, Height, Length, Point, Rate, Station, Switch, Technician, Valve, Walk, Weather,
 }
@@ -10,7 +11,7 @@ import ./station {
 fn sample_station(seed: Int, valve_count: Int, flow_count: Int) -> Station {
   var rng = random.new(u64(seed))
   var site = Station {
-    weather: [Weather { from_hour: 0.0, air_c: -35.0, wind_m_per_s: 10.0 }],
+    weather: [builders.breeze],
     points: [Point { name: "plant", height_m: 0 }],
     runs: [],
     valves: [],
@@ -30,7 +31,7 @@ fn sample_station(seed: Int, valve_count: Int, flow_count: Int) -> Station {
 
     top = if rng.chance(0.2) { max(n - 1, 0) } else { n }
     for (name, from, to) in [("down{n}", "high{n}", "low{n}"), ("up{n}", "low{n}", "high{top}")] {
-      var run = pumps.pipe(name, from, to, 2, 20.0, F64(rng.between(8, 45)))
+      var run = builders.pipe(name, from, to, 2, 20.0, F64(rng.between(8, 45)))
       run.water_c = [1.0, 6.0, 30.0][rng.below(3)]
       if rng.chance(0.3) {
         run.fittings = [
@@ -172,9 +173,9 @@ test "with four valves and two switches, the round is the best of all, whatever 
 
 // A tree whose drainings chill its pipes, with a pump in each of two runs.
 fn pumped_tree(seed: Int) -> Station {
-  var site = plain_draining.sample_tree(seed), rng = random.new(u64(seed))
+  var site = draining_model.sample_tree(seed), rng = random.new(u64(seed))
   site.flows = List.filled_by(2, at => Flow {
-    ..pumps.pump("f{at}", [site.runs[rng.below(6)].name], [0.0, 6.0, 60.0][rng.below(3)]),
+    ..builders.pump("f{at}", [site.runs[rng.below(6)].name], [0.0, 6.0, 60.0][rng.below(3)]),
     litres_per_minute: 2,
     stops_after_minutes: if rng.chance(0.4) { rng.below(60) } else { 9999 },
     switch: Switch { at: site.points[rng.below(7)].name, work_minutes: rng.below(4) },
@@ -226,13 +227,13 @@ test "with stops and chilling together, the round is still the best of all" {
 }
 
 test "a flow that only chills its pipe is stopped, though there's no valve" {
-  var site = pumps.fed_main(50.0)
+  var site = sites.fed_main(50.0)
   site.runs = [
-    pumps.pipe("main", "plant", "dip", 60, 40.0, 50.0),
-    pumps.pipe("on", "dip", "lab", 5, 40.0, 50.0),
+    builders.pipe("main", "plant", "dip", 60, 40.0, 50.0),
+    builders.pipe("on", "dip", "lab", 5, 40.0, 50.0),
   ]
   for edit run in site.runs { run.water_c = 60.0 }
-  site.flows = [Flow { ..pumps.pump("pump", ["main", "on"], 0.0), litres_per_minute: 3 }]
+  site.flows = [Flow { ..builders.pump("pump", ["main", "on"], 0.0), litres_per_minute: 3 }]
   site.valves = []
   found = outcome_of(site, 6)
   expect found.tasks == [Task.stop(0)] and found.lost == 1
@@ -240,13 +241,13 @@ test "a flow that only chills its pipe is stopped, though there's no valve" {
 
 // The hot supply takes half an hour to reach the union, which then lasts long enough to be drained.
 fn warming_main() -> Station {
-  var site = pumps.fed_main(20.0)
+  var site = sites.fed_main(20.0)
   site.runs.truncate(1)
   site.flows[0].supply_c = 80.0
   site.flows[0].litres_per_minute = 3
   site.flows[0].stops_after_minutes = 300
   site.valves[0].work_minutes = 200
-  site.runs.push(pumps.pipe("spur", "dip", "lab", 5, 40.0, 50.0))
+  site.runs.push(builders.pipe("spur", "dip", "lab", 5, 40.0, 50.0))
   site
 }
 
@@ -254,9 +255,9 @@ test "a run that won't block is drained to put off a stop, but only if that save
   var site = warming_main()
   expect outcome_of(site, 6).lost == 1
 
-  pumps.add_point(edit site, "tank", 4)
-  pumps.add_drain(edit site, "hydrant", 30)
-  site.runs.push(pumps.pipe("fire main", "tank", "hydrant", 5, 150.0, 100.0))
+  builders.add_point(edit site, "tank", 4)
+  builders.add_drain(edit site, "hydrant", 30)
+  site.runs.push(builders.pipe("fire main", "tank", "hydrant", 5, 150.0, 100.0))
   expect outcome_of(site, 6).tasks == [Task.drain(1), :stop(0), :drain(0)]
   expect outcome_of(site, 6).lost == 0 and not outcome_of(site, 6).is_in_order
 
@@ -265,7 +266,7 @@ test "a run that won't block is drained to put off a stop, but only if that save
 }
 
 test "deadline order goes by the draining jobs, wherever the stop comes among them" {
-  var site = pumps.main_and_garage()
+  var site = sites.main_and_garage()
   site.runs[2].insulation_mm = each(8.0, 12.0, 20.0, 50.0)
   found = outcome_of(site)
   expect found.stops == 1 and found.lost == 0 and found.is_in_order
@@ -292,7 +293,7 @@ test "a larger search that's cut short is still safe, and owns up if it may have
 }
 
 test "with time for only one forecast, all the flows that hold a valve shut are stopped" {
-  var site = pumps.ring_main()
+  var site = sites.ring_main()
   site.flows = ["a", "b", "c"].map(name => Flow { ..site.flows[0], name })
   found = outcome_of(site, 6, Budget { steps: 0 })
   expect found.stops == 3 and found.lost == 0 and found.is_best
@@ -311,11 +312,11 @@ fn simplified(site: Station, tasks: [Task], stops: [Stop]) -> List<Task> {
 }
 
 test "a needless stop or draining is dropped, and the rest are put in deadline order" {
-  var site = pumps.ring_main()
-  pumps.add_point(edit site, "tank", 4)
-  pumps.add_drain(edit site, "hydrant", 1)
-  site.runs.push(pumps.pipe("fire main", "tank", "hydrant", 5, 100.0, 100.0))
-  site.flows.push(pumps.pump("fire pump", ["fire main"], 6.0))
+  var site = sites.ring_main()
+  builders.add_point(edit site, "tank", 4)
+  builders.add_drain(edit site, "hydrant", 1)
+  site.runs.push(builders.pipe("fire main", "tank", "hydrant", 5, 100.0, 100.0))
+  site.flows.push(builders.pump("fire pump", ["fire main"], 6.0))
   stops = [Stop { flow: 1, minute: 12 }, Stop { flow: 0, minute: 29 }]
   expect simplified(site, [:stop(1), :drain(1), :stop(0), :drain(0)], stops)
     == [Task.stop(0), :drain(0)]

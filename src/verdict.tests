@@ -1,5 +1,5 @@
 import ./planner
-import ./samples { Errand, hub_survey }
+import ./builders { Errand, hub_survey }
 import ./survey { Outlet }
 
 const errand = Errand { walk: 1, work: 3, deadline: 8 }

@@ -3,7 +3,7 @@
 // one cell for each of its flows. It shares only a section's heat balance with the program.
 import random
 import ./heat { Inflow, Section, Water }
-import ./samples { plain_run, station_of }
+import ./builders { plain_run, station_of }
 import ./station { Fitting, Flow, Metres, Name, Rate, Run, Station }
 
 pub const tick_seconds = 2

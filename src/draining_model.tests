@@ -2,8 +2,8 @@
 // water through the round, and chills it as each valve opens. It takes a section's heat balance
 // from the program, and from its survey the walks, the volumes and which runs are uphill.
 import random
+import ./builders
 import ./heat { Exposure, Section, Water }
-import ./pumps
 import ./station {
   Fitting, Height, Length, Point, Rate, Run, Station, Technician, Valve, Walk, Weather,
 }
@@ -16,7 +16,7 @@ pub const hours = 4
 pub fn sample_tree(seed: Int, run_count: Int = 6, valve_count: Int = 4) -> Station {
   var rng = random.new(u64(seed))
   var site = Station {
-    ..pumps.hut_lines(),
+    weather: [builders.breeze],
     points: [Point { name: "p0", height_m: 0 }],
     runs: [],
     valves: [],
@@ -42,12 +42,12 @@ pub fn sample_tree(seed: Int, run_count: Int = 6, valve_count: Int = 4) -> Stati
     site.walks.push(Walk { from: "p{below}", to: name, minutes: rng.below(6) })
     var run = if rng.chance(0.4) {
       Run {
-        ..pumps.pipe("r{n}", name, "p{below}", 30, 50.0, F64(rng.between(20, 60))),
+        ..builders.pipe("r{n}", name, "p{below}", 30, 50.0, F64(rng.between(20, 60))),
         water_c: 2.0,
       }
     } else {
       Run {
-        ..pumps.pipe("r{n}", "p{below}", name, 5, 20.0, 40.0),
+        ..builders.pipe("r{n}", "p{below}", name, 5, 20.0, 40.0),
         water_c: F64(rng.between(5, 70)),
       }
     }

@@ -1,7 +1,13 @@
-// Small stations for other modules' tests.
+// The parts that tests build stations, surveys and rounds from. Whole stations are in sites.tests.
 import ./round { Round }
-import ./station { Point, Run, Station, Technician, Weather }
+import ./station {
+  Fitting, Flow, Height, Length, LitresPerMinute, Name, Point, Run, Station, Switch, Technician,
+  Valve, Walk, Weather,
+}
 import ./survey { Outlet, Survey }
+
+pub const breeze = Weather { from_hour: 0.0, air_c: -35.0, wind_m_per_s: 10.0 }
+pub const gale = Weather { from_hour: 0.0, air_c: -40.0, wind_m_per_s: 15.0 }
 
 // 50 m of insulated 25 mm steel pipe.
 pub fn plain_run(name: Str, from: Str, to: Str) -> Run {
@@ -18,7 +24,60 @@ pub fn plain_run(name: Str, from: Str, to: Str) -> Run {
   }
 }
 
-pub const gale = Weather { from_hour: 0.0, air_c: -40.0, wind_m_per_s: 15.0 }
+// Polyethylene, with water at 6 °C.
+pub fn pipe(
+  name: Str,
+  from: Str,
+  to: Str,
+  length_m: Length,
+  bore_mm: F64,
+  insulation_mm: F64,
+  fittings: [Fitting] = [],
+) -> Run {
+  Run {
+    name,
+    from,
+    to,
+    length_m,
+    bore_mm,
+    wall_mm: 3.0,
+    material: :polyethylene,
+    insulation_mm,
+    water_c: 6.0,
+    fittings: copy fittings,
+  }
+}
+
+pub fn points(heights: [(Str, Height)]) -> List<Point> {
+  heights.map(((name, height_m)) => Point { name, height_m })
+}
+
+pub fn drain(at: Str, work_minutes: Int, litres_per_minute: LitresPerMinute = 20) -> Valve {
+  Valve { name: "{at} drain", at, work_minutes, litres_per_minute }
+}
+
+// It runs for a week, unless it's switched off at the plant.
+pub fn pump(name: Str, through: [Name], supply_c: F64?) -> Flow {
+  Flow {
+    name,
+    through: copy through,
+    litres_per_minute: 30,
+    supply_c,
+    stops_after_minutes: 9999,
+    switch: Switch { at: "plant", work_minutes: 2 },
+  }
+}
+
+// Each point is six minutes from the plant.
+pub fn add_point(edit site: Station, name: Str, height_m: Height) {
+  site.points.push(Point { name, height_m })
+  site.walks.push(Walk { from: "plant", to: name, minutes: 6 })
+}
+
+pub fn add_drain(edit site: Station, at: Str, work_minutes: Int) {
+  add_point(edit site, at, 0)
+  site.valves.push(drain(at, work_minutes))
+}
 
 // A level station in a gale, with the points that these runs name.
 pub fn station_of(runs: [Run]) -> Station {
