@@ -11,13 +11,6 @@ fn with_tool(scene: fn()) {
   scenarios.run(main, autostart: false, files: [("station.json", example)], scene)
 }
 
-test "the example's report" with scenarios {
-  with_tool(() => {
-    expect run_command("station.json --hours 24")
-      == CommandResult { exit_code: 1, stdout: example_report.utf8_lossy() }
-  })
-}
-
 // Runs the tool on the example, after one change to it.
 fn run_changed(before: Str, after: Str) -> CommandResult {
   run_command("- --hours 12", input: example.utf8_lossy().replace(before, after))
@@ -25,7 +18,28 @@ fn run_changed(before: Str, after: Str) -> CommandResult {
 
 fn expect_line(outcome: CommandResult, line: Str) { expect outcome.stdout.lines().has(line) }
 
-test "it ends with 0 once the bare union is lagged" with scenarios {
+// Runs the tool on this station, on a machine of its own.
+fn run_on(site: Station, options: Str) -> CommandResult {
+  var outcome: CommandResult? = none
+  with_tool(() => {
+    outcome = run_command("- {options}", input: json.encode(site))
+  })
+
+  outcome else panic("the command has run")
+}
+
+fn expect_output(site: Station, options: Str, exit_code: u8, lines: Str) {
+  expect run_on(site, options) == CommandResult { exit_code, stdout: lines + "\n" }
+}
+
+test "the example's report is the one in examples/station.txt" with scenarios {
+  with_tool(() => {
+    expect run_command("station.json --hours 24")
+      == CommandResult { exit_code: 1, stdout: example_report.utf8_lossy() }
+  })
+}
+
+test "the example ends with 0 once its bare union is lagged" with scenarios {
   with_tool(() => {
     outcome = run_changed(`"length_m": 0.1`, `"length_m": 0.1, "insulation_mm": 19`)
     expect outcome.exit_code == 0
@@ -278,17 +292,8 @@ test "a switch that no walk leads to isn't used" with scenarios {
 test "a switch at an unknown point ends with 2" with scenarios {
   var site = sites.ring_main()
   site.flows[0].switch = station.Switch { at: "boathouse", work_minutes: 2 }
-  with_tool(() => {
-    outcome = run_command("-", input: json.encode(site))
-    expect outcome.exit_code == 2 and outcome.stdout == "" and outcome.stderr.contains("boathouse")
-  })
-}
-
-fn expect_output(site: Station, options: Str, exit_code: u8, lines: Str) {
-  with_tool(() => {
-    expect run_command("- {options}", input: json.encode(site))
-      == CommandResult { exit_code, stdout: lines + "\n" }
-  })
+  outcome = run_on(site, "")
+  expect outcome.exit_code == 2 and outcome.stdout == "" and outcome.stderr.contains("boathouse")
 }
 
 test "a card gives the round in times of day" with scenarios {
@@ -421,10 +426,8 @@ test "a blocked line's supply is switched off before its valve is opened" with s
 }
 
 test "a reason gives the time that a blocked line's supply stops" with scenarios {
-  with_tool(() => {
-    outcome = run_command("- --hours 24", input: json.encode(sites.fed_ring()))
-    expect_line(outcome, "  up: blocks at 3:30, and a flow keeps dip drain shut until 166:39")
-  })
+  outcome = run_on(sites.fed_ring(), "--hours 24")
+  expect_line(outcome, "  up: blocks at 3:30, and a flow keeps dip drain shut until 166:39")
 }
 
 test "a card warns of a run that's left full after its pump is stopped" with scenarios {
@@ -450,10 +453,8 @@ test "a report warns of a run that's left full, just after the switches to leave
 
     Not saved
     """
-  with_tool(() => {
-    outcome = run_command("- --hours 24", input: json.encode(site))
-    expect outcome.exit_code == 0 and outcome.stdout.contains(expected)
-  })
+  outcome = run_on(site, "--hours 24")
+  expect outcome.exit_code == 0 and outcome.stdout.contains(expected)
 }
 
 test "hot bare pipe in a dead calm is cooled by its own draught" with scenarios {
@@ -518,10 +519,8 @@ test "a tail that outlasts its main's water keeps its printed times" with scenar
 
 test "the table has the earlier deadline of a run that a job chills and leaves full"
     with scenarios {
-  with_tool(() => {
-    outcome = run_command("- --hours 24", input: json.encode(sites.main_and_dip()))
-    expect_line(outcome, "  tail            1:46  pipe from 0 to 10 m")
-  })
+  outcome = run_on(sites.main_and_dip(), "--hours 24")
+  expect_line(outcome, "  tail            1:46  pipe from 0 to 10 m")
 }
 
 test "no job is done that would chill a run that stays open, and leave it to block" with scenarios {
@@ -545,37 +544,32 @@ test "a run that only blocks once it's been chilled counts in the summary" with 
   expect_output(site, "--hours 3 --card 00:00", 0, expected)
 }
 
-fn expect_unsaved(site: Station, options: Str, lines: [Str]) {
-  with_tool(() => {
-    outcome = run_command("- {options}", input: json.encode(site))
-    for line in lines { expect_line(outcome, "  {line}") }
-  })
-}
-
 test "a job that chilling rules out is given as the reason" with scenarios {
   too_soon = "and block it before end drain finishes at 1:08"
-  expect_unsaved(sites.main_and_tail(3), "--hours 24", [
-    "tail: blocks at 1:35, and draining would chill it, {too_soon}",
-    "main: blocks at 13:04, and draining would chill its way down, {too_soon}",
-  ])
+  outcome = run_on(sites.main_and_tail(3), "--hours 24")
+  expect_line(outcome, "  tail: blocks at 1:35, and draining would chill it, {too_soon}")
+  expect_line(outcome, "  main: blocks at 13:04, and draining would chill its way down, {too_soon}")
 }
 
-test "so is an earlier job's chill" with scenarios {
-  expect_unsaved(sites.main_and_dip(), "--hours 24", [
-    "tail: blocks at 1:46, and draining would chill it, and block it before mid drain finishes at 2:23",
-  ])
+test "an earlier job's chill is given as the reason that a later job is too late" with scenarios {
+  outcome = run_on(sites.main_and_dip(), "--hours 24")
+  expect_line(
+    outcome,
+    "  tail: blocks at 1:46, and draining would chill it, and block it before mid drain finishes at 2:23",
+  )
 }
 
 test "a run that's given up for one that stays open names it" with scenarios {
-  expect_unsaved(sites.main_and_dip(), "--hours 3", [
-    "spur: blocks at 1:07, and draining would chill tail, which stays open if left alone",
-  ])
+  outcome = run_on(sites.main_and_dip(), "--hours 3")
+  expect_line(
+    outcome,
+    "  spur: blocks at 1:07, and draining would chill tail, which stays open if left alone",
+  )
 }
 
 test "chilling isn't blamed for a job that's too slow anyway" with scenarios {
-  expect_unsaved(sites.main_and_tail(2), "--hours 24", [
-    "tail: blocks at 1:35, and going first to end drain would finish at 1:42",
-  ])
+  outcome = run_on(sites.main_and_tail(2), "--hours 24")
+  expect_line(outcome, "  tail: blocks at 1:35, and going first to end drain would finish at 1:42")
 }
 
 test "each lost run has its own reason, in the order of their deadlines" with scenarios {
@@ -734,8 +728,6 @@ test "a flow that's neither supplied nor a loop ends with 2" with scenarios {
   site.flows = [
     station.Flow { ..flow, litres_per_minute: 10, stops_after_minutes: 30, switch: none },
   ]
-  with_tool(() => {
-    outcome = run_command("- --hours 6", input: json.encode(site))
-    expect outcome.exit_code == 2 and outcome.stdout == "" and outcome.stderr.contains("supply_c")
-  })
+  outcome = run_on(site, "--hours 6")
+  expect outcome.exit_code == 2 and outcome.stdout == "" and outcome.stderr.contains("supply_c")
 }
