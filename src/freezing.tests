@@ -451,10 +451,15 @@ test "each run's deadline is that of a plain model that never mixes, to within a
 }
 
 // Here a front is often just at a run's end as the flows stop, and rounding the lengths to
-// millimetres can leave a sliver of its water on the other side. That may only cost time.
-fn expect_junction_deadlines(seed: u64) {
+// millimetres can leave a sliver of its water on the other side. That may only cost time, so a
+// deadline may be as early as the model's with the two flows' stops moved by any of these ticks.
+const equal_shifts: List<[Int; 2]> = [[0, 0], [-1, -1], [1, 1]]
+const all_shifts: List<[Int; 2]> = equal_shifts + [[-1, 0], [0, -1]]
+
+// The first shift has to move neither stop, since it bounds how late a deadline may be.
+fn expect_junction_deadlines(seed: u64, shifts: [[Int; 2]]) {
   site = flow_model.sample_junction(seed)
-  answers = [[0, 0], [-1, -1], [1, 1], [-1, 0], [0, -1]].map(ticks => {
+  answers = shifts.map(ticks => {
     stops = List.filled_by(2, at => {
       site.flows[at].stops_after_minutes * 60 + ticks[at] * flow_model.tick_seconds
     })
@@ -472,9 +477,23 @@ fn expect_junction_deadlines(seed: u64) {
 test "where flows join and loop through short runs, no deadline is past the plain model's" (
   seed: u64,
 ) {
-  expect_junction_deadlines(seed)
+  expect_junction_deadlines(seed, all_shifts)
 }
 
-test "a sliver may be left by just the flow that stops last" {
-  expect_junction_deadlines(8133515653027617083)
+test "at a hundred fixed junctions, no deadline is earlier than moving both stops together allows" {
+  set_time_limit(120s)
+  for seed in 0..=100 {
+    if seed != loop_sliver_seed { expect_junction_deadlines(u64(seed), equal_shifts) }
+  }
+}
+
+test "at a junction, a sliver of water may be left by just the flow that stops last" {
+  expect_junction_deadlines(8133515653027617083, all_shifts)
+}
+
+// This station's supply never runs. Moving both stops later would start it, and warm the sliver.
+const loop_sliver_seed = 55
+
+test "at a junction, a loop that runs by itself may push a sliver into its next run" {
+  expect_junction_deadlines(loop_sliver_seed, [[0, 0], [0, 1]])
 }
