@@ -7,66 +7,97 @@ import random
 import re
 
 from plumbing import connected_runs, draining_minutes, off_from, shortest_walk, uphill_runs
-from program import LAST_MINUTE, minutes, printed_deadlines, run_program, seen, undrained
+from program import (LAST_MINUTE, minutes, printed_deadlines, printed_round, run_program, seen,
+                     undrained)
+from stations import with_stops, without_switches
 
 fault_times = random.Random(2)
 
 
-def check_round(station, deadline, text):
-    """Works out every figure of the printed round, given its valves. Returns the saved runs."""
-    valves = {valve["name"]: valve for valve in station["valves"]}
-    switches = {flow["name"]: flow["switch"] for flow in station["flows"] if "switch" in flow}
-    through = {flow["name"]: flow["through"] for flow in station["flows"]}
-    saved, stopped, warnings, dues, here, free_at = [], [], [], [], "p0", 10
-    text, *remarks = re.split(r"\n  (?=Keep|Leave|This|There|r\d+ is)", text)
-    for job in re.split(r"\n +\d+  (?:stop |(?=v))", text)[1:]:
-        name, *times = job.split()[:4]
-        walk, start, finish = map(minutes, times)
-        if name not in valves:
-            switch = switches.pop(name)
-            stopped.append(name)
-            assert walk == shortest_walk(station, here, switch["at"]), job
-            assert (start, finish) == (free_at + walk, start + switch["work_minutes"]), job
-            seen["a stop after a draining"] += bool(saved)
-            here, free_at = switch["at"], finish
-            continue
+class Replay:
+    """Follows a printed round job by job, and works out every figure, given just its tasks."""
 
-        valve = valves[name]
-        spare = {run: minutes(time) for run, time in re.findall(r"\b(r\d+) +(\S+)", job)}
-        open_from = off_from(station, deadline, connected_runs(station, valve))
-        assert walk == shortest_walk(station, here, valve["at"]), job
-        assert start == max(free_at + walk, open_from), job
-        assert finish - start == valve["work_minutes"] + draining_minutes(station, valve, saved), job
+    def __init__(self, station, deadline):
+        self.station, self.deadline = station, deadline
+        self.here = station["technician"]["at"]
+        self.free_at = station["technician"]["ready_after_minutes"]
+        self.saved, self.stopped, self.dues, self.kept_shut = [], [], [], []
 
-        def drained_at(minute, deadline=deadline):
-            return uphill_runs(station, valve, lambda run: minute < deadline[run])
+    def check_stop(self, flow, job):
+        switch = flow["switch"]
+        assert flow not in self.stopped, job
+        assert job.walk == shortest_walk(self.station, self.here, switch["at"]), job
+        assert job.start == self.free_at + job.walk, job
+        assert job.finish == job.start + switch["work_minutes"], job
+        seen["a stop after a draining"] += bool(self.saved)
+        self.stopped.append(flow)
+        self.here, self.free_at = switch["at"], job.finish
 
-        assert spare and set(spare) == drained_at(finish) - set(saved), job
-        for run, time in spare.items():
-            assert run not in drained_at(finish + time), job
-            if run not in drained_at(finish + time - 1):
-                # Pipe on its way was left full, and only chilled by this job or a later one.
-                before = printed_deadlines(undrained(station))
-                before |= {each: deadline[each] for each in [*saved, *spare]}
-                assert run in drained_at(finish + time - 1, before), job
-            seen["a way down that blocks first"] += finish + time < deadline[run]
-        seen["a wait for pipe that isn't saved"] += (
-            start > max(free_at + walk, off_from(station, deadline, set(spare))))
-        seen["a wait for a blockage"] += open_from not in (0, 30, 45, 120)
-        dues.append(finish + min(spare.values()))
+    def check_draining(self, valve, job):
+        open_from = off_from(self.station, self.deadline, connected_runs(self.station, valve))
+        self.check_draining_times(valve, job, open_from)
+        self.check_saved_runs(valve, job)
+        self.check_time_to_spare(valve, job)
         if open_from:
-            warnings.append(f"Keep {name} shut until its pipes stop flowing, "
-                            f"at {open_from // 60}:{open_from % 60:02}.")
-        saved, here, free_at = saved + re.findall(r"\br\d+", job), valve["at"], finish
+            self.kept_shut.append((job.name, open_from))
+        self.dues.append(job.finish + min(job.spare.values()))
+        self.saved += job.runs
+        self.here, self.free_at = valve["at"], job.finish
 
-    warnings += [f"Leave {name} switched on." for name in switches]
-    warnings += [f"{run} is left full after stopping {name}, and may block later."
-                 for name in stopped for run in through[name]
-                 if run not in saved and deadline[run] == LAST_MINUTE]
-    if dues != sorted(dues):
-        warnings.append("This isn't deadline order, which would save fewer runs.")
-    assert [line for line in remarks if not line.startswith("There were")] == warnings, remarks
-    return saved
+    def check_draining_times(self, valve, job, open_from):
+        arrival = self.free_at + job.walk
+        draining = draining_minutes(self.station, valve, self.saved)
+        assert job.walk == shortest_walk(self.station, self.here, valve["at"]), job
+        assert job.start == max(arrival, open_from), job
+        assert job.finish == job.start + valve["work_minutes"] + draining, job
+        seen["a wait for pipe that isn't saved"] += (
+            job.start > max(arrival, off_from(self.station, self.deadline, set(job.runs))))
+        seen["a wait for a blockage"] += open_from not in (0, 30, 45, 120)
+
+    def drained_at(self, valve, minute, deadline):
+        return uphill_runs(self.station, valve, lambda run: minute < deadline[run])
+
+    def check_saved_runs(self, valve, job):
+        drained = self.drained_at(valve, job.finish, self.deadline)
+        assert job.runs and set(job.runs) == drained - set(self.saved), job
+
+    def check_time_to_spare(self, valve, job):
+        for run in job.runs:
+            cutoff = job.finish + job.spare[run]
+            assert run not in self.drained_at(valve, cutoff, self.deadline), job
+            if run not in self.drained_at(valve, cutoff - 1, self.deadline):
+                # Pipe on its way was left full, and only chilled by this job or a later one.
+                before = printed_deadlines(undrained(self.station))
+                before |= {each: self.deadline[each] for each in self.saved + job.runs}
+                assert run in self.drained_at(valve, cutoff - 1, before), job
+            seen["a way down that blocks first"] += cutoff < self.deadline[run]
+
+    def check_remarks(self, remarks):
+        expected = [f"Keep {name} shut until its pipes stop flowing, at {at // 60}:{at % 60:02}."
+                    for name, at in self.kept_shut]
+        expected += [f"Leave {flow['name']} switched on." for flow in self.station["flows"]
+                     if "switch" in flow and flow not in self.stopped]
+        expected += [f"{run} is left full after stopping {flow['name']}, and may block later."
+                     for flow in self.stopped for run in flow["through"]
+                     if run not in self.saved and self.deadline[run] == LAST_MINUTE]
+        if self.dues != sorted(self.dues):
+            expected.append("This isn't deadline order, which would save fewer runs.")
+        assert [line for line in remarks if not line.startswith("There were")] == expected, remarks
+
+
+def check_round(station, deadline, text):
+    """Returns the saved runs."""
+    valves = {valve["name"]: valve for valve in station["valves"]}
+    flows = {flow["name"]: flow for flow in station["flows"]}
+    jobs, remarks = printed_round(text)
+    replay = Replay(station, deadline)
+    for job in jobs:
+        if job.name in valves:
+            replay.check_draining(valves[job.name], job)
+        else:
+            replay.check_stop(flows[job.name], job)
+    replay.check_remarks(remarks)
+    return replay.saved
 
 
 def check_report(station, done):
@@ -89,55 +120,66 @@ def check_report(station, done):
     return saved
 
 
-def check_stops(station, report):
-    """Compares the report with the program's own for no switches, and for the stops written in."""
-    stops = {name: minutes(at) for name, at in re.findall(r"  stop (\S+) .* (\S+)\n", report)}
-    plain = [{key: flow[key] for key in flow if key != "switch"} for flow in station["flows"]]
+def table_rows(report):
+    return [re.split("  +", line.strip()) for line in report.split("\n\n")[0].split("\n")[2:]]
 
-    def stopped(flows):
-        return station | {"flows": [flow | {"stops_after_minutes": stops[flow["name"]]}
-                                    if flow["name"] in stops else flow for flow in flows]}
 
-    def rows(text):
-        return [re.split("  +", line.strip()) for line in text.split("\n\n")[0].split("\n")[2:]]
+def lost_runs(report):
+    return re.findall(r"(r\d+): blocks at", report)
 
-    def lost(text):
-        return re.findall(r"(r\d+): blocks at", text)
 
-    left_on = run_program(station | {"flows": plain}).stdout
-    if stops:
-        blocks = {run: at for run, at, _ in rows(undrained(station))}
-        unchilled = undrained(stopped(plain))
-        expected = [[run, at, blocks[run], worst] for run, at, worst in rows(unchilled)]
-        chilled = {row[0] for row in rows(report) if row not in expected}
-        assert [row for row in rows(report) if row[0] not in chilled] \
-            == [row for row in expected if row[0] not in chilled]
-        for run, _, if_left_on, _ in rows(report):
-            assert if_left_on == blocks[run], report
-            assert printed_deadlines(report)[run] <= printed_deadlines(unchilled)[run], report
+def runs_that_may_chill(station, jobs):
+    """A run is only chilled by a job in its own pipe that leaves it full."""
+    valves = {valve["name"]: valve for valve in station["valves"]}
+    found = set()
+    for job in reversed(jobs):
+        if job.name in valves:
+            found = (found | connected_runs(station, valves[job.name])) - set(job.runs)
+    return found
 
-        # A run is only chilled by a job in its own pipe that leaves it full.
-        may_chill = set()
-        for job in re.split(r"\n +\d+  (?=v)", report.split("\n\n")[1])[:0:-1]:
-            valve = next(valve for valve in station["valves"] if valve["name"] == job.split()[0])
-            may_chill -= set(re.findall(r"  (r\d+) +\d", job))
-            may_chill |= connected_runs(station, valve) - set(re.findall(r"  (r\d+) +\d", job))
-        assert chilled <= may_chill, report
-        assert len(lost(report)) < len(lost(left_on)), report
-        assert all(blocks[run] != "-" for run in lost(report)), report
-    else:
-        assert [line for line in report.split("\n") if not re.match("  (Leave|There were)", line)] \
-            == [line for line in left_on.split("\n") if not line.startswith("  There were")]
-    seen["no stop that helps"] += not stops
-    seen["several stops"] += len(stops) > 1
-    seen["several runs left full by stops"] += report.count("may block later") > 1
-    return stopped(station["flows"])
+
+def check_stopped_deadlines(stopped, report, jobs):
+    """The table is the program's own for the stops written in, unless a chill makes it earlier."""
+    unchilled = undrained(stopped)
+    expected = table_rows(unchilled)
+    rows = [[run, at, worst] for run, at, _, worst in table_rows(report)]
+    chilled = {row[0] for row in rows if row not in expected}
+    assert chilled <= runs_that_may_chill(stopped, jobs), report
+    assert [row for row in rows if row[0] not in chilled] \
+        == [row for row in expected if row[0] not in chilled]
+    for run, _, _ in rows:
+        assert printed_deadlines(report)[run] <= printed_deadlines(unchilled)[run], report
+
+
+def check_stops_help(station, report, plain_report):
+    """The stops lose fewer runs, and none that would stay open if every flow were left on."""
+    if_left_on = {run: at for run, at, _ in table_rows(undrained(station))}
+    assert all(at == if_left_on[run] for run, _, at, _ in table_rows(report)), report
+    assert len(lost_runs(report)) < len(lost_runs(plain_report)), report
+    assert all(if_left_on[run] != "-" for run in lost_runs(report)), report
+
+
+def check_same_round(report, plain_report):
+    assert [line for line in report.split("\n") if not re.match("  (Leave|There were)", line)] \
+        == [line for line in plain_report.split("\n") if not line.startswith("  There were")]
 
 
 def check_switched_report(station):
     """Checks the report of a station with switches, and returns the program's result."""
     done = run_program(station)
-    check_report(check_stops(station, done.stdout), done)
+    plain_report = run_program(without_switches(station)).stdout
+    jobs, _ = printed_round(done.stdout.split("\n\n")[1])
+    stops = {name: minutes(at) for name, at in re.findall(r"  stop (\S+) .* (\S+)\n", done.stdout)}
+    stopped = with_stops(station, stops)
+    if stops:
+        check_stopped_deadlines(stopped, done.stdout, jobs)
+        check_stops_help(station, done.stdout, plain_report)
+    else:
+        check_same_round(done.stdout, plain_report)
+    check_report(stopped, done)
+    seen["no stop that helps"] += not stops
+    seen["several stops"] += len(stops) > 1
+    seen["several runs left full by stops"] += done.stdout.count("may block later") > 1
     return done
 
 

@@ -1,4 +1,4 @@
-"""Runs the built program, and reads the times that it prints."""
+"""Runs the built program, and reads the deadlines and the jobs that it prints."""
 import collections
 import json
 import os
@@ -9,6 +9,9 @@ from stations import without_switches
 
 LAST_MINUTE = 72 * 60
 seen = collections.Counter()  # How often the stations reached each case that's worth checking.
+
+# `runs` are those that the job saves, and `spare` has the minutes to spare for each.
+Job = collections.namedtuple("Job", "name walk start finish runs spare")
 
 
 def run_program(station, *options):
@@ -31,3 +34,15 @@ def minutes(clock):
 def printed_deadlines(report):
     blocks = re.findall(r"^  (r\d+) +(\S+)", report.split("\n\n")[0], re.M)
     return {run: LAST_MINUTE if at == "-" else minutes(at) for run, at in blocks}
+
+
+def printed_job(rows):
+    name, *times = rows.split()[:4]
+    spare = {run: minutes(time) for run, time in re.findall(r"\b(r\d+) +(\S+)", rows)}
+    return Job(name, *map(minutes, times), re.findall(r"\br\d+", rows), spare)
+
+
+def printed_round(text):
+    """The jobs in the report's second paragraph, and the remarks below them."""
+    table, *remarks = re.split(r"\n  (?=Keep|Leave|This|There|r\d+ is)", text)
+    return [printed_job(rows) for rows in re.split(r"\n +\d+  (?:stop |(?=v))", table)[1:]], remarks

@@ -162,3 +162,9 @@ def with_switches(rng, station):
 def without_switches(station):
     return station | {"flows": [{key: flow[key] for key in flow if key != "switch"}
                                 for flow in station["flows"]]}
+
+
+def with_stops(station, stops):
+    """Writes these minutes, by flow, into the station as the times that its flows stop."""
+    return station | {"flows": [flow | {"stops_after_minutes": stops[flow["name"]]}
+                                if flow["name"] in stops else flow for flow in station["flows"]]}
