@@ -2,6 +2,7 @@
 
 The checks read only what's printed, and share no code with the program.
 """
+import concurrent.futures
 import datetime
 import random
 import re
@@ -12,6 +13,7 @@ from program import (LAST_MINUTE, minutes, printed_deadlines, printed_round, run
 from stations import with_stops, without_switches
 
 fault_times = random.Random(2)
+background = concurrent.futures.ThreadPoolExecutor(max_workers=1)
 
 
 class Replay:
@@ -183,9 +185,15 @@ def check_switched_report(station):
     return done
 
 
-def check_card(station, done):
-    """Works out the whole card from the printed report, for a fault at a random time of day."""
+def start_card(station):
+    """Picks a time of day for the fault, and has the program work on its card in the background."""
     fault = datetime.datetime(2027, 6, 21, fault_times.randrange(24), fault_times.randrange(60))
+    return fault, background.submit(run_program, station, "--card", f"{fault:%H:%M}")
+
+
+def check_card(started_card, done):
+    """Works out the whole card from the printed report."""
+    fault, running = started_card
 
     def watch(clock):
         time = fault + datetime.timedelta(minutes=minutes(clock))
@@ -207,7 +215,7 @@ def check_card(station, done):
         lines.append(f"Not saved: {', '.join(unsaved)}.")
     lines.append(re.sub(r"\d+:\d+", lambda at: watch(at[0]), done.stdout.splitlines()[-1]))
 
-    card = run_program(station, "--card", watch("0:00"))
+    card = running.result()
     assert (card.stdout, card.returncode) == ("\n".join(lines) + "\n", done.returncode), card
     seen["a card with every run saved"] += not unsaved
     seen["a card with no jobs"] += not set_out

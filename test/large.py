@@ -4,14 +4,15 @@ import random
 import sys
 
 sys.dont_write_bytecode = True
-from checks import check_card, check_report
+from checks import check_card, check_report, start_card
 from program import run_program, seen
 from stations import make_fan, make_station, make_tails
 
 
 def check(station):
+    card = start_card(station)
     done = run_program(station)
-    check_card(station, done)
+    check_card(card, done)
     return len(check_report(station, done))
 
 
