@@ -22,7 +22,7 @@ fn candidate(round: Round, valve: Size) -> Candidate? {
 
 // Keeps taking the job that's due first, of those at these valves that can still save something. A
 // job that chilling rules out is only tried again after the rest, which may drain the cold water.
-pub fn finished_using(take start: Round, valves: [Size]) -> Round {
+pub fn by_deadline_among(take start: Round, valves: [Size]) -> Round {
   claim identical(result.survey, (old start).survey)
 
   var round = start, untried = copy valves, tried_at = start.jobs.size
@@ -44,7 +44,8 @@ pub fn finished_using(take start: Round, valves: [Size]) -> Round {
   }
 }
 
-pub fn finished(take start: Round) -> Round { finished_using(start, start.survey.valves()) }
+// Finishes this round in deadline order.
+pub fn by_deadline(take start: Round) -> Round { by_deadline_among(start, start.survey.valves()) }
 
 // The round's tasks with its drainings in deadline order, or none if they already are. Each stop
 // keeps its place.

@@ -39,7 +39,7 @@ data Hope { valves: List<Size>, dues: List<Int>, lost_count: Int, is_complete: B
 
 fn hoped_for(real: Survey, effort: Int) -> Hope {
   survey = real.without_chilling()
-  plain = ordering.finished(Round(survey))
+  plain = ordering.by_deadline(Round(survey))
   most_jobs = runs_worth_draining(survey).count(is_worth_it => is_worth_it)
   effort_per_width = survey.outlets.size * survey.deadlines.size * most_jobs
   found = search(plain, max(effort / max(effort_per_width, 1), 1))
@@ -67,9 +67,9 @@ fn repaired(take replayed: Round, hoped_valves: [Size]) -> Round {
     if draining.is_clear_gain(kept) { kept.add(draining) }
   }
 
-  var best = ordering.finished(Round(survey))
+  var best = ordering.by_deadline(Round(survey))
   for start in take [kept, replayed] {
-    round = ordering.finished(start)
+    round = ordering.by_deadline(start)
     if round.is_better_than(best) { best = round }
   }
 
@@ -121,7 +121,7 @@ fn simplified(take round: Round) -> Round {
   claim identical(result.survey, (old round).survey)
 
   // It's often enough to give up on the same valves, and take the others in deadline order.
-  simpler = ordering.finished_using(Round(round.survey), valves_of(round))
+  simpler = ordering.by_deadline_among(Round(round.survey), valves_of(round))
   sorted_if_as_good(if simpler.is_as_good_as(round) { simpler } else { round })
 }
 

@@ -25,7 +25,7 @@ pub fn Job.valve(self) -> Size { @task.valve() }
 pub type Round {
   pub readonly survey: read Survey,
   pub readonly jobs: List<Job>,
-  pub readonly dues: List<Int> = [],   // for each of those that's a draining, its `due_at`
+  pub readonly dues: List<Int> = [],   // for each draining, the earliest cutoff that it meets
   pub readonly saved_by: List<Size?>,  // for each run, the job that saves it
 
   // A job that chills a run and leaves it full may bring its deadline forward from the survey's.
@@ -249,11 +249,9 @@ pub fn Round.spare_minutes(self, at: Size) -> List<(Size, Int)> {
   job = @jobs[at]
   :drain(valve) = job.task else return []
   earlier = @chills[..@chills.partition_point(chill => chill.job < at)]
+  deadlines = chilling.deadlines_after(earlier, @survey.deadlines)
   var spares = List<(Size, Int)>()
-  for run, found in @survey.cutoffs_with(
-    valve,
-    chilling.deadlines_after(earlier, @survey.deadlines),
-  ) {
+  for run, found in @survey.cutoffs_with(valve, deadlines) {
     if @saved_by[run] != at { continue }
     cutoff = found else panic("a saved run has a cutoff")
     spares.push((run, cutoff - job.finishes_at))

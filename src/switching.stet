@@ -161,7 +161,7 @@ fn StopSearch.draft(edit self, round: Round) -> Draft? {
   hope = try best_hope(round, @left_on)
   if hope >= @rank { return none }
 
-  finished = ordering.finished(round)
+  finished = ordering.by_deadline(round)
   @spend(finished.jobs.size - round.jobs.size)
   @spend_steps(finished.steps - round.steps)
   @offer(finished)
